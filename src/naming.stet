@@ -1,0 +1,94 @@
+// Makes file names and anchors from ids, which can be any text.
+
+// A page's file name. It has no capitals, so file systems that ignore case can't confuse two of
+// them, and no slash, so it can't lead out of the folder.
+pub type PageName = Text where is_page_name(it), "isn't the name of a page"
+
+const stem_bytes = ascii_set("abcdefghijklmnopqrstuvwxyz0123456789-")
+
+// This leaves room for suffixes and the folder's own path, which Windows limits to 260 in all.
+const max_stem_size = 80
+
+pub fn is_page_name(name: Str) -> Bool {
+  stem = name.strip_suffix(".html") else return false
+  not stem.is_empty() and stem.bytes.all(byte => stem_bytes.has(byte))
+}
+
+// Returns the ASCII letters and digits of `id` in lower case, with a hyphen for each gap.
+pub fn stem_for(id: Str) -> Text {
+  var stem = ""
+  for byte in id.bytes {
+    if byte.is_letter() or byte.is_digit() {
+      stem.push(byte.lower_ascii())
+    } else if not stem.is_empty() and not stem.ends_with("-") {
+      stem.push('-')
+    }
+  }
+
+  shortened = stem.first_bytes(max_stem_size).trim_suffix("-")
+  if shortened.is_empty() { "page" } else { shortened }
+}
+
+// What a page would like to be called: the name that it already has, or else one made from `stem`.
+pub data Wish { stem: Text, existing: PageName? = none }
+
+// Returns a name for each wish. `taken` holds names in lower case that no new page may have.
+pub fn assign_names(wishes: [Wish], taken: Set<Text>) -> List<PageName> {
+  claim result.size == wishes.size
+  claim every i in 0..result.size {
+    every j in 0..i { result[i].lower_ascii() != result[j].lower_ascii() }
+  }
+
+  claim every i, name in result { wishes[i].existing == some(name) or not taken.has(name) }
+
+  var names = List<PageName>(), given = Set<Text>()
+
+  // Counting on from a stem's last number keeps thousands of pages with one stem from being slow.
+  var tries = Map<Text, Int>()
+  for wish in wishes {
+    var name = wish.existing else numbered(wish.stem, edit tries)
+    while given.has(name) or (wish.existing != some(name) and taken.has(name)) {
+      name = numbered(wish.stem, edit tries)
+    }
+
+    given.add(name)
+    names.push(name)
+  }
+
+  names
+}
+
+// Returns stem.html at first, and then stem-2.html, stem-3.html and so on.
+fn numbered(stem: Str, edit tries: Map<Text, Int>) -> PageName {
+  edit count = tries.get_or_insert(stem, if is_windows_device(stem) { 1 } else { 0 })
+  count += 1
+
+  // allow(slow-guard): A name is short, and few are tried for each page.
+  if count == 1 { "{stem}.html" } else { "{stem}-{count}.html" }
+}
+
+// Windows can't have a file with one of these names, whatever its extension.
+fn is_windows_device(stem: Str) -> Bool {
+  stem is "con" | "prn" | "aux" | "nul"
+    or (stem.size == 4
+      and (stem.starts_with("com") or stem.starts_with("lpt"))
+      and stem[3].is_digit())
+}
+
+// These need no escape in an address or an attribute. `~` is left out because it marks an escape.
+const anchor_punctuation = ascii_set("-_.:!$()*+,;=@/?")
+
+// Returns the anchor for `id`. Different ids have different anchors, so an anchor doesn't depend on
+// what else is on its page, and stays the same from run to run.
+pub fn anchor_for(id: Str) -> Text {
+  var anchor = List<u8>()
+  for byte in id.bytes {
+    if byte >= 128 or byte.is_letter() or byte.is_digit() or anchor_punctuation.has(byte) {
+      anchor.push(byte)
+    } else {
+      anchor.extend("~{Int(byte).hex(2)}")
+    }
+  }
+
+  anchor.into_text() else panic("only ASCII bytes were replaced")
+}
