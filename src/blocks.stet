@@ -1,0 +1,151 @@
+// Reads one block of a section's body, to find its ids and links.
+
+import html { Tag }
+import html/editing
+import ./naming
+import ./problems { Problem }
+
+pub type Block {
+  parts: List<Part> = [],
+  pub readonly ids: List<Text> = [],
+  pub readonly targets: List<Text> = [],  // the ids that it links to
+  pub readonly files: List<Text> = [],    // the paths that it links to within the pages' folder
+}
+
+// A link's start tag can't be written until its target has a page.
+type Part = markup(Text) | link(tag: Tag, target: Text)
+
+// Reads a block of the section with the id `section`, and adds what's wrong with it to `problems`.
+pub fn read_block(source: Str, section: Str, edit problems: List<Problem>) -> Block {
+  spans = complete_spans(source) else {
+    problems.push(:unfinished_markup(section))
+    return Block {}
+  }
+
+  // Text that a browser skips, such as a byte order mark, may be in no span, but is still kept.
+  var block = Block {}, nesting = Nesting {}, done = 0
+  for span in spans {
+    written = source[done..span.hi]
+    done = span.hi
+    if span.token is :start(tag) {
+      if tag.name == "base" { problems.push(:base_tag(section)) }
+      block.add_start_tag(tag, written, nesting.is_inert())
+      nesting.enter(tag)
+    } else {
+      if span.token is :end(name) { nesting.leave(name) }
+      block.add_markup(written)
+    }
+  }
+
+  block.add_markup(source[done..])
+
+  // An element that's left open would swallow whatever follows it on the page, such as anchors.
+  if nesting.unbalanced() is some(name) { problems.push(:unbalanced_tag(section, name)) }
+  block
+}
+
+// Returns none if `source` ends inside a tag, a comment or a script. A tag that's put after it is
+// then not read as a tag of its own.
+fn complete_spans(source: Str) -> List<editing.Span>? {
+  extended = "{source}<br>"
+  var spans = editing.spans_of(extended)
+  last = try spans.pop()
+  if last.token == :start(Tag { name: "br" }) and last.hi == extended.size { spans } else { none }
+}
+
+// Adds the block's HTML to `out`, with each link's id replaced by its address.
+pub fn Block.write(self, edit out: Text, address_of: fn(Str) -> Text) {
+  for part in @parts {
+    match part {
+      :markup(text) => out.add(text)
+      :link(tag, target) => {
+        out.add(editing.written(editing.with_attribute(tag, "href", address_of(target))))
+      }
+    }
+  }
+}
+
+fn Block.add_markup(edit self, text: Str) {
+  if edit @parts.last() is some(:markup(last)) {
+    last.add(text)
+  } else {
+    @parts.push(:markup(text))
+  }
+}
+
+fn Block.add_start_tag(edit self, tag: Tag, written: Str, is_inert: Bool) {
+  var anchored = tag
+  if tag.get("id") is some(id) and not id.is_empty() {
+    if not is_inert { @ids.push(id) }
+    anchored = editing.with_attribute(tag, "id", naming.anchor_for(id))
+  }
+
+  if tag.name is "a" | "area" and tag.get("href") is some(href) {
+    match destination_of(href) {
+      :id(target) => {
+        @targets.push(target)
+        return @parts.push(:link(anchored, target))
+      }
+      :file(path) => @files.push(path)
+      :outside => {}
+    }
+  }
+
+  if anchored.get("id") == tag.get("id") {
+    @add_markup(written)
+  } else {
+    @add_markup(editing.written(anchored))
+  }
+}
+
+type Destination = id(Text) | file(Text) | outside
+
+fn destination_of(href: Str) -> Destination {
+  address = href.trim()
+  if address.strip_prefix("#") is some(id) { return :id(decoded(id)) }
+  if has_scheme(address) or address.starts_with("/") or address.starts_with("../") {
+    return :outside
+  }
+
+  :file(decoded(address.cut('#').0.cut('?').0.trim_prefix("./")))
+}
+
+// As in a browser, a % that doesn't begin an escape stands for itself.
+fn decoded(text: Str) -> Text { text.percent_decode() else text }
+
+fn has_scheme(address: Str) -> Bool {
+  (scheme, rest) = address.cut(':')
+  rest is not none
+    and scheme.get(0) is some(first)
+    and first.is_letter()
+    and scheme.bytes.all(byte => byte.is_letter() or byte.is_digit() or byte is '+' | '-' | '.')
+}
+
+// The elements that are open at some point in a block, and the first end tag that didn't match.
+type Nesting { open: List<Text> = [], stray: Text? = none }
+
+fn Nesting.enter(edit self, tag: Tag) {
+  closes_itself = tag.is_self_closing and (tag.foreign or tag.name is "svg" | "math")
+  if needs_end_tag(tag.name) and not closes_itself { @open.push(tag.name) }
+}
+
+fn Nesting.leave(edit self, name: Str) {
+  if needs_end_tag(name) and @stray is none {
+    innermost = @open.pop()
+    if innermost != name { @stray = innermost else name }
+  }
+}
+
+fn Nesting.unbalanced(self) -> Str? {
+  if @stray is some(name) { name } else { try @open.last() }
+}
+
+// Whether a browser may leave what's here out of the page, so that a link couldn't reach it.
+fn Nesting.is_inert(self) -> Bool { @open.any(name => name is "template" | "noscript") }
+
+fn needs_end_tag(name: Str) -> Bool {
+  may_omit_it = name is "p" | "li" | "dt" | "dd" | "rt" | "rp" | "optgroup" | "option" | "caption"
+    | "colgroup" | "thead" | "tbody" | "tfoot" | "tr" | "td" | "th"
+
+  not may_omit_it and not html.is_void(name)
+}

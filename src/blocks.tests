@@ -1,0 +1,82 @@
+fn good_block(source: Str) -> Block {
+  var problems = List<Problem>()
+  block = read_block(source, "s", edit problems)
+  expect problems == []
+  block
+}
+
+fn rewritten(source: Str) -> Text {
+  var out = ""
+  good_block(source).write(edit out, id => "page.html#{id}")
+  out
+}
+
+fn problems_in(source: Str) -> List<Problem> {
+  var problems = List<Problem>()
+  _ = read_block(source, "s", edit problems)
+  problems
+}
+
+test "links to ids get addresses, and everything else is left as it was written" {
+  expect rewritten(`<P class=x>See &lt;<A title='t' HREF='#push'>push</A><!-- <a href="#no"> -->`)
+    == `<P class=x>See &lt;<a title="t" href="page.html#push">push</A><!-- <a href="#no"> -->`
+}
+
+test "a link's target is decoded as a browser would decode it" {
+  block = good_block(`<a href=" #a%20b"></a><a href="#x&amp;y"></a><area href="#100%">`)
+  expect block.targets == ["a b", "x&y", "100%"]
+}
+
+test "a link that leaves the folder is neither a target nor a file" {
+  href = each("https://example.test/#x", "mailto:a@example.test", "/about", "../v1/index.html")
+  block = good_block("<a href='{href}'>x</a>")
+  expect block.targets.is_empty() and block.files.is_empty()
+}
+
+test "any other link names a file" {
+  block = good_block(`<a href="./a%20b.pdf#page=2"></a><a href="x/y:z?q"></a><a href="push"></a>`)
+  expect block.files == ["a b.pdf", "x/y:z", "push"]
+}
+
+test "an element's id becomes an anchor" {
+  source = `<dt id=plain>a</dt><a id="a b" href="#plain">b</a><i id="<">c</i><b id="">d</b>`
+  expect good_block(source).ids == ["plain", "a b", "<"]
+  expect rewritten(source)
+    == `<dt id=plain>a</dt><a id="a~20b" href="page.html#plain">b</a><i id="~3c">c</i><b id="">d</b>`
+}
+
+test "an id that a browser leaves out of the page isn't a target" {
+  name = each("template", "noscript", "script", "textarea")
+  expect good_block("<{name}><b id='hidden'></b></{name}><b id='shown'></b>").ids == ["shown"]
+}
+
+test "end tags that HTML doesn't need can be left out" {
+  expect problems_in(`<ul><li>a<li><p>b<br></ul><img src="x"><svg><path/></svg><svg/>`) == []
+}
+
+test "a block that would affect the rest of its page is refused" {
+  expect problems_in("<div>open") == [:unbalanced_tag("s", "div")]
+  expect problems_in("<div/>") == [:unbalanced_tag("s", "div")]
+  expect problems_in("<div><b></div>") == [:unbalanced_tag("s", "b")]
+  expect problems_in("</main>") == [:unbalanced_tag("s", "main")]
+  expect problems_in("<base href='/x/'>") == [:base_tag("s")]
+}
+
+test "a block that ends inside a tag, a comment or a script is refused" {
+  source = each("<a", "<br><a href='x", "<br ", "<!-- x", "<script>x", "<plaintext>")
+  expect problems_in(source) == [:unfinished_markup("s")]
+}
+
+test "what a browser skips is kept, and so is a lone <" {
+  source = each("a</>b", "</>", "a <", "\u{feff}a", "\u{feff}")
+  expect rewritten(source) == source
+}
+
+test "text with no ids or links comes back unchanged, or is refused" (source: Text) {
+  var problems = List<Problem>(), out = ""
+  block = read_block(source, "s", edit problems)
+  block.write(edit out, id => id)
+  if block.ids.is_empty() and block.targets.is_empty() {
+    expect out == source or problems == [:unfinished_markup("s")]
+  }
+}

@@ -1,0 +1,21 @@
+// Why a tree can't be turned into pages.
+
+// `section` is the id of the section whose body has the problem.
+pub type Problem =
+  | broken_link(section: Text, target: Text)
+  | unknown_file(section: Text, path: Text)
+  | unbalanced_tag(section: Text, name: Text)
+  | unfinished_markup(section: Text)
+  | base_tag(section: Text)
+
+pub Problem is Shown {
+  fn text(self) -> Text {
+    match self {
+      :broken_link(section, target) => "`{section}` links to `#{target}`, but nothing has that id"
+      :unknown_file(section, path) => "`{section}` links to `{path}`, which isn't a #id or an asset"
+      :unbalanced_tag(section, name) => "`{section}` has a block with an unbalanced <{name}>"
+      :unfinished_markup(section) => "`{section}` has a block that ends inside a tag or comment"
+      :base_tag(section) => "`{section}` has a <base>, which would break its page's links"
+    }
+  }
+}
