@@ -2,6 +2,8 @@
 
 // `section` is the id of the section whose body has the problem.
 pub type Problem =
+  | empty_id(title: Text)
+  | duplicate_id(id: Text)
   | broken_link(section: Text, target: Text)
   | unknown_file(section: Text, path: Text)
   | unbalanced_tag(section: Text, name: Text)
@@ -11,6 +13,8 @@ pub type Problem =
 pub Problem is Shown {
   fn text(self) -> Text {
     match self {
+      :empty_id(title) => "the section titled `{title}` has an empty id"
+      :duplicate_id(id) => "the id `{id}` is used more than once"
       :broken_link(section, target) => "`{section}` links to `#{target}`, but nothing has that id"
       :unknown_file(section, path) => "`{section}` links to `{path}`, which isn't a #id or an asset"
       :unbalanced_tag(section, name) => "`{section}` has a block with an unbalanced <{name}>"
@@ -18,4 +22,11 @@ pub Problem is Shown {
       :base_tag(section) => "`{section}` has a <base>, which would break its page's links"
     }
   }
+}
+
+// Every problem that was found, so that one run is enough to mend them all.
+pub data Refused { problems: List<Problem> }
+
+pub Refused is Shown {
+  fn text(self) -> Text { @problems.map(problem => "{problem}").join("; ") }
 }

@@ -1,0 +1,103 @@
+// Flattens the tree into pieces in reading order, and checks its ids and links.
+
+import markup
+import ./blocks { Block }
+import ./problems { Problem, Refused }
+import ./splitting { Shape }
+
+// - `id` is the name that links use, as in `<a href="#id">`. It can be any text that isn't empty,
+//   and should stay the same from run to run.
+// - `body` comes before the children. A page can end between two of its blocks, but not inside one.
+// - `is_indivisible` keeps the section on one page with all that's below it, however large that is.
+pub data Section {
+  id: Text,
+  title: Text,
+  body: List<Html> = [],
+  children: List<Section> = [],
+  is_indivisible: Bool = false,
+}
+
+// The smallest thing that's put on a page. A section's heading and first block are one piece, so
+// that they stay together. Its other blocks are that piece's first children.
+pub data Piece { section: read Section, parent: Size?, is_heading: Bool, block: Block }
+
+pub fn Piece.ids(self) -> List<Text> {
+  if @is_heading { [@section.id] + @block.ids } else { @block.ids }
+}
+
+pub type Outline {
+  pub readonly pieces: List<Piece> = [],
+  pub readonly shapes: List<Shape> = [],            // one for each piece
+  pub readonly positions: Map<Text, Size> = Map(),  // the piece that has each id
+}
+
+// `assets` are the files that links may name.
+pub fn outline_of(root: Section, assets: Set<Text>) -> Outline fails Refused {
+  from root
+
+  claim if succeeds {
+    every piece in result.pieces {
+      every target in piece.block.targets { result.positions.has(target) }
+    }
+  }
+
+  var problems = List<Problem>()
+  var outline = flatten(root, edit problems)
+  outline.positions = positions_of(outline.pieces, edit problems)
+  for piece in outline.pieces {
+    for target in piece.block.targets {
+      if not outline.positions.has(target) { problems.push(:broken_link(piece.section.id, target)) }
+    }
+
+    for path in piece.block.files {
+      if not assets.has(path) { problems.push(:unknown_file(piece.section.id, path)) }
+    }
+  }
+
+  if not problems.is_empty() { fail Refused { problems } }
+  outline
+}
+
+data Pending { section: read Section, parent: Size?, depth: Size }
+
+// This keeps its own stack, so that a tree can be of any depth.
+fn flatten(root: Section, edit problems: List<Problem>) -> Outline {
+  from root
+
+  var outline = Outline {}
+  var stack: List<Pending> = [Pending { section: root, parent: none, depth: 0 }]
+  while stack.pop() is some(Pending { section, parent, depth }) {
+    if section.id.is_empty() { problems.push(:empty_id(section.title)) }
+
+    heading = outline.pieces.size
+    opening = section.body.first()?.text() else ""
+    block = blocks.read_block(opening, section.id, edit problems)
+    outline.pieces.push(Piece { section, parent, is_heading: true, block })
+    size = section.title.size + opening.size
+    outline.shapes.push(Shape { depth, size, is_indivisible: section.is_indivisible })
+
+    for at in 1..section.body.size {
+      source = section.body[at].text()
+      later = blocks.read_block(source, section.id, edit problems)
+      outline.pieces.push(Piece { section, parent: heading, is_heading: false, block: later })
+      outline.shapes.push(Shape { depth: depth + 1, size: source.size })
+    }
+
+    for child in reverse section.children {
+      stack.push(Pending { section: child, parent: heading, depth: depth + 1 })
+    }
+  }
+
+  outline
+}
+
+fn positions_of(pieces: [Piece], edit problems: List<Problem>) -> Map<Text, Size> {
+  var positions = Map<Text, Size>()
+  for at, piece in pieces {
+    for id in piece.ids() {
+      if positions.has(id) { problems.push(:duplicate_id(id)) } else { positions[id] = at }
+    }
+  }
+
+  positions
+}
