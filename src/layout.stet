@@ -1,0 +1,83 @@
+// Puts the pieces on pages, names the pages, and says where each id ended up.
+
+import ./naming { PageName, Wish }
+import ./outline { Outline }
+import ./splitting { Run }
+
+pub const first_page: PageName = "index.html"
+
+// A page belongs to the section whose heading is the piece at `owner`. Part 1 begins with that
+// heading, and later parts hold more of its blocks, or several of its children.
+pub data Page { name: PageName, run: Run, owner: Size, part: Int }
+
+// A file's path, and the id of an element in it.
+pub data Location { path: Text, anchor: Text }
+
+// Returns the address to use in a link from another of the pages.
+pub fn Location.href(self) -> Text { "{@path}#{@anchor}" }
+
+pub type Layout {
+  pub readonly outline: Outline,
+  pub readonly pages: List<Page>,  // in reading order
+  page_numbers: List<Size>,        // the page that each piece is on
+}
+
+// `assets` are paths that no page may have.
+pub fn lay_out(take outline: Outline, page_size: Size, assets: [Text]) -> Layout {
+  runs = splitting.split(outline.shapes, page_size)
+  parts = parts_of(outline, runs)
+
+  var taken = Set.of(assets.map(path => path.lower_ascii()))
+  taken.add(first_page)
+  names = naming.assign_names(parts.map(part => wish_for(outline, part)), taken)
+
+  var pages = List<Page>()
+  for number, run in runs {
+    pages.push(Page {
+      name: names[number],
+      run,
+      owner: parts[number].owner,
+      part: parts[number].number,
+    })
+  }
+
+  Layout { outline, pages, page_numbers: page_numbers_of(runs) }
+}
+
+pub fn Layout.location(self, id: Str) -> Location? {
+  position = try @outline.positions.get(id)
+  Location { path: @pages[@page_numbers[position]].name, anchor: naming.anchor_for(id) }
+}
+
+data Part { owner: Size, number: Int }
+
+// A page that siblings share is named for their parent and not for the first of them, so that it
+// keeps its name when a new sibling pushes the others along.
+fn parts_of(outline: Outline, runs: [Run]) -> List<Part> {
+  var parts = List<Part>(), last_numbers = Map<Size, Int>()
+  for run in runs {
+    lead = outline.pieces[run.start]
+    if lead.is_heading and run.end <= splitting.subtree_end(outline.shapes, run.start) {
+      parts.push(Part { owner: run.start, number: 1 })
+    } else {
+      owner = lead.parent else panic("the root has no siblings")
+      edit number = last_numbers.get_or_insert(owner, 1)
+      number += 1
+      parts.push(Part { owner, number })
+    }
+  }
+
+  parts
+}
+
+fn wish_for(outline: Outline, part: Part) -> Wish {
+  stem = naming.stem_for(outline.pieces[part.owner].section.id)
+  if part.number > 1 { return Wish { stem: "{stem}-part-{part.number}" } }
+  Wish { stem, existing: if part.owner == 0 { first_page } else { none } }
+}
+
+fn page_numbers_of(runs: [Run]) -> List<Size> {
+  var numbers = List<Size>()
+  for number, run in runs { numbers.grow_to(run.end, number) }
+  numbers
+}
