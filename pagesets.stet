@@ -1,3 +1,50 @@
 // Turns one tree of titled sections into a set of linked HTML pages.
+//
+// Write the content as if it were one long page, with links such as `<a href="#List.push">`.
+// `build` splits it into pages and points each link at the right one. It reads and writes no files.
 
 pub module
+
+import ./src/layout
+import ./src/options
+import ./src/outline
+import ./src/problems
+import ./src/rendering
+
+pub type Section = outline.Section
+pub type Options = options.Options
+pub type Words = options.Words
+pub type Location = layout.Location
+pub type Problem = problems.Problem
+pub type Refused = problems.Refused
+
+// All the files go in one folder, so a path is just a name.
+pub data File { path: Text, contents: Text }
+
+// - `files` has the pages in reading order, from index.html, and then the files that support them.
+// - `locations` says where each id is, for a search index or another site's links.
+pub data PageSet { files: List<File>, locations: Map<Text, Location> }
+
+pub fn build(root: Section, options: Options = Options {}) -> PageSet fails Refused {
+  clashes = options.assets.filter(path => is_own_file(path.lower_ascii()))
+  if not clashes.is_empty() {
+    fail Refused { problems: clashes.map(path => :asset_clash(path)) }
+  }
+
+  content = outline.outline_of(root, Set.of(options.assets))
+  laid_out = layout.lay_out(content, options.page_size, options.assets)
+
+  var files = List<File>()
+  for number, page in laid_out.pages {
+    files.push(File {
+      path: page.name,
+      contents: rendering.page_html(laid_out, number, options.words),
+    })
+  }
+
+  files.push(File { path: rendering.style_path, contents: rendering.style + options.style })
+  PageSet { files, locations: laid_out.locations() }
+}
+
+// Whether the package has to write a file at `path`, whatever the tree is.
+fn is_own_file(path: Str) -> Bool { path == layout.first_page or path == rendering.style_path }

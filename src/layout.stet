@@ -49,6 +49,10 @@ pub fn Layout.location(self, id: Str) -> Location? {
   Location { path: @pages[@page_numbers[position]].name, anchor: naming.anchor_for(id) }
 }
 
+pub fn Layout.locations(self) -> Map<Text, Location> {
+  Map.of(@outline.positions.keys(), id => (id, @location(id) else panic("each id has a position")))
+}
+
 data Part { owner: Size, number: Int }
 
 // A page that siblings share is named for their parent and not for the first of them, so that it

@@ -9,6 +9,7 @@ pub type Problem =
   | unbalanced_tag(section: Text, name: Text)
   | unfinished_markup(section: Text)
   | base_tag(section: Text)
+  | asset_clash(path: Text)
 
 pub Problem is Shown {
   fn text(self) -> Text {
@@ -20,6 +21,7 @@ pub Problem is Shown {
       :unbalanced_tag(section, name) => "`{section}` has a block with an unbalanced <{name}>"
       :unfinished_markup(section) => "`{section}` has a block that ends inside a tag or comment"
       :base_tag(section) => "`{section}` has a <base>, which would break its page's links"
+      :asset_clash(path) => "the asset `{path}` has the name of one of the page set's own files"
     }
   }
 }

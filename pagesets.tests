@@ -1,0 +1,104 @@
+import markup
+
+fn manual() -> Section {
+  get = Section { id: "List.get", title: "get", body: ["<p>See <a href='#max'>max</a>.</p>"] }
+  pop = Section { id: "List.pop", title: "pop", body: ["<p>Removes.</p>"] }
+  push = Section { id: "List.push", title: "push", body: ["<p>Adds.</p>"] }
+  list = Section {
+    id: "List",
+    title: "List<T>",
+    body: ["<p>Items.</p>"],
+    children: [get, pop, push],
+  }
+
+  larger = Section { id: "max", title: "max", body: ["<p>The larger of two.</p>"] }
+  Section { id: "std", title: "Manual", body: ["<p>Hello.</p>"], children: [list, larger] }
+}
+
+fn PageSet.contents(self, path: Str) -> Text {
+  @files.first_where(file => file.path == path)?.contents else panic("no file is called {path}")
+}
+
+test "a small tree is one page, with no navigation" {
+  set = build(manual())
+  expect set.files.map(file => file.path) == ["index.html", "pagesets.css"]
+  expect not set.contents("index.html").contains("<nav")
+  expect set.contents("index.html").contains(`<h3 id="List.get">get</h3>`)
+}
+
+test "a page has breadcrumbs, contents, resolved links, and previous and next links" {
+  expect build(manual(), Options { page_size: 60 }).contents("list.html") == """
+    <!doctype html>
+    <html lang="en">
+    <head>
+    <meta charset="utf-8">
+    <meta name="viewport" content="width=device-width, initial-scale=1">
+    <title>List&lt;T&gt; · Manual</title>
+    <link rel="stylesheet" href="pagesets.css">
+    </head>
+    <body>
+    <nav class="breadcrumbs" aria-label="Breadcrumbs"><ol>
+    <li><a href="index.html#std">Manual</a></li>
+    <li aria-current="page">List&lt;T&gt;</li>
+    </ol></nav>
+    <main>
+    <h1 id="List">List&lt;T&gt;</h1>
+    <p>Items.</p>
+    <nav class="contents" aria-label="Contents"><ul>
+    <li><a href="list.html#List.get">get</a></li>
+    <li><a href="list-part-2.html#List.pop">pop</a></li>
+    <li><a href="list-part-2.html#List.push">push</a></li>
+    </ul></nav>
+    <h2 id="List.get">get</h2>
+    <p>See <a href="max.html#max">max</a>.</p>
+    </main>
+    <nav class="pager">
+    <a rel="prev" href="index.html">Previous: Manual</a>
+    <a rel="next" href="list-part-2.html">Next: pop – push</a>
+    </nav>
+    </body>
+    </html>
+
+    """
+}
+
+test "a page that siblings share is titled by them, and has their parent in its breadcrumbs" {
+  page = build(manual(), Options { page_size: 60 }).contents("list-part-2.html")
+  expect page.contains("<h1>pop – push</h1>\n<h2 id=\"List.pop\">pop</h2>")
+  expect page.contains("Manual</a></li>\n<li><a href=\"list.html#List\">List&lt;T&gt;</a></li>")
+}
+
+test "a page that continues a body is numbered" {
+  set = build(Section { id: "guide", title: "Guide", body: ["a", "b"] }, Options { page_size: 1 })
+  expect set.contents("guide-part-2.html").contains("<h1>Guide (2)</h1>\nb\n")
+}
+
+test "the caller's words and style are used" {
+  words = Words { language: "de", previous: "Zurück", next: "<Weiter>" }
+  set = build(manual(), Options { page_size: 60, words, style: "p \{ color: teal }" })
+  page = set.contents("list.html")
+  expect page.contains(`lang="de"`)
+    and page.contains("Zurück: ")
+    and page.contains("&lt;Weiter&gt;")
+  expect set.contents("pagesets.css").ends_with("p \{ color: teal }")
+}
+
+test "an asset can't replace one of the set's own files" {
+  expect build(manual(), Options {
+    assets: ["logo.png", "Index.html", "pagesets.css"],
+  }) fails Refused { problems: [:asset_clash("Index.html"), :asset_clash("pagesets.css")] }
+}
+
+test "a refusal reads as a message" {
+  root = Section { id: "a", title: "A", body: ["<a href='#b'>b</a>", "<a href='b'>b</a>"] }
+  message = {
+    _ = build(root)
+    ""
+  } catch refused {
+    "{refused}"
+  }
+
+  expect message
+    == "`a` links to `#b`, but nothing has that id; "
+      + "`a` links to `b`, which isn't a #id or an asset"
+}

@@ -1,0 +1,126 @@
+// Writes the HTML of a page.
+//
+// This builds Text and not Html, since a package's Html can't be a whole document. So every value
+// that comes from the caller has to go through `escaped`.
+
+import ./layout { Layout, Page }
+import ./naming
+import ./options { Words }
+import ./splitting
+
+pub const style_path = "pagesets.css"
+pub const style: Str = embed "pagesets.css"
+
+pub fn page_html(layout: Layout, number: Size, words: Words) -> Text {
+  page = layout.pages[number]
+  title = page_title(layout, page)
+  site = layout.outline.pieces[0].section.title
+  document(
+    if number == 0 { title } else { "{title} · {site}" },
+    breadcrumbs(layout, page, words)
+      + "<main>\n{content(layout, page, words)}</main>\n"
+      + pager(layout, number, words),
+    words,
+  )
+}
+
+fn document(title: Str, body: Str, words: Words) -> Text {
+  """
+    <!doctype html>
+    <html lang="{escaped(words.language)}">
+    <head>
+    <meta charset="utf-8">
+    <meta name="viewport" content="width=device-width, initial-scale=1">
+    <title>{escaped(title)}</title>
+    <link rel="stylesheet" href="{style_path}">
+    </head>
+    <body>
+    {body}</body>
+    </html>
+
+    """
+}
+
+// A page that siblings share is titled like a dictionary's, by the first and the last of them.
+fn page_title(layout: Layout, page: Page) -> Text {
+  pieces = layout.outline.pieces[page.run.start..page.run.end]
+  lead = pieces[0]
+  if page.part == 1 { return lead.section.title }
+  if not lead.is_heading { return "{lead.section.title} ({page.part})" }
+
+  last = pieces.last_where(piece => piece.parent == lead.parent) else panic("the lead is one")
+  "{lead.section.title} – {last.section.title}"
+}
+
+fn breadcrumbs(layout: Layout, page: Page, words: Words) -> Text {
+  var crumbs = List<Text>(), above = layout.outline.pieces[page.run.start].parent
+  while above is some(position) {
+    ancestor = layout.outline.pieces[position]
+    crumbs.push("<li>{link_to(layout, ancestor.section.id, ancestor.section.title)}</li>\n")
+    above = ancestor.parent
+  }
+
+  if crumbs.is_empty() { return "" }
+  crumbs.reverse()
+  crumbs.push("<li aria-current=\"page\">{escaped(page_title(layout, page))}</li>\n")
+  "<nav class=\"breadcrumbs\" aria-label=\"{escaped(words.breadcrumbs)}\"><ol>\n"
+    + "{crumbs.join("")}</ol></nav>\n"
+}
+
+fn content(layout: Layout, page: Page, words: Words) -> Text {
+  var out = if page.part == 1 { "" } else { "<h1>{escaped(page_title(layout, page))}</h1>\n" }
+
+  // The list of contents goes between the section's own blocks and its first child.
+  var contents = contents_list(layout, page, words)
+  for position in page.run.start..page.run.end {
+    piece = layout.outline.pieces[position]
+    if piece.is_heading {
+      if position != page.owner { out.add(replace(edit contents, "")) }
+      below_owner = layout.outline.shapes[position].depth - layout.outline.shapes[page.owner].depth
+      tag = "h{min(below_owner + 1, 6)}"  // HTML has only six levels.
+      anchor = naming.anchor_for(piece.section.id)
+      out.add("<{tag} id=\"{escaped(anchor)}\">{escaped(piece.section.title)}</{tag}>\n")
+    }
+
+    piece.block.write(edit out, id => address_of(layout, id))
+    out.push('\n')
+  }
+
+  out + contents
+}
+
+// A section that spans pages lists its children on the first of them.
+fn contents_list(layout: Layout, page: Page, words: Words) -> Text {
+  children = layout.outline.pieces[page.owner].section.children
+  if page.part != 1 or children.is_empty() { return "" }
+  if splitting.subtree_end(layout.outline.shapes, page.owner) == page.run.end { return "" }
+
+  items = children.map(child => "<li>{link_to(layout, child.id, child.title)}</li>\n")
+  "<nav class=\"contents\" aria-label=\"{escaped(words.contents)}\"><ul>\n{items.join("")}</ul></nav>\n"
+}
+
+fn pager(layout: Layout, number: Size, words: Words) -> Text {
+  var links = ""
+  for (offset, relation, word) in [(-1, "prev", words.previous[..]), (1, "next", words.next[..])] {
+    page = layout.pages.get(number + offset) else continue
+    label = escaped("{word}: {page_title(layout, page)}")
+    links.add("<a rel=\"{relation}\" href=\"{page.name}\">{label}</a>\n")
+  }
+
+  if links.is_empty() { "" } else { "<nav class=\"pager\">\n{links}</nav>\n" }
+}
+
+fn link_to(layout: Layout, id: Str, label: Str) -> Text {
+  "<a href=\"{escaped(address_of(layout, id))}\">{escaped(label)}</a>"
+}
+
+fn address_of(layout: Layout, id: Str) -> Text {
+  location = layout.location(id) else panic("an outline has every id that's linked to")
+  location.href()
+}
+
+fn escaped(text: Str) -> Text {
+  var out = ""
+  out.add_html_escaped(text)
+  out
+}
