@@ -1,0 +1,71 @@
+// Reads a page set as a visitor's browser would, from nothing but the files.
+
+import html
+import pagesets { PageSet }
+
+pub data Link { href: Text, label: Text }
+
+pub data Page {
+  anchors: Map<Text, Text> = Map(),  // the text that each element with an id begins with
+  links: List<Link> = [],            // apart from previous and next
+  previous: Text? = none,
+  next: Text? = none,
+  crumbs: List<Text> = [],
+  content: List<Text> = [],  // the text of each section's heading, and of each <div>
+}
+
+pub type Site { pub readonly pages: Map<Text, Page> }
+
+pub fn open(set: PageSet) -> Site {
+  expect Set.of(set.files.map(file => file.path.upper_ascii())).size == set.files.size
+  pages = set.files.filter(file => file.path.ends_with(".html"))
+  Site { pages: Map.of(pages, file => (file.path, read_page(file.contents))) }
+}
+
+fn read_page(source: Str) -> Page {
+  var page = Page {}, is_in_breadcrumbs = false
+  tokens = html.tokens(source)
+  for at, token in tokens {
+    if token == :end("nav") { is_in_breadcrumbs = false }
+    :start(tag) = token else continue
+    text = if tokens.get(at + 1) is some(:text(words)) { words[..] } else { "" }
+    if tag.get("class") == "breadcrumbs" { is_in_breadcrumbs = true }
+    if tag.get("id") is some(id) {
+      expect not page.anchors.has(id)
+      page.anchors[id] = text
+    }
+
+    is_heading = tag.name is "h1" | "h2" | "h3" | "h4" | "h5" | "h6" and tag.get("id") is not none
+    if is_heading or tag.name == "div" { page.content.push(text) }
+    if tag.name == "a" and tag.get("href") is some(href) {
+      match tag.get("rel") {
+        some("prev") => page.previous = href
+        some("next") => page.next = href
+        else => page.links.push(Link { href, label: text })
+      }
+
+      if is_in_breadcrumbs { page.crumbs.push(text) }
+    }
+  }
+
+  page
+}
+
+// Returns the text that's at an address, or none if its page or anchor is missing.
+pub fn Site.text_at(self, href: Str) -> Text? {
+  (path, anchor) = href.cut('#')
+  try (try @pages.get(path)).anchors.get(try anchor)
+}
+
+// Returns the paths that the next links lead through, having checked the previous links.
+pub fn Site.walk(self) -> List<Text> {
+  var paths = List<Text>(), next: Text? = "index.html"
+  while next is some(path) {
+    expect paths.size < @pages.size
+    expect @pages[path].previous == paths.last()
+    paths.push(path)
+    next = @pages[path].next
+  }
+
+  paths
+}

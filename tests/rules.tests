@@ -1,0 +1,88 @@
+// Checks the rules in NOTES.md on the files that are built from random trees.
+
+import markup
+import pagesets { Options, PageSet, Section }
+import random
+import ./reader
+import ./trees { block_id, label_of }
+
+// A heading or a block, as the tree says that it should be.
+data Item { label: Text, size: Int, ancestors: List<Text>, is_first_block: Bool = false }
+
+fn items_of(section: Section, ancestors: List<Text>) -> List<Item> {
+  var items: List<Item> = [Item { label: section.title, size: section.title.size, ancestors }]
+  inside = ancestors + [section.title]
+  for number, block in section.body {
+    label = label_of(block_id(section.id, number))
+    size = block.text().size
+    items.push(Item { label, size, ancestors: inside, is_first_block: number == 0 })
+  }
+
+  for child in section.children { items.append(items_of(child, inside)) }
+  items
+}
+
+fn sections_of(section: Section) -> List<Section> {
+  [section] + section.children.flat_map(child => sections_of(child))
+}
+
+pub fn expect_rules(root: Section, page_size: Size, set: PageSet) {
+  site = reader.open(set)
+  items = items_of(root, [])
+
+  // Every link leads to what it names, and so does every location.
+  for _, page in site.pages {
+    for link in page.links { expect site.text_at(link.href) == link.label }
+  }
+
+  expect set.locations.size == items.size
+  for id, location in set.locations { expect site.text_at(location.href()) == label_of(id) }
+
+  // The next links visit each page once, and the pages hold everything once and in order.
+  paths = site.walk()
+  expect Set.of(paths).size == paths.size
+  expect Set.of(paths) == Set.of(site.pages.keys())
+  expect paths.flat_map(path => site.pages[path].content) == items.map(item => item.label)
+
+  // A section is on one page if it's indivisible, or if it fits on one.
+  var indivisible = List<List<Text>>()
+  for section in sections_of(root) {
+    own = items_of(section, [])
+    labels = own.map(item => item.label)
+    if section.is_indivisible { indivisible.push(labels) }
+    if section.is_indivisible or own.sum(item => item.size) <= page_size {
+      page = site.pages[set.locations[section.id].path]
+      expect labels.all(label => page.content.has(label))
+    }
+  }
+
+  var rest = items[..]
+  for path in paths {
+    page = site.pages[path]
+    here = rest[..page.content.size]
+    rest = rest[here.size..]
+
+    // A page is too large only if it can't be split, and a heading isn't parted from its text.
+    cant_split =
+      here[1..].all(item => item.is_first_block) and here.size <= 2 or indivisible.has(page.content)
+
+    expect cant_split or here.sum(item => item.size) <= page_size
+    expect not here[0].is_first_block
+
+    // The breadcrumbs are true of everything on the page.
+    expect page.crumbs == here[0].ancestors
+    expect here.all(item => item.ancestors.first_items(page.crumbs.size) == page.crumbs)
+  }
+}
+
+test "the rules hold for any tree and any page size" (seed: u64) {
+  var rng = random.new(seed)
+  root = trees.tree_of(trees.random_entries(edit rng), edit rng)
+  page_size = each(0, 300, 800, 2_000, 1_000_000)
+  expect_rules(root, page_size, pagesets.build(root, Options { page_size }))
+}
+
+test "the rules hold for a section with nothing in it" {
+  root = Section { id: "only", title: label_of("only") }
+  expect_rules(root, 0, pagesets.build(root, Options { page_size: 0 }))
+}
