@@ -5,6 +5,7 @@
 
 pub module
 
+import ./src/history
 import ./src/layout
 import ./src/options
 import ./src/outline
@@ -15,6 +16,7 @@ pub type Section = outline.Section
 pub type Options = options.Options
 pub type Words = options.Words
 pub type Location = layout.Location
+pub type Record = history.Record
 pub type Problem = problems.Problem
 pub type Refused = problems.Refused
 
@@ -23,16 +25,19 @@ pub data File { path: Text, contents: Text }
 
 // - `files` has the pages in reading order, from index.html, and then the files that support them.
 // - `locations` says where each id is, for a search index or another site's links.
-pub data PageSet { files: List<File>, locations: Map<Text, Location> }
+// - `record` is to be saved, and passed to the next run.
+pub data PageSet { files: List<File>, locations: Map<Text, Location>, record: Record }
 
-pub fn build(root: Section, options: Options = Options {}) -> PageSet fails Refused {
-  clashes = options.assets.filter(path => is_own_file(path.lower_ascii()))
+// `previous` is the record that the last run returned, or `Record()` if there hasn't been one.
+pub fn build(root: Section, previous: Record, options: Options = Options {}) -> PageSet
+    fails Refused {
+  clashes = options.assets.filter(path => is_own_file(path.lower_ascii(), previous))
   if not clashes.is_empty() {
     fail Refused { problems: clashes.map(path => :asset_clash(path)) }
   }
 
   content = outline.outline_of(root, Set.of(options.assets))
-  laid_out = layout.lay_out(content, options.page_size, options.assets)
+  laid_out = layout.lay_out(content, options.page_size, options.assets, previous)
 
   var files = List<File>()
   for number, page in laid_out.pages {
@@ -43,8 +48,11 @@ pub fn build(root: Section, options: Options = Options {}) -> PageSet fails Refu
   }
 
   files.push(File { path: rendering.style_path, contents: rendering.style + options.style })
-  PageSet { files, locations: laid_out.locations() }
+  record = history.record_after(previous, laid_out.published())
+  PageSet { files, locations: laid_out.locations(), record }
 }
 
 // Whether the package has to write a file at `path`, whatever the tree is.
-fn is_own_file(path: Str) -> Bool { path == layout.first_page or path == rendering.style_path }
+fn is_own_file(path: Str, previous: Record) -> Bool {
+  path == layout.first_page or path == rendering.style_path or previous.has_page(path)
+}

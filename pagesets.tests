@@ -1,5 +1,3 @@
-import markup
-
 fn manual() -> Section {
   get = Section { id: "List.get", title: "get", body: ["<p>See <a href='#max'>max</a>.</p>"] }
   pop = Section { id: "List.pop", title: "pop", body: ["<p>Removes.</p>"] }
@@ -20,14 +18,14 @@ fn PageSet.contents(self, path: Str) -> Text {
 }
 
 test "a small tree is one page, with no navigation" {
-  set = build(manual())
+  set = build(manual(), Record())
   expect set.files.map(file => file.path) == ["index.html", "pagesets.css"]
   expect not set.contents("index.html").contains("<nav")
   expect set.contents("index.html").contains(`<h3 id="List.get">get</h3>`)
 }
 
 test "a page has breadcrumbs, contents, resolved links, and previous and next links" {
-  expect build(manual(), Options { page_size: 60 }).contents("list.html") == """
+  expect build(manual(), Record(), Options { page_size: 60 }).contents("list.html") == """
     <!doctype html>
     <html lang="en">
     <head>
@@ -63,19 +61,22 @@ test "a page has breadcrumbs, contents, resolved links, and previous and next li
 }
 
 test "a page that siblings share is titled by them, and has their parent in its breadcrumbs" {
-  page = build(manual(), Options { page_size: 60 }).contents("list-part-2.html")
+  page = build(manual(), Record(), Options { page_size: 60 }).contents("list-part-2.html")
   expect page.contains("<h1>pop – push</h1>\n<h2 id=\"List.pop\">pop</h2>")
   expect page.contains("Manual</a></li>\n<li><a href=\"list.html#List\">List&lt;T&gt;</a></li>")
 }
 
 test "a page that continues a body is numbered" {
-  set = build(Section { id: "guide", title: "Guide", body: ["a", "b"] }, Options { page_size: 1 })
+  set = build(Section { id: "guide", title: "Guide", body: ["a", "b"] }, Record(), Options {
+    page_size: 1,
+  })
+
   expect set.contents("guide-part-2.html").contains("<h1>Guide (2)</h1>\nb\n")
 }
 
 test "the caller's words and style are used" {
   words = Words { language: "de", previous: "Zurück", next: "<Weiter>" }
-  set = build(manual(), Options { page_size: 60, words, style: "p \{ color: teal }" })
+  set = build(manual(), Record(), Options { page_size: 60, words, style: "p \{ color: teal }" })
   page = set.contents("list.html")
   expect page.contains(`lang="de"`)
     and page.contains("Zurück: ")
@@ -84,7 +85,7 @@ test "the caller's words and style are used" {
 }
 
 test "an asset can't replace one of the set's own files" {
-  expect build(manual(), Options {
+  expect build(manual(), Record(), Options {
     assets: ["logo.png", "Index.html", "pagesets.css"],
   }) fails Refused { problems: [:asset_clash("Index.html"), :asset_clash("pagesets.css")] }
 }
@@ -92,7 +93,7 @@ test "an asset can't replace one of the set's own files" {
 test "a refusal reads as a message" {
   root = Section { id: "a", title: "A", body: ["<a href='#b'>b</a>", "<a href='b'>b</a>"] }
   message = {
-    _ = build(root)
+    _ = build(root, Record())
     ""
   } catch refused {
     "{refused}"
@@ -101,4 +102,41 @@ test "a refusal reads as a message" {
   expect message
     == "`a` links to `#b`, but nothing has that id; "
       + "`a` links to `b`, which isn't a #id or an asset"
+}
+
+// A root with a child for each id. With `one_each`, each child has a page to itself.
+fn flat(ids: [Str], root_id: Str = "root") -> Section {
+  Section { id: root_id, title: "Root", children: ids.map(id => Section { id, title: "The {id}" }) }
+}
+
+const one_each = Options { page_size: 0 }
+
+test "a page keeps its path when a namesake is put before it" {
+  first = build(flat(["list"]), Record(), one_each)
+  second = build(flat(["List", "list"]), first.record, one_each)
+  expect second.locations["list"].path == "list.html"
+  expect second.locations["List"].path == "list-2.html"
+}
+
+test "a removed page's path isn't given to another section, and is there if it comes back" {
+  first = build(flat(["list"]), Record(), one_each)
+  second = build(flat(["List"]), first.record, one_each)
+  third = build(flat(["list"]), second.record, one_each)
+  expect second.locations["List"].path == "list-2.html"
+  expect third.locations["list"].path == "list.html"
+}
+
+test "the first page belongs to whichever section is the root" {
+  first = build(flat(["b"], "a"), Record(), one_each)
+  second = build(flat(["a"], "b"), first.record, one_each)
+  third = build(flat(["b"], "a"), second.record, one_each)
+  expect second.locations["b"].path == "index.html" and second.locations["a"].path == "a.html"
+  expect third.locations == first.locations
+}
+
+test "an asset can't take the path of a page that was published" {
+  first = build(flat(["search"]), Record(), one_each)
+  expect build(flat([]), first.record, Options { assets: ["Search.html"] }) fails Refused {
+    problems: [:asset_clash("Search.html")],
+  }
 }

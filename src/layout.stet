@@ -1,5 +1,6 @@
 // Puts the pieces on pages, names the pages, and says where each id ended up.
 
+import ./history { Published, Record }
 import ./naming { PageName, Wish }
 import ./outline { Outline }
 import ./splitting { Run }
@@ -22,14 +23,15 @@ pub type Layout {
   page_numbers: List<Size>,        // the page that each piece is on
 }
 
-// `assets` are paths that no page may have.
-pub fn lay_out(take outline: Outline, page_size: Size, assets: [Text]) -> Layout {
+// A page keeps the name that it has in `previous`. `assets` are paths that no new page may have.
+pub fn lay_out(take outline: Outline, page_size: Size, assets: [Text], previous: Record) -> Layout {
   runs = splitting.split(outline.shapes, page_size)
   parts = parts_of(outline, runs)
 
   var taken = Set.of(assets.map(path => path.lower_ascii()))
   taken.add(first_page)
-  names = naming.assign_names(parts.map(part => wish_for(outline, part)), taken)
+  for name, _ in previous.pages { taken.add(name) }
+  names = naming.assign_names(wishes_for(outline, parts, previous), taken)
 
   var pages = List<Page>()
   for number, run in runs {
@@ -53,6 +55,15 @@ pub fn Layout.locations(self) -> Map<Text, Location> {
   Map.of(@outline.positions.keys(), id => (id, @location(id) else panic("each id has a position")))
 }
 
+// Returns what the location record needs to know about these pages.
+pub fn Layout.published(self) -> List<(PageName, Published)> {
+  pieces = @outline.pieces
+  @pages.map(page => {
+    ids = pieces[page.run.start..page.run.end].flat_map(piece => piece.ids())
+    (page.name, Published { owner: pieces[page.owner].section.id, part: page.part, ids })
+  })
+}
+
 data Part { owner: Size, number: Int }
 
 // A page that siblings share is named for their parent and not for the first of them, so that it
@@ -74,10 +85,20 @@ fn parts_of(outline: Outline, runs: [Run]) -> List<Part> {
   parts
 }
 
-fn wish_for(outline: Outline, part: Part) -> Wish {
-  stem = naming.stem_for(outline.pieces[part.owner].section.id)
-  if part.number > 1 { return Wish { stem: "{stem}-part-{part.number}" } }
-  Wish { stem, existing: if part.owner == 0 { first_page } else { none } }
+fn wishes_for(outline: Outline, parts: [Part], previous: Record) -> List<Wish> {
+  // The first page's name goes to the root, whichever section had it before.
+  var names = Map<(Text, Int), PageName>()
+  for name, page in previous.pages {
+    if name != first_page { names[(page.owner, page.part)] = name }
+  }
+
+  names[(outline.pieces[0].section.id, 1)] = first_page
+
+  parts.map(part => {
+    id = outline.pieces[part.owner].section.id
+    suffix = if part.number == 1 { "" } else { "-part-{part.number}" }
+    Wish { stem: naming.stem_for(id) + suffix, existing: names.get((id, part.number)) }
+  })
 }
 
 fn page_numbers_of(runs: [Run]) -> List<Size> {

@@ -79,7 +79,8 @@ fn is_windows_device(stem: Str) -> Bool {
 const anchor_punctuation = ascii_set("-_.:!$()*+,;=@/?")
 
 // Returns the anchor for `id`. Different ids have different anchors, so an anchor doesn't depend on
-// what else is on its page, and stays the same from run to run.
+// what else is on its page, and stays the same from run to run. Saved records rely on that, so
+// this mustn't change.
 pub fn anchor_for(id: Str) -> Text {
   var anchor = List<u8>()
   for byte in id.bytes {

@@ -1,7 +1,6 @@
 // Checks the rules in NOTES.md on the files that are built from random trees.
 
-import markup
-import pagesets { Options, PageSet, Section }
+import pagesets { Options, PageSet, Record, Section }
 import random
 import ./reader
 import ./trees { block_id, label_of }
@@ -79,10 +78,10 @@ test "the rules hold for any tree and any page size" (seed: u64) {
   var rng = random.new(seed)
   root = trees.tree_of(trees.random_entries(edit rng), edit rng)
   page_size = each(0, 300, 800, 2_000, 1_000_000)
-  expect_rules(root, page_size, pagesets.build(root, Options { page_size }))
+  expect_rules(root, page_size, pagesets.build(root, Record(), Options { page_size }))
 }
 
 test "the rules hold for a section with nothing in it" {
   root = Section { id: "only", title: label_of("only") }
-  expect_rules(root, 0, pagesets.build(root, Options { page_size: 0 }))
+  expect_rules(root, 0, pagesets.build(root, Record(), Options { page_size: 0 }))
 }
