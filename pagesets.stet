@@ -5,6 +5,7 @@
 
 pub module
 
+import ./src/forwarding
 import ./src/history
 import ./src/layout
 import ./src/options
@@ -23,7 +24,8 @@ pub type Refused = problems.Refused
 // All the files go in one folder, so a path is just a name.
 pub data File { path: Text, contents: Text }
 
-// - `files` has the pages in reading order, from index.html, and then the files that support them.
+// - `files` has the pages in reading order, from index.html. Then come the pages that only forward
+//   visitors, a style sheet and a script.
 // - `locations` says where each id is, for a search index or another site's links.
 // - `record` is to be saved, and passed to the next run.
 pub data PageSet { files: List<File>, locations: Map<Text, Location>, record: Record }
@@ -39,20 +41,36 @@ pub fn build(root: Section, previous: Record, options: Options = Options {}) -> 
   content = outline.outline_of(root, Set.of(options.assets))
   laid_out = layout.lay_out(content, options.page_size, options.assets, previous)
 
+  PageSet {
+    files: files_of(laid_out, previous, options),
+    locations: laid_out.locations(),
+    record: history.record_after(previous, laid_out.published()),
+  }
+}
+
+fn files_of(laid_out: layout.Layout, previous: Record, options: Options) -> List<File> {
   var files = List<File>()
   for number, page in laid_out.pages {
-    files.push(File {
-      path: page.name,
-      contents: rendering.page_html(laid_out, number, options.words),
-    })
+    forwards = forwarding.forwards_from(page.name, laid_out, previous)
+    contents = rendering.page_html(laid_out, number, forwards, options.words)
+    files.push(File { path: page.name, contents })
+  }
+
+  for page in forwarding.retired_pages(laid_out, previous) {
+    forwards = forwarding.forwards_from(page.name, laid_out, previous)
+    contents = rendering.retired_html(laid_out, forwards, page.fallback, options.words)
+    files.push(File { path: page.name, contents })
   }
 
   files.push(File { path: rendering.style_path, contents: rendering.style + options.style })
-  record = history.record_after(previous, laid_out.published())
-  PageSet { files, locations: laid_out.locations(), record }
+  files.push(File { path: rendering.script_path, contents: rendering.script })
+  files
 }
 
 // Whether the package has to write a file at `path`, whatever the tree is.
 fn is_own_file(path: Str, previous: Record) -> Bool {
-  path == layout.first_page or path == rendering.style_path or previous.has_page(path)
+  path == layout.first_page
+    or path == rendering.style_path
+    or path == rendering.script_path
+    or previous.has_page(path)
 }

@@ -19,7 +19,7 @@ fn PageSet.contents(self, path: Str) -> Text {
 
 test "a small tree is one page, with no navigation" {
   set = build(manual(), Record())
-  expect set.files.map(file => file.path) == ["index.html", "pagesets.css"]
+  expect set.files.map(file => file.path) == ["index.html", "pagesets.css", "pagesets.js"]
   expect not set.contents("index.html").contains("<nav")
   expect set.contents("index.html").contains(`<h3 id="List.get">get</h3>`)
 }
@@ -139,4 +139,25 @@ test "an asset can't take the path of a page that was published" {
   expect build(flat([]), first.record, Options { assets: ["Search.html"] }) fails Refused {
     problems: [:asset_clash("Search.html")],
   }
+}
+
+test "an entry that gets its own page is forwarded from its old anchor" {
+  first = build(flat(["a"]), Record())
+  page = build(flat(["a"]), first.record, one_each).contents("index.html")
+  expect page.contains(`<p class="pagesets-forward" id="a">Moved: <a href="a.html#a">The a</a></p>`)
+  expect page.contains(`<script src="pagesets.js" defer></script>`)
+}
+
+test "a page that's merged into another is replaced by one that forwards" {
+  first = build(flat(["a"]), Record(), one_each)
+  page = build(flat(["a"]), first.record).contents("a.html")
+  expect page.contains(`pagesets-fallback">Moved: <a href="index.html#a">The a</a></p>`)
+  expect page.contains(`<script src="pagesets.js" defer></script>`)
+}
+
+test "a removed entry's address says so" {
+  first = build(flat(["<a>"]), Record(), one_each)
+  page = build(flat([]), first.record).contents("a.html")
+  expect page.contains(`id="~3ca~3e">Removed: &lt;a&gt;</p>`)
+  expect page.contains(`pagesets-fallback">Removed: &lt;a&gt;</p>`)
 }

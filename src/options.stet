@@ -18,4 +18,6 @@ pub data Words {
   contents: Text = "Contents",
   previous: Text = "Previous",
   next: Text = "Next",
+  moved: Text = "Moved",
+  removed: Text = "Removed",
 }

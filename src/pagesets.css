@@ -9,3 +9,6 @@ pre { overflow-x: auto; padding: 0.75rem; background: #8882; }
 .contents ul { columns: 14rem; }
 .pager { display: flex; gap: 1rem; margin-top: 2rem; padding-top: 1rem; border-top: 1px solid #8886; }
 .pager [rel=next] { margin-left: auto; text-align: end; }
+.pagesets-forward[id]:not(:target) { display: none; }
+.pagesets-forward:target { padding: 0.75rem; background: #fc04; scroll-margin-top: 100vh; }
+.pagesets-forward:target ~ .pagesets-fallback { display: none; }

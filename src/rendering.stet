@@ -3,6 +3,7 @@
 // This builds Text and not Html, since a package's Html can't be a whole document. So every value
 // that comes from the caller has to go through `escaped`.
 
+import ./forwarding { Forward }
 import ./layout { Layout, Page }
 import ./naming
 import ./options { Words }
@@ -10,21 +11,53 @@ import ./splitting
 
 pub const style_path = "pagesets.css"
 pub const style: Str = embed "pagesets.css"
+pub const script_path = "pagesets.js"
+pub const script: Str = embed "pagesets.js"
 
-pub fn page_html(layout: Layout, number: Size, words: Words) -> Text {
+pub fn page_html(layout: Layout, number: Size, forwards: [Forward], words: Words) -> Text {
   page = layout.pages[number]
   title = page_title(layout, page)
   site = layout.outline.pieces[0].section.title
   document(
     if number == 0 { title } else { "{title} · {site}" },
     breadcrumbs(layout, page, words)
+      + notices(forwards, words)
       + "<main>\n{content(layout, page, words)}</main>\n"
       + pager(layout, number, words),
+    not forwards.is_empty(),
     words,
   )
 }
 
-fn document(title: Str, body: Str, words: Words) -> Text {
+// Returns what's left at the path of a page that's gone. It isn't part of the reading order.
+pub fn retired_html(layout: Layout, forwards: [Forward], fallback: Forward, words: Words) -> Text {
+  root = layout.outline.pieces[0].section
+  word = if fallback.destination is none { words.removed } else { words.moved }
+  body = "<nav>{link_to(layout, root.id, root.title)}</nav>\n<main>\n{notices(forwards, words)}"
+    + "<p class=\"pagesets-forward pagesets-fallback\">{notice(fallback, words)}</p>\n</main>\n"
+
+  document("{word} · {root.title}", body, true, words)
+}
+
+// Each old anchor stays on its page, as a notice that shows only when an address names it. The
+// script follows the notice's link, and a visitor who has no scripts can click it.
+fn notices(forwards: [Forward], words: Words) -> Text {
+  var out = ""
+  for forward in forwards {
+    anchor = escaped(naming.anchor_for(forward.id))
+    out.add("<p class=\"pagesets-forward\" id=\"{anchor}\">{notice(forward, words)}</p>\n")
+  }
+
+  out
+}
+
+fn notice(forward: Forward, words: Words) -> Text {
+  to = forward.destination else return escaped("{words.removed}: {forward.id}")
+  "{escaped(words.moved)}: <a href=\"{escaped(to.location.href())}\">{escaped(to.title)}</a>"
+}
+
+fn document(title: Str, body: Str, has_forwards: Bool, words: Words) -> Text {
+  script_tag = if has_forwards { "<script src=\"{script_path}\" defer></script>\n" } else { "" }
   """
     <!doctype html>
     <html lang="{escaped(words.language)}">
@@ -33,7 +66,7 @@ fn document(title: Str, body: Str, words: Words) -> Text {
     <meta name="viewport" content="width=device-width, initial-scale=1">
     <title>{escaped(title)}</title>
     <link rel="stylesheet" href="{style_path}">
-    </head>
+    {script_tag}</head>
     <body>
     {body}</body>
     </html>

@@ -6,12 +6,17 @@ import pagesets { PageSet }
 pub data Link { href: Text, label: Text }
 
 pub data Page {
+  title: Text = "",
   anchors: Map<Text, Text> = Map(),  // the text that each element with an id begins with
-  links: List<Link> = [],            // apart from previous and next
+  links: List<Link> = [],            // apart from previous, next and notices
   previous: Text? = none,
   next: Text? = none,
   crumbs: List<Text> = [],
-  content: List<Text> = [],  // the text of each section's heading, and of each <div>
+  content: List<Text> = [],           // the text of each section's heading, and of each <div>
+  notices: Map<Text, Text?> = Map(),  // where each old anchor leads, if anywhere
+  fallback: Text? = none,             // where a retired page leads otherwise
+  is_retired: Bool = false,
+  has_script: Bool = false,
 }
 
 pub type Site { pub readonly pages: Map<Text, Page> }
@@ -30,9 +35,21 @@ fn read_page(source: Str) -> Page {
     :start(tag) = token else continue
     text = if tokens.get(at + 1) is some(:text(words)) { words[..] } else { "" }
     if tag.get("class") == "breadcrumbs" { is_in_breadcrumbs = true }
+    if tag.name == "title" { page.title = text }
+    if tag.get("src") == "pagesets.js" { page.has_script = true }
+
+    // A notice is a few words, and then a link unless its entry was removed.
+    onward = if tokens.get(at + 2) is some(:start(link)) { link.get("href") } else { none }
     if tag.get("id") is some(id) {
-      expect not page.anchors.has(id)
-      page.anchors[id] = text
+      expect not page.anchors.has(id) and not page.notices.has(id)
+      if tag.get("class") == "pagesets-forward" {
+        page.notices[id] = onward
+      } else {
+        page.anchors[id] = text
+      }
+    } else if tag.get("class") == "pagesets-forward pagesets-fallback" {
+      page.is_retired = true
+      page.fallback = onward
     }
 
     is_heading = tag.name is "h1" | "h2" | "h3" | "h4" | "h5" | "h6" and tag.get("id") is not none
@@ -41,7 +58,9 @@ fn read_page(source: Str) -> Page {
       match tag.get("rel") {
         some("prev") => page.previous = href
         some("next") => page.next = href
-        else => page.links.push(Link { href, label: text })
+        else => if tokens[at - 1] != :text("Moved: ") {
+          page.links.push(Link { href, label: text })
+        }
       }
 
       if is_in_breadcrumbs { page.crumbs.push(text) }
@@ -55,6 +74,19 @@ fn read_page(source: Str) -> Page {
 pub fn Site.text_at(self, href: Str) -> Text? {
   (path, anchor) = href.cut('#')
   try (try @pages.get(path)).anchors.get(try anchor)
+}
+
+// Returns the text that an old address ends up at, or none if the visitor is told that it was
+// removed. Any other ending fails the test, and so does a forward to another forward.
+pub fn Site.visit(self, href: Str) -> Text? {
+  (path, anchor) = href.cut('#')
+  page = @pages[path]
+  if anchor is none and not page.is_retired { return page.content[0] }
+  if @text_at(href) is some(text) { return text }
+
+  expect page.has_script
+  onward = try (if anchor is some(name) { page.notices[name] } else { page.fallback })
+  @text_at(onward) else panic("{href} is forwarded to {onward}, which isn't there")
 }
 
 // Returns the paths that the next links lead through, having checked the previous links.

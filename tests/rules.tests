@@ -1,9 +1,9 @@
 // Checks the rules in NOTES.md on the files that are built from random trees.
 
 import pagesets { Options, PageSet, Record, Section }
-import random
+import random { Rng }
 import ./reader
-import ./trees { block_id, label_of }
+import ./trees { Entry, block_id, label_of }
 
 // A heading or a block, as the tree says that it should be.
 data Item { label: Text, size: Int, ancestors: List<Text>, is_first_block: Bool = false }
@@ -40,7 +40,7 @@ pub fn expect_rules(root: Section, page_size: Size, set: PageSet) {
   // The next links visit each page once, and the pages hold everything once and in order.
   paths = site.walk()
   expect Set.of(paths).size == paths.size
-  expect Set.of(paths) == Set.of(site.pages.keys())
+  expect Set.of(paths) == Set.of(site.pages.keys().filter(path => not site.pages[path].is_retired))
   expect paths.flat_map(path => site.pages[path].content) == items.map(item => item.label)
 
   // A section is on one page if it's indivisible, or if it fits on one.
@@ -84,4 +84,53 @@ test "the rules hold for any tree and any page size" (seed: u64) {
 test "the rules hold for a section with nothing in it" {
   root = Section { id: "only", title: label_of("only") }
   expect_rules(root, 0, pagesets.build(root, Record(), Options { page_size: 0 }))
+}
+
+// Removes, adds, moves and rewrites a few entries. Any of them may be the root.
+fn revise(edit entries: List<Entry>, edit rng: Rng) {
+  for _ in 0..rng.below(8) {
+    at = rng.below(entries.size)
+    id = trees.ids[rng.below(trees.ids.size)]
+    match rng.below(4) {
+      0 => if entries.size > 1 { _ = entries.remove(at) }
+      1 => if entries.all(entry => entry.id != id) {
+        entries.insert(at, trees.random_entry(edit rng, id))
+      }
+      2 => entries.swap(at, rng.below(entries.size))
+      else => entries[at] = trees.random_entry(edit rng, entries[at].id)
+    }
+  }
+}
+
+test "every address that was ever published leads to its entry, or says it's removed" (seed: u64) {
+  var rng = random.new(seed)
+  var entries = trees.random_entries(edit rng), record = Record()
+  var published = Map<Text, Text>()  // the id that each address stood for
+  for _ in 0..6 {
+    root = trees.tree_of(entries, edit rng)
+    options = Options { page_size: [0, 300, 800, 900, 2_000, 1_000_000][rng.below(6)] }
+    set = pagesets.build(root, record, options)
+    expect_rules(root, options.page_size, set)
+
+    site = reader.open(set)
+    current = trees.all_ids(entries)
+    for href, id in published {
+      expect site.visit(href) == if current.has(id) { some(label_of(id)) } else { none }
+    }
+
+    for id, location in set.locations {
+      published[location.href()] = id
+
+      // A section's own page is also found with no anchor. The other pages aren't any one entry's.
+      is_own_page = site.pages[location.path].title == "{label_of(id)} · {root.title}"
+      if is_own_page { published[location.path] = id }
+    }
+
+    // Building the same tree again changes nothing.
+    record = Record.decode(set.record.encode())
+    again = pagesets.build(root, record, options)
+    expect again.files == set.files and again.record.encode() == record.encode()
+
+    revise(edit entries, edit rng)
+  }
 }
