@@ -41,23 +41,20 @@ pub fn build(root: Section, previous: Record, options: Options = Options {}) -> 
   content = outline.outline_of(root, Set.of(options.assets))
   laid_out = layout.lay_out(content, options.page_size, options.assets, previous)
 
-  PageSet {
-    files: files_of(laid_out, previous, options),
-    locations: laid_out.locations(),
-    record: history.record_after(previous, laid_out.published()),
-  }
+  record = history.record_after(previous, laid_out.published(), laid_out.outline.renamed)
+  PageSet { files: files_of(laid_out, record, options), locations: laid_out.locations(), record }
 }
 
-fn files_of(laid_out: layout.Layout, previous: Record, options: Options) -> List<File> {
+fn files_of(laid_out: layout.Layout, record: Record, options: Options) -> List<File> {
   var files = List<File>()
   for number, page in laid_out.pages {
-    forwards = forwarding.forwards_from(page.name, laid_out, previous)
+    forwards = forwarding.forwards_from(page.name, laid_out, record)
     contents = rendering.page_html(laid_out, number, forwards, options.words)
     files.push(File { path: page.name, contents })
   }
 
-  for page in forwarding.retired_pages(laid_out, previous) {
-    forwards = forwarding.forwards_from(page.name, laid_out, previous)
+  for page in forwarding.retired_pages(laid_out, record) {
+    forwards = forwarding.forwards_from(page.name, laid_out, record)
     contents = rendering.retired_html(laid_out, forwards, page.fallback, options.words)
     files.push(File { path: page.name, contents })
   }

@@ -161,3 +161,23 @@ test "a removed entry's address says so" {
   expect page.contains(`id="~3ca~3e">Removed: &lt;a&gt;</p>`)
   expect page.contains(`pagesets-fallback">Removed: &lt;a&gt;</p>`)
 }
+
+fn renamed(id: Str, former: Str) -> Section {
+  Section { ..flat([]), children: [Section { id, title: "The {id}", former_ids: [former] }] }
+}
+
+test "a section that's renamed twice is forwarded to directly, even once it stops saying so" {
+  first = build(flat(["a"]), Record(), one_each)
+  second = build(renamed("b", "a"), first.record, one_each)
+  third = build(renamed("c", "b"), second.record, one_each)
+  fourth = build(flat(["c"]), third.record, one_each)
+  expect fourth.contents(each("a.html", "b.html")).contains(`Moved: <a href="c.html#c">The c</a>`)
+}
+
+test "a section that's renamed back returns to its page" {
+  first = build(flat(["a"]), Record(), one_each)
+  second = build(renamed("b", "a"), first.record, one_each)
+  third = build(renamed("a", "b"), second.record, one_each)
+  expect third.locations == first.locations
+  expect third.contents("b.html").contains(`Moved: <a href="a.html#a">The a</a>`)
+}

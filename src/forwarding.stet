@@ -1,4 +1,5 @@
-// Works out where the addresses of earlier runs should lead now.
+// Works out where the addresses of earlier runs should lead now. Each `record` here already
+// includes the current run.
 
 import ./history { Record }
 import ./layout { Layout, Location }
@@ -12,7 +13,9 @@ pub data Destination { location: Location, title: Text }
 // Returns a forward for each id that has been on the page called `name`, and isn't there now.
 pub fn forwards_from(name: PageName, layout: Layout, record: Record) -> List<Forward> {
   page = record.pages.get(name) else return []
-  page.ids.filter(id => layout.location(id)?.path != name).map(id => forward_for(id, layout))
+  page.ids
+    .filter(id => layout.location(id)?.path != name)
+    .map(id => forward_for(id, layout, record))
 }
 
 // A page that was published, and that this run doesn't have. An address with no anchor goes to
@@ -24,7 +27,7 @@ pub fn retired_pages(layout: Layout, record: Record) -> List<RetiredPage> {
   var retired = List<RetiredPage>()
   for name, page in record.pages {
     if not current.has(name) {
-      retired.push(RetiredPage { name, fallback: forward_for(page.owner, layout) })
+      retired.push(RetiredPage { name, fallback: forward_for(page.owner, layout, record) })
     }
   }
 
@@ -32,8 +35,9 @@ pub fn retired_pages(layout: Layout, record: Record) -> List<RetiredPage> {
 }
 
 // This goes straight to where the entry is now, so forwards never form a chain or a loop.
-fn forward_for(id: Str, layout: Layout) -> Forward {
-  location = layout.location(id) else return Forward { id, destination: none }
-  title = layout.outline.pieces[layout.outline.positions[id]].section.title
+fn forward_for(id: Str, layout: Layout, record: Record) -> Forward {
+  latest = record.renamed.get(id) else id
+  location = layout.location(latest) else return Forward { id, destination: none }
+  title = layout.outline.pieces[layout.outline.positions[latest]].section.title
   Forward { id, destination: Destination { location, title } }
 }

@@ -3,8 +3,12 @@
 import json { Json }
 import ./naming { PageName, is_page_name }
 
-// Every page that has been published. It's empty for a first run.
-pub type Record { internal pages: Map<PageName, Published> }
+// Every page that has been published, and the latest id of each section that was renamed. It's
+// empty for a first run.
+pub type Record {
+  internal pages: Map<PageName, Published>,
+  internal renamed: Map<Text, Text> = Map(),
+}
 
 // The section and the part that a page's name stands for, and every id that has been on that page.
 // Anchors aren't saved, since they follow from the ids.
@@ -24,9 +28,13 @@ pub fn Record.encode(self) -> Text { "{json.pretty(json.encode(self))}\n" }
 // addresses would be lost.
 pub fn Record.decode(saved: [u8]) -> Record fails json.Error { json.decode_saved<Record>(saved) }
 
-// Returns this record with a run's pages added. Nothing is forgotten, so a name is never given to
-// another section's page.
-pub fn record_after(previous: Record, current: [(PageName, Published)]) -> Record {
+// Returns the record with a run's pages and renames added. No page is forgotten, so a name is never
+// given to another section's page.
+pub fn record_after(
+  previous: Record,
+  current: [(PageName, Published)],
+  renames: Map<Text, Text> = Map(),
+) -> Record {
   var pages = previous.pages
   for (name, page) in current {
     var ids = Set.of(previous.pages.get(name)?.ids else [])
@@ -34,5 +42,13 @@ pub fn record_after(previous: Record, current: [(PageName, Published)]) -> Recor
     pages[name] = Published { ..page, ids: ids.keys() }
   }
 
-  Record { pages }
+  // An id that's in use again means the entry that has it now.
+  in_use = Set.of(current.flat_map(((_, page)) => page.ids))
+  var renamed = Map<Text, Text>()
+  for former, id in previous.renamed {
+    if not in_use.has(former) { renamed[former] = renames.get(id) else id }
+  }
+
+  for former, id in renames { renamed[former] = id }
+  Record { pages, renamed }
 }

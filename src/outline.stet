@@ -9,12 +9,15 @@ import ./splitting { Shape }
 //   and should stay the same from run to run.
 // - `body` comes before the children. A page can end between two of its blocks, but not inside one.
 // - `is_indivisible` keeps the section on one page with all that's below it, however large that is.
+// - `former_ids` are ids that it had in earlier runs, whose addresses should now lead here. The
+//   record remembers them, so they need only be given once.
 pub data Section {
   id: Text,
   title: Text,
   body: List<Html> = [],
   children: List<Section> = [],
   is_indivisible: Bool = false,
+  former_ids: List<Text> = [],
 }
 
 // The smallest thing that's put on a page. A section's heading and first block are one piece, so
@@ -29,6 +32,7 @@ pub type Outline {
   pub readonly pieces: List<Piece> = [],
   pub readonly shapes: List<Shape> = [],            // one for each piece
   pub readonly positions: Map<Text, Size> = Map(),  // the piece that has each id
+  pub readonly renamed: Map<Text, Text> = Map(),    // the id that each former id has become
 }
 
 // `assets` are the files that links may name.
@@ -44,6 +48,7 @@ pub fn outline_of(root: Section, assets: Set<Text>) -> Outline fails Refused {
   var problems = List<Problem>()
   var outline = flatten(root, edit problems)
   outline.positions = positions_of(outline.pieces, edit problems)
+  outline.renamed = renames_of(outline.pieces, outline.positions, edit problems)
   for piece in outline.pieces {
     for target in piece.block.targets {
       if not outline.positions.has(target) { problems.push(:broken_link(piece.section.id, target)) }
@@ -100,4 +105,22 @@ fn positions_of(pieces: [Piece], edit problems: List<Problem>) -> Map<Text, Size
   }
 
   positions
+}
+
+// An old address can lead to only one place, so a former id can't be anything else's id as well.
+fn renames_of(
+  pieces: [Piece],
+  positions: Map<Text, Size>,
+  edit problems: List<Problem>,
+) -> Map<Text, Text> {
+  var renamed = Map<Text, Text>()
+  for piece in pieces {
+    if not piece.is_heading { continue }
+    for former in piece.section.former_ids {
+      if positions.has(former) or renamed.has(former) { problems.push(:duplicate_id(former)) }
+      renamed[former] = piece.section.id
+    }
+  }
+
+  renamed
 }

@@ -48,3 +48,11 @@ test "all of a tree's problems are reported together" {
     ],
   }
 }
+
+test "a former id can't be in use, or be claimed by two sections" {
+  a = Section { id: "a", title: "A", former_ids: ["root", "old"] }
+  root = Section { id: "root", title: "Root", former_ids: ["old"], children: [a] }
+  expect outline_of(root, Set()) fails Refused {
+    problems: [:duplicate_id("root"), :duplicate_id("old")],
+  }
+}

@@ -102,10 +102,28 @@ fn revise(edit entries: List<Entry>, edit rng: Rng) {
   }
 }
 
+// Gives an entry an id that's free, and makes the addresses of its old id stand for the new one.
+fn rename_one(edit entries: List<Entry>, edit published: Map<Text, Meaning>, edit rng: Rng) {
+  for edit entry in entries { entry.former_ids.clear() }
+  id = trees.ids[rng.below(trees.ids.size)]
+  if entries.any(entry => entry.id == id) { return }
+
+  edit chosen = entries[rng.below(entries.size)]
+  chosen.former_ids = [chosen.id]
+  for _, edit meaning in published {
+    if meaning.first_id == chosen.id or meaning.id == chosen.id { meaning.id = id }
+  }
+
+  chosen.id = id
+}
+
+// The id that an address was published for, and the id that it should lead to now.
+data Meaning { first_id: Text, id: Text }
+
 test "every address that was ever published leads to its entry, or says it's removed" (seed: u64) {
   var rng = random.new(seed)
   var entries = trees.random_entries(edit rng), record = Record()
-  var published = Map<Text, Text>()  // the id that each address stood for
+  var published = Map<Text, Meaning>()
   for _ in 0..6 {
     root = trees.tree_of(entries, edit rng)
     options = Options { page_size: [0, 300, 800, 900, 2_000, 1_000_000][rng.below(6)] }
@@ -114,16 +132,18 @@ test "every address that was ever published leads to its entry, or says it's rem
 
     site = reader.open(set)
     current = trees.all_ids(entries)
-    for href, id in published {
+    for href, edit meaning in published {
+      if current.has(meaning.first_id) { meaning.id = meaning.first_id }
+      id = meaning.id
       expect site.visit(href) == if current.has(id) { some(label_of(id)) } else { none }
     }
 
     for id, location in set.locations {
-      published[location.href()] = id
+      published[location.href()] = Meaning { first_id: id, id }
 
       // A section's own page is also found with no anchor. The other pages aren't any one entry's.
       is_own_page = site.pages[location.path].title == "{label_of(id)} · {root.title}"
-      if is_own_page { published[location.path] = id }
+      if is_own_page { published[location.path] = Meaning { first_id: id, id } }
     }
 
     // Building the same tree again changes nothing.
@@ -132,5 +152,6 @@ test "every address that was ever published leads to its entry, or says it's rem
     expect again.files == set.files and again.record.encode() == record.encode()
 
     revise(edit entries, edit rng)
+    rename_one(edit entries, edit published, edit rng)
   }
 }

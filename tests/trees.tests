@@ -11,7 +11,13 @@ pub const ids: List<Text> = [
 ]
 
 // One line of a table of contents. Its parent is the last line before it that's less deep.
-pub data Entry { id: Text, depth: Int, is_indivisible: Bool, block_sizes: List<Int> }
+pub data Entry {
+  id: Text,
+  depth: Int,
+  is_indivisible: Bool,
+  block_sizes: List<Int>,
+  former_ids: List<Text> = [],
+}
 
 pub fn random_entry(edit rng: Rng, id: Str) -> Entry {
   var block_sizes = List<Int>()
@@ -48,7 +54,13 @@ pub fn tree_of(entries: [Entry], edit rng: Rng) -> Section {
 
 fn subtree(entries: [Entry], targets: [Text], edit rng: Rng) -> Section {
   top = entries[0]
-  var section = Section { id: top.id, title: label_of(top.id), is_indivisible: top.is_indivisible }
+  var section = Section {
+    id: top.id,
+    title: label_of(top.id),
+    is_indivisible: top.is_indivisible,
+    former_ids: top.former_ids,
+  }
+
   for number, size in top.block_sizes {
     id = block_id(top.id, number)
     target = targets[rng.below(targets.size)]
