@@ -8,6 +8,7 @@ pub module
 import ./src/forwarding
 import ./src/history
 import ./src/layout
+import ./src/naming
 import ./src/options
 import ./src/outline
 import ./src/problems
@@ -33,6 +34,8 @@ pub data PageSet { files: List<File>, locations: Map<Text, Location>, record: Re
 // `previous` is the record that the last run returned, or `Record()` if there hasn't been one.
 pub fn build(root: Section, previous: Record, options: Options = Options {}) -> PageSet
     fails Refused {
+  claim if succeeds { have_distinct_paths(result.files) }
+
   clashes = options.assets.filter(path => is_own_file(path.lower_ascii(), previous))
   if not clashes.is_empty() {
     fail Refused { problems: clashes.map(path => :asset_clash(path)) }
@@ -46,22 +49,43 @@ pub fn build(root: Section, previous: Record, options: Options = Options {}) -> 
 }
 
 fn files_of(laid_out: layout.Layout, record: Record, options: Options) -> List<File> {
+  claim have_distinct_paths(result)
+
   var files = List<File>()
   for number, page in laid_out.pages {
+    invariant files.size == number
+      and every i in 0..number { files[i].path == laid_out.pages[i].name }
+
     forwards = forwarding.forwards_from(page.name, laid_out, record)
     contents = rendering.page_html(laid_out, number, forwards, options.words)
     files.push(File { path: page.name, contents })
   }
 
-  for page in forwarding.retired_pages(laid_out, record) {
+  retired = forwarding.retired_pages(laid_out, record)
+  for number, page in retired {
+    invariant files.size == laid_out.pages.size + number
+    invariant every i, current in laid_out.pages { files[i].path == current.name }
+    invariant every i in laid_out.pages.size..files.size {
+      files[i].path == retired[i - laid_out.pages.size].name
+    }
+
     forwards = forwarding.forwards_from(page.name, laid_out, record)
     contents = rendering.retired_html(laid_out, forwards, page.fallback, options.words)
     files.push(File { path: page.name, contents })
   }
 
+  prove every file in files { naming.is_page_name(file.path) }
+  prove every file in files { file.path.lower_ascii() == file.path }
+  prove have_distinct_paths(files)
   files.push(File { path: rendering.style_path, contents: rendering.style + options.style })
   files.push(File { path: rendering.script_path, contents: rendering.script })
   files
+}
+
+pub spec fn have_distinct_paths(files: [File]) -> Bool {
+  every i in 0..files.size {
+    every j in 0..i { files[i].path.lower_ascii() != files[j].path.lower_ascii() }
+  }
 }
 
 // Whether the package has to write a file at `path`, whatever the tree is.

@@ -23,9 +23,19 @@ pub fn forwards_from(name: PageName, layout: Layout, record: Record) -> List<For
 pub data RetiredPage { name: PageName, fallback: Forward }
 
 pub fn retired_pages(layout: Layout, record: Record) -> List<RetiredPage> {
+  claim every i in 0..result.size {
+    every j in 0..i { result[i].name != result[j].name }
+  }
+
+  claim every gone in result {
+    every page in layout.pages { gone.name != page.name }
+  }
+
   current = Set.of(layout.pages.map(page => page.name))
   var retired = List<RetiredPage>()
   for name, page in record.pages {
+    invariant every gone in retired { not _rest.has(gone.name) }
+
     if not current.has(name) {
       retired.push(RetiredPage { name, fallback: forward_for(page.owner, layout, record) })
     }

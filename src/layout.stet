@@ -22,6 +22,9 @@ pub type Layout {
   pub readonly pages: List<Page>,  // in reading order
   page_numbers: List<Size>,        // the page that each piece is on
 }
+  claim every i in 0..@pages.size {
+    every j in 0..i { @pages[i].name != @pages[j].name }
+  }
 
 // A page keeps the name that it has in `previous`. `assets` are paths that no new page may have.
 pub fn lay_out(take outline: Outline, page_size: Size, assets: [Text], previous: Record) -> Layout {
