@@ -25,9 +25,15 @@ pub type Layout {
   claim every i in 0..@pages.size {
     every j in 0..i { @pages[i].name != @pages[j].name }
   }
+  claim @page_numbers.size == @outline.pieces.size
+  claim every position, number in @page_numbers {
+    number < @pages.size and @pages[number].run.start <= position < @pages[number].run.end
+  }
 
 // A page keeps the name that it has in `previous`. `assets` are paths that no new page may have.
 pub fn lay_out(take outline: Outline, page_size: Size, assets: [Text], previous: Record) -> Layout {
+  claim result.pages.map(page => page.run) == splitting.split(result.outline.shapes, page_size)
+
   runs = splitting.split(outline.shapes, page_size)
   parts = parts_of(outline, runs)
 
@@ -50,6 +56,16 @@ pub fn lay_out(take outline: Outline, page_size: Size, assets: [Text], previous:
 }
 
 pub fn Layout.location(self, id: Str) -> Location? {
+  // An id is located on a page that holds a piece with that id.
+  claim (result is not none) == @outline.positions.has(id)
+  claim if result is some(location) {
+    any page in @pages {
+      page.name == location.path and any position, piece in @outline.pieces {
+        page.run.start <= position < page.run.end and piece.has_id(id)
+      }
+    }
+  }
+
   position = try @outline.positions.get(id)
   Location { path: @pages[@page_numbers[position]].name, anchor: naming.anchor_for(id) }
 }
@@ -105,7 +121,20 @@ fn wishes_for(outline: Outline, parts: [Part], previous: Record) -> List<Wish> {
 }
 
 fn page_numbers_of(runs: [Run]) -> List<Size> {
+  spec piece_count = runs.last()?.end else 0
+
+  proved require splitting.covers_in_order(runs, piece_count)
+  claim result.size == piece_count
+  claim every position, number in result {
+    number < runs.size and runs[number].start <= position < runs[number].end
+  }
+
   var numbers = List<Size>()
-  for number, run in runs { numbers.grow_to(run.end, number) }
+  for number, run in runs {
+    invariant numbers.size == if number == 0 { 0 } else { runs[number - 1].end }
+
+    numbers.grow_to(run.end, number)
+  }
+
   numbers
 }

@@ -25,33 +25,42 @@ pub data Section {
 pub data Piece { section: read Section, parent: Size?, is_heading: Bool, block: Block }
 
 pub fn Piece.ids(self) -> List<Text> {
+  claim every id in result { @has_id(id) }
+
   if @is_heading { [@section.id] + @block.ids } else { @block.ids }
 }
 
-pub type Outline {
-  pub readonly pieces: List<Piece> = [],
-  pub readonly shapes: List<Shape> = [],            // one for each piece
-  pub readonly positions: Map<Text, Size> = Map(),  // the piece that has each id
-  pub readonly renamed: Map<Text, Text> = Map(),    // the id that each former id has become
+pub spec fn Piece.has_id(self, id: Str) -> Bool {
+  (@is_heading and @section.id == id) or any own in @block.ids { own == id }
 }
+
+pub type Outline {
+  pub readonly pieces: List<Piece>,
+  pub readonly shapes: List<Shape>,         // one for each piece
+  pub readonly positions: Map<Text, Size>,  // the piece that has each id
+  pub readonly renamed: Map<Text, Text>,    // the id that each former id has become
+}
+  claim @shapes.size == @pieces.size
+  claim every id, position in @positions {
+    position < @pieces.size and @pieces[position].has_id(id)
+  }
+
+  // No link is broken.
+  claim every piece in @pieces {
+    every target in piece.block.targets { @positions.has(target) }
+  }
 
 // `assets` are the files that links may name.
 pub fn outline_of(root: Section, assets: Set<Text>) -> Outline fails Refused {
   from root
 
-  claim if succeeds {
-    every piece in result.pieces {
-      every target in piece.block.targets { result.positions.has(target) }
-    }
-  }
-
   var problems = List<Problem>()
-  var outline = flatten(root, edit problems)
-  outline.positions = positions_of(outline.pieces, edit problems)
-  outline.renamed = renames_of(outline.pieces, outline.positions, edit problems)
-  for piece in outline.pieces {
+  (pieces, shapes) = flatten(root, edit problems)
+  positions = positions_of(pieces, edit problems)
+  renamed = renames_of(pieces, positions, edit problems)
+  for piece in pieces {
     for target in piece.block.targets {
-      if not outline.positions.has(target) { problems.push(:broken_link(piece.section.id, target)) }
+      if not positions.has(target) { problems.push(:broken_link(piece.section.id, target)) }
     }
 
     for path in piece.block.files {
@@ -60,32 +69,33 @@ pub fn outline_of(root: Section, assets: Set<Text>) -> Outline fails Refused {
   }
 
   if not problems.is_empty() { fail Refused { problems } }
-  outline
+  Outline { pieces, shapes, positions, renamed }
 }
 
 data Pending { section: read Section, parent: Size?, depth: Size }
 
 // This keeps its own stack, so that a tree can be of any depth.
-fn flatten(root: Section, edit problems: List<Problem>) -> Outline {
+fn flatten(root: Section, edit problems: List<Problem>) -> (List<Piece>, List<Shape>) {
   from root
+  claim result.0.size == result.1.size
 
-  var outline = Outline {}
+  var pieces = List<Piece>(), shapes = List<Shape>()
   var stack: List<Pending> = [Pending { section: root, parent: none, depth: 0 }]
   while stack.pop() is some(Pending { section, parent, depth }) {
     if section.id.is_empty() { problems.push(:empty_id(section.title)) }
 
-    heading = outline.pieces.size
+    heading = pieces.size
     opening = section.body.first()?.text() else ""
     block = blocks.read_block(opening, section.id, edit problems)
-    outline.pieces.push(Piece { section, parent, is_heading: true, block })
+    pieces.push(Piece { section, parent, is_heading: true, block })
     size = section.title.size + opening.size
-    outline.shapes.push(Shape { depth, size, is_indivisible: section.is_indivisible })
+    shapes.push(Shape { depth, size, is_indivisible: section.is_indivisible })
 
     for at in 1..section.body.size {
       source = section.body[at].text()
       later = blocks.read_block(source, section.id, edit problems)
-      outline.pieces.push(Piece { section, parent: heading, is_heading: false, block: later })
-      outline.shapes.push(Shape { depth: depth + 1, size: source.size })
+      pieces.push(Piece { section, parent: heading, is_heading: false, block: later })
+      shapes.push(Shape { depth: depth + 1, size: source.size })
     }
 
     for child in reverse section.children {
@@ -93,10 +103,12 @@ fn flatten(root: Section, edit problems: List<Problem>) -> Outline {
     }
   }
 
-  outline
+  (pieces, shapes)
 }
 
 fn positions_of(pieces: [Piece], edit problems: List<Problem>) -> Map<Text, Size> {
+  claim every id, position in result { position < pieces.size and pieces[position].has_id(id) }
+
   var positions = Map<Text, Size>()
   for at, piece in pieces {
     for id in piece.ids() {

@@ -10,13 +10,7 @@ pub data Run { start: Size, end: Size }
 
 // Cuts the pieces into pages of at most `limit` in size, where that's possible.
 pub fn split(shapes: [Shape], limit: Size) -> List<Run> {
-  // The pages follow one another from the first piece to the last, and none is empty.
-  claim result.is_empty() == shapes.is_empty()
-  claim if result.first() is some(first) { first.start == 0 }
-  claim if result.last() is some(last) { last.end == shapes.size }
-  claim every i in 1..result.size { result[i].start == result[i - 1].end }
-  claim every page in result { page.start < page.end <= shapes.size }
-
+  claim covers_in_order(result, shapes.size)
   claim every page in result { keeps_indivisible_whole(shapes, page) }
   claim every page in result { respects_limit(shapes, page, limit) }
   claim every page in result { cuts_only_what_is_too_large(shapes, page, limit) }
@@ -80,6 +74,14 @@ pub fn subtree_end(shapes: [Shape], top: Size) -> Size {
 }
 
 fn total_size(shapes: [Shape]) -> Int { shapes.sum(shape => shape.size) }
+
+// The pages follow one another from the first piece to the last, and none is empty.
+pub spec fn covers_in_order(pages: [Run], piece_count: Int) -> Bool {
+  (pages.last()?.end else 0) == piece_count and every i, page in pages {
+    page.start == (if i == 0 { 0 } else { pages[i - 1].end })
+      and page.start < page.end <= piece_count
+  }
+}
 
 // Whether the subtree at `top` goes on past the end of the page.
 pub spec fn is_cut(shapes: [Shape], top: Int, page: Run) -> Bool {
