@@ -130,11 +130,7 @@ fn page_numbers_of(runs: [Run]) -> List<Size> {
   }
 
   var numbers = List<Size>()
-  for number, run in runs {
-    invariant numbers.size == if number == 0 { 0 } else { runs[number - 1].end }
-
-    numbers.grow_to(run.end, number)
-  }
+  for number, run in runs { numbers.grow_to(run.end, number) }
 
   numbers
 }

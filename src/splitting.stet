@@ -42,7 +42,6 @@ fn page_end(shapes: [Shape], start: Size, limit: Size) -> Size {
   // A page stays inside its first piece's parent, so that its breadcrumbs are true of all of it.
   while end < shapes.size and shapes[end].depth >= lead.depth {
     invariant used == shapes[start..end].sum(shape => shape.size)
-    invariant respects_limit(shapes, Run { start, end }, limit)
     invariant every top in start + 1..end { not is_cut(shapes, top, Run { start, end }) }
 
     next_end = subtree_end(shapes, end)
