@@ -1,0 +1,84 @@
+// Builds large page sets, and follows every link in them.
+
+import html
+import markup
+import pagesets { Options, PageSet, Record, Section }
+
+const module_count = 100
+
+fn id_of(number: Int) -> Text { "module {number % module_count}::Entry<{number}>" }
+
+fn reference(entry_count: Int) -> Section {
+  var modules = List.filled_by(module_count, n => Section { id: "module {n}", title: "Module {n}" })
+  for number in 0..entry_count {
+    links: List<Html> = [1, 7, 1_009].map(step => {
+      target = id_of((number + step) % entry_count)
+      link: Html = "<a href='#{target}'>{target}</a> "
+      link
+    })
+
+    body: List<Html> = ["<p>{"Some words. ".repeat(number % 80)}</p>", "<p>See {links}</p>"]
+    entry = Section { id: id_of(number), title: "Entry {number}", body }
+    modules[number % module_count].children.push(entry)
+  }
+
+  Section { id: "reference", title: "Reference", children: modules }
+}
+
+// None of these ids has an ASCII letter or digit, so all their pages want the same name.
+fn dictionary(entry_count: Int) -> Section {
+  children = List.filled_by(entry_count, number => {
+    word = "{Char.of(u32(0x4e00 + number)) else panic("these are all characters")}"
+    Section { id: word, title: word }
+  })
+
+  Section { id: "dictionary", title: "Dictionary", children }
+}
+
+fn chain(depth: Int) -> Section {
+  var section = Section { id: "bottom", title: "Bottom" }
+  for level in 0..depth {
+    section = Section { id: "{level}", title: "Level", children: [section] }
+  }
+
+  section
+}
+
+// Panics unless the files have every address that they link to, and every one in `old_addresses`.
+fn check_links(set: PageSet, old_addresses: [Text]) {
+  var present = Set<Text>(), wanted = Set.of(old_addresses)
+  for file in set.files {
+    present.add(file.path)
+    for token in html.tokenizer(file.contents) {
+      :start(tag) = token else continue
+      if tag.get("id") is some(id) { present.add("{file.path}#{id}") }
+      if tag.get("href") is some(href) { wanted.add(href) }
+    }
+  }
+
+  for href in wanted {
+    if not present.has(href) { panic("nothing is at {href}") }
+  }
+}
+
+// Builds the tree with each page size in turn, handing each run's record to the next.
+fn publish(root: Section, page_sizes: [Size]) {
+  var saved = Record().encode(), addresses = List<Text>()
+  for page_size in page_sizes {
+    started = Clock.monotonic()
+    set = pagesets.build(root, Record.decode(saved), Options { page_size })
+    saved = set.record.encode()
+    elapsed = Clock.monotonic() - started
+    megabytes = set.files.sum(file => file.contents.size) / 1_000_000
+    Console.print("{root.title}: {set.files.size} files, {megabytes} MB, in {elapsed.ms()} ms")
+
+    check_links(set, addresses)
+    for _, location in set.locations { addresses.push(location.href()) }
+  }
+}
+
+fn main() {
+  publish(reference(100_000), [32_000, 0, 100_000])
+  publish(dictionary(20_000), [0, 1_000])
+  publish(chain(2_000), [500])
+}
