@@ -45,6 +45,11 @@ test "an element's id becomes an anchor" {
     == `<dt id=plain>a</dt><a id="a~20b" href="page.html#plain">b</a><i id="~3c">c</i><b id="">d</b>`
 }
 
+test "a rewritten tag in an SVG still closes itself" {
+  expect rewritten(`<svg><path id="a b"/><g></g></svg>`).replace(" /", "/")
+    == `<svg><path id="a~20b"/><g></g></svg>`
+}
+
 test "an id that a browser leaves out of the page isn't a target" {
   name = each("template", "noscript", "script", "textarea")
   expect good_block("<{name}><b id='hidden'></b></{name}><b id='shown'></b>").ids == ["shown"]

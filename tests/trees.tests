@@ -6,8 +6,8 @@ import random { Rng }
 
 pub const ids: List<Text> = [
   "index", "Index", "list", "List", "LIST", "list-2", "list 2", "list part 2", "list_part_3", "a b",
-  "a%20b", "a~20b", "a\tb", "Vec<T>", "Vec<&T>", "\"quoted\"", "it's", "#", "?", "../up", "con",
-  "NUL", "page", "日本", "中国", "é", "É", "top", "pagesets.css", "a:~:b", "&amp;", " ",
+  "a%20b", "a~20b", "a\tb", "Vec<T>", "Vec<&T>", "\"quoted\"", "it's", "#", "?", "../up", "..",
+  "con", "NUL", "page", "日本", "中国", "é", "É", "top", "pagesets.css", "a:~:b", "&amp;", " ",
 ]
 
 // One line of a table of contents. Its parent is the last line before it that's less deep.
@@ -64,8 +64,7 @@ fn subtree(entries: [Entry], targets: [Text], edit rng: Rng) -> Section {
   for number, size in top.block_sizes {
     id = block_id(top.id, number)
     target = targets[rng.below(targets.size)]
-    address = "#{target.percent_encode()}"
-    link: Html = "<a href='{address}'>{label_of(target)}</a>"
+    link: Html = "<a href='#{target}'>{label_of(target)}</a>"
     section.body.push("<div id='{id}'>{label_of(id)}{link}{".".repeat(size)}</div>")
   }
 
