@@ -5,6 +5,9 @@
   the page, without the navigation and forwarding that the package adds.
 - **For how long is a moved entry forwarded?** The spec speaks only of "the next run". Here it's for
   as long as each run is given the record of the one before, since bookmarks outlive a release.
+  So the record and the notices only grow, and a removed entry's id stays visible in its notice.
+- **What makes two runs' entries the same entry?** Here it's their id, or `former_ids`. If an id is
+  used again after a removal or a rename, its old addresses lead to whatever has it now.
 
 ## Rules that must always hold
 1. Every internal link reaches a page that exists, and an anchor that is on it.
@@ -14,3 +17,23 @@
 4. A section that I mark as indivisible never spans pages.
 5. A page is no larger than I prefer, unless it holds one thing that can't be split.
 6. An address that was ever published still leads to the same entry, or says that it was removed.
+
+## Other rules
+- The root's page is always index.html. Any other page is named from the ASCII letters and digits
+  of its section's id, up to 80 of them with their hyphens, or is called "page" if there are none.
+- A name gets -2, -3 and so on if it's taken, was ever another page's, or is a Windows device's.
+- An anchor is its id, with `~` and two hex digits for each ASCII character that an address or an
+  attribute would have to escape. An element's `id` is rewritten that way, but attributes that refer
+  to it, such as `for`, aren't.
+- Only the `href` of `<a>` and `<area>` is resolved and checked. `href="#"` and `href=""` are refused.
+- An id inside `<template>` or `<noscript>` can't be linked to.
+- A block is refused if it has a `<base>`, ends inside a tag or a comment, or doesn't close what it
+  opens. End tags that HTML makes optional can be left out.
+- A former id is refused if it's also a current id, or is given twice.
+- An asset is refused if it's called index.html, pagesets.css or pagesets.js, or has the path of a
+  page in the record, whatever its case. That is reported before the tree is looked at.
+- A heading stays with its section's first block, and a page never goes on past the end of its first
+  item's parent.
+- A page that only forwards isn't in the reading order. With no anchor, or an unknown one, it leads
+  to the section that it belonged to.
+- The same tree, options and record always give the same files.

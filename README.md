@@ -1,3 +1,100 @@
 # pagesets
 
-A Stet package that turns one tree of titled sections into a set of linked HTML pages.
+A Stet package that turns one tree of titled sections into a set of linked HTML pages. It's meant
+for reference generators, whose thousands of entries link to one another.
+
+Write the content as if it were one long page, with links such as `<a href="#List.push">`. The
+package decides where pages split, names them, points each link at the right page, and adds
+breadcrumbs, contents, and previous and next links. It returns the files and a location record. Give
+that record to the next run, and the addresses of entries that have moved still work.
+
+## Using it
+
+Add it with `stet add PATH_TO_THIS_FOLDER docs/pagesets`. It needs no grants, since it reads and
+writes nothing itself.
+
+```stet
+import io
+import markup
+import docs/pagesets { Options, Record, Section }
+
+fn main() {
+  push = Section { id: "List.push", title: "push", body: ["<p>Adds an item.</p>"] }
+  pop = Section {
+    id: "List.pop",
+    title: "pop",
+    body: ["<p>Undoes a <a href='#{push.id}'>push</a>.</p>"],
+  }
+
+  manual = Section { id: "List", title: "List<T>", children: [push, pop] }
+
+  saved: Path = "locations.json"
+  previous = if io.exists(saved) { Record.decode(io.read(saved)) } else { Record() }
+  set = pagesets.build(manual, previous, Options { page_size: 50 })
+
+  io.save(saved, set.record.encode())
+  io.make_folders("site")
+  for file in set.files { io.save("site/{file.path}", file.contents) }
+}
+```
+
+Keep the record with your sources. demo/main.stet is a longer example. Build it with
+`stet build demo/main.stet -o tmp/demo`, run `tmp/demo tmp/site` and then `tmp/demo tmp/site 600`,
+and open tmp/site/list-part-2.html to be forwarded.
+
+| A `Section` has | |
+|-|-|
+| `id` | The name that links use. It can be any text that isn't empty. |
+| `title` | Plain text. |
+| `body` | Blocks of `Html`. A page can end between two blocks, but not inside one. |
+| `children` | The sections below it. |
+| `is_indivisible` | Keeps it on one page with all that's below it, however large that is. |
+| `former_ids` | Ids that it had before, whose addresses should now lead to it. |
+
+| `Options` has | |
+|-|-|
+| `page_size` | The preferred size of a page, in bytes of titles and blocks. The default is 32,000. |
+| `assets` | Files of your own in the pages' folder. Links can name them, and pages avoid their names. |
+| `style` | CSS to add to the package's own. |
+| `words` | The pages' language, and translations of "Previous", "Next" and so on. |
+
+`build` returns `files`, which all go in one folder, the `record`, and `locations`, which has the
+path and anchor of each id, for a search index. Or it fails with `Refused`, which lists the
+problems, such as every broken link and repeated id.
+
+**Links.** `#id` names a section, or an element in a block, such as `<dt id="List.push.item">`. All
+ids have to be different. A link with a scheme, or one that starts with `/` or `../`, leaves the set
+and isn't checked. Any other link has to name one of the `assets`.
+
+**Pages.** A section that fits on a page is never split, and small siblings share pages. A larger
+section starts a page of its own (list.html) that lists its children, and continues on as many as it
+needs (list-part-2.html).
+
+**Forwarding.** Each address that was ever published stays in the files, as a notice that links to
+where the entry is now, or says that it was removed. A small script, pagesets.js, follows that link,
+so any static host will do. Without scripts, the visitor clicks it.
+
+A run with 100,000 entries and 90 MB of pages takes a little over a second. All the files are held
+in memory.
+
+## What's proved
+
+- No two of the files have the same path, even when case is ignored. That a page's name has only
+  lower-case letters, digits and hyphens is checked as each name is made or read from a record.
+- The tree is flattened into a list of headings and blocks, which is only tested. From there:
+  - The pages cover that list in order, with nothing left out or repeated, and no page is empty.
+  - An indivisible section never spans pages, and nor does one that fits on a page.
+  - A page is over the preferred size only if it's one block, with its heading if it's the first, or
+    one heading, or one indivisible section.
+- In a tree that's accepted, each `#id` link that was found has a location, on a page that holds a
+  heading or block with that id. Finding the links and ids in a block is only tested.
+
+## What's only tested
+
+Writing the HTML is only tested. So the tests build random trees with awkward ids, read the files
+back with an HTML tokenizer, and check that every link reaches what it names, that the next links
+visit each page exactly once, and that the breadcrumbs are right. They also move, rename and remove
+entries over several runs, and follow every earlier address. test/large.stet checks the links of
+100,000 entries.
+
+No test runs pagesets.js or the style sheet, and neither has been tried in a real browser.
