@@ -32,6 +32,7 @@ pub type Layout {
 
 // A page keeps the name that it has in `previous`. `assets` are paths that no new page may have.
 pub fn lay_out(take outline: Outline, page_size: Size, assets: [Text], previous: Record) -> Layout {
+  claim identical(result.outline, old outline)
   claim result.pages.map(page => page.run) == splitting.split(result.outline.shapes, page_size)
 
   runs = splitting.split(outline.shapes, page_size)
