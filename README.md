@@ -11,11 +11,11 @@ that record to the next run, and the addresses of entries that have moved still 
 ## Using it
 
 Add it with `stet add PATH_TO_THIS_FOLDER docs/pagesets`. It needs no grants, since it reads and
-writes nothing itself.
+writes nothing itself. This program does, so its limits in package.stet need the line
+`may edit locations.json, site`.
 
 ```stet
 import io
-import markup
 import docs/pagesets { Options, Record, Section }
 
 fn main() {
