@@ -32,7 +32,12 @@
   opens. End tags that HTML makes optional can be left out.
 - A former id is refused if it's also a current id, or is given twice.
 - An asset is refused if it's called index.html, pagesets.css or pagesets.js, or has the path of a
-  page in the record, whatever its case. That is reported before the tree is looked at.
+  page in the record, or isn't inside the pages' folder. That is reported before the tree is looked
+  at.
+- An asset's path is compared with the package's files as any file system would see it: `.` and `..`
+  are followed, `\` is `/`, and case and a name's final dots and spaces are ignored. An asset in a
+  folder takes that folder's name. Assets aren't compared with one another.
+- A link to an asset can have `.` and `..`, but has to match its case, and can't have `//`.
 - A heading stays with its section's first block, and a page never goes on past the end of its first
   item's parent.
 - A page that only forwards isn't in the reading order. With no anchor, or an unknown one, it leads

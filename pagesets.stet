@@ -11,6 +11,7 @@ import ./src/layout
 import ./src/naming
 import ./src/options
 import ./src/outline
+import ./src/paths
 import ./src/problems
 import ./src/rendering
 
@@ -36,13 +37,10 @@ pub fn build(root: Section, previous: Record, options: Options = Options {}) -> 
     fails Refused {
   claim if succeeds { have_distinct_paths(result.files) }
 
-  clashes = options.assets.filter(path => is_own_file(path.lower_ascii(), previous))
-  if not clashes.is_empty() {
-    fail Refused { problems: clashes.map(path => :asset_clash(path)) }
-  }
-
-  content = outline.outline_of(root, Set.of(options.assets))
-  laid_out = layout.lay_out(content, options.page_size, options.assets, previous)
+  reserved = names_taken_by(options.assets, previous)
+  assets = Set.of(options.assets.filter_map(asset => paths.normalized(asset)))
+  content = outline.outline_of(root, assets)
+  laid_out = layout.lay_out(content, options.page_size, reserved, previous)
 
   record = history.record_after(previous, laid_out.published(), laid_out.outline.renamed)
   PageSet { files: files_of(laid_out, record, options), locations: laid_out.locations(), record }
@@ -86,6 +84,21 @@ pub spec fn have_distinct_paths(files: [File]) -> Bool {
   every i in 0..files.size {
     every j in 0..i { files[i].path.lower_ascii() != files[j].path.lower_ascii() }
   }
+}
+
+// Returns the names that the assets leave no room for a page to have.
+fn names_taken_by(assets: [Text], previous: Record) -> Set<Text> fails Refused {
+  var names = Set<Text>(), refusals = List<Problem>()
+  for asset in assets {
+    match paths.name_taken_by(asset) {
+      none => refusals.push(:asset_outside(asset))
+      some(name) if is_own_file(name, previous) => refusals.push(:asset_clash(asset))
+      some(name) => names.add(name)
+    }
+  }
+
+  if not refusals.is_empty() { fail Refused { problems: refusals } }
+  names
 }
 
 // Whether the package has to write a file at `path`, whatever the tree is.

@@ -90,6 +90,72 @@ test "an asset can't replace one of the set's own files" {
   }) fails Refused { problems: [:asset_clash("Index.html"), :asset_clash("pagesets.css")] }
 }
 
+// Each of these takes up `name` in the pages' folder, on some file system.
+fn spellings_of(name: Str) -> List<Text> {
+  [
+    name,
+    name.upper_ascii(),
+    name.replace("s", "\u{17f}"),
+    "./{name}",
+    ".\\{name}",
+    ".//{name}",
+    "img/../{name}",
+    "{name}.",
+    "{name}/logo.png",
+  ]
+}
+
+test "an asset can't replace one of the set's own files, however it's spelled" {
+  previous = build(flat(["search"]), Record(), one_each).record
+  for asset in spellings_of(each("index.html", "pagesets.css", "pagesets.js", "search.html")) {
+    expect build(flat([]), previous, Options { assets: [asset] }) fails Refused {
+      problems: [:asset_clash(asset)],
+    }
+  }
+}
+
+test "a page avoids an asset's name, however it's spelled" {
+  for asset in spellings_of("search.html") {
+    set = build(flat(["search"]), Record(), Options { page_size: 0, assets: [asset] })
+    expect set.locations["search"].path == "search-2.html"
+  }
+}
+
+test "an asset in a folder leaves its name free for a page" {
+  set = build(flat(["a"]), Record(), Options {
+    page_size: 0,
+    assets: ["v1/a.html", "v1/index.html"],
+  })
+
+  expect set.locations["a"].path == "a.html"
+}
+
+test "an asset has to be inside the pages' folder" {
+  asset: Text = each("", ".", "/index.html", "../site/index.html")
+  expect build(flat([]), Record(), Options { assets: [asset] }) fails Refused {
+    problems: [:asset_outside(asset)],
+  }
+}
+
+fn linking_to(href: Str) -> Section {
+  Section { id: "a", title: "A", body: ["<a href='{href}'>a file</a>"] }
+}
+
+test "a link names an asset if a browser would reach it, however each is spelled" {
+  options = Options { assets: [each("img/a.png", "./img/a.png", "img\\a.png")] }
+  for href in ["img/a.png", "./img/./a.png", "x/../img/a.png?v=2"] {
+    expect build(linking_to(href), Record(), options) succeeds
+  }
+
+  for href in [
+    "img/A.png", "img/a.png/", "img//a.png", "x//../img/a.png", "./../img/a.png", "img",
+  ] {
+    expect build(linking_to(href), Record(), options) fails Refused {
+      problems: [:unknown_file("a", href)],
+    }
+  }
+}
+
 test "a refusal reads as a message" {
   root = Section { id: "a", title: "A", body: ["<a href='#b'>b</a>", "<a href='b'>b</a>"] }
   message = {

@@ -107,7 +107,7 @@ fn destination_of(href: Str) -> Destination {
     return :outside
   }
 
-  :file(decoded(address.cut('#').0.cut('?').0.trim_prefix("./")))
+  :file(decoded(address.cut('#').0.cut('?').0))
 }
 
 // As in a browser, a % that doesn't begin an escape stands for itself.

@@ -35,7 +35,7 @@ test "a link that leaves the folder is neither a target nor a file" {
 
 test "any other link names a file" {
   block = good_block(`<a href="./a%20b.pdf#page=2"></a><a href="x/y:z?q"></a><a href="push"></a>`)
-  expect block.files == ["a b.pdf", "x/y:z", "push"]
+  expect block.files == ["./a b.pdf", "x/y:z", "push"]
 }
 
 test "an element's id becomes an anchor" {

@@ -30,15 +30,20 @@ pub type Layout {
     number < @pages.size and @pages[number].run.start <= position < @pages[number].run.end
   }
 
-// A page keeps the name that it has in `previous`. `assets` are paths that no new page may have.
-pub fn lay_out(take outline: Outline, page_size: Size, assets: [Text], previous: Record) -> Layout {
+// A page keeps the name that it has in `previous`. No new page gets a name that's `reserved`.
+pub fn lay_out(
+  take outline: Outline,
+  page_size: Size,
+  reserved: Set<Text>,
+  previous: Record,
+) -> Layout {
   claim identical(result.outline, old outline)
   claim result.pages.map(page => page.run) == splitting.split(result.outline.shapes, page_size)
 
   runs = splitting.split(outline.shapes, page_size)
   parts = parts_of(outline, runs)
 
-  var taken = Set.of(assets.map(path => path.lower_ascii()))
+  var taken = copy reserved
   taken.add(first_page)
   for name, _ in previous.pages { taken.add(name) }
   names = naming.assign_names(wishes_for(outline, parts, previous), taken)

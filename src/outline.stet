@@ -2,6 +2,7 @@
 
 import markup
 import ./blocks { Block }
+import ./paths
 import ./problems { Problem, Refused }
 import ./splitting { Shape }
 
@@ -50,7 +51,7 @@ pub type Outline {
     every target in piece.block.targets { @positions.has(target) }
   }
 
-// `assets` are the files that links may name.
+// `assets` are the normalized paths of the files that links may name.
 pub fn outline_of(root: Section, assets: Set<Text>) -> Outline fails Refused {
   from root
 
@@ -64,12 +65,19 @@ pub fn outline_of(root: Section, assets: Set<Text>) -> Outline fails Refused {
     }
 
     for path in piece.block.files {
-      if not assets.has(path) { problems.push(:unknown_file(piece.section.id, path)) }
+      if not is_asset(path, assets) { problems.push(:unknown_file(piece.section.id, path)) }
     }
   }
 
   if not problems.is_empty() { fail Refused { problems } }
   Outline { pieces, shapes, positions, renamed }
+}
+
+// A file system reads `a//b` as `a/b`, but a browser and some hosts don't.
+fn is_asset(path: Str, assets: Set<Text>) -> Bool {
+  not path.replace("\\", "/").contains("//")
+    and paths.normalized(path) is some(normal)
+    and assets.has(normal)
 }
 
 data Pending { section: read Section, parent: Size?, depth: Size }

@@ -10,6 +10,7 @@ pub type Problem =
   | unfinished_markup(section: Text)
   | base_tag(section: Text)
   | asset_clash(path: Text)
+  | asset_outside(path: Text)
 
 pub Problem is Shown {
   fn text(self) -> Text {
@@ -22,6 +23,7 @@ pub Problem is Shown {
       :unfinished_markup(section) => "`{section}` has a block that ends inside a tag or comment"
       :base_tag(section) => "`{section}` has a <base>, which would break its page's links"
       :asset_clash(path) => "the asset `{path}` has the name of one of the page set's own files"
+      :asset_outside(path) => "the asset `{path}` isn't a path inside the pages' folder"
     }
   }
 }
