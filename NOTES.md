@@ -29,7 +29,11 @@
   refused.
 - An id inside `<template>` or `<noscript>` can't be linked to.
 - A block is refused if it has a `<base>`, ends inside a tag or a comment, or doesn't close what it
-  opens. End tags that HTML makes optional can be left out.
+  opens. End tags that HTML makes optional can be left out, but not where a browser would then ignore
+  the next one, as in `<video><p>Sorry</video>`.
+- A block is refused if it has a tag that a browser may drop: a part of a table that isn't directly
+  in one, a table between another's cells, a form in a form, a button in a button, markup in a
+  `<select>`, or `<html>`, `<head>`, `<body>` or frames.
 - A former id is refused if it's also a current id, or is given twice.
 - An asset is refused if it's called index.html, pagesets.css or pagesets.js, or has the path of a
   page in the record, or isn't inside the pages' folder. That is reported before the tree is looked

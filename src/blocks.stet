@@ -3,6 +3,7 @@
 import html { Tag }
 import html/editing
 import ./naming
+import ./nesting { Nesting }
 import ./problems { Problem }
 
 pub type Block {
@@ -23,24 +24,28 @@ pub fn read_block(source: Str, section: Str, edit problems: List<Problem>) -> Bl
   }
 
   // Text that a browser skips, such as a byte order mark, may be in no span, but is still kept.
-  var block = Block {}, nesting = Nesting {}, done = 0
+  var block = Block {}, nesting = Nesting(), done = 0
   for span in spans {
     written = source[done..span.hi]
     done = span.hi
+    if span.token is :end(name) { nesting.leave(name) } else { nesting.pass_over(written) }
     if span.token is :start(tag) {
       if tag.name == "base" { problems.push(:base_tag(section)) }
       block.add_start_tag(tag, written, nesting.is_inert())
       nesting.enter(tag)
     } else {
-      if span.token is :end(name) { nesting.leave(name) }
       block.add_markup(written)
     }
   }
 
   block.add_markup(source[done..])
 
-  // An element that's left open would swallow whatever follows it on the page, such as anchors.
-  if nesting.unbalanced() is some(name) { problems.push(:unbalanced_tag(section, name)) }
+  match nesting.fault() {
+    some(:unbalanced(name)) => problems.push(:unbalanced_tag(section, name))
+    some(:misplaced(name)) => problems.push(:misplaced_tag(section, name))
+    none => {}
+  }
+
   block
 }
 
@@ -119,33 +124,4 @@ fn has_scheme(address: Str) -> Bool {
     and scheme.get(0) is some(first)
     and first.is_letter()
     and scheme.bytes.all(byte => byte.is_letter() or byte.is_digit() or byte is '+' | '-' | '.')
-}
-
-// The elements that are open at some point in a block, and the first end tag that didn't match.
-type Nesting { open: List<Text> = [], stray: Text? = none }
-
-fn Nesting.enter(edit self, tag: Tag) {
-  closes_itself = tag.is_self_closing and (tag.foreign or tag.name is "svg" | "math")
-  if needs_end_tag(tag.name) and not closes_itself { @open.push(tag.name) }
-}
-
-fn Nesting.leave(edit self, name: Str) {
-  if needs_end_tag(name) and @stray is none {
-    innermost = @open.pop()
-    if innermost != name { @stray = innermost else name }
-  }
-}
-
-fn Nesting.unbalanced(self) -> Str? {
-  if @stray is some(name) { name } else { try @open.last() }
-}
-
-// Whether a browser may leave what's here out of the page, so that a link couldn't reach it.
-fn Nesting.is_inert(self) -> Bool { @open.any(name => name is "template" | "noscript") }
-
-fn needs_end_tag(name: Str) -> Bool {
-  may_omit_it = name is "p" | "li" | "dt" | "dd" | "rt" | "rp" | "optgroup" | "option" | "caption"
-    | "colgroup" | "thead" | "tbody" | "tfoot" | "tr" | "td" | "th"
-
-  not may_omit_it and not html.is_void(name)
 }

@@ -67,6 +67,62 @@ test "a block that would affect the rest of its page is refused" {
   expect problems_in("<base href='/x/'>") == [:base_tag("s")]
 }
 
+test "a tag that a browser may drop is refused" {
+  for (source, name) in [
+    ("<td id=x>a</td>", "td"),
+    ("<div><tr id=x></tr></div>", "tr"),
+    ("<table></table><caption id=x>", "caption"),
+    ("<col id=x>", "col"),
+    ("<svg><foreignObject><th id=x></th></foreignObject></svg>", "th"),
+    ("<table><table></table><tr id=x></table>", "table"),
+    ("<table><tr><td></tbody><table></table><td id=x></table>", "table"),
+    ("<form><div><form id=x></form></div></form>", "form"),
+    ("<select><option><b id=x>a</b></select>", "b"),
+    ("<html id=x></html>", "html"),
+    ("<head id=x></head>", "head"),
+    ("<body id=x></body>", "body"),
+    ("<frame id=x>", "frame"),
+    ("<frameset></frameset>", "frameset"),
+    ("<template shadowrootmode=open></template>", "template"),
+    ("<div><template shadowrootmode=open id=x></template></div>", "template"),
+    ("<noscript><noscript></noscript></noscript>", "noscript"),
+  ] {
+    expect problems_in(source) == [:misplaced_tag("s", name)]
+  }
+}
+
+test "an element that a browser wouldn't end at its end tag is refused" {
+  for (source, name) in [
+    ("<video><p>Sorry</video>", "p"),
+    ("<canvas><li>a</canvas>", "li"),
+    ("<svg><foreignObject><option></foreignObject></svg>", "option"),
+    ("<video><h1><h2></h2><p></h1></video>", "h2"),
+    ("<svg><td></svg>", "td"),
+    ("<svg><g><div></div></g></svg>", "g"),
+    ("<li><svg></li></svg>", "svg"),
+    ("<table><td><select></td></select></table>", "select"),
+    ("<noscript><i title='</NOSCRIPT><!--'></i></noscript>", "noscript"),
+  ] {
+    expect problems_in(source) == [:unbalanced_tag("s", name)]
+  }
+}
+
+test "the same tags are accepted where a browser keeps them" {
+  source = each(
+    "<table><caption>a<colgroup><col><thead><tr><th>b<tbody><tr><td id=x><p>c<td>d</table>",
+    "<table><tr><td><div><table><td id=x></table></div></td></tr></tbody></table>",
+    "<template><tr><td></template><form></form><form id=x></form>",
+    "<select><optgroup><option id=x>a<option>b</select>",
+    "<video><p id=x>a<p>b</p></video>",
+    "<span><p>a<div id=x></div></span>",
+    "<p><ul><li id=x><p>a<li>b</ul></p>",
+    "<svg><foreignObject><p id=x>a</p></foreignObject></svg>",
+    "<div id=x><template shadowrootmode=open></template></div>",
+  )
+
+  expect good_block(source).ids == ["x"]
+}
+
 test "a block that ends inside a tag, a comment or a script is refused" {
   source = each("<a", "<br><a href='x", "<br ", "<!-- x", "<script>x", "<plaintext>")
   expect problems_in(source) == [:unfinished_markup("s")]

@@ -7,6 +7,7 @@ pub type Problem =
   | broken_link(section: Text, target: Text)
   | unknown_file(section: Text, path: Text)
   | unbalanced_tag(section: Text, name: Text)
+  | misplaced_tag(section: Text, name: Text)
   | unfinished_markup(section: Text)
   | base_tag(section: Text)
   | asset_clash(path: Text)
@@ -20,6 +21,7 @@ pub Problem is Shown {
       :broken_link(section, target) => "`{section}` links to `#{target}`, but nothing has that id"
       :unknown_file(section, path) => "`{section}` links to `{path}`, which isn't a #id or an asset"
       :unbalanced_tag(section, name) => "`{section}` has a block with an unbalanced <{name}>"
+      :misplaced_tag(section, name) => "`{section}` has a <{name}> where a browser may drop it"
       :unfinished_markup(section) => "`{section}` has a block that ends inside a tag or comment"
       :base_tag(section) => "`{section}` has a <base>, which would break its page's links"
       :asset_clash(path) => "the asset `{path}` has the name of one of the page set's own files"

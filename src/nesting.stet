@@ -1,0 +1,156 @@
+// Follows which elements are open in a block.
+//
+// A browser's parser drops some tags, along with their ids, and ignores some end tags, so that an
+// element swallows the rest of its page. This isn't that parser. It accepts only markup that nests
+// plainly enough for the tags to say what the parser will build.
+
+import html { Tag }
+
+// - `unbalanced` is an element that isn't closed where it should be, or an end tag with no start.
+// - `misplaced` is a start tag that a browser may drop.
+pub type Fault = unbalanced(Text) | misplaced(Text)
+
+// `is_foreign` is true of SVG and MathML.
+data Element { name: Text, is_foreign: Bool }
+
+// Only the first fault is kept, since later ones may just follow from it.
+pub type Nesting { open: List<Element> = [], first_fault: Fault? = none }
+
+pub fn Nesting.new() -> Nesting { Nesting {} }
+
+pub fn Nesting.enter(edit self, tag: Tag) {
+  if not tag.foreign {
+    if @is_misplaced(tag) { @note(:misplaced(tag.name)) }
+    if is_heading(tag.name) and @open.any(element => is_heading(element.name)) {
+      @note(:unbalanced(tag.name))  // A browser ends one heading at the start of the next.
+    }
+
+    @close_before(tag.name)
+  }
+
+  is_foreign = tag.foreign or tag.name is "svg" | "math"
+  is_empty = if is_foreign { tag.is_self_closing } else { html.is_void(tag.name) }
+  if not is_empty { @open.push(Element { name: tag.name, is_foreign }) }
+}
+
+pub fn Nesting.leave(edit self, name: Str) {
+  at = @open.find_last_where(element => element.name == name or element.needs_end_tag()) else {
+    if needs_end_tag(name) { @note(:unbalanced(name)) }
+    return
+  }
+
+  element = @open[at]
+  if element.name == name {
+    if @open[at + 1..].first_where(inner => inner.keeps_open(element)) is some(inner) {
+      @note(:unbalanced(inner.name))
+    }
+
+    @open.truncate(at)
+  } else if element.name == "table" and is_table_part(name) {
+    @open.truncate(at + 1)  // Its start tag may have been implied, as a <tbody>'s is.
+  } else if needs_end_tag(name) or element.is_foreign or (is_table_part(name) and @is_in("table")) {
+    @note(:unbalanced(element.name))
+  }
+}
+
+// Notes what was written for a token that isn't an end tag. With scripts on, a `<noscript>` holds
+// only text, so it ends at the first `</noscript`, even in what looks like a comment or a value.
+pub fn Nesting.pass_over(edit self, written: Str) {
+  if @is_in("noscript") and written.lower_ascii().contains("</noscript") {
+    @note(:unbalanced("noscript"))
+  }
+}
+
+// Returns what's wrong with the block, if it ends here.
+pub fn Nesting.fault(self) -> Fault? {
+  if @first_fault is not none { return @first_fault }
+  :unbalanced((try @innermost()).name)
+}
+
+// Whether a browser may leave what's here out of the page, so that a link couldn't reach it.
+pub fn Nesting.is_inert(self) -> Bool { @is_in("template") or @is_in("noscript") }
+
+fn Nesting.is_misplaced(self, tag: Tag) -> Bool {
+  parent = @innermost()?.name else ""
+  if parent == "select" {
+    return tag.name is not "option" | "optgroup" | "hr" | "script" | "template"
+  }
+
+  match tag.name {
+    "html" | "head" | "body" | "frameset" | "frame" => true
+    "button" | "form" | "noscript" => @is_in(tag.name)
+    "table" => @is_between_cells()
+    "col" => parent != "table"
+
+    // This kind gives way to a shadow root, which replaces what its parent shows.
+    "template" =>
+      tag.get("shadowrootmode") is not none and (parent == "" or tag.get("id") is not none)
+    else => is_table_part(tag.name) and parent is not "table" | "template"
+  }
+}
+
+fn Nesting.is_between_cells(self) -> Bool {
+  nearest = @open.last_where(element => {
+    not element.is_foreign and element.name is "table" | "td" | "th" | "caption"
+  })
+
+  nearest?.name == "table"
+}
+
+// Closes the elements that an HTML start tag ends.
+fn Nesting.close_before(edit self, name: Str) {
+  while @open.last() is some(last) {
+    if last.is_foreign and not html.is_integration_tag(last.name) {
+      return @note(:unbalanced(last.name))
+    }
+
+    is_ended = match last.name {
+      "p" => ends_paragraph(name)
+      "li" => name == "li"
+      "dt" | "dd" => name is "dt" | "dd"
+      else => false
+    }
+
+    if last.needs_end_tag() or not (is_ended or is_table_part(name)) { return }
+    _ = @open.pop()
+  }
+}
+
+fn Nesting.innermost(self) -> read Element? { @open.last_where(element => element.needs_end_tag()) }
+
+fn Nesting.is_in(self, name: Str) -> Bool { @open.any(element => element.name == name) }
+
+fn Nesting.note(edit self, take fault: Fault) {
+  if @first_fault is none { @first_fault = fault }
+}
+
+fn Element.needs_end_tag(self) -> Bool { @is_foreign or needs_end_tag(@name) }
+
+// Whether a browser may ignore `outer`'s end tag while this is still open inside it, as it does in
+// `<video><p>Sorry</video>`.
+fn Element.keeps_open(self, outer: Element) -> Bool {
+  ends_what_it_holds = ends_paragraph(outer.name)
+    or is_table_part(outer.name)
+    or outer.name is "button" | "object" | "template"
+
+  outer.is_foreign or (@name is "p" | "li" | "dt" | "dd" and not ends_what_it_holds)
+}
+
+fn needs_end_tag(name: Str) -> Bool {
+  may_omit_it = name is "p" | "li" | "dt" | "dd" | "rt" | "rp" | "optgroup" | "option"
+  not may_omit_it and not is_table_part(name) and not html.is_void(name)
+}
+
+fn is_table_part(name: Str) -> Bool {
+  name is "caption" | "colgroup" | "col" | "thead" | "tbody" | "tfoot" | "tr" | "td" | "th"
+}
+
+fn is_heading(name: Str) -> Bool { name is "h1" | "h2" | "h3" | "h4" | "h5" | "h6" }
+
+fn ends_paragraph(name: Str) -> Bool {
+  is_heading(name)
+    or name is "address" | "article" | "aside" | "blockquote" | "center" | "dd" | "details"
+      | "dialog" | "dir" | "div" | "dl" | "dt" | "fieldset" | "figcaption" | "figure" | "footer"
+      | "form" | "header" | "hgroup" | "hr" | "li" | "main" | "menu" | "nav" | "ol" | "p" | "pre"
+      | "search" | "section" | "summary" | "table" | "ul"
+}
