@@ -34,6 +34,8 @@
 - A block is refused if it has a tag that a browser may drop: a part of a table that isn't directly
   in one, a table between another's cells, a form in a form, a button in a button, markup in a
   `<select>`, or `<html>`, `<head>`, `<body>` or frames.
+- A block is refused if it has a link whose `rel` is `next`, `prev` or `previous`, a `<meta>` that
+  refreshes, or a class that begins with `pagesets-`.
 - A former id is refused if it's also a current id, or is given twice.
 - An asset is refused if it's called index.html, pagesets.css or pagesets.js, or has the path of a
   page in the record, or isn't inside the pages' folder. That is reported before the tree is looked

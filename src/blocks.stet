@@ -31,6 +31,7 @@ pub fn read_block(source: Str, section: Str, edit problems: List<Problem>) -> Bl
     if span.token is :end(name) { nesting.leave(name) } else { nesting.pass_over(written) }
     if span.token is :start(tag) {
       if tag.name == "base" { problems.push(:base_tag(section)) }
+      if own_navigation(tag) is some(marker) { problems.push(:own_navigation(section, marker)) }
       block.add_start_tag(tag, written, nesting.is_inert())
       nesting.enter(tag)
     } else {
@@ -47,6 +48,21 @@ pub fn read_block(source: Str, section: Str, edit problems: List<Problem>) -> Bl
   }
 
   block
+}
+
+// Returns what makes `tag` a rival of the package's own next links or forwarding, if anything does.
+fn own_navigation(tag: Tag) -> Text? {
+  if tag.name is "a" | "area" | "form" | "link" {
+    for relation in (tag.get("rel") else "").lower_ascii().words() {
+      if relation is "next" | "prev" | "previous" { return "rel={relation}" }
+    }
+  }
+
+  if tag.name == "meta" and (tag.get("http-equiv") else "").equals_no_case_ascii("refresh") {
+    return "http-equiv=refresh"
+  }
+
+  "class={try (tag.get("class") else "").words().first_where(name => name.starts_with("pagesets-"))}"
 }
 
 // Returns none if `source` ends inside a tag, a comment or a script. A tag that's put after it is

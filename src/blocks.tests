@@ -123,6 +123,23 @@ test "the same tags are accepted where a browser keeps them" {
   expect good_block(source).ids == ["x"]
 }
 
+test "a block can't have next links or forwarding of its own" {
+  for (source, marker) in [
+    ("<a rel='next' href='#b'>b</a>", "rel=next"),
+    ("<a REL='nofollow\tNext' href='https://example.test/'>b</a>", "rel=next"),
+    ("<link rel=prev href=/a>", "rel=prev"),
+    ("<area rel=previous href=#a>", "rel=previous"),
+    ("<form rel=next></form>", "rel=next"),
+    ("<meta http-equiv=Refresh content='0; url=gone.html'>", "http-equiv=refresh"),
+    ("<p id=x class='note pagesets-forward'></p>", "class=pagesets-forward"),
+    ("<p class=pagesets-fallback></p>", "class=pagesets-fallback"),
+  ] {
+    expect problems_in(source) == [:own_navigation("s", marker)]
+  }
+
+  expect problems_in("<a rel='nextdoor help' class='next my-pagesets-x' href='#b'>next</a>") == []
+}
+
 test "a block that ends inside a tag, a comment or a script is refused" {
   source = each("<a", "<br><a href='x", "<br ", "<!-- x", "<script>x", "<plaintext>")
   expect problems_in(source) == [:unfinished_markup("s")]

@@ -10,6 +10,7 @@ pub type Problem =
   | misplaced_tag(section: Text, name: Text)
   | unfinished_markup(section: Text)
   | base_tag(section: Text)
+  | own_navigation(section: Text, marker: Text)
   | asset_clash(path: Text)
   | asset_outside(path: Text)
 
@@ -24,6 +25,8 @@ pub Problem is Shown {
       :misplaced_tag(section, name) => "`{section}` has a <{name}> where a browser may drop it"
       :unfinished_markup(section) => "`{section}` has a block that ends inside a tag or comment"
       :base_tag(section) => "`{section}` has a <base>, which would break its page's links"
+      :own_navigation(section, marker) =>
+        "`{section}` has a tag with `{marker}`, which would compete with its page's navigation"
       :asset_clash(path) => "the asset `{path}` has the name of one of the page set's own files"
       :asset_outside(path) => "the asset `{path}` isn't a path inside the pages' folder"
     }
