@@ -25,8 +25,8 @@
 - An anchor is its id, with `~` and two hex digits for each ASCII character that an address or an
   attribute would have to escape. An element's `id` is rewritten that way, but attributes that refer
   to it, such as `for`, aren't.
-- Only the `href` of `<a>` and `<area>` is resolved and checked. `href="#"` and `href=""` are
-  refused.
+- Only the `href` of `<a>` and `<area>`, or the `xlink:href` of an SVG's `<a>`, is resolved and
+  checked. `href="#"` and `href=""` are refused.
 - An id inside `<template>` or `<noscript>` can't be linked to.
 - A block is refused if it has a `<base>`, ends inside a tag or a comment, or doesn't close what it
   opens. End tags that HTML makes optional can be left out, but not where a browser would then ignore

@@ -80,7 +80,9 @@ pub fn Block.write(self, edit out: Text, address_of: fn(Str) -> Text) {
     match part {
       :markup(text) => out.add(text)
       :link(tag, target) => {
-        out.add(editing.written(editing.with_attribute(tag, "href", address_of(target))))
+        out.add(
+          editing.written(editing.with_attribute(tag, link_attribute(tag), address_of(target)))
+        )
       }
     }
   }
@@ -101,7 +103,7 @@ fn Block.add_start_tag(edit self, tag: Tag, written: Str, is_inert: Bool) {
     anchored = editing.with_attribute(tag, "id", naming.anchor_for(id))
   }
 
-  if tag.name is "a" | "area" and tag.get("href") is some(href) {
+  if tag.name is "a" | "area" and tag.get(link_attribute(tag)) is some(href) {
     match destination_of(href) {
       :id(target) => {
         @targets.push(target)
@@ -117,6 +119,11 @@ fn Block.add_start_tag(edit self, tag: Tag, written: Str, is_inert: Bool) {
   } else {
     @add_markup(editing.written(anchored))
   }
+}
+
+// Diagrams, such as Graphviz's, still write their links in SVG's older way.
+fn link_attribute(tag: Tag) -> Text {
+  if tag.foreign and tag.get("href") is none { "xlink:href" } else { "href" }
 }
 
 type Destination = id(Text) | file(Text) | outside

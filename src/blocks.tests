@@ -50,6 +50,11 @@ test "a rewritten tag in an SVG still closes itself" {
     == `<svg><path id="a~20b"/><g></g></svg>`
 }
 
+test "a link in an SVG is resolved, whichever attribute it has" {
+  expect rewritten(`<svg><a xlink:href="#a"></a><a href="#b"></a><use xlink:href="#c"/></svg>`)
+    == `<svg><a xlink:href="page.html#a"></a><a href="page.html#b"></a><use xlink:href="#c"/></svg>`
+}
+
 test "an id that a browser leaves out of the page isn't a target" {
   name = each("template", "noscript", "script", "textarea")
   expect good_block("<{name}><b id='hidden'></b></{name}><b id='shown'></b>").ids == ["shown"]
