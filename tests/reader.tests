@@ -12,7 +12,7 @@ pub data Page {
   previous: Text? = none,
   next: Text? = none,
   crumbs: List<Text> = [],
-  content: List<Text> = [],           // the text of each section's heading, and of each <div>
+  content: List<Text> = [],           // the text of each section's heading, and of each block
   notices: Map<Text, Text?> = Map(),  // where each old anchor leads, if anywhere
   fallback: Text? = none,             // where a retired page leads otherwise
   is_retired: Bool = false,
@@ -24,12 +24,13 @@ pub type Site { pub readonly pages: Map<Text, Page> }
 pub fn open(set: PageSet) -> Site {
   expect Set.of(set.files.map(file => file.path.upper_ascii())).size == set.files.size
   pages = set.files.filter(file => file.path.ends_with(".html"))
+  for path in ["pagesets.css", "pagesets.js"] { expect set.files.any(file => file.path == path) }
   Site { pages: Map.of(pages, file => (file.path, read_page(file.contents))) }
 }
 
 fn read_page(source: Str) -> Page {
   var page = Page {}, is_in_breadcrumbs = false
-  tokens = html.tokens(source)
+  tokens = kept_tokens(source)
   for at, token in tokens {
     if token == :end("nav") { is_in_breadcrumbs = false }
     :start(tag) = token else continue
@@ -53,14 +54,19 @@ fn read_page(source: Str) -> Page {
     }
 
     is_heading = tag.name is "h1" | "h2" | "h3" | "h4" | "h5" | "h6" and tag.get("id") is not none
-    if is_heading or tag.name == "div" { page.content.push(text) }
-    if tag.name == "a" and tag.get("href") is some(href) {
-      match tag.get("rel") {
-        some("prev") => page.previous = href
-        some("next") => page.next = href
-        else => if tokens[at - 1] != :text("Moved: ") {
-          page.links.push(Link { href, label: text })
-        }
+    if is_heading or tag.get("class") == "block" { page.content.push(text) }
+    expect tag.get("http-equiv") is none and tag.name != "base"
+    href = (tag.get("href") else tag.get("xlink:href")) else continue
+    relations = (tag.get("rel") else "").lower_ascii()
+    if relations.words().has("prev") {
+      expect page.previous is none
+      page.previous = href
+    } else if relations.words().has("next") {
+      expect page.next is none
+      page.next = href
+    } else if tag.name is "a" | "area" and not href.starts_with("https:") {
+      if tokens[at - 1] != :text("Moved: ") {
+        page.links.push(Link { href, label: tag.get("alt") else text })
       }
 
       if is_in_breadcrumbs { page.crumbs.push(text) }
@@ -68,6 +74,37 @@ fn read_page(source: Str) -> Page {
   }
 
   page
+}
+
+// Leaves out the start tags that HTML's parsing rules drop, and those that they keep out of the
+// page. This is written from the standard, and shares nothing with src/nesting.stet.
+fn kept_tokens(source: Str) -> List<html.Token> {
+  var kept = List<html.Token>(), open = Map<Text, Int>()
+  for token in html.tokens(source) {
+    if token is :end(name) { open.get_or_insert(name, 0) -= 1 }
+    if token is :start(tag) {
+      is_dropped = is_dropped_among(open, tag.name)
+      open.increment(tag.name)
+      if is_dropped { continue }
+    }
+
+    kept.push(token)
+  }
+
+  kept
+}
+
+fn is_dropped_among(open: Map<Text, Int>, name: Str) -> Bool {
+  around = open.keys().filter(key => open[key] > 0)
+  if around.has("template") or around.has("noscript") { return true }
+  if around.has("select") { return name is not "option" | "optgroup" }
+  match name {
+    "caption" | "col" | "colgroup" | "tbody" | "td" | "tfoot" | "th" | "thead" | "tr" =>
+      not around.has("table")
+    "form" | "html" => around.has(name)
+    "body" | "head" => around.has("body")
+    else => name is "frame" | "frameset"
+  }
 }
 
 // Returns the text that's at an address, or none if its page or anchor is missing.

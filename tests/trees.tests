@@ -47,7 +47,7 @@ pub fn all_ids(entries: [Entry]) -> List<Text> {
   found
 }
 
-// The first entry is the root, whatever its depth. Each block links to a random section or block.
+// The first entry is the root, whatever its depth. Each block links to random sections or blocks.
 pub fn tree_of(entries: [Entry], edit rng: Rng) -> Section {
   subtree(entries, all_ids(entries), edit rng)
 }
@@ -62,10 +62,7 @@ fn subtree(entries: [Entry], targets: [Text], edit rng: Rng) -> Section {
   }
 
   for number, size in top.block_sizes {
-    id = block_id(top.id, number)
-    target = targets[rng.below(targets.size)]
-    link: Html = "<a href='#{target}'>{label_of(target)}</a>"
-    section.body.push("<div id='{id}'>{label_of(id)}{link}{".".repeat(size)}</div>")
+    section.body.push(random_block(block_id(top.id, number), size, targets, edit rng))
   }
 
   var rest = entries[1..]
@@ -76,4 +73,41 @@ fn subtree(entries: [Entry], targets: [Text], edit rng: Rng) -> Section {
   }
 
   section
+}
+
+// The element that has the block's id is of the class `block`, so that a reader can pick it out.
+fn random_block(id: Str, size: Int, targets: [Text], edit rng: Rng) -> Html {
+  var extras = List<Html>()
+  for _ in 0..rng.below(3) {
+    extras.push(random_extra(targets[rng.below(targets.size)], edit rng))
+  }
+
+  rest: Html = "{extras}{".".repeat(size)}"
+  inside: Html = "{label_of(id)}<wbr>{rest}"
+  match rng.below(8) {
+    0 => "<div class='block' id='{id}'>{inside}</div>"
+    1 => "<P CLASS=\"block\" ID=\"{id}\">{inside}"
+    2 => "<table><tr><th>Cell<td class='block' id='{id}'>{inside}</table>"
+    3 => "<dl><dt class='block' id='{id}'>{inside}<dd>Term</dl>"
+    4 => "<ul><li><p>Item<li><b class='block' id='{id}'>{inside}</b></ul>"
+    5 => "<form><select><option>A</select><label class='block' id='{id}'>{inside}</label></form>"
+    6 => "<svg><text class='block' id='{id}'>{label_of(id)}</text></svg>{rest}"
+    else => "Text <span class='block' id='{id}' id='ignored'>{inside}</span> and more"
+  }
+}
+
+// Returns a link to `target`, or something that only looks like a link to it, or like its anchor.
+fn random_extra(target: Str, edit rng: Rng) -> Html {
+  label = label_of(target)
+  match rng.below(9) {
+    0 => "<a href='#{target}'>{label}</a>"
+    1 => "<A rel='help' HREF=\"#{target}\">{label}</A>"
+    2 => "<map name='map'><area href='#{target}' alt='{label}'></map>"
+    3 => "<svg><a href='#{target}'>{label}</a></svg>"
+    4 => "<svg><a xlink:href='#{target}'>{label}</a></svg>"
+    5 => "<a href='https://example.test/#{target}'>{label}</a>"
+    6 => "<template><tr id='{target}'><td>Unused</template>"
+    7 => "<noscript><i id='list'>Unused</i></noscript>"
+    else => "<!-- <a rel='next' href='#nowhere' id='top'> -->"
+  }
 }
