@@ -228,6 +228,22 @@ test "a removed entry's address says so" {
   expect page.contains(`pagesets-fallback">Removed: &lt;a&gt;</p>`)
 }
 
+fn own_classes_in(text: Str) -> Set<Text> {
+  Set.of(
+    text.split_in(ascii_set(" .\"[:"))
+      .filter(word => word.starts_with("pagesets-"))
+      .map(word => "{word}")
+  )
+}
+
+// test/forwarding.sh runs them too, where node is installed.
+test "the script and the style sheet name the classes that notices have" {
+  set = build(flat([]), build(flat(["a"]), Record(), one_each).record)
+  classes = own_classes_in(set.contents("a.html"))
+  expect classes == Set.of(["pagesets-forward", "pagesets-fallback"])
+  expect own_classes_in(set.contents(each("pagesets.js", "pagesets.css"))) == classes
+}
+
 fn renamed(id: Str, former: Str) -> Section {
   Section { ..flat([]), children: [Section { id, title: "The {id}", former_ids: [former] }] }
 }
