@@ -64,6 +64,7 @@ pub fn lay_out(
 pub fn Layout.location(self, id: Str) -> Location? {
   // An id is located on a page that holds a piece with that id.
   claim (result is not none) == @outline.positions.has(id)
+  claim if result is some(location) { location.anchor == naming.anchor_of(id) }
   claim if result is some(location) {
     any page in @pages {
       page.name == location.path and any position, piece in @outline.pieces {

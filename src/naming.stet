@@ -78,18 +78,89 @@ fn is_windows_device(stem: Str) -> Bool {
 // These need no escape in an address or an attribute. `~` is left out because it marks an escape.
 const anchor_punctuation = ascii_set("-_.:!$()*+,;=@/?")
 
+const hex_digits = "0123456789abcdef"
+
 // Returns the anchor for `id`. Different ids have different anchors, so an anchor doesn't depend on
 // what else is on its page, and stays the same from run to run. Saved records rely on that, so
 // this mustn't change.
 pub fn anchor_for(id: Str) -> Text {
+  claim result == anchor_of(id)
+
   var anchor = List<u8>()
-  for byte in id.bytes {
+  for at, byte in id.bytes {
+    invariant anchor == anchor_of(id.bytes[..at])
+
     if byte >= 128 or byte.is_letter() or byte.is_digit() or anchor_punctuation.has(byte) {
       anchor.push(byte)
     } else {
-      anchor.extend("~{Int(byte).hex(2)}")
+      anchor.extend(['~', hex_digits[byte / 16], hex_digits[byte % 16]])
     }
   }
 
   anchor.into_text() else panic("only ASCII bytes were replaced")
+}
+
+// This spells the format out a second time, so that a change to `anchor_for` can't go unnoticed.
+pub spec fn anchor_of(id: [u8]) -> [u8] {
+  opaque
+
+  id.flat_map(byte => spelling_of(byte))
+}
+
+spec fn spelling_of(byte: u8) -> [u8] {
+  if is_escaped(byte) { ['~', hex_digit(byte / 16), hex_digit(byte % 16)] } else { [byte] }
+}
+
+spec fn is_escaped(byte: u8) -> Bool {
+  byte <= ' '
+    or byte == 127
+    or byte is '"' | '#' | '%' | '&' | '\'' | '<' | '>' | '[' | '\\' | ']' | '^' | '`' | '{' | '|'
+      | '}' | '~'
+}
+
+spec fn hex_digit(value: u8) -> u8 {
+  u8.wrap(if value < 10 { '0' + value } else { 'a' + value - 10 })
+}
+
+pub proof fn anchors_differ(a: [u8], b: [u8]) {
+  claim if a != b { anchor_of(a) != anchor_of(b) }
+  decreases a.size
+
+  if a.size > 0 { starts_with_spelling(a) }
+  if b.size > 0 { starts_with_spelling(b) }
+  if a.size > 0 and b.size > 0 and anchor_of(a) == anchor_of(b) {
+    first_spelling_is_unique(a[0], anchor_of(a[1..]), b[0], anchor_of(b[1..]))
+    anchors_differ(a[1..], b[1..])
+    prove a == [a[0]] + a[1..] and b == [b[0]] + b[1..]
+  }
+}
+
+proof fn starts_with_spelling(id: [u8]) {
+  require id.size > 0
+  claim anchor_of(id) == spelling_of(id[0]) + anchor_of(id[1..])
+
+  flat_map_join([id[0]], id[1..], byte => spelling_of(byte))
+  prove id == [id[0]] + id[1..]
+}
+
+proof fn first_spelling_is_unique(a: u8, after_a: [u8], b: u8, after_b: [u8]) {
+  require spelling_of(a) + after_a == spelling_of(b) + after_b
+  claim a == b and after_a == after_b
+
+  spec whole = spelling_of(a) + after_a
+  prove whole[0] == spelling_of(a)[0] and whole[0] == spelling_of(b)[0]
+  if is_escaped(a) {
+    prove whole[1] == hex_digit(a / 16) and whole[1] == hex_digit(b / 16)
+    prove whole[2] == hex_digit(a % 16) and whole[2] == hex_digit(b % 16)
+  }
+
+  prove a == b
+  prove after_a == whole[spelling_of(a).size..]
+}
+
+// An anchor can be put in an attribute or an address as it is.
+pub proof fn anchors_need_no_escape(id: [u8]) {
+  claim every byte in anchor_of(id) {
+    byte > ' ' and byte is not '"' | '#' | '%' | '&' | '\'' | '<' | '>'
+  }
 }
