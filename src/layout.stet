@@ -98,7 +98,7 @@ fn parts_of(outline: Outline, runs: [Run]) -> List<Part> {
   var parts = List<Part>(), last_numbers = Map<Size, Int>()
   for run in runs {
     lead = outline.pieces[run.start]
-    if lead.is_heading and run.end <= splitting.subtree_end(outline.shapes, run.start) {
+    if lead.is_heading() and run.end <= splitting.subtree_end(outline.shapes, run.start) {
       parts.push(Part { owner: run.start, number: 1 })
     } else {
       owner = lead.parent else panic("the root has no siblings")

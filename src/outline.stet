@@ -5,6 +5,7 @@ import ./blocks { Block }
 import ./paths
 import ./problems { Problem, Refused }
 import ./splitting { Shape }
+import ./tree { Row }
 
 // - `id` is the name that links use, as in `<a href="#id">`. It can be any text that isn't empty,
 //   and should stay the same from run to run.
@@ -22,17 +23,22 @@ pub data Section {
 }
 
 // The smallest thing that's put on a page. A section's heading and first block are one piece, so
-// that they stay together. Its other blocks are that piece's first children.
-pub data Piece { section: read Section, parent: Size?, is_heading: Bool, block: Block }
+// that they stay together. Its other blocks are that piece's first children. `number` says
+// which block it is.
+pub data Piece { section: read Section, parent: Size?, number: Size, block: Block }
+
+pub fn Piece.is_heading(self) -> Bool { @number == 0 }
 
 pub fn Piece.ids(self) -> List<Text> {
   claim every id in result { @has_id(id) }
+  claim if @number == 0 { result.has(@section.id) }
+  claim every id in @block.ids { result.has(id) }
 
-  if @is_heading { [@section.id] + @block.ids } else { @block.ids }
+  if @is_heading() { [@section.id] + @block.ids } else { @block.ids }
 }
 
 pub spec fn Piece.has_id(self, id: Str) -> Bool {
-  (@is_heading and @section.id == id) or any own in @block.ids { own == id }
+  (@number == 0 and @section.id == id) or any own in @block.ids { own == id }
 }
 
 pub type Outline {
@@ -46,6 +52,8 @@ pub type Outline {
     position < @pieces.size and @pieces[position].has_id(id)
   }
 
+  claim are_located(@pieces, @positions)
+
   // No link is broken.
   claim every piece in @pieces {
     every target in piece.block.targets { @positions.has(target) }
@@ -54,6 +62,9 @@ pub type Outline {
 // `assets` are the normalized paths of the files that links may name.
 pub fn outline_of(root: Section, assets: Set<Text>) -> Outline fails Refused {
   from root
+  claim if succeeds {
+    stand_for(result.pieces, result.shapes, tree.rows_of(root, 0))
+  }
 
   var problems = List<Problem>()
   (pieces, shapes) = flatten(root, edit problems)
@@ -85,28 +96,43 @@ data Pending { section: read Section, parent: Size?, depth: Size }
 // This keeps its own stack, so that a tree can be of any depth.
 fn flatten(root: Section, edit problems: List<Problem>) -> (List<Piece>, List<Shape>) {
   from root
-  claim result.0.size == result.1.size
+  claim stand_for(result.0, result.1, tree.rows_of(root, 0))
 
   var pieces = List<Piece>(), shapes = List<Shape>()
   var stack: List<Pending> = [Pending { section: root, parent: none, depth: 0 }]
-  while stack.pop() is some(Pending { section, parent, depth }) {
+  spec var done = List<Row>()
+  while not stack.is_empty() {
+    invariant stand_for(pieces, shapes, done)
+    invariant identical(done + rows_waiting_in(stack), tree.rows_of(root, 0))
+
+    Pending { section, parent, depth } = stack.pop() else panic("the stack isn't empty")
     if section.id.is_empty() { problems.push(:empty_id(section.title)) }
 
     heading = pieces.size
-    opening = section.body.first()?.text() else ""
-    block = blocks.read_block(opening, section.id, edit problems)
-    pieces.push(Piece { section, parent, is_heading: true, block })
-    size = section.title.size + opening.size
-    shapes.push(Shape { depth, size, is_indivisible: section.is_indivisible })
+    for number in 0..max(1, section.body.size) {
+      invariant stand_for(pieces, shapes, done + tree.own_rows(section, depth)[..number])
 
-    for at in 1..section.body.size {
-      source = section.body[at].text()
-      later = blocks.read_block(source, section.id, edit problems)
-      pieces.push(Piece { section, parent: heading, is_heading: false, block: later })
-      shapes.push(Shape { depth: depth + 1, size: source.size })
+      (block, flaws) = read_block_of(section, number)
+      problems.append(flaws)
+      size = section.body.get(number)?.text().size else 0
+      if number == 0 {
+        pieces.push(Piece { section, parent, number, block })
+        is_indivisible = section.is_indivisible
+        shapes.push(Shape { depth, size: section.title.size + size, is_indivisible })
+      } else {
+        pieces.push(Piece { section, parent: heading, number, block })
+        shapes.push(Shape { depth: depth + 1, size })
+      }
     }
 
-    for child in reverse section.children {
+    spec done += tree.own_rows(section, depth)
+    spec others = rows_waiting_in(stack)
+    for at, child in reverse section.children {
+      invariant identical(
+        rows_waiting_in(stack),
+        section.children[at..].flat_map(child => tree.rows_of(child, depth + 1)) + others,
+      )
+
       stack.push(Pending { section: child, parent: heading, depth: depth + 1 })
     }
   }
@@ -114,17 +140,71 @@ fn flatten(root: Section, edit problems: List<Problem>) -> (List<Piece>, List<Sh
   (pieces, shapes)
 }
 
+// Returns one of a section's blocks, and what's wrong with it. A section with no body has an empty
+// one.
+pub fn read_block_of(section: Section, number: Int) -> (Block, List<Problem>) {
+  var problems = List<Problem>()
+  block = blocks.read_block(section.body.get(number)?.text() else "", section.id, edit problems)
+  (block, problems)
+}
+
+spec fn rows_waiting_in(stack: [Pending]) -> [Row] {
+  top = stack.last() else return []
+  tree.rows_of(top.section, top.depth) + rows_waiting_in(stack[..stack.size - 1])
+}
+
+// Whether there's a piece and a shape for each row, in order, and no others.
+pub spec fn stand_for(pieces: [Piece], shapes: [Shape], rows: [Row]) -> Bool {
+  pieces.size == rows.size
+    and shapes.size == rows.size
+    and every i, row in rows { is_piece_of(pieces[i], row) and is_shape_of(shapes[i], row) }
+}
+
+pub spec fn is_piece_of(piece: Piece, row: Row) -> Bool {
+  identical(piece.section, row.section)
+    and piece.number == row.number
+    and read_block_of(piece.section, piece.number) returns _
+    and identical(piece.block, read_block_of(piece.section, piece.number).0)
+}
+
+pub spec fn is_shape_of(shape: Shape, row: Row) -> Bool {
+  title_size = if row.number == 0 { row.section.title.size } else { 0 }
+  shape.depth == row.depth
+    and shape.size == title_size + (row.section.body.get(row.number)?.text().size else 0)
+    and shape.is_indivisible == (row.number == 0 and row.section.is_indivisible)
+}
+
 fn positions_of(pieces: [Piece], edit problems: List<Problem>) -> Map<Text, Size> {
   claim every id, position in result { position < pieces.size and pieces[position].has_id(id) }
+  claim problems.size >= old problems.size
+  claim if problems.size == old problems.size { are_located(pieces, result) }
 
   var positions = Map<Text, Size>()
   for at, piece in pieces {
-    for id in piece.ids() {
+    invariant problems.size >= old problems.size
+    invariant if problems.size == old problems.size { are_located(pieces[..at], positions) }
+
+    ids = piece.ids()
+    for done, id in ids {
+      invariant problems.size >= old problems.size
+      invariant if problems.size == old problems.size {
+        are_located(pieces[..at], positions)
+          and every own in ids[..done] { positions.get(own) == at }
+      }
+
       if positions.has(id) { problems.push(:duplicate_id(id)) } else { positions[id] = at }
     }
   }
 
   positions
+}
+
+// Whether each id leads to the piece that has it, so that no two pieces have the same one.
+pub spec fn are_located(pieces: [Piece], positions: Map<Text, Size>) -> Bool {
+  every at, piece in pieces {
+    (if piece.number == 0 { positions.get(piece.section.id) == at })
+      and every id in piece.block.ids { positions.get(id) == at }
+  }
 }
 
 // An old address can lead to only one place, so a former id can't be anything else's id as well.
@@ -135,7 +215,7 @@ fn renames_of(
 ) -> Map<Text, Text> {
   var renamed = Map<Text, Text>()
   for piece in pieces {
-    if not piece.is_heading { continue }
+    if not piece.is_heading() { continue }
     for former in piece.section.former_ids {
       if positions.has(former) or renamed.has(former) { problems.push(:duplicate_id(former)) }
       renamed[former] = piece.section.id

@@ -79,7 +79,7 @@ fn page_title(layout: Layout, page: Page) -> Text {
   pieces = layout.outline.pieces[page.run.start..page.run.end]
   lead = pieces[0]
   if page.part == 1 { return lead.section.title }
-  if not lead.is_heading { return "{lead.section.title} ({page.part})" }
+  if not lead.is_heading() { return "{lead.section.title} ({page.part})" }
 
   last = pieces.last_where(piece => piece.parent == lead.parent) else panic("the lead is one")
   "{lead.section.title} – {last.section.title}"
@@ -107,7 +107,7 @@ fn content(layout: Layout, page: Page, words: Words) -> Text {
   var contents = contents_list(layout, page, words)
   for position in page.run.start..page.run.end {
     piece = layout.outline.pieces[position]
-    if piece.is_heading {
+    if piece.is_heading() {
       if position != page.owner { out.add(replace(edit contents, "")) }
       below_owner = layout.outline.shapes[position].depth - layout.outline.shapes[page.owner].depth
       tag = "h{min(below_owner + 1, 6)}"  // HTML has only six levels.
