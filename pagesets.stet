@@ -14,6 +14,8 @@ import ./src/outline
 import ./src/paths
 import ./src/problems
 import ./src/rendering
+import ./src/rules
+import ./src/tree
 
 pub type Section = outline.Section
 pub type Options = options.Options
@@ -37,17 +39,40 @@ pub fn build(root: Section, previous: Record, options: Options = Options {}) -> 
     fails Refused {
   claim if succeeds { have_distinct_paths(result.files) }
 
+  // Each section, element and link in the tree has a location, which is in one of the files.
+  claim if succeeds {
+    every section in tree.sections_of(root) { rules.is_located(section, result.locations) }
+  }
+
+  claim if succeeds {
+    every id, location in result.locations {
+      location.anchor == naming.anchor_of(id)
+        and any file in result.files { file.path == location.path }
+    }
+  }
+
+  claim if succeeds {
+    every section in tree.sections_of(root) {
+      if section.is_indivisible { rules.is_on_one_page(section, result.locations) }
+    }
+  }
+
   reserved = names_taken_by(options.assets, previous)
   assets = Set.of(options.assets.filter_map(asset => paths.normalized(asset)))
   content = outline.outline_of(root, assets)
   laid_out = layout.lay_out(content, options.page_size, reserved, previous)
 
   record = history.record_after(previous, laid_out.published(), laid_out.outline.renamed)
-  PageSet { files: files_of(laid_out, record, options), locations: laid_out.locations(), record }
+  locations = laid_out.locations()
+  proof rules.sections_are_located(root, laid_out, locations)
+  proof rules.indivisible_sections_are_whole(root, laid_out, locations)
+  PageSet { files: files_of(laid_out, record, options), locations, record }
 }
 
 fn files_of(laid_out: layout.Layout, record: Record, options: Options) -> List<File> {
   claim have_distinct_paths(result)
+  claim result.size >= laid_out.pages.size + 2
+  claim every number, page in laid_out.pages { result[number].path == page.name }
 
   var files = List<File>()
   for number, page in laid_out.pages {

@@ -19,8 +19,8 @@ pub fn Location.href(self) -> Text { "{@path}#{@anchor}" }
 
 pub type Layout {
   pub readonly outline: Outline,
-  pub readonly pages: List<Page>,  // in reading order
-  page_numbers: List<Size>,        // the page that each piece is on
+  pub readonly pages: List<Page>,         // in reading order
+  pub readonly page_numbers: List<Size>,  // the page that each piece is on
 }
   claim every i in 0..@pages.size {
     every j in 0..i { @pages[i].name != @pages[j].name }
@@ -29,6 +29,11 @@ pub type Layout {
   claim every position, number in @page_numbers {
     number < @pages.size and @pages[number].run.start <= position < @pages[number].run.end
   }
+  claim every number, page in @pages {
+    page.run.end <= @page_numbers.size
+      and every position in page.run.start..page.run.end { @page_numbers[position] == number }
+  }
+  claim every page in @pages { splitting.keeps_indivisible_whole(@outline.shapes, page.run) }
 
 // A page keeps the name that it has in `previous`. No new page gets a name that's `reserved`.
 pub fn lay_out(
@@ -64,7 +69,7 @@ pub fn lay_out(
 pub fn Layout.location(self, id: Str) -> Location? {
   // An id is located on a page that holds a piece with that id.
   claim (result is not none) == @outline.positions.has(id)
-  claim if result is some(location) { location.anchor == naming.anchor_of(id) }
+  claim if result is some(location) { @is_location_of(id, location) }
   claim if result is some(location) {
     any page in @pages {
       page.name == location.path and any position, piece in @outline.pieces {
@@ -77,7 +82,20 @@ pub fn Layout.location(self, id: Str) -> Location? {
   Location { path: @pages[@page_numbers[position]].name, anchor: naming.anchor_for(id) }
 }
 
+pub spec fn Layout.is_location_of(self, id: Str, location: Location) -> Bool {
+  @outline.positions.get(id) is some(position)
+    and location.path == @pages[@page_numbers[position]].name
+    and location.anchor == naming.anchor_of(id)
+}
+
+pub spec fn Layout.has_locations(self, locations: Map<Text, Location>) -> Bool {
+  (every id, _ in @outline.positions { locations.has(id) })
+    and every id, location in locations { @is_location_of(id, location) }
+}
+
 pub fn Layout.locations(self) -> Map<Text, Location> {
+  claim @has_locations(result)
+
   Map.of(@outline.positions.keys(), id => (id, @location(id) else panic("each id has a position")))
 }
 
@@ -134,6 +152,10 @@ fn page_numbers_of(runs: [Run]) -> List<Size> {
   claim result.size == piece_count
   claim every position, number in result {
     number < runs.size and runs[number].start <= position < runs[number].end
+  }
+
+  claim every number, run in runs {
+    every position in run.start..run.end { result[position] == number }
   }
 
   var numbers = List<Size>()

@@ -1,0 +1,103 @@
+// Carries what's proved of the flattened tree back to the tree itself.
+
+part of rules
+
+pub proof fn sections_are_located(root: Section, laid_out: Layout, locations: Map<Text, Location>) {
+  spec rows = tree.rows_of(root, 0)
+
+  require outline.stand_for(laid_out.outline.pieces, laid_out.outline.shapes, rows)
+  require laid_out.has_locations(locations)
+
+  claim every section in tree.sections_of(root) { is_located(section, locations) }
+
+  tree.begins_with_heading(root, 0)
+  prove identical(rows[0..rows.size], rows)
+  tree.every_block_has_a_row(rows, 0, rows.size, root)
+  prove every section in tree.sections_of(root) { is_located(section, locations) } by {
+    prove tree.has_row(rows, 0, rows.size, section, 0)
+    prove every number in 0..section.body.size { tree.has_row(rows, 0, rows.size, section, number) }
+  }
+}
+
+pub proof fn indivisible_sections_are_whole(
+  root: Section,
+  laid_out: Layout,
+  locations: Map<Text, Location>,
+) {
+  spec rows = tree.rows_of(root, 0)
+
+  require outline.stand_for(laid_out.outline.pieces, laid_out.outline.shapes, rows)
+  require laid_out.has_locations(locations)
+
+  claim every section in tree.sections_of(root) {
+    if section.is_indivisible { is_on_one_page(section, locations) }
+  }
+
+  tree.begins_with_heading(root, 0)
+  prove identical(rows[0..rows.size], rows)
+  tree.every_section_has_a_span(rows, 0, rows.size, root)
+  prove every section in tree.sections_of(root) {
+    every start in 0..rows.size {
+      every end in start + 1..=rows.size {
+        if section.is_indivisible and tree.is_span_of(rows, start, end, section) {
+          is_on_one_page(section, locations)
+        }
+      }
+    }
+  } by {
+    span_is_whole(rows, start, end, section, laid_out, locations)
+  }
+}
+
+proof fn span_is_whole(
+  rows: [Row],
+  start: Int,
+  end: Int,
+  whole: Section,
+  laid_out: Layout,
+  locations: Map<Text, Location>,
+) {
+  require outline.stand_for(laid_out.outline.pieces, laid_out.outline.shapes, rows)
+  require laid_out.has_locations(locations)
+  require whole.is_indivisible, tree.is_span_of(rows, start, end, whole)
+  claim is_on_one_page(whole, locations)
+
+  spec shapes = laid_out.outline.shapes
+  spec page = laid_out.pages[laid_out.page_numbers[start]]
+  tree.begins_with_heading(whole, rows[start].depth)
+  prove every at in start..end {
+    identical(rows[at], tree.rows_of(whole, rows[start].depth)[at - start])
+  }
+
+  prove identical(rows[start].section, whole) and rows[start].number == 0
+  prove shapes[start].is_indivisible
+  prove every at in start + 1..end { shapes[at].depth > shapes[start].depth }
+  prove not splitting.is_cut(shapes, start, page.run)
+  prove end <= page.run.end
+  prove every at in start..end { laid_out.page_numbers[at] == laid_out.page_numbers[start] }
+  prove locations.get(whole.id)?.path == page.name
+
+  tree.every_block_has_a_row(rows, start, end, whole)
+  prove every section in tree.sections_of(whole) { is_on_page(section, page.name, locations) } by {
+    prove tree.has_row(rows, start, end, section, 0)
+    prove every number in 0..section.body.size {
+      if outline.read_block_of(section, number) returns found {
+        every id in found.0.ids { locations.get(id)?.path == page.name }
+      }
+    } by {
+      prove tree.has_row(rows, start, end, section, number)
+      prove every at in start..end {
+        if identical(rows[at].section, section) and rows[at].number == number {
+          every id in outline.read_block_of(section, number).0.ids {
+            locations.get(id)?.path == page.name
+          }
+        }
+      } by {
+        prove outline.is_piece_of(laid_out.outline.pieces[at], rows[at])
+        prove every id in laid_out.outline.pieces[at].block.ids {
+          laid_out.outline.positions.get(id) == at and locations.get(id)?.path == page.name
+        }
+      }
+    }
+  }
+}
