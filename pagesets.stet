@@ -57,13 +57,25 @@ pub fn build(root: Section, previous: Record, options: Options = Options {}) -> 
     }
   }
 
+  // The record has every address of this run and of those before it.
+  claim if succeeds { result.record.keeps_addresses_of(previous) }
+  claim if succeeds {
+    every id, location in result.locations { result.record.has_address(location.path, id) }
+  }
+
   reserved = names_taken_by(options.assets, previous)
   assets = Set.of(options.assets.filter_map(asset => paths.normalized(asset)))
   content = outline.outline_of(root, assets)
   laid_out = layout.lay_out(content, options.page_size, reserved, previous)
 
-  record = history.record_after(previous, laid_out.published(), laid_out.outline.renamed)
+  published = laid_out.published()
+  record = history.record_after(previous, published, laid_out.outline.renamed)
   locations = laid_out.locations()
+  prove every id, location in locations { record.has_address(location.path, id) } by {
+    spec number = laid_out.page_numbers[laid_out.outline.positions[id]]
+    prove published[number].0 == location.path and published[number].1.ids.has(id)
+  }
+
   proof rules.sections_are_located(root, laid_out, locations)
   proof rules.indivisible_sections_are_whole(root, laid_out, locations)
   PageSet { files: files_of(laid_out, record, options), locations, record }

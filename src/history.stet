@@ -21,6 +21,20 @@ pub fn Record.new() -> Record { Record { pages: Map() } }
 // Whether any run has published a page at `path`.
 pub fn Record.has_page(self, path: Str) -> Bool { is_page_name(path) and @pages.has(path) }
 
+// Whether `id` has ever been on the page at `path`.
+pub spec fn Record.has_address(self, path: Str, id: Str) -> Bool {
+  is_page_name(path) and @pages.get(path) is some(page) and page.ids.has(id)
+}
+
+// Whether this has every page that `earlier` has, and every id that has been on each.
+pub spec fn Record.keeps_addresses_of(self, earlier: Record) -> Bool {
+  every name, page in earlier.pages { has_all(@pages, name, page.ids) }
+}
+
+spec fn has_all(pages: Map<PageName, Published>, name: PageName, ids: [Text]) -> Bool {
+  pages.get(name) is some(page) and every id in ids { page.ids.has(id) }
+}
+
 // Returns the record as JSON, indented so that its changes can be read in version control.
 pub fn Record.encode(self) -> Text { "{json.pretty(json.encode(self))}\n" }
 
@@ -35,20 +49,58 @@ pub fn record_after(
   current: [(PageName, Published)],
   renames: Map<Text, Text> = Map(),
 ) -> Record {
-  var pages = previous.pages
-  for (name, page) in current {
-    var ids = Set.of(previous.pages.get(name)?.ids else [])
-    ids.extend(page.ids)
-    pages[name] = Published { ..page, ids: ids.keys() }
+  claim result.keeps_addresses_of(previous)
+  claim every (name, page) in current {
+    every id in page.ids { result.has_address(name, id) }
+  }
+
+  claim every name, _ in result.pages {
+    previous.pages.has(name) or any entry in current { entry.0 == name }
   }
 
   // An id that's in use again means the entry that has it now.
+  claim every (_, page) in current {
+    every id in page.ids { renames.has(id) or not result.renamed.has(id) }
+  }
+
+  var pages = previous.pages
+  for at, (name, page) in current {
+    invariant every earlier, was in previous.pages { has_all(pages, earlier, was.ids) }
+    invariant every entry in current[..at] { has_all(pages, entry.0, entry.1.ids) }
+    invariant every known, _ in pages {
+      previous.pages.has(known) or any entry in current { entry.0 == known }
+    }
+
+    pages[name] = Published { ..page, ids: merged(pages.get(name)?.ids else [], page.ids) }
+  }
+
   in_use = Set.of(current.flat_map(((_, page)) => page.ids))
+  Record { pages, renamed: renames_after(previous.renamed, renames, in_use) }
+}
+
+fn merged(earlier: [Text], later: [Text]) -> List<Text> {
+  claim every id in earlier { result.has(id) }
+  claim every id in later { result.has(id) }
+
+  var ids = Set.of(earlier)
+  ids.extend(later)
+  ids.keys()
+}
+
+fn renames_after(
+  earlier: Map<Text, Text>,
+  renames: Map<Text, Text>,
+  in_use: Set<Text>,
+) -> Map<Text, Text> {
+  claim every former, id in renames { result.get(former) == id }
+  claim every former, _ in earlier { result.has(former) or in_use.has(former) }
+  claim every former, _ in result { renames.has(former) or not in_use.has(former) }
+
   var renamed = Map<Text, Text>()
-  for former, id in previous.renamed {
+  for former, id in earlier {
     if not in_use.has(former) { renamed[former] = renames.get(id) else id }
   }
 
   for former, id in renames { renamed[former] = id }
-  Record { pages, renamed }
+  renamed
 }

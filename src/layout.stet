@@ -101,6 +101,10 @@ pub fn Layout.locations(self) -> Map<Text, Location> {
 
 // Returns what the location record needs to know about these pages.
 pub fn Layout.published(self) -> List<(PageName, Published)> {
+  claim result.size == @pages.size
+  claim every number, page in @pages { result[number].0 == page.name }
+  claim every id, position in @outline.positions { result[@page_numbers[position]].1.ids.has(id) }
+
   pieces = @outline.pieces
   @pages.map(page => {
     ids = pieces[page.run.start..page.run.end].flat_map(piece => piece.ids())
