@@ -16,6 +16,7 @@ import ./src/problems
 import ./src/rendering
 import ./src/rules
 import ./src/tree
+import ./src/wording { includes }
 
 pub type Section = outline.Section
 pub type Options = options.Options
@@ -57,6 +58,11 @@ pub fn build(root: Section, previous: Record, options: Options = Options {}) -> 
     }
   }
 
+  // The first files are a chain of next links, and every location is in one of them.
+  claim if succeeds {
+    any count in 1..=result.files.size { are_the_pages(result.files[..count], result.locations) }
+  }
+
   // The record has every address of this run and of those before it.
   claim if succeeds { result.record.keeps_addresses_of(previous) }
   claim if succeeds {
@@ -78,13 +84,18 @@ pub fn build(root: Section, previous: Record, options: Options = Options {}) -> 
 
   proof rules.sections_are_located(root, laid_out, locations)
   proof rules.indivisible_sections_are_whole(root, laid_out, locations)
-  PageSet { files: files_of(laid_out, record, options), locations, record }
+  files = files_of(laid_out, record, options)
+  prove are_the_pages(files[..laid_out.pages.size], locations)
+  PageSet { files, locations, record }
 }
 
 fn files_of(laid_out: layout.Layout, record: Record, options: Options) -> List<File> {
   claim have_distinct_paths(result)
   claim result.size >= laid_out.pages.size + 2
   claim every number, page in laid_out.pages { result[number].path == page.name }
+  claim every number in 0..laid_out.pages.size {
+    rendering.links_to_neighbors(result[number].contents, laid_out, number)
+  }
 
   var files = List<File>()
   for number, page in laid_out.pages {
@@ -121,6 +132,18 @@ pub spec fn have_distinct_paths(files: [File]) -> Bool {
   every i in 0..files.size {
     every j in 0..i { files[i].path.lower_ascii() != files[j].path.lower_ascii() }
   }
+}
+
+// Whether these begin at index.html, each links to the next and back, and they hold every location.
+pub spec fn are_the_pages(files: [File], locations: Map<Text, Location>) -> Bool {
+  files.first()?.path == "index.html"
+    and (every i in 1..files.size {
+      includes(files[i - 1].contents, wording.next_link(files[i].path))
+        and includes(files[i].contents, wording.previous_link(files[i - 1].path))
+    })
+    and every _, location in locations {
+      any file in files { file.path == location.path }
+    }
 }
 
 // Returns the names that the assets leave no room for a page to have.

@@ -25,6 +25,7 @@ pub type Layout {
   claim every i in 0..@pages.size {
     every j in 0..i { @pages[i].name != @pages[j].name }
   }
+  claim @pages.size > 0 and @pages[0].name == first_page
   claim @page_numbers.size == @outline.pieces.size
   claim every position, number in @page_numbers {
     number < @pages.size and @pages[number].run.start <= position < @pages[number].run.end
@@ -117,6 +118,9 @@ data Part { owner: Size, number: Int }
 // A page that siblings share is named for their parent and not for the first of them, so that it
 // keeps its name when a new sibling pushes the others along.
 fn parts_of(outline: Outline, runs: [Run]) -> List<Part> {
+  claim result.size == runs.size
+  claim if runs.size > 0 and runs[0].start == 0 { result[0].owner == 0 and result[0].number == 1 }
+
   var parts = List<Part>(), last_numbers = Map<Size, Int>()
   for run in runs {
     lead = outline.pieces[run.start]
@@ -134,6 +138,11 @@ fn parts_of(outline: Outline, runs: [Run]) -> List<Part> {
 }
 
 fn wishes_for(outline: Outline, parts: [Part], previous: Record) -> List<Wish> {
+  claim result.size == parts.size
+  claim every i, part in parts {
+    if part.owner == 0 and part.number == 1 { result[i].existing == first_page }
+  }
+
   // The first page's name goes to the root, whichever section had it before.
   var names = Map<(Text, Int), PageName>()
   for name, page in previous.pages {

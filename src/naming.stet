@@ -41,13 +41,28 @@ pub fn assign_names(wishes: [Wish], taken: Set<Text>) -> List<PageName> {
 
   claim every i, name in result { wishes[i].existing == some(name) or not taken.has(name) }
 
+  claim if wishes.size > 0 and wishes[0].existing is some(name) { result[0] == name }
+
   var names = List<PageName>(), given = Set<Text>()
 
   // Counting on from a stem's last number keeps thousands of pages with one stem from being slow.
   var tries = Map<Text, Int>()
-  for wish in wishes {
+  for at, wish in wishes {
+    invariant names.size == at and (at > 0 or given.is_empty())
+    invariant if at > 0 and wishes[0].existing is some(first) { names[0] == first }
+    invariant every earlier in names { given.has(earlier) }
+    invariant every i in 0..at {
+      every j in 0..i { names[i] != names[j] }
+    }
+
+    invariant every i, earlier in names {
+      wishes[i].existing == some(earlier) or not taken.has(earlier)
+    }
+
     var name = wish.existing else numbered(wish.stem, edit tries)
     while given.has(name) or (wish.existing != some(name) and taken.has(name)) {
+      invariant if at == 0 and wish.existing is some(first) { name == first }
+
       name = numbered(wish.stem, edit tries)
     }
 
@@ -55,6 +70,8 @@ pub fn assign_names(wishes: [Wish], taken: Set<Text>) -> List<PageName> {
     names.push(name)
   }
 
+  // Without this step, the proof that names differ in more than case takes a long search.
+  prove every name in names { name.lower_ascii() == name }
   names
 }
 

@@ -48,6 +48,7 @@ pub type Outline {
   pub readonly renamed: Map<Text, Text>,    // the id that each former id has become
 }
   claim @shapes.size == @pieces.size
+  claim @pieces.size > 0 and @pieces[0].parent is none
   claim every id, position in @positions {
     position < @pieces.size and @pieces[position].has_id(id)
   }
@@ -97,12 +98,19 @@ data Pending { section: read Section, parent: Size?, depth: Size }
 fn flatten(root: Section, edit problems: List<Problem>) -> (List<Piece>, List<Shape>) {
   from root
   claim stand_for(result.0, result.1, tree.rows_of(root, 0))
+  claim result.0.size > 0 and result.0[0].parent is none
 
   var pieces = List<Piece>(), shapes = List<Shape>()
   var stack: List<Pending> = [Pending { section: root, parent: none, depth: 0 }]
   spec var done = List<Row>()
   while not stack.is_empty() {
     invariant stand_for(pieces, shapes, done)
+    invariant if pieces.is_empty() {
+      stack.size == 1 and stack[0].parent is none
+    } else {
+      pieces[0].parent is none
+    }
+
     invariant identical(done + rows_waiting_in(stack), tree.rows_of(root, 0))
 
     Pending { section, parent, depth } = stack.pop() else panic("the stack isn't empty")

@@ -8,6 +8,7 @@ import ./layout { Layout, Page }
 import ./naming
 import ./options { Words }
 import ./splitting
+import ./wording { includes }
 
 pub const style_path = "pagesets.css"
 pub const style: Str = embed "pagesets.css"
@@ -15,15 +16,19 @@ pub const script_path = "pagesets.js"
 pub const script: Str = embed "pagesets.js"
 
 pub fn page_html(layout: Layout, number: Size, forwards: [Forward], words: Words) -> Text {
+  claim links_to_neighbors(result, layout, number)
+
   page = layout.pages[number]
   title = page_title(layout, page)
   site = layout.outline.pieces[0].section.title
+  body = breadcrumbs(layout, page, words)
+    + notices(forwards, words)
+    + "<main>\n{content(layout, page, words)}</main>\n"
+    + pager(layout, number, words)
+
   document(
     if number == 0 { title } else { "{title} · {site}" },
-    breadcrumbs(layout, page, words)
-      + notices(forwards, words)
-      + "<main>\n{content(layout, page, words)}</main>\n"
-      + pager(layout, number, words),
+    body,
     not forwards.is_empty(),
     words,
   )
@@ -57,6 +62,10 @@ fn notice(forward: Forward, words: Words) -> Text {
 }
 
 fn document(title: Str, body: Str, has_forwards: Bool, words: Words) -> Text {
+  claim every part: List<u8> {
+    if includes(body, part) { includes(result, part) }
+  }
+
   script_tag = if has_forwards { "<script src=\"{script_path}\" defer></script>\n" } else { "" }
   """
     <!doctype html>
@@ -133,14 +142,36 @@ fn contents_list(layout: Layout, page: Page, words: Words) -> Text {
 }
 
 fn pager(layout: Layout, number: Size, words: Words) -> Text {
+  claim links_to_neighbors(result, layout, number)
+
   var links = ""
-  for (offset, relation, word) in [(-1, "prev", words.previous[..]), (1, "next", words.next[..])] {
-    page = layout.pages.get(number + offset) else continue
-    label = escaped("{word}: {page_title(layout, page)}")
-    links.add("<a rel=\"{relation}\" href=\"{page.name}\">{label}</a>\n")
+  if layout.pages.get(number - 1) is some(page) {
+    links.add(pager_link(layout, "prev", words.previous, page))
+  }
+
+  if layout.pages.get(number + 1) is some(page) {
+    links.add(pager_link(layout, "next", words.next, page))
   }
 
   if links.is_empty() { "" } else { "<nav class=\"pager\">\n{links}</nav>\n" }
+}
+
+pub spec fn links_to_neighbors(html: [u8], layout: Layout, number: Int) -> Bool {
+  (if layout.pages.get(number - 1) is some(page) {
+    includes(html, wording.previous_link(page.name))
+  })
+    and if layout.pages.get(number + 1) is some(page) {
+      includes(html, wording.next_link(page.name))
+    }
+}
+
+fn pager_link(layout: Layout, relation: Str, word: Str, page: Page) -> Text {
+  claim if relation == "prev" { includes(result, wording.previous_link(page.name)) }
+  claim if relation == "next" { includes(result, wording.next_link(page.name)) }
+
+  start = "<a rel=\"{relation}\" href=\"{page.name}\">"
+  proof wording.includes_itself(start)
+  start + escaped("{word}: {page_title(layout, page)}") + "</a>\n"
 }
 
 fn link_to(layout: Layout, id: Str, label: Str) -> Text {
