@@ -53,6 +53,10 @@ pub fn build(root: Section, previous: Record, options: Options = Options {}) -> 
   }
 
   claim if succeeds {
+    every section in tree.sections_of(root) { is_headed(section, result.files, result.locations) }
+  }
+
+  claim if succeeds {
     every section in tree.sections_of(root) {
       if section.is_indivisible { rules.is_on_one_page(section, result.locations) }
     }
@@ -86,6 +90,15 @@ pub fn build(root: Section, previous: Record, options: Options = Options {}) -> 
   proof rules.indivisible_sections_are_whole(root, laid_out, locations)
   files = files_of(laid_out, record, options)
   prove are_the_pages(files[..laid_out.pages.size], locations)
+  prove every section in tree.sections_of(root) { is_headed(section, files, locations) } by {
+    spec position = laid_out.outline.positions[section.id]
+    prove identical(laid_out.outline.pieces[position].section, section)
+      and laid_out.outline.pieces[position].number == 0
+    spec file = files[laid_out.page_numbers[position]]
+    prove locations.get(section.id)?.path == file.path
+    prove includes(file.contents, wording.heading(section.id, section.title))
+  }
+
   PageSet { files, locations, record }
 }
 
@@ -93,8 +106,9 @@ fn files_of(laid_out: layout.Layout, record: Record, options: Options) -> List<F
   claim have_distinct_paths(result)
   claim result.size >= laid_out.pages.size + 2
   claim every number, page in laid_out.pages { result[number].path == page.name }
-  claim every number in 0..laid_out.pages.size {
+  claim every number, page in laid_out.pages {
     rendering.links_to_neighbors(result[number].contents, laid_out, number)
+      and rendering.has_headings(result[number].contents, laid_out, page.run.start, page.run.end)
   }
 
   var files = List<File>()
@@ -131,6 +145,14 @@ fn files_of(laid_out: layout.Layout, record: Record, options: Options) -> List<F
 pub spec fn have_distinct_paths(files: [File]) -> Bool {
   every i in 0..files.size {
     every j in 0..i { files[i].path.lower_ascii() != files[j].path.lower_ascii() }
+  }
+}
+
+// Whether the file that the section is located in has its heading, with its anchor.
+pub spec fn is_headed(section: Section, files: [File], locations: Map<Text, Location>) -> Bool {
+  any file in files {
+    locations.get(section.id)?.path == file.path
+      and includes(file.contents, wording.heading(section.id, section.title))
   }
 }
 

@@ -5,6 +5,7 @@ import html/editing
 import ./naming
 import ./nesting { Nesting }
 import ./problems { Problem }
+import ./wording { includes }
 
 pub type Block {
   parts: List<Part> = [],
@@ -76,7 +77,15 @@ fn complete_spans(source: Str) -> List<editing.Span>? {
 
 // Adds the block's HTML to `out`, with each link's id replaced by its address.
 pub fn Block.write(self, edit out: Text, address_of: fn(Str) -> Text) {
+  claim every text: List<u8> {
+    if includes(old out, text) { includes(out, text) }
+  }
+
   for part in @parts {
+    invariant every text: List<u8> {
+      if includes(old out, text) { includes(out, text) }
+    }
+
     match part {
       :markup(text) => out.add(text)
       :link(tag, target) => {

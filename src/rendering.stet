@@ -7,6 +7,7 @@ import ./forwarding { Forward }
 import ./layout { Layout, Page }
 import ./naming
 import ./options { Words }
+import ./outline { Section }
 import ./splitting
 import ./wording { includes }
 
@@ -17,6 +18,7 @@ pub const script: Str = embed "pagesets.js"
 
 pub fn page_html(layout: Layout, number: Size, forwards: [Forward], words: Words) -> Text {
   claim links_to_neighbors(result, layout, number)
+  claim has_headings(result, layout, layout.pages[number].run.start, layout.pages[number].run.end)
 
   page = layout.pages[number]
   title = page_title(layout, page)
@@ -110,18 +112,20 @@ fn breadcrumbs(layout: Layout, page: Page, words: Words) -> Text {
 }
 
 fn content(layout: Layout, page: Page, words: Words) -> Text {
+  claim has_headings(result, layout, page.run.start, page.run.end)
+
   var out = if page.part == 1 { "" } else { "<h1>{escaped(page_title(layout, page))}</h1>\n" }
 
   // The list of contents goes between the section's own blocks and its first child.
   var contents = contents_list(layout, page, words)
   for position in page.run.start..page.run.end {
+    invariant has_headings(out, layout, page.run.start, position)
+
     piece = layout.outline.pieces[position]
     if piece.is_heading() {
       if position != page.owner { out.add(replace(edit contents, "")) }
       below_owner = layout.outline.shapes[position].depth - layout.outline.shapes[page.owner].depth
-      tag = "h{min(below_owner + 1, 6)}"  // HTML has only six levels.
-      anchor = naming.anchor_for(piece.section.id)
-      out.add("<{tag} id=\"{escaped(anchor)}\">{escaped(piece.section.title)}</{tag}>\n")
+      out.add(heading(piece.section, min(below_owner + 1, 6)))  // HTML has only six levels.
     }
 
     piece.block.write(edit out, id => address_of(layout, id))
@@ -129,6 +133,24 @@ fn content(layout: Layout, page: Page, words: Words) -> Text {
   }
 
   out + contents
+}
+
+// Whether `html` has the heading of each section that begins among the pieces at `start..end`.
+pub spec fn has_headings(html: [u8], layout: Layout, start: Int, end: Int) -> Bool {
+  every position, piece in layout.outline.pieces {
+    if start <= position < end and piece.number == 0 {
+      includes(html, wording.heading(piece.section.id, piece.section.title))
+    }
+  }
+}
+
+fn heading(section: Section, level: Int) -> Text {
+  claim includes(result, wording.heading(section.id, section.title))
+
+  middle = " id=\"{escaped(naming.anchor_for(section.id))}\">{escaped(section.title)}</h"
+  prove middle == wording.heading(section.id, section.title)
+  proof wording.includes_itself(middle)
+  "<h{level}" + middle + "{level}>\n"
 }
 
 // A section that spans pages lists its children on the first of them.
@@ -179,11 +201,15 @@ fn link_to(layout: Layout, id: Str, label: Str) -> Text {
 }
 
 fn address_of(layout: Layout, id: Str) -> Text {
+  claim layout.location(id) is some(location) and result == location.path + "#" + location.anchor
+
   location = layout.location(id) else panic("an outline has every id that's linked to")
   location.href()
 }
 
 fn escaped(text: Str) -> Text {
+  claim result == text.bytes.html_escaped()
+
   var out = ""
   out.add_html_escaped(text)
   out

@@ -1,6 +1,8 @@
 // The pieces of HTML that the rules depend on, as the claims expect to find them in a page. These
 // are written apart from the code that renders them. Nothing here is built.
 
+import ./naming
+
 pub spec fn includes(text: [u8], part: [u8]) -> Bool {
   opaque
 
@@ -10,6 +12,13 @@ pub spec fn includes(text: [u8], part: [u8]) -> Bool {
 pub spec fn next_link(path: [u8]) -> [u8] { `<a rel="next" href="` + path + `">` }
 
 pub spec fn previous_link(path: [u8]) -> [u8] { `<a rel="prev" href="` + path + `">` }
+
+// A heading, from the middle of its start tag to the middle of its end tag, so at any level.
+pub spec fn heading(id: [u8], title: [u8]) -> [u8] {
+  opaque
+
+  ` id="` + naming.anchor_of(id).html_escaped() + `">` + title.html_escaped() + "</h"
+}
 
 pub proof fn includes_itself(text: [u8]) {
   claim includes(text, text)

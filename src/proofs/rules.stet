@@ -9,10 +9,16 @@ pub proof fn sections_are_located(root: Section, laid_out: Layout, locations: Ma
   require laid_out.has_locations(locations)
 
   claim every section in tree.sections_of(root) { is_located(section, locations) }
+  claim every section in tree.sections_of(root) {
+    laid_out.outline.positions.get(section.id) is some(at)
+      and identical(laid_out.outline.pieces[at].section, section)
+      and laid_out.outline.pieces[at].number == 0
+  }
 
   tree.begins_with_heading(root, 0)
   prove identical(rows[0..rows.size], rows)
   tree.every_block_has_a_row(rows, 0, rows.size, root)
+  prove every section in tree.sections_of(root) { tree.has_row(rows, 0, rows.size, section, 0) }
   prove every section in tree.sections_of(root) { is_located(section, locations) } by {
     prove tree.has_row(rows, 0, rows.size, section, 0)
     prove every number in 0..section.body.size { tree.has_row(rows, 0, rows.size, section, number) }
