@@ -5,7 +5,7 @@
 
 pub module
 
-import ./src/forwarding
+import ./src/folder
 import ./src/history
 import ./src/layout
 import ./src/naming
@@ -16,18 +16,15 @@ import ./src/problems
 import ./src/rendering
 import ./src/rules
 import ./src/tree
-import ./src/wording { includes }
 
 pub type Section = outline.Section
 pub type Options = options.Options
 pub type Words = options.Words
+pub type File = folder.File
 pub type Location = layout.Location
 pub type Record = history.Record
 pub type Problem = problems.Problem
 pub type Refused = problems.Refused
-
-// All the files go in one folder, so a path is just a name.
-pub data File { path: Text, contents: Text }
 
 // - `files` has the pages in reading order, from index.html. Then come the pages that only forward
 //   visitors, a style sheet and a script.
@@ -53,7 +50,9 @@ pub fn build(root: Section, previous: Record, options: Options = Options {}) -> 
   }
 
   claim if succeeds {
-    every section in tree.sections_of(root) { is_headed(section, result.files, result.locations) }
+    every section in tree.sections_of(root) {
+      rules.is_headed(section, result.files, result.locations)
+    }
   }
 
   claim if succeeds {
@@ -64,7 +63,9 @@ pub fn build(root: Section, previous: Record, options: Options = Options {}) -> 
 
   // The first files are a chain of next links, and every location is in one of them.
   claim if succeeds {
-    any count in 1..=result.files.size { are_the_pages(result.files[..count], result.locations) }
+    any count in 1..=result.files.size {
+      rules.are_the_pages(result.files[..count], result.locations)
+    }
   }
 
   // The record has every address of this run and of those before it.
@@ -86,87 +87,15 @@ pub fn build(root: Section, previous: Record, options: Options = Options {}) -> 
     prove published[number].0 == location.path and published[number].1.ids.has(id)
   }
 
+  files = folder.files_of(laid_out, record, options)
   proof rules.sections_are_located(root, laid_out, locations)
+  proof rules.sections_are_headed(root, laid_out, locations, files)
   proof rules.indivisible_sections_are_whole(root, laid_out, locations)
-  files = files_of(laid_out, record, options)
-  prove are_the_pages(files[..laid_out.pages.size], locations)
-  prove every section in tree.sections_of(root) { is_headed(section, files, locations) } by {
-    spec position = laid_out.outline.positions[section.id]
-    prove identical(laid_out.outline.pieces[position].section, section)
-      and laid_out.outline.pieces[position].number == 0
-    spec file = files[laid_out.page_numbers[position]]
-    prove locations.get(section.id)?.path == file.path
-    prove includes(file.contents, wording.heading(section.id, section.title))
-  }
-
+  prove rules.are_the_pages(files[..laid_out.pages.size], locations)
   PageSet { files, locations, record }
 }
 
-fn files_of(laid_out: layout.Layout, record: Record, options: Options) -> List<File> {
-  claim have_distinct_paths(result)
-  claim result.size >= laid_out.pages.size + 2
-  claim every number, page in laid_out.pages { result[number].path == page.name }
-  claim every number, page in laid_out.pages {
-    rendering.links_to_neighbors(result[number].contents, laid_out, number)
-      and rendering.has_headings(result[number].contents, laid_out, page.run.start, page.run.end)
-  }
-
-  var files = List<File>()
-  for number, page in laid_out.pages {
-    invariant files.size == number
-      and every i in 0..number { files[i].path == laid_out.pages[i].name }
-
-    forwards = forwarding.forwards_from(page.name, laid_out, record)
-    contents = rendering.page_html(laid_out, number, forwards, options.words)
-    files.push(File { path: page.name, contents })
-  }
-
-  retired = forwarding.retired_pages(laid_out, record)
-  for number, page in retired {
-    invariant files.size == laid_out.pages.size + number
-    invariant every i, current in laid_out.pages { files[i].path == current.name }
-    invariant every i in laid_out.pages.size..files.size {
-      files[i].path == retired[i - laid_out.pages.size].name
-    }
-
-    forwards = forwarding.forwards_from(page.name, laid_out, record)
-    contents = rendering.retired_html(laid_out, forwards, page.fallback, options.words)
-    files.push(File { path: page.name, contents })
-  }
-
-  prove every file in files { naming.is_page_name(file.path) }
-  prove every file in files { file.path.lower_ascii() == file.path }
-  prove have_distinct_paths(files)
-  files.push(File { path: rendering.style_path, contents: rendering.style + options.style })
-  files.push(File { path: rendering.script_path, contents: rendering.script })
-  files
-}
-
-pub spec fn have_distinct_paths(files: [File]) -> Bool {
-  every i in 0..files.size {
-    every j in 0..i { files[i].path.lower_ascii() != files[j].path.lower_ascii() }
-  }
-}
-
-// Whether the file that the section is located in has its heading, with its anchor.
-pub spec fn is_headed(section: Section, files: [File], locations: Map<Text, Location>) -> Bool {
-  any file in files {
-    locations.get(section.id)?.path == file.path
-      and includes(file.contents, wording.heading(section.id, section.title))
-  }
-}
-
-// Whether these begin at index.html, each links to the next and back, and they hold every location.
-pub spec fn are_the_pages(files: [File], locations: Map<Text, Location>) -> Bool {
-  files.first()?.path == "index.html"
-    and (every i in 1..files.size {
-      includes(files[i - 1].contents, wording.next_link(files[i].path))
-        and includes(files[i].contents, wording.previous_link(files[i - 1].path))
-    })
-    and every _, location in locations {
-      any file in files { file.path == location.path }
-    }
-}
+pub spec fn have_distinct_paths(files: [File]) -> Bool { folder.have_distinct_paths(files) }
 
 // Returns the names that the assets leave no room for a page to have.
 fn names_taken_by(assets: [Text], previous: Record) -> Set<Text> fails Refused {

@@ -3,11 +3,13 @@
 
 part proofs/rules
 
+import ./folder { File }
 import ./layout { Layout, Location }
 import ./naming
 import ./outline { Section }
 import ./splitting
 import ./tree { Row }
+import ./wording { includes }
 
 // Whether the section has a location, and so does each id that its blocks have or link to.
 pub spec fn is_located(section: Section, locations: Map<Text, Location>) -> Bool {
@@ -31,4 +33,24 @@ pub spec fn is_on_page(section: Section, path: Str, locations: Map<Text, Locatio
       every id in found.0.ids { locations.get(id)?.path == path }
     }
   }
+}
+
+// Whether the file that the section is located in has its heading, with its anchor.
+pub spec fn is_headed(section: Section, files: [File], locations: Map<Text, Location>) -> Bool {
+  any file in files {
+    locations.get(section.id)?.path == file.path
+      and includes(file.contents, wording.heading(section.id, section.title))
+  }
+}
+
+// Whether these begin at index.html, each links to the next and back, and they hold every location.
+pub spec fn are_the_pages(files: [File], locations: Map<Text, Location>) -> Bool {
+  files.first()?.path == "index.html"
+    and (every i in 1..files.size {
+      includes(files[i - 1].contents, wording.next_link(files[i].path))
+        and includes(files[i].contents, wording.previous_link(files[i - 1].path))
+    })
+    and every _, location in locations {
+      any file in files { file.path == location.path }
+    }
 }

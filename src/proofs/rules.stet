@@ -25,6 +25,24 @@ pub proof fn sections_are_located(root: Section, laid_out: Layout, locations: Ma
   }
 }
 
+pub proof fn sections_are_headed(
+  root: Section,
+  laid_out: Layout,
+  locations: Map<Text, Location>,
+  files: [File],
+) {
+  require outline.stand_for(laid_out.outline.pieces, laid_out.outline.shapes, tree.rows_of(root, 0))
+  require laid_out.has_locations(locations), folder.begin_with_pages(files, laid_out)
+  claim every section in tree.sections_of(root) { is_headed(section, files, locations) }
+
+  sections_are_located(root, laid_out, locations)
+  prove every section in tree.sections_of(root) { is_headed(section, files, locations) } by {
+    spec file = files[laid_out.page_numbers[laid_out.outline.positions[section.id]]]
+    prove locations.get(section.id)?.path == file.path
+    prove includes(file.contents, wording.heading(section.id, section.title))
+  }
+}
+
 pub proof fn indivisible_sections_are_whole(
   root: Section,
   laid_out: Layout,
