@@ -61,10 +61,14 @@ pub fn build(root: Section, previous: Record, options: Options = Options {}) -> 
     }
   }
 
-  // The first files are a chain of next links, and every location is in one of them.
+  // The first files are a chain of next links, and every location is in one of them. The rest only
+  // forward, apart from the style sheet and the script.
   claim if succeeds {
-    any count in 1..=result.files.size {
+    any count in 1..=result.files.size - 2 {
       rules.are_the_pages(result.files[..count], result.locations)
+        and every i in count..result.files.size - 2 {
+          rules.is_retired(result.files[i], result.locations, result.record, options.words)
+        }
     }
   }
 
@@ -72,6 +76,17 @@ pub fn build(root: Section, previous: Record, options: Options = Options {}) -> 
   claim if succeeds { result.record.keeps_addresses_of(previous) }
   claim if succeeds {
     every id, location in result.locations { result.record.has_address(location.path, id) }
+  }
+
+  // Each of those addresses still leads to its entry, under its new id if it was renamed.
+  claim if succeeds {
+    rules.answer_every_address(result.files, result.locations, result.record, options.words)
+  }
+
+  claim if succeeds {
+    every section in tree.sections_of(root) {
+      every former in section.former_ids { result.record.new_id_of(former) == section.id.bytes }
+    }
   }
 
   reserved = names_taken_by(options.assets, previous)
@@ -82,7 +97,9 @@ pub fn build(root: Section, previous: Record, options: Options = Options {}) -> 
   published = laid_out.published()
   record = history.record_after(previous, published, laid_out.outline.renamed)
   locations = laid_out.locations()
-  prove every id, location in locations { record.has_address(location.path, id) } by {
+  prove every id, location in locations {
+    record.has_address(location.path, id) and record.new_id_of(id) is none
+  } by {
     spec number = laid_out.page_numbers[laid_out.outline.positions[id]]
     prove published[number].0 == location.path and published[number].1.ids.has(id)
   }
@@ -91,6 +108,7 @@ pub fn build(root: Section, previous: Record, options: Options = Options {}) -> 
   proof rules.sections_are_located(root, laid_out, locations)
   proof rules.sections_are_headed(root, laid_out, locations, files)
   proof rules.indivisible_sections_are_whole(root, laid_out, locations)
+  proof rules.addresses_are_answered(laid_out, locations, files, record, options.words)
   prove rules.are_the_pages(files[..laid_out.pages.size], locations)
   PageSet { files, locations, record }
 }

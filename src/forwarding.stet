@@ -10,8 +10,33 @@ pub data Forward { id: Text, destination: Destination? }
 
 pub data Destination { location: Location, title: Text }
 
+pub spec fn Forward.href(self) -> [u8]? {
+  location = (try @destination).location
+  location.path.bytes + "#" + location.anchor.bytes
+}
+
+// The address that the entry which had `id` has now, unless it was removed.
+pub spec fn href_now(id: Str, layout: Layout, record: Record) -> [u8]? {
+  latest = record.renamed.get(id) else id
+  position = try layout.outline.positions.get(latest)
+  layout.pages[layout.page_numbers[position]].name.bytes + "#" + naming.anchor_of(latest)
+}
+
+pub spec fn is_on(name: Str, id: Str, layout: Layout) -> Bool {
+  layout.outline.positions.get(id) is some(position)
+    and layout.pages[layout.page_numbers[position]].name == name
+}
+
 // Returns a forward for each id that has been on the page called `name`, and isn't there now.
 pub fn forwards_from(name: PageName, layout: Layout, record: Record) -> List<Forward> {
+  claim every forward in result {
+    forward.href() == href_now(forward.id, layout, record) and not is_on(name, forward.id, layout)
+  }
+
+  claim every id in record.pages.get(name)?.ids else [] {
+    is_on(name, id, layout) or any forward in result { forward.id == id }
+  }
+
   page = record.pages.get(name) else return []
   page.ids
     .filter(id => layout.location(id)?.path != name)
@@ -31,6 +56,15 @@ pub fn retired_pages(layout: Layout, record: Record) -> List<RetiredPage> {
     every page in layout.pages { gone.name != page.name }
   }
 
+  claim every name, _ in record.pages {
+    (any page in layout.pages { page.name == name }) or any gone in result { gone.name == name }
+  }
+
+  claim every gone in result {
+    record.pages.get(gone.name)?.owner == gone.fallback.id
+      and gone.fallback.href() == href_now(gone.fallback.id, layout, record)
+  }
+
   current = Set.of(layout.pages.map(page => page.name))
   var retired = List<RetiredPage>()
   for name, page in record.pages {
@@ -46,6 +80,8 @@ pub fn retired_pages(layout: Layout, record: Record) -> List<RetiredPage> {
 
 // This goes straight to where the entry is now, so forwards never form a chain or a loop.
 fn forward_for(id: Str, layout: Layout, record: Record) -> Forward {
+  claim result.id == id and result.href() == href_now(id, layout, record)
+
   latest = record.renamed.get(id) else id
   location = layout.location(latest) else return Forward { id, destination: none }
   title = layout.outline.pieces[layout.outline.positions[latest]].section.title

@@ -26,6 +26,8 @@ pub spec fn Record.has_address(self, path: Str, id: Str) -> Bool {
   is_page_name(path) and @pages.get(path) is some(page) and page.ids.has(id)
 }
 
+pub spec fn Record.new_id_of(self, former: Str) -> [u8]? { (try @renamed.get(former)).bytes }
+
 // Whether this has every page that `earlier` has, and every id that has been on each.
 pub spec fn Record.keeps_addresses_of(self, earlier: Record) -> Bool {
   every name, page in earlier.pages { has_all(@pages, name, page.ids) }
@@ -57,6 +59,8 @@ pub fn record_after(
   claim every name, _ in result.pages {
     previous.pages.has(name) or any entry in current { entry.0 == name }
   }
+
+  claim every former, id in renames { result.renamed.get(former) == id }
 
   // An id that's in use again means the entry that has it now.
   claim every (_, page) in current {

@@ -54,6 +54,7 @@ pub type Outline {
   }
 
   claim are_located(@pieces, @positions)
+  claim are_renames_of(@pieces, @positions, @renamed)
 
   // No link is broken.
   claim every piece in @pieces {
@@ -221,14 +222,40 @@ fn renames_of(
   positions: Map<Text, Size>,
   edit problems: List<Problem>,
 ) -> Map<Text, Text> {
+  claim problems.size >= old problems.size
+  claim if problems.size == old problems.size { are_renames_of(pieces, positions, result) }
+
   var renamed = Map<Text, Text>()
-  for piece in pieces {
+  for at, piece in pieces {
+    invariant problems.size >= old problems.size
+    invariant if problems.size == old problems.size {
+      are_renames_of(pieces[..at], positions, renamed)
+    }
+
     if not piece.is_heading() { continue }
-    for former in piece.section.former_ids {
+    for done, former in piece.section.former_ids {
+      invariant problems.size >= old problems.size
+      invariant if problems.size == old problems.size {
+        are_renames_of(pieces[..at], positions, renamed)
+          and every own in piece.section.former_ids[..done] { renamed.get(own) == piece.section.id }
+      }
+
       if positions.has(former) or renamed.has(former) { problems.push(:duplicate_id(former)) }
       renamed[former] = piece.section.id
     }
   }
 
   renamed
+}
+
+pub spec fn are_renames_of(
+  pieces: [Piece],
+  positions: Map<Text, Size>,
+  renamed: Map<Text, Text>,
+) -> Bool {
+  (every former, _ in renamed { not positions.has(former) }) and every piece in pieces {
+    if piece.number == 0 {
+      every former in piece.section.former_ids { renamed.get(former) == piece.section.id }
+    }
+  }
 }

@@ -18,6 +18,7 @@ pub const script: Str = embed "pagesets.js"
 
 pub fn page_html(layout: Layout, number: Size, forwards: [Forward], words: Words) -> Text {
   claim links_to_neighbors(result, layout, number)
+  claim forwards_all(result, forwards, words)
   claim has_headings(result, layout, layout.pages[number].run.start, layout.pages[number].run.end)
 
   page = layout.pages[number]
@@ -38,29 +39,57 @@ pub fn page_html(layout: Layout, number: Size, forwards: [Forward], words: Words
 
 // Returns what's left at the path of a page that's gone. It isn't part of the reading order.
 pub fn retired_html(layout: Layout, forwards: [Forward], fallback: Forward, words: Words) -> Text {
+  claim forwards_all(result, forwards, words)
+  claim includes(result, wording.fallback(fallback.id, fallback.href(), words))
+  claim includes(result, wording.script_tag())
+
   root = layout.outline.pieces[0].section
   word = if fallback.destination is none { words.removed } else { words.moved }
+  last = notice("<p class=\"pagesets-forward pagesets-fallback\">", fallback, words)
   body = "<nav>{link_to(layout, root.id, root.title)}</nav>\n<main>\n{notices(forwards, words)}"
-    + "<p class=\"pagesets-forward pagesets-fallback\">{notice(fallback, words)}</p>\n</main>\n"
+    + "{last}</main>\n"
 
   document("{word} · {root.title}", body, true, words)
+}
+
+// Whether `html` has a notice for each of `forwards`, and loads the script that follows them.
+pub spec fn forwards_all(html: [u8], forwards: [Forward], words: Words) -> Bool {
+  has_notices(html, forwards, words)
+    and (forwards.size == 0 or includes(html, wording.script_tag()))
+}
+
+spec fn has_notices(html: [u8], forwards: [Forward], words: Words) -> Bool {
+  every forward in forwards {
+    includes(html, wording.notice(forward.id, forward.href(), words))
+  }
 }
 
 // Each old anchor stays on its page, as a notice that shows only when an address names it. The
 // script follows the notice's link, and a visitor who has no scripts can click it.
 fn notices(forwards: [Forward], words: Words) -> Text {
+  claim has_notices(result, forwards, words)
+
   var out = ""
-  for forward in forwards {
+  for at, forward in forwards {
+    invariant has_notices(out, forwards[..at], words)
+
     anchor = escaped(naming.anchor_for(forward.id))
-    out.add("<p class=\"pagesets-forward\" id=\"{anchor}\">{notice(forward, words)}</p>\n")
+    out.add(notice("<p class=\"pagesets-forward\" id=\"{anchor}\">", forward, words))
   }
 
   out
 }
 
-fn notice(forward: Forward, words: Words) -> Text {
-  to = forward.destination else return escaped("{words.removed}: {forward.id}")
-  "{escaped(words.moved)}: <a href=\"{escaped(to.location.href())}\">{escaped(to.title)}</a>"
+fn notice(start_tag: Str, forward: Forward, words: Words) -> Text {
+  claim includes(result, start_tag + wording.message(forward.id, forward.href(), words))
+
+  proof wording.includes_itself(start_tag + wording.message(forward.id, forward.href(), words))
+  to = forward.destination
+    else return start_tag + escaped("{words.removed}: {forward.id}") + "</p>\n"
+
+  opening = start_tag + "{escaped(words.moved)}: <a href=\"{escaped(to.location.href())}\">"
+  prove opening == start_tag + wording.message(forward.id, forward.href(), words)
+  opening + "{escaped(to.title)}</a></p>\n"
 }
 
 fn document(title: Str, body: Str, has_forwards: Bool, words: Words) -> Text {
@@ -68,6 +97,9 @@ fn document(title: Str, body: Str, has_forwards: Bool, words: Words) -> Text {
     if includes(body, part) { includes(result, part) }
   }
 
+  claim if has_forwards { includes(result, wording.script_tag()) }
+
+  proof wording.includes_itself(wording.script_tag())
   script_tag = if has_forwards { "<script src=\"{script_path}\" defer></script>\n" } else { "" }
   """
     <!doctype html>

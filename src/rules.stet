@@ -4,8 +4,11 @@
 part proofs/rules
 
 import ./folder { File }
+import ./forwarding
+import ./history { Record }
 import ./layout { Layout, Location }
 import ./naming
+import ./options { Words }
 import ./outline { Section }
 import ./splitting
 import ./tree { Row }
@@ -53,4 +56,56 @@ pub spec fn are_the_pages(files: [File], locations: Map<Text, Location>) -> Bool
     and every _, location in locations {
       any file in files { file.path == location.path }
     }
+}
+
+// Whether each page in the record has a file, where each id that has been on it is still located,
+// or else has a notice that links to where it is now or says that it was removed.
+pub spec fn answer_every_address(
+  files: [File],
+  locations: Map<Text, Location>,
+  record: Record,
+  words: Words,
+) -> Bool {
+  every name, page in record.pages {
+    any file in files {
+      file.path == name and answers(file, page.ids, locations, record, words)
+    }
+  }
+}
+
+pub spec fn answers(
+  file: File,
+  ids: [Text],
+  locations: Map<Text, Location>,
+  record: Record,
+  words: Words,
+) -> Bool {
+  every id in ids {
+    locations.get(id)?.path == file.path
+      or (includes(file.contents, wording.notice(id, href_now(id, locations, record), words))
+        and includes(file.contents, wording.script_tag()))
+  }
+}
+
+// Whether this was once a page, and sends a visitor who has no anchor to the section that it was
+// for.
+pub spec fn is_retired(
+  file: File,
+  locations: Map<Text, Location>,
+  record: Record,
+  words: Words,
+) -> Bool {
+  naming.is_page_name(file.path)
+    and record.pages.get(file.path) is some(page)
+    and includes(
+      file.contents,
+      wording.fallback(page.owner, href_now(page.owner, locations, record), words),
+    )
+    and includes(file.contents, wording.script_tag())
+}
+
+// An id that's in use means the entry that has it now. Any other may have been renamed.
+pub spec fn href_now(id: Str, locations: Map<Text, Location>, record: Record) -> [u8]? {
+  location = try (locations.get(id) else locations.get(record.renamed.get(id) else id))
+  location.path.bytes + "#" + location.anchor.bytes
 }

@@ -125,3 +125,29 @@ proof fn span_is_whole(
     }
   }
 }
+
+pub proof fn addresses_are_answered(
+  laid_out: Layout,
+  locations: Map<Text, Location>,
+  files: [File],
+  record: Record,
+  words: Words,
+) {
+  require laid_out.has_locations(locations), files.size >= laid_out.pages.size + 2
+  require every id, _ in locations { record.new_id_of(id) is none }
+  require folder.forward_old_addresses(files, laid_out, record, words)
+  claim answer_every_address(files, locations, record, words)
+  claim every i in laid_out.pages.size..files.size - 2 {
+    is_retired(files[i], locations, record, words)
+  }
+
+  prove every id: Text {
+    href_now(id, locations, record) == forwarding.href_now(id, laid_out, record)
+  }
+
+  prove every name, page in record.pages {
+    every i in 0..files.size - 2 {
+      if files[i].path == name { answers(files[i], page.ids, locations, record, words) }
+    }
+  }
+}
