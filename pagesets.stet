@@ -37,6 +37,13 @@ pub fn build(root: Section, previous: Record, options: Options = Options {}) -> 
     fails Refused {
   claim if succeeds { have_distinct_paths(result.files) }
 
+  // No file takes the place of an asset.
+  claim if succeeds {
+    every asset in options.assets {
+      paths.name_taken_by(asset) is some(name) and every file in result.files { file.path != name }
+    }
+  }
+
   // Each section, element and link in the tree has a location, which is in one of the files.
   claim if succeeds {
     every section in tree.sections_of(root) { rules.is_located(section, result.locations) }
@@ -96,6 +103,12 @@ pub fn build(root: Section, previous: Record, options: Options = Options {}) -> 
 
   published = laid_out.published()
   record = history.record_after(previous, published, laid_out.outline.renamed)
+  prove every name: Text {
+    if record.has_page(name) {
+      previous.has_page(name) or any page in laid_out.pages { page.name == name }
+    }
+  }
+
   locations = laid_out.locations()
   prove every id, location in locations {
     record.has_address(location.path, id) and record.new_id_of(id) is none
@@ -110,6 +123,17 @@ pub fn build(root: Section, previous: Record, options: Options = Options {}) -> 
   proof rules.indivisible_sections_are_whole(root, laid_out, locations)
   proof rules.addresses_are_answered(laid_out, locations, files, record, options.words)
   prove rules.are_the_pages(files[..laid_out.pages.size], locations)
+  prove every section in tree.sections_of(root) {
+    every former in section.former_ids { laid_out.outline.renamed.get(former) == section.id }
+  }
+
+  prove every i, file in files {
+    is_own_file(file.path, previous) or not reserved.has(file.path)
+  } by {
+    cases i < laid_out.pages.size
+    prove if laid_out.pages.size <= i < files.size - 2 { record.has_page(file.path) }
+  }
+
   PageSet { files, locations, record }
 }
 
@@ -117,8 +141,24 @@ pub spec fn have_distinct_paths(files: [File]) -> Bool { folder.have_distinct_pa
 
 // Returns the names that the assets leave no room for a page to have.
 fn names_taken_by(assets: [Text], previous: Record) -> Set<Text> fails Refused {
+  claim if succeeds {
+    every asset in assets {
+      paths.name_taken_by(asset) is some(name)
+        and result.has(name)
+        and not is_own_file(name, previous)
+    }
+  }
+
   var names = Set<Text>(), refusals = List<Problem>()
-  for asset in assets {
+  for at, asset in assets {
+    invariant if refusals.is_empty() {
+      every earlier in assets[..at] {
+        paths.name_taken_by(earlier) is some(name)
+          and names.has(name)
+          and not is_own_file(name, previous)
+      }
+    }
+
     match paths.name_taken_by(asset) {
       none => refusals.push(:asset_outside(asset))
       some(name) if is_own_file(name, previous) => refusals.push(:asset_clash(asset))

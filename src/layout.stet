@@ -45,17 +45,31 @@ pub fn lay_out(
 ) -> Layout {
   claim identical(result.outline, old outline)
   claim result.pages.map(page => page.run) == splitting.split(result.outline.shapes, page_size)
+  claim every page in result.pages {
+    page.name == first_page or previous.pages.has(page.name) or not reserved.has(page.name)
+  }
 
   runs = splitting.split(outline.shapes, page_size)
   parts = parts_of(outline, runs)
 
   var taken = copy reserved
   taken.add(first_page)
-  for name, _ in previous.pages { taken.add(name) }
+  for name, _ in previous.pages {
+    invariant every own in reserved { taken.has(own) }
+
+    taken.add(name)
+  }
+
   names = naming.assign_names(wishes_for(outline, parts, previous), taken)
+
+  prove every name in names {
+    name == first_page or previous.pages.has(name) or not reserved.has(name)
+  }
 
   var pages = List<Page>()
   for number, run in runs {
+    invariant pages.size == number and every i, page in pages { page.name == names[i] }
+
     pages.push(Page {
       name: names[number],
       run,
@@ -141,6 +155,10 @@ fn wishes_for(outline: Outline, parts: [Part], previous: Record) -> List<Wish> {
   claim result.size == parts.size
   claim every i, part in parts {
     if part.owner == 0 and part.number == 1 { result[i].existing == first_page }
+  }
+
+  claim every wish in result {
+    if wish.existing is some(name) { name == first_page or previous.pages.has(name) }
   }
 
   // The first page's name goes to the root, whichever section had it before.
