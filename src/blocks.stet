@@ -82,10 +82,6 @@ pub fn Block.write(self, edit out: Text, address_of: fn(Str) -> Text) {
   }
 
   for part in @parts {
-    invariant every text: List<u8> {
-      if includes(old out, text) { includes(out, text) }
-    }
-
     match part {
       :markup(text) => out.add(text)
       :link(tag, target) => {

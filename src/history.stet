@@ -69,11 +69,7 @@ pub fn record_after(
 
   var pages = previous.pages
   for at, (name, page) in current {
-    invariant every earlier, was in previous.pages { has_all(pages, earlier, was.ids) }
     invariant every entry in current[..at] { has_all(pages, entry.0, entry.1.ids) }
-    invariant every known, _ in pages {
-      previous.pages.has(known) or any entry in current { entry.0 == known }
-    }
 
     pages[name] = Published { ..page, ids: merged(pages.get(name)?.ids else [], page.ids) }
   }

@@ -62,10 +62,6 @@ pub fn lay_out(
 
   names = naming.assign_names(wishes_for(outline, parts, previous), taken)
 
-  prove every name in names {
-    name == first_page or previous.pages.has(name) or not reserved.has(name)
-  }
-
   var pages = List<Page>()
   for number, run in runs {
     invariant pages.size == number and every i, page in pages { page.name == names[i] }

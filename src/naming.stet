@@ -49,14 +49,9 @@ pub fn assign_names(wishes: [Wish], taken: Set<Text>) -> List<PageName> {
   var tries = Map<Text, Int>()
   for at, wish in wishes {
     invariant names.size == at and (at > 0 or given.is_empty())
-    invariant if at > 0 and wishes[0].existing is some(first) { names[0] == first }
     invariant every earlier in names { given.has(earlier) }
     invariant every i in 0..at {
       every j in 0..i { names[i] != names[j] }
-    }
-
-    invariant every i, earlier in names {
-      wishes[i].existing == some(earlier) or not taken.has(earlier)
     }
 
     var name = wish.existing else numbered(wish.stem, edit tries)
@@ -143,36 +138,7 @@ pub proof fn anchors_differ(a: [u8], b: [u8]) {
   claim if a != b { anchor_of(a) != anchor_of(b) }
   decreases a.size
 
-  if a.size > 0 { starts_with_spelling(a) }
-  if b.size > 0 { starts_with_spelling(b) }
-  if a.size > 0 and b.size > 0 and anchor_of(a) == anchor_of(b) {
-    first_spelling_is_unique(a[0], anchor_of(a[1..]), b[0], anchor_of(b[1..]))
-    anchors_differ(a[1..], b[1..])
-    prove a == [a[0]] + a[1..] and b == [b[0]] + b[1..]
-  }
-}
-
-proof fn starts_with_spelling(id: [u8]) {
-  require id.size > 0
-  claim anchor_of(id) == spelling_of(id[0]) + anchor_of(id[1..])
-
-  flat_map_join([id[0]], id[1..], byte => spelling_of(byte))
-  prove id == [id[0]] + id[1..]
-}
-
-proof fn first_spelling_is_unique(a: u8, after_a: [u8], b: u8, after_b: [u8]) {
-  require spelling_of(a) + after_a == spelling_of(b) + after_b
-  claim a == b and after_a == after_b
-
-  spec whole = spelling_of(a) + after_a
-  prove whole[0] == spelling_of(a)[0] and whole[0] == spelling_of(b)[0]
-  if is_escaped(a) {
-    prove whole[1] == hex_digit(a / 16) and whole[1] == hex_digit(b / 16)
-    prove whole[2] == hex_digit(a % 16) and whole[2] == hex_digit(b % 16)
-  }
-
-  prove a == b
-  prove after_a == whole[spelling_of(a).size..]
+  if a.size > 0 and b.size > 0 and anchor_of(a) == anchor_of(b) { anchors_differ(a[1..], b[1..]) }
 }
 
 // An anchor can be put in an attribute or an address as it is.

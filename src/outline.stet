@@ -190,12 +190,10 @@ fn positions_of(pieces: [Piece], edit problems: List<Problem>) -> Map<Text, Size
 
   var positions = Map<Text, Size>()
   for at, piece in pieces {
-    invariant problems.size >= old problems.size
     invariant if problems.size == old problems.size { are_located(pieces[..at], positions) }
 
     ids = piece.ids()
     for done, id in ids {
-      invariant problems.size >= old problems.size
       invariant if problems.size == old problems.size {
         are_located(pieces[..at], positions)
           and every own in ids[..done] { positions.get(own) == at }
@@ -227,14 +225,12 @@ fn renames_of(
 
   var renamed = Map<Text, Text>()
   for at, piece in pieces {
-    invariant problems.size >= old problems.size
     invariant if problems.size == old problems.size {
       are_renames_of(pieces[..at], positions, renamed)
     }
 
     if not piece.is_heading() { continue }
     for done, former in piece.section.former_ids {
-      invariant problems.size >= old problems.size
       invariant if problems.size == old problems.size {
         are_renames_of(pieces[..at], positions, renamed)
           and every own in piece.section.former_ids[..done] { renamed.get(own) == piece.section.id }

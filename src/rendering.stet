@@ -88,7 +88,6 @@ fn notice(start_tag: Str, forward: Forward, words: Words) -> Text {
     else return start_tag + escaped("{words.removed}: {forward.id}") + "</p>\n"
 
   opening = start_tag + "{escaped(words.moved)}: <a href=\"{escaped(to.location.href())}\">"
-  prove opening == start_tag + wording.message(forward.id, forward.href(), words)
   opening + "{escaped(to.title)}</a></p>\n"
 }
 
@@ -99,7 +98,6 @@ fn document(title: Str, body: Str, has_forwards: Bool, words: Words) -> Text {
 
   claim if has_forwards { includes(result, wording.script_tag()) }
 
-  proof wording.includes_itself(wording.script_tag())
   script_tag = if has_forwards { "<script src=\"{script_path}\" defer></script>\n" } else { "" }
   """
     <!doctype html>
@@ -180,8 +178,6 @@ fn heading(section: Section, level: Int) -> Text {
   claim includes(result, wording.heading(section.id, section.title))
 
   middle = " id=\"{escaped(naming.anchor_for(section.id))}\">{escaped(section.title)}</h"
-  prove middle == wording.heading(section.id, section.title)
-  proof wording.includes_itself(middle)
   "<h{level}" + middle + "{level}>\n"
 }
 

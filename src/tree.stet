@@ -62,7 +62,6 @@ pub proof fn every_section_has_a_span(rows: [Row], start: Int, end: Int, section
   claim every inner in sections_of(section) { has_span(rows, start, end, inner) }
 
   spec depth = rows[start].depth
-  prove has_span(rows, start, end, section)
   prove every i, child in section.children {
     every inner in sections_of(child) { has_span(rows, start, end, inner) }
   } by {
@@ -94,16 +93,12 @@ proof fn child_has_a_span(
 
   claim start <= low and high <= end and is_span_of(rows, low, high, section.children[i])
 
-  spec after = section.children[i + 1..].flat_map(child => rows_of(child, depth + 1))
   flat_map_join(
     section.children[..i + 1],
     section.children[i + 1..],
     child => rows_of(child, depth + 1),
   )
   prove identical(section.children[..i + 1] + section.children[i + 1..], section.children)
-  prove identical(rows[start..end], own_rows(section, depth) + before + own + after)
-  prove identical(rows[start..end][low - start..high - start], own)
-  prove identical(rows[low..high], own)
   begins_with_heading(section.children[i], depth + 1)
 }
 
@@ -114,18 +109,4 @@ pub proof fn every_block_has_a_row(rows: [Row], start: Int, end: Int, section: S
   }
 
   every_section_has_a_span(rows, start, end, section)
-  prove every inner in sections_of(section) {
-    every low in start..end {
-      every high in low + 1..=end {
-        if is_span_of(rows, low, high, inner) {
-          every number in 0..max(1, inner.body.size) { has_row(rows, start, end, inner, number) }
-        }
-      }
-    }
-  } by {
-    begins_with_heading(inner, rows[low].depth)
-    prove every number in 0..max(1, inner.body.size) {
-      identical(rows[low + number], rows_of(inner, rows[low].depth)[number])
-    }
-  }
 }

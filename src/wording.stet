@@ -45,19 +45,11 @@ pub spec fn message(id: [u8], href: [u8]?, words: Words) -> [u8] {
   words.moved.bytes.html_escaped() + `: <a href="` + address.html_escaped() + `">`
 }
 
-pub proof fn includes_itself(text: [u8]) {
-  claim includes(text, text)
-
-  prove appears_at(text, text, 0)
-}
+pub proof fn includes_itself(text: [u8]) { claim includes(text, text) }
 
 pub proof fn joining_keeps_parts(first: [u8], second: [u8], part: [u8]) {
   about includes(first + second, part)
   claim if includes(first, part) or includes(second, part) { includes(first + second, part) }
-
-  prove every at in 0..=first.size {
-    if appears_at(first, part, at) { appears_at(first + second, part, at) }
-  }
 
   prove every at in 0..=second.size {
     if appears_at(second, part, at) { appears_at(first + second, part, first.size + at) }

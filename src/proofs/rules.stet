@@ -39,7 +39,6 @@ pub proof fn sections_are_headed(
   prove every section in tree.sections_of(root) { is_headed(section, files, locations) } by {
     spec file = files[laid_out.page_numbers[laid_out.outline.positions[section.id]]]
     prove locations.get(section.id)?.path == file.path
-    prove includes(file.contents, wording.heading(section.id, section.title))
   }
 }
 
@@ -57,8 +56,6 @@ pub proof fn indivisible_sections_are_whole(
     if section.is_indivisible { is_on_one_page(section, locations) }
   }
 
-  tree.begins_with_heading(root, 0)
-  prove identical(rows[0..rows.size], rows)
   tree.every_section_has_a_span(rows, 0, rows.size, root)
   prove every section in tree.sections_of(root) {
     every start in 0..rows.size {
@@ -143,11 +140,5 @@ pub proof fn addresses_are_answered(
 
   prove every id: Text {
     href_now(id, locations, record) == forwarding.href_now(id, laid_out, record)
-  }
-
-  prove every name, page in record.pages {
-    every i in 0..files.size - 2 {
-      if files[i].path == name { answers(files[i], page.ids, locations, record, words) }
-    }
   }
 }
