@@ -117,6 +117,8 @@ test "the same tags are accepted where a browser keeps them" {
     "<table><caption>a<colgroup><col><thead><tr><th>b<tbody><tr><td id=x><p>c<td>d</table>",
     "<table><tr><td><div><table><td id=x></table></div></td></tr></tbody></table>",
     "<template><tr><td></template><form></form><form id=x></form>",
+    "<table id=x><tbody><template><tr><td>a</td></tr></template></tbody></table>",
+    "<ruby id=x>a<rp>(<rt>b<rp>)</ruby>",
     "<select><optgroup><option id=x>a<option>b</select>",
     "<video><p id=x>a<p>b</p></video>",
     "<span><p>a<div id=x></div></span>",

@@ -46,7 +46,7 @@ pub fn Nesting.leave(edit self, name: Str) {
     }
 
     @open.truncate(at)
-  } else if element.name == "table" and is_table_part(name) {
+  } else if element.name is "table" | "template" and is_table_part(name) {
     @open.truncate(at + 1)  // Its start tag may have been implied, as a <tbody>'s is.
   } else if needs_end_tag(name) or element.is_foreign or (is_table_part(name) and @is_in("table")) {
     @note(:unbalanced(element.name))
@@ -108,6 +108,9 @@ fn Nesting.close_before(edit self, name: Str) {
       "p" => ends_paragraph(name)
       "li" => name == "li"
       "dt" | "dd" => name is "dt" | "dd"
+      "rt" | "rp" => name is "rt" | "rp" and @is_in("ruby")
+      "option" => name is "option" | "optgroup"
+      "optgroup" => name == "optgroup" and @is_in("select")
       else => false
     }
 

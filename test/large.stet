@@ -44,6 +44,25 @@ fn chain(depth: Int) -> Section {
   section
 }
 
+// Each of these blocks leaves out a great many end tags.
+fn long_blocks(item_count: Int) -> Section {
+  options = List.filled_by(item_count, number => {
+    option: Html = "<option>{number}"
+    option
+  })
+
+  rows = List.filled_by(item_count, number => {
+    row: Html = "<tr><td id='row {number}'><p>{number}"
+    row
+  })
+
+  Section {
+    id: "long",
+    title: "Long",
+    body: ["<select>{options}</select>", "<table>{rows}</table>"],
+  }
+}
+
 // Panics unless the files have every address that they link to, and every one in `old_addresses`.
 fn check_links(set: PageSet, old_addresses: [Text]) {
   var present = Set<Text>(), wanted = Set.of(old_addresses)
@@ -80,5 +99,6 @@ fn publish(root: Section, page_sizes: [Size]) {
 fn main() {
   publish(reference(100_000), [32_000, 0, 100_000])
   publish(dictionary(20_000), [0, 1_000])
+  publish(long_blocks(200_000), [32_000])
   publish(chain(2_000), [500])
 }
