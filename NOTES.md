@@ -8,6 +8,10 @@
   So the record and the notices only grow, and a removed entry's id stays visible in its notice.
 - **What makes two runs' entries the same entry?** Here it's their id, or `former_ids`. If an id is
   used again after a removal or a rename, its old addresses lead to whatever has it now.
+- **What if a block has its own `rel="next"` link?** It would break the reading order, so here the
+  tree is refused. Removing the `rel` instead would accept more, but silently change the block.
+- **Do "paths stay distinct" among the caller's own assets?** Here they're compared only with the
+  package's files, so `Logo.png` and `logo.png` can both be listed.
 
 ## Rules that must always hold
 1. Every internal link reaches a page that exists, and an anchor that is on it.
@@ -30,10 +34,12 @@
 - An id inside `<template>` or `<noscript>` can't be linked to.
 - A block is refused if it has a `<base>`, ends inside a tag or a comment, or doesn't close what it
   opens. End tags that HTML makes optional can be left out, but not where a browser would then ignore
-  the next one, as in `<video><p>Sorry</video>`.
+  the next one, as in `<video><p>Sorry</video>`. A heading can't hold another, and an SVG can hold
+  HTML only where the standard allows it, as in `<foreignObject>`.
 - A block is refused if it has a tag that a browser may drop: a part of a table that isn't directly
-  in one, a table between another's cells, a form in a form, a button in a button, markup in a
-  `<select>`, or `<html>`, `<head>`, `<body>` or frames.
+  in one, a table between another's cells, a form, button or `<noscript>` in another, markup in a
+  `<select>`, a shadow root's `<template>` that has an id or no parent, or `<html>`, `<head>`,
+  `<body>` or frames.
 - A block is refused if it has a link whose `rel` is `next`, `prev` or `previous`, a `<meta>` that
   refreshes, or a class that begins with `pagesets-`.
 - A former id is refused if it's also a current id, or is given twice.
@@ -42,7 +48,7 @@
   at.
 - An asset's path is compared with the package's files as any file system would see it: `.` and `..`
   are followed, `\` is `/`, and case and a name's final dots and spaces are ignored. An asset in a
-  folder takes that folder's name. Assets aren't compared with one another.
+  folder takes that folder's name.
 - A link to an asset can have `.` and `..`, but has to match its case, and can't have `//`.
 - A heading stays with its section's first block, and a page never goes on past the end of its first
   item's parent.

@@ -66,6 +66,10 @@ problems, such as every broken link and repeated id.
 ids have to be different. A link with a scheme, or one that starts with `/` or `../`, leaves the set
 and isn't checked. Any other link has to name one of the `assets`.
 
+**Blocks.** A block has to close what it opens. It's refused if it has a tag that a browser may
+drop, such as a `<td>` outside a table, or navigation of its own, such as `<a rel="next">`. NOTES.md
+has the full list.
+
 **Pages.** A section that fits on a page is never split, and small siblings share pages. A larger
 section starts a page of its own (list.html) that lists its children, and continues on as many as it
 needs (list-part-2.html).
@@ -79,22 +83,40 @@ in memory.
 
 ## What's proved
 
-- No two of the files have the same path, even when case is ignored. That a page's name has only
-  lower-case letters, digits and hyphens is checked as each name is made or read from a record.
-- The tree is flattened into a list of headings and blocks, which is only tested. From there:
-  - The pages cover that list in order, with nothing left out or repeated, and no page is empty.
-  - An indivisible section never spans pages, and nor does one that fits on a page.
-  - A page is over the preferred size only if it's one block, with its heading if it's the first, or
-    one heading, or one indivisible section.
-- In a tree that's accepted, each `#id` link that was found has a location, on a page that holds a
-  heading or block with that id. Finding the links and ids in a block is only tested.
+These hold whenever `build` returns a page set, for any tree, options and record. They're stated at
+the top of `build`, in the terms of src/rules.stet. That a good tree is accepted is only tested.
+
+| Proved | Where the proof stops |
+|-|-|
+| **Paths.** No two files have the same path, even when case is ignored, and none has a name that an asset takes up. | Working out that name from the asset's spelling is only tested. That a page's name has only lower-case letters, digits and hyphens is checked as each name is made or read from a record. |
+| **Links.** Every section has a location, and so does every id and `#id` link that was found in its blocks. Each location is one of the pages, with that id's anchor. Different ids have different anchors. A section's heading and anchor are in the text of the file that it's located in. | Finding the ids and links in a block is only tested, and so are links to assets. So is writing out a block with its anchors and addresses, and writing the breadcrumbs and contents. |
+| **Next links.** The pages begin at index.html, and each has a next link to the one after it and a previous link to the one before. Any file after them has a notice that forwards or says "Removed", apart from the last two, which are the style sheet and the script. | That a page has no other next link, and that the last has none, is only tested. |
+| **Indivisible sections.** Every section in one, and every id that was found in its blocks, is located on the page that it begins on. | Blocks that have no id are covered by the layout, below. |
+| **Old addresses.** The record has every address of this run and of the record before, and this tree's `former_ids`. Each page in it is one of the files. Each id that has been on that page is still located there, or else the page loads the script and has a notice at that anchor. The notice links to where the entry is now, or says "Removed" if it has no location. | It's only tested that a rename is carried on to later runs, that a page keeps its name, that the record says rightly which section a page was for, and that a saved record reads back. |
+
+The layout is proved too:
+- The tree is flattened into exactly its headings and blocks, in reading order.
+- The pages cover that list in order, with nothing left out or repeated, and no page is empty.
+- An indivisible section never spans pages, and nor does one that fits on a page.
+- A page is over the preferred size only if it's one block, with its heading if it's the first, or
+  one heading, or one indivisible section.
+
+That `build` lays out with the page size that it was given, and writes each block once on the page
+that the layout gave it, is only tested.
 
 ## What's only tested
 
-Writing the HTML is only tested. So the tests build random trees with awkward ids, read the files
-back with an HTML tokenizer, and check that every link reaches what it names, that the next links
-visit each page exactly once, and that the breadcrumbs are right. They also move, rename and remove
-entries over several runs, and follow every earlier address. test/large.stet checks the links of
-100,000 entries.
+The proofs say that some text is in a file, and not how a browser reads it. So the tests build
+random trees with awkward ids and many forms of block and link, and read the files back with an HTML
+tokenizer, leaving out the tags that a browser drops. They check that every link reaches what it
+names, that the next links visit each page exactly once, and that the breadcrumbs are right. They
+also move, rename and remove entries over several runs, and follow every earlier address.
+test/large.stet checks the links of 100,000 entries.
 
-No test runs pagesets.js or the style sheet, and neither has been tried in a real browser.
+Which blocks are refused is tested on a list of forms. The check isn't a whole HTML parser, so some
+badly nested markup, such as `<video><p><optgroup><dd></p></video>`, is accepted though a browser
+leaves an element open around the rest of the page.
+
+test/forwarding.sh runs pagesets.js and applies the style sheet's hiding rules on built pages, in a
+small stand-in for a browser. It's skipped where node isn't installed, and then only their class
+names are compared with the pages'. Neither has been tried in a real browser.
