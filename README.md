@@ -83,7 +83,7 @@ in memory.
 
 ## What's proved
 
-These hold whenever `build` returns a page set, for any tree, options and record. They're stated at
+These hold whenever `build` returns a page set, for any tree, options and record. Most are stated at
 the top of `build`, in the terms of src/rules.stet. That a good tree is accepted is only tested.
 
 | Proved | Where the proof stops |
