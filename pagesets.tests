@@ -1,3 +1,5 @@
+import markup
+
 fn manual() -> Section {
   get = Section { id: "List.get", title: "get", body: ["<p>See <a href='#max'>max</a>.</p>"] }
   pop = Section { id: "List.pop", title: "pop", body: ["<p>Removes.</p>"] }
@@ -154,6 +156,12 @@ test "a link names an asset if a browser would reach it, however each is spelled
       problems: [:unknown_file("a", href)],
     }
   }
+}
+
+test "a link reaches an id that has percent escapes of its own" {
+  body: Html = "<h3 id='impl-From%3CT%3E'>impl</h3><a href='#impl-From%3CT%3E'>§</a>"
+  set = build(Section { id: "a", title: "A", body: [body] }, Record())
+  expect set.contents("index.html").contains(`<a href="index.html#impl-From~253CT~253E">`)
 }
 
 test "a refusal reads as a message" {
