@@ -1,0 +1,25 @@
+// Checks links that are spelled as other programs spell them, and not just by interpolation.
+
+import markup
+import pagesets { Options, Record, Section }
+import random { Rng }
+import ./reader
+
+fn random_id(edit rng: Rng) -> Text {
+  pieces = ["a", "é", " ", "<", "+", "%", "%20", "%3C", "%3c", "%25", "%C3%A9", "%ff"]
+  var id = ""
+  for _ in 0..=rng.below(4) { id.add(pieces[rng.below(pieces.size)]) }
+  id + "."
+}
+
+// A browser looks for a link's fragment as it is, and then with its escapes decoded.
+test "a link that a browser would follow on one long page reaches the same element" (seed: u64) {
+  var rng = random.new(seed)
+  id = random_id(edit rng)
+  fragment = each(id, id.percent_encode())
+
+  link = markup.any_html("<a href='#{fragment}'>Link</a>")
+  root = Section { id: "root", title: "Root", body: [link, "<p id='{id}'>Target</p>"] }
+  site = reader.open(pagesets.build(root, Record(), Options { page_size: 0 }))
+  expect site.pages["index.html"].links.map(found => site.text_at(found.href)) == ["Target"]
+}
