@@ -31,6 +31,8 @@
   to it, such as `for`, aren't.
 - Only the `href` of `<a>` and `<area>`, or the `xlink:href` of an SVG's `<a>`, is resolved and
   checked. `href="#"` and `href=""` are refused.
+- A link names the id that it spells with its `%` escapes decoded, or if nothing has that id, the one
+  that it spells as it's written.
 - An id inside `<template>` or `<noscript>` can't be linked to.
 - A block is refused if it has a `<base>`, ends inside a tag or a comment, or doesn't close what it
   opens. End tags that HTML makes optional can be left out, but not where a browser would then ignore

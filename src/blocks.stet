@@ -10,12 +10,17 @@ import ./wording { includes }
 pub type Block {
   parts: List<Part> = [],
   pub readonly ids: List<Text> = [],
-  pub readonly targets: List<Text> = [],  // the ids that it links to
-  pub readonly files: List<Text> = [],    // the paths that it links to within the pages' folder
+  pub readonly targets: List<Target> = [],
+  pub readonly files: List<Text> = [],  // the paths that it links to within the pages' folder
 }
 
+// What follows the # in a link. It names the id `decoded`, or if nothing has that, the id
+// `written`. A browser tries them the other way round, but then an interpolated link to `a b` could
+// be taken for one to `a%20b`.
+pub data Target { decoded: Text, written: Text }
+
 // A link's start tag can't be written until its target has a page.
-type Part = markup(Text) | link(tag: Tag, target: Text)
+type Part = markup(Text) | link(tag: Tag, target: Target)
 
 // Reads a block of the section with the id `section`, and adds what's wrong with it to `problems`.
 pub fn read_block(source: Str, section: Str, edit problems: List<Problem>) -> Block {
@@ -75,8 +80,8 @@ fn complete_spans(source: Str) -> List<editing.Span>? {
   if last.token == :start(Tag { name: "br" }) and last.hi == extended.size { spans } else { none }
 }
 
-// Adds the block's HTML to `out`, with each link's id replaced by its address.
-pub fn Block.write(self, edit out: Text, address_of: fn(Str) -> Text) {
+// Adds the block's HTML to `out`, with each link's target replaced by its address.
+pub fn Block.write(self, edit out: Text, address_of: fn(Target) -> Text) {
   claim every text: List<u8> {
     if includes(old out, text) { includes(out, text) }
   }
@@ -131,11 +136,14 @@ fn link_attribute(tag: Tag) -> Text {
   if tag.foreign and tag.get("href") is none { "xlink:href" } else { "href" }
 }
 
-type Destination = id(Text) | file(Text) | outside
+type Destination = id(Target) | file(Text) | outside
 
 fn destination_of(href: Str) -> Destination {
   address = href.trim()
-  if address.strip_prefix("#") is some(id) { return :id(decoded(id)) }
+  if address.strip_prefix("#") is some(written) {
+    return :id(Target { decoded: decoded(written), written })
+  }
+
   if has_scheme(address) or address.starts_with("/") or address.starts_with("../") {
     return :outside
   }

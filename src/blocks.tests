@@ -7,7 +7,7 @@ fn good_block(source: Str) -> Block {
 
 fn rewritten(source: Str) -> Text {
   var out = ""
-  good_block(source).write(edit out, id => "page.html#{id}")
+  good_block(source).write(edit out, target => "page.html#{target.decoded}")
   out
 }
 
@@ -24,7 +24,7 @@ test "links to ids get addresses, and everything else is left as it was written"
 
 test "a link's target is decoded as a browser would decode it" {
   block = good_block(`<a href=" #a%20b"></a><a href="#x&amp;y"></a><area href="#100%">`)
-  expect block.targets == ["a b", "x&y", "100%"]
+  expect block.targets.map(target => target.decoded) == ["a b", "x&y", "100%"]
 }
 
 test "a link that leaves the folder is neither a target nor a file" {
@@ -160,7 +160,7 @@ test "what a browser skips is kept, and so is a lone <" {
 test "text with no ids or links comes back unchanged, or is refused" (source: Text) {
   var problems = List<Problem>(), out = ""
   block = read_block(source, "s", edit problems)
-  block.write(edit out, id => id)
+  block.write(edit out, target => target.written)
   if block.ids.is_empty() and block.targets.is_empty() {
     expect out == source or problems == [:unfinished_markup("s")]
   }

@@ -1,7 +1,7 @@
 // Flattens the tree into pieces in reading order, and checks its ids and links.
 
 import markup
-import ./blocks { Block }
+import ./blocks { Block, Target }
 import ./paths
 import ./problems { Problem, Refused }
 import ./splitting { Shape }
@@ -58,8 +58,17 @@ pub type Outline {
 
   // No link is broken.
   claim every piece in @pieces {
-    every target in piece.block.targets { @positions.has(target) }
+    every target in piece.block.targets {
+      @positions.has(target.decoded) or @positions.has(target.written)
+    }
   }
+
+// Returns the id that one of the pieces' links names.
+pub fn Outline.id_named_by(self, target: Target) -> Text { named_id(target, @positions) }
+
+fn named_id(target: Target, positions: Map<Text, Size>) -> Text {
+  if positions.has(target.decoded) { target.decoded } else { target.written }
+}
 
 // `assets` are the normalized paths of the files that links may name.
 pub fn outline_of(root: Section, assets: Set<Text>) -> Outline fails Refused {
@@ -74,7 +83,9 @@ pub fn outline_of(root: Section, assets: Set<Text>) -> Outline fails Refused {
   renamed = renames_of(pieces, positions, edit problems)
   for piece in pieces {
     for target in piece.block.targets {
-      if not positions.has(target) { problems.push(:broken_link(piece.section.id, target)) }
+      if not positions.has(named_id(target, positions)) {
+        problems.push(:broken_link(piece.section.id, target.decoded))
+      }
     }
 
     for path in piece.block.files {

@@ -18,8 +18,9 @@ import ./wording { includes }
 pub spec fn is_located(section: Section, locations: Map<Text, Location>) -> Bool {
   locations.has(section.id) and every number in 0..section.body.size {
     if outline.read_block_of(section, number) returns found {
-      (every id in found.0.ids { locations.has(id) })
-        and every target in found.0.targets { locations.has(target) }
+      (every id in found.0.ids { locations.has(id) }) and every target in found.0.targets {
+        locations.has(target.decoded) or locations.has(target.written)
+      }
     }
   }
 }
