@@ -164,6 +164,12 @@ test "a link reaches an id that has percent escapes of its own" {
   expect set.contents("index.html").contains(`<a href="index.html#impl-From~253CT~253E">`)
 }
 
+test "a % that begins no escape doesn't stop a link's other escapes from being decoded" {
+  root = Section { id: "a", title: "A", body: ["<a href='50%%20off.pdf'>Sale</a>"] }
+  expect build(root, Record(), Options { assets: ["50% off.pdf"] }) succeeds
+  expect build(root, Record(), Options { assets: ["50%%20off.pdf"] }) fails Refused { .. }
+}
+
 test "a refusal reads as a message" {
   root = Section { id: "a", title: "A", body: ["<a href='#b'>b</a>", "<a href='b'>b</a>"] }
   message = {

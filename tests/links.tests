@@ -12,11 +12,16 @@ fn random_id(edit rng: Rng) -> Text {
   id + "."
 }
 
+// Escapes all of `text` but each % that can't be taken for the start of an escape.
+fn with_lone_percents(text: Str) -> Text {
+  text.percent_encode().replace("%25%", "%%").replace("%25.", "%.")
+}
+
 // A browser looks for a link's fragment as it is, and then with its escapes decoded.
 test "a link that a browser would follow on one long page reaches the same element" (seed: u64) {
   var rng = random.new(seed)
   id = random_id(edit rng)
-  fragment = each(id, id.percent_encode())
+  fragment = each(id, id.percent_encode(), with_lone_percents(id))
 
   link = markup.any_html("<a href='#{fragment}'>Link</a>")
   root = Section { id: "root", title: "Root", body: [link, "<p id='{id}'>Target</p>"] }
