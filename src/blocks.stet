@@ -152,7 +152,7 @@ fn destination_of(href: Str) -> Destination {
 }
 
 // As in a browser, a % that doesn't begin an escape stands for itself.
-fn decoded(text: Str) -> Text { text.percent_decode() else text }
+fn decoded(text: Str) -> Text { text.percent_decode_lenient().utf8_lossy() }
 
 fn has_scheme(address: Str) -> Bool {
   (scheme, rest) = address.cut(':')
