@@ -170,6 +170,13 @@ test "a % that begins no escape doesn't stop a link's other escapes from being d
   expect build(root, Record(), Options { assets: ["50%%20off.pdf"] }) fails Refused { .. }
 }
 
+test "a link to an asset in a folder has plain slashes, though interpolation escaped them" {
+  name = each("v1/a.pdf", "v1\\a.pdf")
+  root = Section { id: "a", title: "A", body: ["<a href='files/{name}?from={name}'>A</a>"] }
+  set = build(root, Record(), Options { assets: ["files/{name}"] })
+  expect set.contents("index.html").contains(`"files/v1/a.pdf?from=` + name.percent_encode())
+}
+
 test "a refusal reads as a message" {
   root = Section { id: "a", title: "A", body: ["<a href='#b'>b</a>", "<a href='b'>b</a>"] }
   message = {
