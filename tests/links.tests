@@ -28,3 +28,27 @@ test "a link that a browser would follow on one long page reaches the same eleme
   site = reader.open(pagesets.build(root, Record(), Options { page_size: 0 }))
   expect site.pages["index.html"].links.map(found => site.text_at(found.href)) == ["Target"]
 }
+
+// Returns the folders and the file that a host looks for, if it takes an escaped slash as part of a
+// name.
+fn names_asked_for(href: Str) -> List<Text> {
+  var names = List<Text>()
+  for segment in href.cut('#').0.cut('?').0.replace("\\", "/").split('/') {
+    name = segment.percent_decode_lenient().utf8_lossy()
+    if name == ".." { _ = names.pop() } else if name != "." { names.push(name) }
+  }
+
+  names
+}
+
+test "a link to an asset is accepted, and reaches it on a strict host, however it's spelled" {
+  slash = each("/", "\\", "%2F", "%2f", "%5C", "%5c")
+  start = each("", ".{slash}", "x{slash}..{slash}", "x/%2e%2E{slash}")
+  href = "{start}im%67{slash}a%252Fb.png{each("", "?to=a/b", "#a%2Fb")}"
+
+  root = Section { id: "root", title: "Root", body: [markup.any_html("<a href='{href}'>A</a>")] }
+  site = reader.open(pagesets.build(root, Record(), Options { assets: ["img/a%2Fb.png"] }))
+  written = site.pages["index.html"].links[0].href
+  expect names_asked_for(written) == ["img", "a%2Fb.png"]
+  expect written.cut_text(".png").1 == href.cut_text(".png").1
+}
