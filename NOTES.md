@@ -51,7 +51,8 @@
 - An asset's path is compared with the package's files as any file system would see it: `.` and `..`
   are followed, `\` is `/`, and case and a name's final dots and spaces are ignored. An asset in a
   folder takes that folder's name.
-- A link to an asset can have `.` and `..`, but has to match its case, and can't have `//`.
+- A link to an asset can have `.` and `..`, but has to match its case, and can't have `//`. A
+  `%2F` or `%5C` in its path is written as `/`.
 - A heading stays with its section's first block, and a page never goes on past the end of its first
   item's parent.
 - A page that only forwards isn't in the reading order. With no anchor, or an unknown one, it leads

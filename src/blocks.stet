@@ -107,28 +107,27 @@ fn Block.add_markup(edit self, text: Str) {
 }
 
 fn Block.add_start_tag(edit self, tag: Tag, written: Str, is_inert: Bool) {
-  var anchored = tag
+  var rewritten = tag
   if tag.get("id") is some(id) and not id.is_empty() {
     if not is_inert { @ids.push(id) }
-    anchored = editing.with_attribute(tag, "id", naming.anchor_for(id))
+    rewritten = editing.with_attribute(tag, "id", naming.anchor_for(id))
   }
 
   if tag.name is "a" | "area" and tag.get(link_attribute(tag)) is some(href) {
     match destination_of(href) {
       :id(target) => {
         @targets.push(target)
-        return @parts.push(:link(anchored, target))
+        return @parts.push(:link(rewritten, target))
       }
-      :file(path) => @files.push(path)
+      :file(path, address) => {
+        @files.push(path)
+        rewritten = editing.with_attribute(rewritten, link_attribute(tag), address)
+      }
       :outside => {}
     }
   }
 
-  if anchored.get("id") == tag.get("id") {
-    @add_markup(written)
-  } else {
-    @add_markup(editing.written(anchored))
-  }
+  if rewritten == tag { @add_markup(written) } else { @add_markup(editing.written(rewritten)) }
 }
 
 // Diagrams, such as Graphviz's, still write their links in SVG's older way.
@@ -136,7 +135,7 @@ fn link_attribute(tag: Tag) -> Text {
   if tag.foreign and tag.get("href") is none { "xlink:href" } else { "href" }
 }
 
-type Destination = id(Target) | file(Text) | outside
+type Destination = id(Target) | file(path: Text, address: Text) | outside
 
 fn destination_of(href: Str) -> Destination {
   address = href.trim()
@@ -148,7 +147,13 @@ fn destination_of(href: Str) -> Destination {
     return :outside
   }
 
-  :file(decoded(address.cut('#').0.cut('?').0))
+  path = address.cut('#').0.cut('?').0
+  :file(decoded(path), with_plain_slashes(path) + address[path.size..])
+}
+
+// Interpolation escapes a path's slashes, and many hosts then take them as part of a file's name.
+fn with_plain_slashes(path: Str) -> Text {
+  path.replace("%2F", "/").replace("%2f", "/").replace("%5C", "/").replace("%5c", "/")
 }
 
 // As in a browser, a % that doesn't begin an escape stands for itself.
