@@ -72,6 +72,18 @@ test "a block that would affect the rest of its page is refused" {
   expect problems_in("<base href='/x/'>") == [:base_tag("s")]
 }
 
+test "an item that's outside its list needs its end tag, since nothing else would end it" {
+  for (source, name) in [
+    ("<dt id=x>Term<dd>Meaning", "dd"),
+    ("<li>Item", "li"),
+    ("<option>Choice", "option"),
+    ("<rp>(", "rp"),
+    ("<video><p><optgroup><dd></p></video>", "dd"),
+  ] {
+    expect problems_in(source) == [:unbalanced_tag("s", name)]
+  }
+}
+
 test "a tag that a browser may drop is refused" {
   for (source, name) in [
     ("<td id=x>a</td>", "td"),
