@@ -35,9 +35,10 @@
   that it spells as it's written.
 - An id inside `<template>` or `<noscript>` can't be linked to.
 - A block is refused if it has a `<base>`, ends inside a tag or a comment, or doesn't close what it
-  opens. End tags that HTML makes optional can be left out, but not where a browser would then ignore
-  the next one, as in `<video><p>Sorry</video>`. A heading can't hold another, and an SVG can hold
-  HTML only where the standard allows it, as in `<foreignObject>`.
+  opens. End tags that HTML makes optional can be left out, but not for an `<li>`, `<dd>` or the like
+  that isn't directly in its list, and not where a browser would then ignore the next one, as in
+  `<video><p>Sorry</video>`. A heading can't hold another, and nor can a list's item without a list
+  between them. An SVG can hold HTML only where the standard allows it, as in `<foreignObject>`.
 - A block is refused if it has a tag that a browser may drop: a part of a table that isn't directly
   in one, a table between another's cells, a form, button or `<noscript>` in another, markup in a
   `<select>`, a shadow root's `<template>` that has an id or no parent, or `<html>`, `<head>`,

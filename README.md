@@ -113,9 +113,10 @@ names, that the next links visit each page exactly once, and that the breadcrumb
 also move, rename and remove entries over several runs, and follow every earlier address.
 test/large.stet checks the links of 100,000 entries.
 
-Which blocks are refused is tested on a list of forms. The check isn't a whole HTML parser, so some
-badly nested markup, such as `<video><p><optgroup><dd></p></video>`, is accepted though a browser
-leaves an element open around the rest of the page.
+Which blocks are refused is tested on a list of forms, and against the HTML standard's rules on
+random paragraphs and lists. The check isn't a whole HTML parser, so other badly nested markup, such
+as HTML in the wrong part of a formula, may be accepted though a browser leaves an element open
+around the rest of the page.
 
 test/forwarding.sh runs pagesets.js and applies the style sheet's hiding rules on built pages, in a
 small stand-in for a browser. It's skipped where node isn't installed, and then only their class

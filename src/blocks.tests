@@ -74,11 +74,11 @@ test "a block that would affect the rest of its page is refused" {
 
 test "an item that's outside its list needs its end tag, since nothing else would end it" {
   for (source, name) in [
-    ("<dt id=x>Term<dd>Meaning", "dd"),
+    ("<dt id=x>Term<dd>Meaning", "dt"),
     ("<li>Item", "li"),
     ("<option>Choice", "option"),
     ("<rp>(", "rp"),
-    ("<video><p><optgroup><dd></p></video>", "dd"),
+    ("<video><p><optgroup><dd></p></video>", "optgroup"),
   ] {
     expect problems_in(source) == [:unbalanced_tag("s", name)]
   }
@@ -118,6 +118,12 @@ test "an element that a browser wouldn't end at its end tag is refused" {
     ("<svg><g><div></div></g></svg>", "g"),
     ("<li><svg></li></svg>", "svg"),
     ("<table><td><select></td></select></table>", "select"),
+    ("<dd><div><dt></div></dd>", "dd"),
+    ("<ruby><dd><rp></rp><p></dd></ruby>", "dd"),
+    ("<p><optgroup><dt></dt><option></optgroup></p>", "optgroup"),
+    ("<dd><dl></dd><dt></dl></dd>", "dl"),
+    ("<video><li><div><li></li><p></div></li></video>", "li"),
+    ("<p><ruby><div></div><rp>(</ruby>", "ruby"),
     ("<noscript><i title='</NOSCRIPT><!--'></i></noscript>", "noscript"),
   ] {
     expect problems_in(source) == [:unbalanced_tag("s", name)]
@@ -133,6 +139,10 @@ test "the same tags are accepted where a browser keeps them" {
     "<ruby id=x>a<rp>(<rt>b<rp>)</ruby>",
     "<select><optgroup><option id=x>a<option>b</select>",
     "<video><p id=x>a<p>b</p></video>",
+    "<p><select id=x><optgroup><option>a<hr><option>b</select>",
+    "<li id=x>a<ol><li>b<li>c</ol></li>",
+    "<dl><div><dt>a<dd><dl><dt id=x>b<dd>c</dl></div></dl>",
+    "<p><datalist id=x><option>a<option>b</datalist><template><li>c</template>",
     "<span><p>a<div id=x></div></span>",
     "<p><ul><li id=x><p>a<li>b</ul></p>",
     "<svg><foreignObject><p id=x>a</p></foreignObject></svg>",

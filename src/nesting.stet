@@ -11,7 +11,7 @@ import html { Tag }
 pub type Fault = unbalanced(Text) | misplaced(Text)
 
 // `is_foreign` is true of SVG and MathML.
-data Element { name: Text, is_foreign: Bool }
+data Element { name: Text, is_foreign: Bool, needs_end_tag: Bool }
 
 // Only the first fault is kept, since later ones may just follow from it.
 pub type Nesting { open: List<Element> = [], first_fault: Fault? = none }
@@ -26,16 +26,20 @@ pub fn Nesting.enter(edit self, tag: Tag) {
     }
 
     @close_before(tag.name)
+    if @cut_short_by(tag.name) is some(name) { @note(:unbalanced(name)) }
   }
 
   is_foreign = tag.foreign or tag.name is "svg" | "math"
   is_empty = if is_foreign { tag.is_self_closing } else { html.is_void(tag.name) }
-  if not is_empty { @open.push(Element { name: tag.name, is_foreign }) }
+  if is_empty { return }
+
+  is_out_of_place = not can_be_left_open_in(tag.name, @open.last()?.name else "")
+  @open.push(Element { name: tag.name, is_foreign, needs_end_tag: is_foreign or is_out_of_place })
 }
 
 pub fn Nesting.leave(edit self, name: Str) {
-  at = @open.find_last_where(element => element.name == name or element.needs_end_tag()) else {
-    if needs_end_tag(name) { @note(:unbalanced(name)) }
+  at = @open.find_last_where(element => element.name == name or element.needs_end_tag) else {
+    if always_needs_end_tag(name) { @note(:unbalanced(name)) }
     return
   }
 
@@ -48,7 +52,10 @@ pub fn Nesting.leave(edit self, name: Str) {
     @open.truncate(at)
   } else if element.name is "table" | "template" and is_table_part(name) {
     @open.truncate(at + 1)  // Its start tag may have been implied, as a <tbody>'s is.
-  } else if needs_end_tag(name) or element.is_foreign or (is_table_part(name) and @is_in("table")) {
+  } else if always_needs_end_tag(name)
+      or @is_in(name)
+      or element.is_foreign
+      or (is_table_part(name) and @is_in("table")) {
     @note(:unbalanced(element.name))
   }
 }
@@ -79,7 +86,7 @@ fn Nesting.is_misplaced(self, tag: Tag) -> Bool {
   match tag.name {
     "html" | "head" | "body" | "frameset" | "frame" => true
     "button" | "form" | "noscript" => @is_in(tag.name)
-    "table" => @is_between_cells()
+    "table" => @nearest(["table", "td", "th", "caption"]) == "table"
     "col" => parent != "table"
 
     // This kind gives way to a shadow root, which replaces what its parent shows.
@@ -89,12 +96,21 @@ fn Nesting.is_misplaced(self, tag: Tag) -> Bool {
   }
 }
 
-fn Nesting.is_between_cells(self) -> Bool {
-  nearest = @open.last_where(element => {
-    not element.is_foreign and element.name is "table" | "td" | "th" | "caption"
-  })
+// Returns an element that a browser ends at this start tag, before its own end tag. That end tag is
+// then ignored, and so doesn't end the items that were left open for it.
+fn Nesting.cut_short_by(self, name: Str) -> Text? {
+  sibling = match name {
+    "li" => @nearest(["li", "ul", "ol", "menu", "dir", "template"])
+    "dt" | "dd" => @nearest(["dt", "dd", "dl", "template"])
+    "rt" | "rp" if @is_in("ruby") => @open.last()?.name
+    else => none
+  }
 
-  nearest?.name == "table"
+  if sibling is some(open) and not always_needs_end_tag(open) { return open }
+
+  // A paragraph ends with all that's open in it, and these are the lists that can be.
+  if not ends_paragraph(name) or not @is_in("p") or @is_in("select") { return none }
+  @nearest(["ruby", "rtc", "datalist", "optgroup"])
 }
 
 // Closes the elements that an HTML start tag ends.
@@ -114,20 +130,23 @@ fn Nesting.close_before(edit self, name: Str) {
       else => false
     }
 
-    if last.needs_end_tag() or not (is_ended or is_table_part(name)) { return }
+    if last.needs_end_tag or not (is_ended or is_table_part(name)) { return }
     _ = @open.pop()
   }
 }
 
-fn Nesting.innermost(self) -> read Element? { @open.last_where(element => element.needs_end_tag()) }
+fn Nesting.innermost(self) -> read Element? { @open.last_where(element => element.needs_end_tag) }
+
+// Returns the name of the innermost open HTML element that has one of `names`.
+fn Nesting.nearest(self, names: [Str]) -> Text? {
+  (try @open.last_where(element => not element.is_foreign and names.has(element.name))).name
+}
 
 fn Nesting.is_in(self, name: Str) -> Bool { @open.any(element => element.name == name) }
 
 fn Nesting.note(edit self, take fault: Fault) {
   if @first_fault is none { @first_fault = fault }
 }
-
-fn Element.needs_end_tag(self) -> Bool { @is_foreign or needs_end_tag(@name) }
 
 // Whether a browser may ignore `outer`'s end tag while this is still open inside it, as it does in
 // `<video><p>Sorry</video>`.
@@ -139,7 +158,19 @@ fn Element.keeps_open(self, outer: Element) -> Bool {
   outer.is_foreign or (@name is "p" | "li" | "dt" | "dd" and not ends_what_it_holds)
 }
 
-fn needs_end_tag(name: Str) -> Bool {
+// An item's end tag is optional only in its list, since it's the list's own end tag that ends it.
+fn can_be_left_open_in(name: Str, parent: Str) -> Bool {
+  match name {
+    "li" => parent is "ul" | "ol" | "menu" | "dir" | "template"
+    "dt" | "dd" => parent is "dl" | "div" | "template"
+    "rt" | "rp" => parent is "ruby" | "rtc" | "template"
+    "optgroup" => parent is "select" | "template"
+    "option" => parent is "select" | "datalist" | "optgroup" | "template"
+    else => name == "p" or is_table_part(name)
+  }
+}
+
+fn always_needs_end_tag(name: Str) -> Bool {
   may_omit_it = name is "p" | "li" | "dt" | "dd" | "rt" | "rp" | "optgroup" | "option"
   not may_omit_it and not is_table_part(name) and not html.is_void(name)
 }
