@@ -63,6 +63,22 @@ fn long_blocks(item_count: Int) -> Section {
   }
 }
 
+// Panics unless a long list whose items each forget an end tag is refused within seconds.
+fn check_unclosed(item: Html, item_count: Int) {
+  items = List.filled(item_count, item)
+  started = Clock.monotonic()
+  is_refused = {
+    _ = pagesets.build(Section { id: "list", title: "List", body: ["<ul>{items}</ul>"] }, Record())
+    false
+  } catch _ {
+    true
+  }
+
+  elapsed = Clock.monotonic() - started
+  Console.print("{item.text()}: in {elapsed.ms()} ms")
+  if not is_refused or elapsed > 10s { panic("it wasn't refused in time") }
+}
+
 // Panics unless the files have every address that they link to, and every one in `old_addresses`.
 fn check_links(set: PageSet, old_addresses: [Text]) {
   var present = Set<Text>(), wanted = Set.of(old_addresses)
@@ -101,4 +117,5 @@ fn main() {
   publish(dictionary(20_000), [0, 1_000])
   publish(long_blocks(200_000), [32_000])
   publish(chain(2_000), [500])
+  check_unclosed(markup.any_html("<li><b>Item"), 200_000)
 }
