@@ -117,5 +117,11 @@ fn main() {
   publish(dictionary(20_000), [0, 1_000])
   publish(long_blocks(200_000), [32_000])
   publish(chain(2_000), [500])
+
+  // No kind of tag may take longer for there being many elements open around it.
+  for name in "p li dd rt option h2 table td form button select noscript template svg".words() {
+    check_unclosed(markup.any_html("<div><{name}>Item</{name}></p>"), 100_000)
+  }
+
   check_unclosed(markup.any_html("<li><b>Item"), 200_000)
 }
