@@ -13,15 +13,21 @@ pub type Fault = unbalanced(Text) | misplaced(Text)
 // `is_foreign` is true of SVG and MathML.
 data Element { name: Text, is_foreign: Bool, needs_end_tag: Bool }
 
-// Only the first fault is kept, since later ones may just follow from it.
-pub type Nesting { open: List<Element> = [], first_fault: Fault? = none }
+// - `positions` says where in `open` the HTML elements of each name are. One forgotten end tag in a
+//   long list leaves a great many elements open, so searching them at each tag would take minutes.
+// - Only the first fault is kept, since later ones may just follow from it.
+pub type Nesting {
+  open: List<Element> = [],
+  positions: Map<Text, List<Size>> = Map(),
+  first_fault: Fault? = none,
+}
 
 pub fn Nesting.new() -> Nesting { Nesting {} }
 
 pub fn Nesting.enter(edit self, tag: Tag) {
   if not tag.foreign {
     if @is_misplaced(tag) { @note(:misplaced(tag.name)) }
-    if is_heading(tag.name) and @open.any(element => is_heading(element.name)) {
+    if is_heading(tag.name) and @nearest(["h1", "h2", "h3", "h4", "h5", "h6"]) is not none {
       @note(:unbalanced(tag.name))  // A browser ends one heading at the start of the next.
     }
 
@@ -34,6 +40,7 @@ pub fn Nesting.enter(edit self, tag: Tag) {
   if is_empty { return }
 
   is_out_of_place = not can_be_left_open_in(tag.name, @open.last()?.name else "")
+  if not is_foreign { @positions.get_or_insert(tag.name, []).push(@open.size) }
   @open.push(Element { name: tag.name, is_foreign, needs_end_tag: is_foreign or is_out_of_place })
 }
 
@@ -49,9 +56,9 @@ pub fn Nesting.leave(edit self, name: Str) {
       @note(:unbalanced(inner.name))
     }
 
-    @open.truncate(at)
+    @close_from(at)
   } else if element.name is "table" | "template" and is_table_part(name) {
-    @open.truncate(at + 1)  // Its start tag may have been implied, as a <tbody>'s is.
+    @close_from(at + 1)  // Its start tag may have been implied, as a <tbody>'s is.
   } else if always_needs_end_tag(name)
       or @is_in(name)
       or element.is_foreign
@@ -131,7 +138,13 @@ fn Nesting.close_before(edit self, name: Str) {
     }
 
     if last.needs_end_tag or not (is_ended or is_table_part(name)) { return }
-    _ = @open.pop()
+    @close_from(@open.size - 1)
+  }
+}
+
+fn Nesting.close_from(edit self, position: Size) {
+  for element in @open.split_off(position) {
+    if not element.is_foreign { _ = @positions[element.name].pop() }
   }
 }
 
@@ -139,10 +152,12 @@ fn Nesting.innermost(self) -> read Element? { @open.last_where(element => elemen
 
 // Returns the name of the innermost open HTML element that has one of `names`.
 fn Nesting.nearest(self, names: [Str]) -> Text? {
-  (try @open.last_where(element => not element.is_foreign and names.has(element.name))).name
+  @open[try names.filter_map(name => @position_of(name)).max()].name
 }
 
-fn Nesting.is_in(self, name: Str) -> Bool { @open.any(element => element.name == name) }
+fn Nesting.is_in(self, name: Str) -> Bool { @position_of(name) is not none }
+
+fn Nesting.position_of(self, name: Str) -> Size? { try (try @positions.get(name)).last() }
 
 fn Nesting.note(edit self, take fault: Fault) {
   if @first_fault is none { @first_fault = fault }
