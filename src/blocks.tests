@@ -45,6 +45,11 @@ test "an element's id becomes an anchor" {
     == `<dt id=plain>a</dt><a id="a~20b" href="page.html#plain">b</a><i id="~3c">c</i><b id="">d</b>`
 }
 
+test "a label still names its field when the field's id becomes an anchor" {
+  expect rewritten(`<label for="user[name]">Name</label><input id="user[name]">`)
+    == `<label for="user~5bname~5d">Name</label><input id="user~5bname~5d">`
+}
+
 test "a rewritten tag in an SVG still closes itself" {
   expect rewritten(`<svg><path id="a b"/><g></g></svg>`).replace(" /", "/")
     == `<svg><path id="a~20b"/><g></g></svg>`
