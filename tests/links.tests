@@ -1,9 +1,11 @@
 // Checks links that are spelled as other programs spell them, and not just by interpolation.
 
+import html
 import markup
 import pagesets { Options, Record, Section }
 import random { Rng }
 import ./reader
+import ./trees
 
 fn random_id(edit rng: Rng) -> Text {
   pieces = ["a", "é", " ", "<", "+", "%", "%20", "%3C", "%3c", "%25", "%C3%A9", "%ff"]
@@ -51,4 +53,72 @@ test "a link to an asset is accepted, and reaches it on a strict host, however i
   written = site.pages["index.html"].links[0].href
   expect names_asked_for(written) == ["img", "a%2Fb.png"]
   expect written.cut_text(".png").1 == href.cut_text(".png").1
+}
+
+// Builds a section called `id` whose block is `source`, and returns the section's anchor, and the
+// value that `attribute` has in the block's last start tag.
+fn anchor_and_value(id: Str, source: Str, attribute: Str) -> (Text, Text) {
+  set = pagesets.build(Section { id, title: "Title", body: [markup.any_html(source)] }, Record())
+  :start(tag) = html.tokens(set.files[0].contents).last_where(token => token is :start(_))
+    else panic("the block has a start tag")
+
+  (set.locations[id].anchor, tag.get(attribute) else panic("{attribute} is gone"))
+}
+
+fn escaped(text: Str) -> Text {
+  var out = ""
+  out.add_html_escaped(text)
+  out
+}
+
+test "an attribute that names an id still names the same element" {
+  id = each(trees.ids)
+  for (name, attribute) in [
+    ("label", "for"),
+    ("button", "form"),
+    ("fieldset", "form"),
+    ("output", "form"),
+    ("button", "popovertarget"),
+    ("button", "commandfor"),
+    ("div", "aria-activedescendant"),
+    ("input", "list"),
+  ] {
+    end_tag = if html.is_void(name) { "" } else { "</{name}>" }
+    source = "<{name} {attribute}='{escaped(id)}'>{end_tag}"
+    (anchor, value) = anchor_and_value(id, source, attribute)
+    expect value == anchor
+  }
+}
+
+test "an attribute that lists ids still names the same elements" {
+  id = each(trees.ids.filter(word => word.words().list() == [word[..]]))
+  for (name, attribute) in [
+    ("td", "headers"),
+    ("th", "headers"),
+    ("output", "for"),
+    ("div", "itemref"),
+    ("div", "aria-labelledby"),
+    ("div", "aria-describedby"),
+    ("div", "aria-controls"),
+    ("div", "aria-owns"),
+    ("div", "aria-flowto"),
+    ("div", "aria-details"),
+    ("div", "aria-errormessage"),
+  ] {
+    source = "<table><td><{name} {attribute}='other\n{escaped(id)}'></{name}></table>"
+    (anchor, value) = anchor_and_value(id, source, attribute)
+    expect value.words().list() == ["other", anchor[..]]
+  }
+}
+
+test "a shape in an SVG still names the same element" {
+  (id, attribute) = (each(trees.ids), each("href", "xlink:href"))
+  source = "<svg><{each("use", "textPath")} {attribute}='#{id.percent_encode()}'/></svg>"
+  (anchor, value) = anchor_and_value(id, source, attribute)
+  expect value.percent_decode() == "#{anchor}"
+}
+
+test "an attribute that only has the name of one of those is left alone" {
+  attribute = each("for", "form", "list", "headers", "href")
+  expect anchor_and_value("a", "<my-chart {attribute}='#[1]'></my-chart>", attribute).1 == "#[1]"
 }
