@@ -27,8 +27,9 @@
   of its section's id, up to 80 of them with their hyphens, or is called "page" if there are none.
 - A name gets -2, -3 and so on if it's taken, was ever another page's, or is a Windows device's.
 - An anchor is its id, with `~` and two hex digits for each ASCII character that an address or an
-  attribute would have to escape. An element's `id` is rewritten that way, but attributes that refer
-  to it, such as `for`, aren't.
+  attribute would have to escape. An element's `id` is rewritten that way, and so are the attributes
+  that name it, such as `for`, `headers`, `aria-labelledby` and a `<use>`'s `href`. An id in CSS, in a
+  `url(#id)` or in a script isn't.
 - Only the `href` of `<a>` and `<area>`, or the `xlink:href` of an SVG's `<a>`, is resolved and
   checked. `href="#"` and `href=""` are refused.
 - A link names the id that it spells with its `%` escapes decoded, or if nothing has that id, the one

@@ -2,9 +2,9 @@
 
 import html { Tag }
 import html/editing
-import ./naming
 import ./nesting { Nesting }
 import ./problems { Problem }
+import ./references
 import ./wording { includes }
 
 pub type Block {
@@ -107,12 +107,9 @@ fn Block.add_markup(edit self, text: Str) {
 }
 
 fn Block.add_start_tag(edit self, tag: Tag, written: Str, is_inert: Bool) {
-  var rewritten = tag
-  if tag.get("id") is some(id) and not id.is_empty() {
-    if not is_inert { @ids.push(id) }
-    rewritten = editing.with_attribute(tag, "id", naming.anchor_for(id))
-  }
+  if tag.get("id") is some(id) and not id.is_empty() and not is_inert { @ids.push(id) }
 
+  var rewritten = references.with_anchors(tag)
   if tag.name is "a" | "area" and tag.get(link_attribute(tag)) is some(href) {
     match destination_of(href) {
       :id(target) => {
