@@ -61,20 +61,25 @@ exports.open = (files, address) => {
       exposed(find(elements.filter(inner => ancestorsOf(inner).includes(element)), selector)),
   };
 
+  const selectorsOf = declaration => [...loaded("link", "href").join("").matchAll(/([^{}]+)\{([^}]*)\}/g)]
+    .filter(rule => declaration.test(rule[2]))
+    .flatMap(rule => rule[1].split(","));
+
   const listeners = [];
   const tab = {
     forwardedTo: null,
 
     // Returns the opening words of each paragraph that the style sheet leaves in view.
     paragraphs() {
-      const hiding = [...loaded("link", "href").join("").matchAll(/([^{}]+)\{([^}]*)\}/g)]
-        .filter(rule => /display:\s*none|visibility:\s*hidden/.test(rule[2]))
-        .flatMap(rule => rule[1].split(","));
+      const hiding = selectorsOf(/display:\s*none|visibility:\s*hidden/);
       const isHidden = element => hiding.some(selector => matches(element, selector, target()));
       return elements
         .filter(element => element.name === "p" && ![element, ...ancestorsOf(element)].some(isHidden))
         .map(element => element.text);
     },
+
+    // Whether the style sheet stops the window above the element that the address names.
+    stopsShort: () => selectorsOf(/scroll-margin/).some(selector => matches(target(), selector, target())),
 
     changeHash(hash) {
       url.hash = hash;

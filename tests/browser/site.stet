@@ -9,10 +9,12 @@ fn entry(id: Str, former_ids: List<Text> = []) -> Section {
   Section { id, title: "The {id}", former_ids }
 }
 
-// This is too large to share a page with the root, and holds an element that has a link in it.
+// This is too large to share a page with the root, and holds an element that has a link in it, and
+// a top-level heading of its own.
 fn chapter(id: Str, children: List<Section> = []) -> Section {
   body: Html = "<p id='{id} note'>{".".repeat(200)}<a href='#root'>Top</a></p>"
-  Section { ..entry(id), body: [body], children, is_indivisible: true }
+  examples: Html = "<h1 id='{id}.examples'>Examples</h1><div><h1 id='{id}.more'>More</h1></div>"
+  Section { ..entry(id), body: [body, examples], children, is_indivisible: true }
 }
 
 fn main() {

@@ -41,4 +41,7 @@ const guide = browser.open(files, "guide.html#guide~20note");
 assert.equal(guide.forwardedTo, null);
 assert.equal(guide.paragraphs().length, 1);
 
-console.log(`${visits.length + 2} visits ended where they should.`);
+// A link to a heading of the caller's shows that heading.
+assert.equal(browser.open(files, "guide.html#guide.examples").stopsShort(), false);
+
+console.log("Every visit ended where it should.");
