@@ -41,7 +41,12 @@ const guide = browser.open(files, "guide.html#guide~20note");
 assert.equal(guide.forwardedTo, null);
 assert.equal(guide.paragraphs().length, 1);
 
-// A link to a heading of the caller's shows that heading.
-assert.equal(browser.open(files, "guide.html#guide.examples").stopsShort(), false);
+// Only a page's title and its notices are scrolled to from above, since nothing else is at the top.
+for (const [path, contents] of Object.entries(files)) {
+  for (const [tag, , id] of contents.matchAll(/<[^<]* id=(["'])(.*?)\1/g)) {
+    const isAtTop = tag.includes("pagesets-forward") || contents.includes(`<main>\n${tag}`);
+    assert.deepEqual([path, id, browser.open(files, `${path}#${id}`).stopsShort()], [path, id, isAtTop]);
+  }
+}
 
 console.log("Every visit ended where it should.");
