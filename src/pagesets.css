@@ -1,7 +1,7 @@
 :root { color-scheme: light dark; }
 body { max-width: 48rem; margin: 0 auto; padding: 1rem; font: 1rem/1.5 system-ui, sans-serif; }
 h1, h2, h3, h4, h5, h6, nav { overflow-wrap: anywhere; }
-h1 { scroll-margin-top: 100vh; }
+main > h1:first-child { scroll-margin-top: 100vh; }
 pre { overflow-x: auto; padding: 0.75rem; background: #8882; }
 .breadcrumbs ol { margin: 0; padding: 0; }
 .breadcrumbs li { display: inline; }

@@ -27,9 +27,10 @@ const classesOf = element => element.attributes.class?.split(" ") ?? [];
 const ancestorsOf = element => element.parent.name ? [element.parent, ...ancestorsOf(element.parent)] : [];
 
 function matches(element, selector, target) {
-  const [, earlier, combinator, last] = selector.trim().match(/^(?:(.*?[^ ~]) (~ )?)?([^ ]+)$/);
+  const [, earlier, combinator, last] = selector.trim().match(/^(?:(.*?[^ ~>]) ([~>] )?)?([^ ]+)$/);
   const passes = last.match(/:not\(.*?\)|\[.*?\]|[.:#]?[\w-]+|./g).map(part => {
     if (part === ":target") return element === target;
+    if (part === ":first-child") return element.before.length === 0;
     if (part.startsWith(":not(")) return !matches(element, part.slice(5, -1), target);
     if (/^\[\w+\]$/.test(part)) return part.slice(1, -1) in element.attributes;
     if (/^\.[\w-]+$/.test(part)) return classesOf(element).includes(part.slice(1));
@@ -38,7 +39,7 @@ function matches(element, selector, target) {
   });
 
   if (passes.includes(false)) return false;
-  const others = combinator ? element.before : ancestorsOf(element);
+  const others = { "~ ": element.before, "> ": [element.parent] }[combinator] ?? ancestorsOf(element);
   return !earlier || others.some(other => matches(other, earlier, target));
 }
 
