@@ -2,16 +2,32 @@
 
 ## Open questions
 - **What is a page's size?** The spec doesn't say. Here it's the bytes of the titles and blocks on
-  the page, without the navigation and forwarding that the package adds.
+  the page, without the navigation and forwarding that the package adds. Those can be far larger: a
+  section with 100,000 children lists them all on its first page, in 6 MB. The list could be split,
+  or name only each page's first and last entries.
+- **Should references other than links be checked?** Here they aren't. A `<use href="#icon">` or a
+  `<label for>` silently stops working when a split puts its target on another page, and an `<img>`
+  can name a file that isn't an asset. Refusing those would also refuse some sites that work.
+- **Should an id keep its spelling?** Here one such as `a|b` becomes its anchor, so a `url(#a|b)`, a
+  selector or a script that names it silently stops working. Keeping it would change old addresses.
+- **Where should `list-part-2.html` lead with no anchor?** Here it's to whatever is on that page now,
+  which changes as entries are added. Naming the page for its first entry would keep that meaning,
+  but retire many pages in each run.
 - **For how long is a moved entry forwarded?** The spec speaks only of "the next run". Here it's for
   as long as each run is given the record of the one before, since bookmarks outlive a release.
   So the record and the notices only grow, and a removed entry's id stays visible in its notice.
+  With 1% of new entries in each of 30 runs, the largest page went from 35 KB to 150 KB.
 - **What makes two runs' entries the same entry?** Here it's their id, or `former_ids`. If an id is
-  used again after a removal or a rename, its old addresses lead to whatever has it now.
+  used again after a removal or a rename, its old addresses lead to whatever has it now. So a
+  rename that's undone needs `former_ids` too, or the addresses of its other ids say "Removed".
 - **What if a block has its own `rel="next"` link?** It would break the reading order, so here the
   tree is refused. Removing the `rel` instead would accept more, but silently change the block.
 - **Do "paths stay distinct" among the caller's own assets?** Here they're compared only with the
   package's files, so `Logo.png` and `logo.png` can both be listed.
+- **Should `<a name="x">` be a target?** Here only an `id` is, so a link to `#x` is refused.
+- **Should the caller be able to add to a page's head?** Here there's only `style`, which comes after
+  the package's rules, so it can't `@import` a font. Those rules also apply to a block's own
+  `contents`, `pager` and `breadcrumbs` classes.
 
 ## Rules that must always hold
 1. Every internal link reaches a page that exists, and an anchor that is on it.
@@ -40,6 +56,7 @@
   that isn't directly in its list, and not where a browser would then ignore the next one, as in
   `<video><p>Sorry</video>`. A heading can't hold another, and nor can a list's item without a list
   between them. An SVG can hold HTML only where the standard allows it, as in `<foreignObject>`.
+- A `<p>` that's left open at a block's end goes on into the next block, if that begins with text.
 - A block is refused if it has a tag that a browser may drop: a part of a table that isn't directly
   in one, a table between another's cells, a form, button or `<noscript>` in another, markup in a
   `<select>`, a shadow root's `<template>` that has an id or no parent, or `<html>`, `<head>`,

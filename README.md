@@ -55,7 +55,7 @@ and open tmp/site/list-part-2.html to be forwarded.
 |-|-|
 | `page_size` | The preferred size of a page, in bytes of titles and blocks. The default is 32,000. |
 | `assets` | Files of your own in the pages' folder. Links can name them, and pages avoid their names. |
-| `style` | CSS to add to the package's own. |
+| `style` | CSS to add after the package's own, where a browser ignores an `@import`. |
 | `words` | The pages' language, and translations of "Previous", "Next" and so on. |
 
 `build` returns `files`, which all go in one folder, the `record`, and `locations`, which has the
@@ -65,6 +65,9 @@ problems, such as every broken link and repeated id.
 **Links.** `#id` names a section, or an element in a block, such as `<dt id="List.push.item">`. All
 ids have to be different. A link with a scheme, or one that starts with `/` or `../`, leaves the set
 and isn't checked. Any other link has to name one of the `assets`.
+
+Other references aren't checked, such as an image's `src`, a label's `for` or an SVG's `<use>`. One
+that names an id works only within a page, so keep both ends in one block or one indivisible section.
 
 **Blocks.** A block has to close what it opens. It's refused if it has a tag that a browser may
 drop, such as a `<td>` outside a table, or navigation of its own, such as `<a rel="next">`. NOTES.md
@@ -89,7 +92,7 @@ the top of `build`, in the terms of src/rules.stet. That a good tree is accepted
 | Proved | Where the proof stops |
 |-|-|
 | **Paths.** No two files have the same path, even when case is ignored, and none has a name that an asset takes up. | Working out that name from the asset's spelling is only tested. That a page's name has only lower-case letters, digits and hyphens is checked as each name is made or read from a record. |
-| **Links.** Every section has a location, and so does every id and `#id` link that was found in its blocks. Each location is one of the pages, with that id's anchor. Different ids have different anchors. A section's heading and anchor are in the text of the file that it's located in. | Finding the ids and links in a block is only tested, and so are links to assets. So is writing out a block with its anchors and addresses, and writing the breadcrumbs and contents. |
+| **Links.** Every section has a location, and so does every id and `#id` link that was found in its blocks. Each location is one of the pages, with that id's anchor. Different ids have different anchors. A section's heading and anchor are in the text of the file that it's located in. | Finding the ids and links in a block is only tested, and so are links to assets. So is writing out a block with its anchors and the right address in each link, and writing the breadcrumbs and contents. |
 | **Next links.** The pages begin at index.html, and each has a next link to the one after it and a previous link to the one before. Any file after them has a notice that forwards or says "Removed", apart from the last two, which are the style sheet and the script. | That a page has no other next link, and that the last has none, is only tested. |
 | **Indivisible sections.** Every section in one, and every id that was found in its blocks, is located on the page that it begins on. | Blocks that have no id are covered by the layout, below. |
 | **Old addresses.** The record has every address of this run and of the record before, and this tree's `former_ids`. Each page in it is one of the files. Each id that has been on that page is still located there, or else the page loads the script and has a notice at that anchor. The notice links to where the entry is now, or says "Removed" if it has no location. | It's only tested that a rename is carried on to later runs, that a page keeps its name, that the record says rightly which section a page was for, and that a saved record reads back. |
@@ -111,13 +114,13 @@ random trees with awkward ids and many forms of block and link, and read the fil
 tokenizer, leaving out the tags that a browser drops. They check that every link reaches what it
 names, that the next links visit each page exactly once, and that the breadcrumbs are right. They
 also move, rename and remove entries over several runs, and follow every earlier address.
-test/large.stet checks the links of 100,000 entries.
+tests/links.tests has links that are spelled with escapes, and other attributes that name an id.
+test/large.stet checks the links of 100,000 entries, and that a badly nested block is refused quickly.
 
 Which blocks are refused is tested on a list of forms, and against the HTML standard's rules on
-random paragraphs and lists. The check isn't a whole HTML parser, so other badly nested markup, such
-as HTML in the wrong part of a formula, may be accepted though a browser leaves an element open
-around the rest of the page.
+random paragraphs and lists. The check isn't a whole HTML parser, so other badly nested markup may be
+accepted though a browser leaves an element open around the rest of the page.
 
-test/forwarding.sh runs pagesets.js and applies the style sheet's hiding rules on built pages, in a
-small stand-in for a browser. It's skipped where node isn't installed, and then only their class
-names are compared with the pages'. Neither has been tried in a real browser.
+test/forwarding.sh runs pagesets.js and applies the style sheet's hiding and scrolling rules on
+built pages, in a small stand-in for a browser. It's skipped where node isn't installed, and then
+only their class names are compared with the pages'. Neither has been tried in a real browser.
