@@ -1,33 +1,7 @@
 # Notes
 
 ## Open questions
-- **What is a page's size?** The spec doesn't say. Here it's the bytes of the titles and blocks on
-  the page, without the navigation and forwarding that the package adds. Those can be far larger: a
-  section with 100,000 children lists them all on its first page, in 6 MB. The list could be split,
-  or name only each page's first and last entries.
-- **Should references other than links be checked?** Here they aren't. A `<use href="#icon">` or a
-  `<label for>` silently stops working when a split puts its target on another page, and an `<img>`
-  can name a file that isn't an asset. Refusing those would also refuse some sites that work.
-- **Should an id keep its spelling?** Here one such as `a|b` becomes its anchor, so a `url(#a|b)`, a
-  selector or a script that names it silently stops working. Keeping it would change old addresses.
-- **Where should `list-part-2.html` lead with no anchor?** Here it's to whatever is on that page now,
-  which changes as entries are added. Naming the page for its first entry would keep that meaning,
-  but retire many pages in each run.
-- **For how long is a moved entry forwarded?** The spec speaks only of "the next run". Here it's for
-  as long as each run is given the record of the one before, since bookmarks outlive a release.
-  So the record and the notices only grow, and a removed entry's id stays visible in its notice.
-  With 1% of new entries in each of 30 runs, the largest page went from 35 KB to 150 KB.
-- **What makes two runs' entries the same entry?** Here it's their id, or `former_ids`. If an id is
-  used again after a removal or a rename, its old addresses lead to whatever has it now. So a
-  rename that's undone needs `former_ids` too, or the addresses of its other ids say "Removed".
-- **What if a block has its own `rel="next"` link?** It would break the reading order, so here the
-  tree is refused. Removing the `rel` instead would accept more, but silently change the block.
-- **Do "paths stay distinct" among the caller's own assets?** Here they're compared only with the
-  package's files, so `Logo.png` and `logo.png` can both be listed.
-- **Should `<a name="x">` be a target?** Here only an `id` is, so a link to `#x` is refused.
-- **Should the caller be able to add to a page's head?** Here there's only `style`, which comes after
-  the package's rules, so it can't `@import` a font. Those rules also apply to a block's own
-  `contents`, `pager` and `breadcrumbs` classes.
+None.
 
 ## Rules that must always hold
 1. Every internal link reaches a page that exists, and an anchor that is on it.
@@ -39,6 +13,7 @@
 6. An address that was ever published still leads to the same entry, or says that it was removed.
 
 ## Other rules
+- A page's size counts only its titles and blocks, and not the navigation and notices that are added.
 - The root's page is always index.html. Any other page is named from the ASCII letters and digits
   of its section's id, up to 80 of them with their hyphens, or is called "page" if there are none.
 - A name gets -2, -3 and so on if it's taken, was ever another page's, or is a Windows device's.
@@ -48,6 +23,7 @@
   `url(#id)` or in a script isn't.
 - Only the `href` of `<a>` and `<area>`, or the `xlink:href` of an SVG's `<a>`, is resolved and
   checked. `href="#"` and `href=""` are refused.
+- Only an `id` is a target, so a link to an `<a name>` is refused.
 - A link names the id that it spells with its `%` escapes decoded, or if nothing has that id, the one
   that it spells as it's written.
 - An id inside `<template>` or `<noscript>` can't be linked to.
@@ -70,10 +46,19 @@
 - An asset's path is compared with the package's files as any file system would see it: `.` and `..`
   are followed, `\` is `/`, and case and a name's final dots and spaces are ignored. An asset in a
   folder takes that folder's name.
+- Assets aren't compared with one another, so `Logo.png` and `logo.png` can both be listed.
 - A link to an asset can have `.` and `..`, but has to match its case, and can't have `//`. A
   `%2F` or `%5C` in its path is written as `/`.
 - A heading stays with its section's first block, and a page never goes on past the end of its first
   item's parent.
 - A page that only forwards isn't in the reading order. With no anchor, or an unknown one, it leads
   to the section that it belonged to.
+- With no anchor, an address such as `list-part-2.html` leads to whatever is on that page now.
+- Forwards are kept for good, so long as each run is given the record of the one before. So the record
+  and the notices only grow, and a removed entry's id stays visible in its notice.
+- Two runs' entries are the same if they have the same id, or `former_ids` says so. If an id is used
+  again after a removal or a rename, its old addresses lead to whatever has it now. So a rename
+  that's undone needs `former_ids` too, or the addresses of its other ids say "Removed".
+- A caller can add nothing to a page's head but `style`. The package's own rules also apply to a
+  block's `contents`, `pager` and `breadcrumbs` classes.
 - The same tree, options and record always give the same files.
