@@ -284,3 +284,23 @@ test "a section that's renamed back returns to its page" {
   expect third.locations == first.locations
   expect third.contents("b.html").contains(`Moved: <a href="a.html#a">The a</a>`)
 }
+
+// A section whose title is its id.
+fn plain(id: Str, blocks: [Str] = [], children: List<Section> = []) -> Section {
+  Section { id, title: id, body: blocks.map(block => markup.any_html(block)), children }
+}
+
+fn clipped() -> Section {
+  a = plain("a", [
+    `<svg><g clip-path="url(#c|1)"></g></svg>`,
+    `<p style="clip-path:url('#c|1')">x</p>`,
+  ])
+  plain("m", [`<svg><clipPath id="c|1"><rect></rect></clipPath></svg>`], [a])
+}
+
+test "a url() still names its id when that becomes an anchor" {
+  page = build(clipped(), Record()).contents("index.html")
+  expect page.contains(`id="c~7c1"`)
+  expect page.contains(`<g clip-path="url(#c~7c1)">`)
+  expect page.contains(`<p style="clip-path:url('#c~7c1')">`)
+}
