@@ -19,8 +19,11 @@ None.
 - A name gets -2, -3 and so on if it's taken, was ever another page's, or is a Windows device's.
 - An anchor is its id, with `~` and two hex digits for each ASCII character that an address or an
   attribute would have to escape. An element's `id` is rewritten that way, and so are the attributes
-  that name it, such as `for`, `headers`, `aria-labelledby` and a `<use>`'s `href`. An id in CSS, in a
-  `url(#id)` or in a script isn't.
+  that name it, such as `for`, `headers`, `aria-labelledby` and a `<use>`'s `href`. An id in a style
+  sheet or a script isn't.
+- A `url(#id)` in a `style` attribute, or in an SVG attribute that takes one, is rewritten too if
+  anything in the tree has that id. Otherwise it stays as it's written.
+- A `url(#id)` or a `<use>` names the id that it spells with its escapes decoded, as in a browser.
 - Only the `href` of `<a>` and `<area>`, or the `xlink:href` of an SVG's `<a>`, is resolved and
   checked. `href="#"` and `href=""` are refused.
 - Only an `id` is a target, so a link to an `<a name>` is refused.

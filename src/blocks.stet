@@ -10,6 +10,7 @@ import ./wording { includes }
 pub type Block {
   parts: List<Part> = [],
   pub readonly ids: List<Text> = [],
+  pub readonly inert_ids: List<Text> = [],  // those in a <template> or a <noscript>
   pub readonly targets: List<Target> = [],
   pub readonly files: List<Text> = [],  // the paths that it links to within the pages' folder
 }
@@ -19,8 +20,9 @@ pub type Block {
 // be taken for one to `a%20b`.
 pub data Target { decoded: Text, written: Text }
 
-// A link's start tag can't be written until its target has a page.
-type Part = markup(Text) | link(tag: Tag, target: Target)
+// A link's start tag can't be written until its target has a page, nor one with a url() until
+// all the tree's ids are known.
+type Part = markup(Text) | link(tag: Tag, target: Target) | with_urls(tag: Tag, written: Text)
 
 // Reads a block of the section with the id `section`, and adds what's wrong with it to `problems`.
 pub fn read_block(source: Str, section: Str, edit problems: List<Problem>) -> Block {
@@ -80,8 +82,9 @@ fn complete_spans(source: Str) -> List<editing.Span>? {
   if last.token == :start(Tag { name: "br" }) and last.hi == extended.size { spans } else { none }
 }
 
-// Adds the block's HTML to `out`, with each link's target replaced by its address.
-pub fn Block.write(self, edit out: Text, address_of: fn(Target) -> Text) {
+// Adds the block's HTML to `out`, with each link's target replaced by its address. `has_id` says
+// whether anything in the tree has an id.
+pub fn Block.write(self, edit out: Text, address_of: fn(Target) -> Text, has_id: fn(Str) -> Bool) {
   claim every text: List<u8> {
     if includes(old out, text) { includes(out, text) }
   }
@@ -90,9 +93,12 @@ pub fn Block.write(self, edit out: Text, address_of: fn(Target) -> Text) {
     match part {
       :markup(text) => out.add(text)
       :link(tag, target) => {
-        out.add(
-          editing.written(editing.with_attribute(tag, link_attribute(tag), address_of(target)))
-        )
+        linked = editing.with_attribute(tag, link_attribute(tag), address_of(target))
+        out.add(editing.written(references.with_anchored_urls(linked, has_id)))
+      }
+      :with_urls(tag, written) => {
+        rewritten = references.with_anchored_urls(tag, has_id)
+        if rewritten == tag { out.add(written) } else { out.add(editing.written(rewritten)) }
       }
     }
   }
@@ -107,7 +113,9 @@ fn Block.add_markup(edit self, text: Str) {
 }
 
 fn Block.add_start_tag(edit self, tag: Tag, written: Str, is_inert: Bool) {
-  if tag.get("id") is some(id) and not id.is_empty() and not is_inert { @ids.push(id) }
+  if tag.get("id") is some(id) and not id.is_empty() {
+    if is_inert { @inert_ids.push(id) } else { @ids.push(id) }
+  }
 
   var rewritten = references.with_anchors(tag)
   if tag.name is "a" | "area" and tag.get(link_attribute(tag)) is some(href) {
@@ -124,7 +132,12 @@ fn Block.add_start_tag(edit self, tag: Tag, written: Str, is_inert: Bool) {
     }
   }
 
-  if rewritten == tag { @add_markup(written) } else { @add_markup(editing.written(rewritten)) }
+  text: Text = if rewritten == tag { written } else { editing.written(rewritten) }
+  if references.has_urls(tag) {
+    @parts.push(:with_urls(rewritten, text))
+  } else {
+    @add_markup(text)
+  }
 }
 
 // Diagrams, such as Graphviz's, still write their links in SVG's older way.

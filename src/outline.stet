@@ -46,6 +46,7 @@ pub type Outline {
   pub readonly shapes: List<Shape>,         // one for each piece
   pub readonly positions: Map<Text, Size>,  // the piece that has each id
   pub readonly renamed: Map<Text, Text>,    // the id that each former id has become
+  inert_ids: Set<Text>,
 }
   claim @shapes.size == @pieces.size
   claim @pieces.size > 0 and @pieces[0].parent is none
@@ -65,6 +66,9 @@ pub type Outline {
 
 // Returns the id that one of the pieces' links names.
 pub fn Outline.id_named_by(self, target: Target) -> Text { named_id(target, @positions) }
+
+// Whether anything has this id, even where a link couldn't reach it.
+pub fn Outline.has_id(self, id: Str) -> Bool { @positions.has(id) or @inert_ids.has(id) }
 
 fn named_id(target: Target, positions: Map<Text, Size>) -> Text {
   if positions.has(target.decoded) { target.decoded } else { target.written }
@@ -94,7 +98,8 @@ pub fn outline_of(root: Section, assets: Set<Text>) -> Outline fails Refused {
   }
 
   if not problems.is_empty() { fail Refused { problems } }
-  Outline { pieces, shapes, positions, renamed }
+  inert_ids = Set.of(pieces.flat_map(piece => piece.block.inert_ids))
+  Outline { pieces, shapes, positions, renamed, inert_ids }
 }
 
 // A file system reads `a//b` as `a/b`, but a browser and some hosts don't.

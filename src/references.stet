@@ -2,6 +2,7 @@
 // their ids. Links aren't among those, since they need a page as well.
 
 import html { Tag }
+import ./css
 import ./naming
 
 pub fn with_anchors(tag: Tag) -> Tag {
@@ -17,11 +18,51 @@ fn anchored_value(tag: Tag, attribute: Str, value: Str) -> Text {
   }
 
   is_shape = tag.foreign and tag.name != "a" and attribute is "href" | "xlink:href"
-  if is_shape and value.strip_prefix("#") is some(fragment) {
-    return "#" + naming.anchor_for(fragment.percent_decode_lenient().utf8_lossy())
-  }
+  if is_shape and id_at(value) is some(id) { return "#" + naming.anchor_for(id) }
 
   value
+}
+
+// Rewrites each `url(#id)` for which `has_id` is true. Any other id has to come from a script,
+// which doesn't respell it.
+pub fn with_anchored_urls(tag: Tag, has_id: fn(Str) -> Bool) -> Tag {
+  var rewritten = copy tag
+  for edit attribute in rewritten.attributes {
+    if takes_urls(tag, attribute.0) { attribute.1 = anchored_urls(attribute.1, has_id) }
+  }
+
+  rewritten
+}
+
+pub fn has_urls(tag: Tag) -> Bool {
+  tag.attributes.any(((name, value)) => takes_urls(tag, name) and not css.urls_in(value).is_empty())
+}
+
+fn anchored_urls(value: Str, has_id: fn(Str) -> Bool) -> Text {
+  var out = "", done = 0
+  for url in css.urls_in(value) {
+    if id_at(url.address) is some(id) and has_id(id) and naming.anchor_for(id) != id {
+      out.add(value[done..url.start] + url.spelling_of("#" + naming.anchor_for(id)))
+      done = url.end
+    }
+  }
+
+  out + value[done..]
+}
+
+// Returns the id that an address names on its own page, if it begins with #.
+fn id_at(address: Str) -> Text? {
+  (try address.trim().strip_prefix("#")).percent_decode_lenient().utf8_lossy()
+}
+
+fn takes_urls(tag: Tag, attribute: Str) -> Bool {
+  match attribute {
+    "style" => true
+    "fill" | "stroke" | "clip-path" | "mask" | "filter" | "cursor" | "marker" | "marker-start"
+      | "marker-mid" | "marker-end" => tag.foreign or tag.name == "svg"
+    "from" | "to" | "values" => tag.foreign and tag.name is "animate" | "set"
+    else => false
+  }
 }
 
 // On any other element, such as a custom one, an attribute like `list` could hold anything.

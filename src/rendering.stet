@@ -158,7 +158,11 @@ fn content(layout: Layout, page: Page, words: Words) -> Text {
       out.add(heading(piece.section, min(below_owner + 1, 6)))  // HTML has only six levels.
     }
 
-    piece.block.write(edit out, target => address_of(layout, layout.outline.id_named_by(target)))
+    piece.block.write(
+      edit out,
+      target => address_of(layout, layout.outline.id_named_by(target)),
+      id => layout.outline.has_id(id),
+    )
     out.push('\n')
   }
 

@@ -174,7 +174,7 @@ fn id_sought_by(address: Str) -> Text {
     }
   }
 
-  (plain + rest).trim_prefix("#").percent_decode_lenient().utf8_lossy()
+  (plain + rest).trim_end().trim_prefix("#").percent_decode_lenient().utf8_lossy()
 }
 
 test "a url() still names the same element, wherever it is and however it's spelled" {
