@@ -304,3 +304,41 @@ test "a url() still names its id when that becomes an anchor" {
   expect page.contains(`<g clip-path="url(#c~7c1)">`)
   expect page.contains(`<p style="clip-path:url('#c~7c1')">`)
 }
+
+// Returns what a tree is refused for, or "" if it's accepted.
+fn refusal_of(root: Section, options: Options) -> Text {
+  _ = build(root, Record(), options) catch refused { return "{refused}" }
+  ""
+}
+
+fn cut_off(section: Str, id: Str) -> Text {
+  "`{section}` refers to the id `{id}`, which is on another page, "
+    + "but one block or one indivisible section would keep them together"
+}
+
+test "a <use> is refused if a split parts it from its symbol" {
+  a = plain("a", [`<svg><use href="#icon"></use></svg>`])
+  root = plain("m", [`<svg><symbol id="icon"><circle r="4"></circle></symbol></svg>`], [a])
+  expect refusal_of(root, Options { page_size: 80 }) == cut_off("a", "icon")
+  expect build(root, Record(), Options { page_size: 98 }).locations["a"].path == "index.html"
+  expect refusal_of(Section { ..root, is_indivisible: true }, Options { page_size: 80 }) == ""
+}
+
+fn pair(first: Str, second: Str) -> Section {
+  plain("m", [], [plain("a", [first]), plain("b", [second])])
+}
+
+test "a label is refused if a split parts it from its field" {
+  (label, field) = (`<label for="q">Find</label>`, `<input id="q">`)
+  options = Options { page_size: 30 }
+  expect refusal_of(pair(label, field), options) == cut_off("a", "q")
+  expect refusal_of(pair(label, `<input id="r">`), options) == ""
+
+  set = build(pair(`<i aria-describedby="q"></i>`, field), Record(), options)
+  expect set.locations["b"].path == "b.html"
+}
+
+test "each url() is refused that a split parts from its id" {
+  expect refusal_of(clipped(), Options { page_size: 80 })
+    == "{cut_off("a", "c|1")}; {cut_off("a", "c|1")}"
+}
