@@ -65,7 +65,7 @@ fn anchor_and_value(id: Str, source: Str, attribute: Str) -> (Text, Text) {
   (set.locations[id].anchor, tag.get(attribute) else panic("{attribute} is gone"))
 }
 
-fn escaped(text: Str) -> Text {
+pub fn escaped(text: Str) -> Text {
   var out = ""
   out.add_html_escaped(text)
   out
