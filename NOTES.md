@@ -11,6 +11,8 @@ None.
 4. A section that I mark as indivisible never spans pages.
 5. A page is no larger than I prefer, unless it holds one thing that can't be split.
 6. An address that was ever published still leads to the same entry, or says that it was removed.
+7. No reference that's checked, such as a `<use>` or a label's `for`, is on a different page from the
+   id that it names.
 
 ## Other rules
 - A page's size counts only its titles and blocks, and not the navigation and notices that are added.
@@ -29,7 +31,10 @@ None.
 - Only an `id` is a target, so a link to an `<a name>` is refused.
 - A link names the id that it spells with its `%` escapes decoded, or if nothing has that id, the one
   that it spells as it's written.
-- An id inside `<template>` or `<noscript>` can't be linked to.
+- An id inside `<template>` or `<noscript>` can't be linked to, and a reference to it is accepted
+  on any page. A reference inside one is checked, unless its block also has that id inside one.
+- The SVG attributes that take a `url(#id)` are `fill`, `stroke`, `clip-path`, `mask`, `filter`,
+  `cursor` and the markers, and the `from`, `to` and `values` of `<animate>` and `<set>`.
 - A block is refused if it has a `<base>`, ends inside a tag or a comment, or doesn't close what it
   opens. End tags that HTML makes optional can be left out, but not for an `<li>`, `<dd>` or the like
   that isn't directly in its list, and not where a browser would then ignore the next one, as in

@@ -66,8 +66,16 @@ problems, such as every broken link and repeated id.
 ids have to be different. A link with a scheme, or one that starts with `/` or `../`, leaves the set
 and isn't checked. Any other link has to name one of the `assets`.
 
-Other references aren't checked, such as an image's `src`, a label's `for` or an SVG's `<use>`. One
-that names an id works only within a page, so keep both ends in one block or one indivisible section.
+**References.** These work only within a page, so the tree is refused if a split parts one from the
+id that it names. One block or one indivisible section keeps them together.
+- A `#id` in the `href` or `xlink:href` of an SVG element that isn't a link, such as `<use>`.
+- A `url(#id)` in a `style` attribute, or in an SVG attribute such as `fill` or `clip-path`.
+- `for`, `list`, `form`, `popovertarget` and `commandfor`.
+
+They're reported once the tree has no other problem. One whose id isn't in the tree is accepted,
+since a script may supply it.
+
+Other references aren't checked, such as an image's `src` or `aria-describedby`.
 
 **Blocks.** A block has to close what it opens. It's refused if it has a tag that a browser may
 drop, such as a `<td>` outside a table, or navigation of its own, such as `<a rel="next">`. NOTES.md

@@ -100,6 +100,8 @@ pub fn build(root: Section, previous: Record, options: Options = Options {}) -> 
   assets = Set.of(options.assets.filter_map(asset => paths.normalized(asset)))
   content = outline.outline_of(root, assets)
   laid_out = layout.lay_out(content, options.page_size, reserved, previous)
+  parted = laid_out.parted_references()
+  if not parted.is_empty() { fail Refused { problems: parted } }
 
   published = laid_out.published()
   record = history.record_after(previous, published, laid_out.outline.renamed)

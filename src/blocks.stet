@@ -1,4 +1,4 @@
-// Reads one block of a section's body, to find its ids and links.
+// Reads one block of a section's body, to find its ids, links and other references.
 
 import html { Tag }
 import html/editing
@@ -12,7 +12,8 @@ pub type Block {
   pub readonly ids: List<Text> = [],
   pub readonly inert_ids: List<Text> = [],  // those in a <template> or a <noscript>
   pub readonly targets: List<Target> = [],
-  pub readonly files: List<Text> = [],  // the paths that it links to within the pages' folder
+  pub readonly needed_ids: List<Text> = [],  // what it refers to, which has to be on the same page
+  pub readonly files: List<Text> = [],       // the paths that it links to within the pages' folder
 }
 
 // What follows the # in a link. It names the id `decoded`, or if nothing has that, the id
@@ -32,7 +33,7 @@ pub fn read_block(source: Str, section: Str, edit problems: List<Problem>) -> Bl
   }
 
   // Text that a browser skips, such as a byte order mark, may be in no span, but is still kept.
-  var block = Block {}, nesting = Nesting(), done = 0
+  var block = Block {}, nesting = Nesting(), inert_needs = List<Text>(), done = 0
   for span in spans {
     written = source[done..span.hi]
     done = span.hi
@@ -40,6 +41,8 @@ pub fn read_block(source: Str, section: Str, edit problems: List<Problem>) -> Bl
     if span.token is :start(tag) {
       if tag.name == "base" { problems.push(:base_tag(section)) }
       if own_navigation(tag) is some(marker) { problems.push(:own_navigation(section, marker)) }
+      needs = references.ids_needed_by(tag, nesting.is_svg(tag))
+      if nesting.is_inert() { inert_needs.append(needs) } else { block.needed_ids.append(needs) }
       block.add_start_tag(tag, written, nesting.is_inert())
       nesting.enter(tag)
     } else {
@@ -48,6 +51,10 @@ pub fn read_block(source: Str, section: Str, edit problems: List<Problem>) -> Bl
   }
 
   block.add_markup(source[done..])
+
+  // A template that has an id of its own means that one, though the tree may use the id elsewhere.
+  own_ids = Set.of(block.inert_ids)
+  block.needed_ids.append(inert_needs.filter(id => not own_ids.has(id)))
 
   match nesting.fault() {
     some(:unbalanced(name)) => problems.push(:unbalanced_tag(section, name))

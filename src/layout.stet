@@ -3,6 +3,7 @@
 import ./history { Published, Record }
 import ./naming { PageName, Wish }
 import ./outline { Outline }
+import ./problems { Problem }
 import ./splitting { Run }
 
 pub const first_page: PageName = "index.html"
@@ -108,6 +109,22 @@ pub fn Layout.locations(self) -> Map<Text, Location> {
   claim @has_locations(result)
 
   Map.of(@outline.positions.keys(), id => (id, @location(id) else panic("each id has a position")))
+}
+
+// Returns a problem for each reference that's on a different page from the id that it names. An id
+// that isn't in the tree is no problem, since a script may supply it.
+pub fn Layout.parted_references(self) -> List<Problem> {
+  var problems = List<Problem>()
+  for at, piece in @outline.pieces {
+    for id in piece.block.needed_ids {
+      if @outline.positions.get(id) is some(position)
+          and @page_numbers[position] != @page_numbers[at] {
+        problems.push(:parted_reference(piece.section.id, id))
+      }
+    }
+  }
+
+  problems
 }
 
 // Returns what the location record needs to know about these pages.

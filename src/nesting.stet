@@ -11,7 +11,7 @@ import html { Tag }
 pub type Fault = unbalanced(Text) | misplaced(Text)
 
 // `is_foreign` is true of SVG and MathML.
-data Element { name: Text, is_foreign: Bool, needs_end_tag: Bool }
+data Element { name: Text, is_foreign: Bool, is_svg: Bool, needs_end_tag: Bool }
 
 // - `positions` says where in `open` the HTML elements of each name are. One forgotten end tag in a
 //   long list leaves a great many elements open, so searching them at each tag would take minutes.
@@ -41,7 +41,8 @@ pub fn Nesting.enter(edit self, tag: Tag) {
 
   is_out_of_place = not can_be_left_open_in(tag.name, @open.last()?.name else "")
   if not is_foreign { @positions.get_or_insert(tag.name, []).push(@open.size) }
-  @open.push(Element { name: tag.name, is_foreign, needs_end_tag: is_foreign or is_out_of_place })
+  needs_end_tag = is_foreign or is_out_of_place
+  @open.push(Element { name: tag.name, is_foreign, is_svg: @is_svg(tag), needs_end_tag })
 }
 
 pub fn Nesting.leave(edit self, name: Str) {
@@ -83,6 +84,11 @@ pub fn Nesting.fault(self) -> Fault? {
 
 // Whether a browser may leave what's here out of the page, so that a link couldn't reach it.
 pub fn Nesting.is_inert(self) -> Bool { @is_in("template") or @is_in("noscript") }
+
+// Whether `tag` would begin an SVG element here, and not one of HTML's or MathML's.
+pub fn Nesting.is_svg(self, tag: Tag) -> Bool {
+  tag.name == "svg" or (tag.foreign and @open.last() is some(parent) and parent.is_svg)
+}
 
 fn Nesting.is_misplaced(self, tag: Tag) -> Bool {
   parent = @innermost()?.name else ""

@@ -5,6 +5,7 @@ pub type Problem =
   | empty_id(title: Text)
   | duplicate_id(id: Text)
   | broken_link(section: Text, target: Text)
+  | parted_reference(section: Text, id: Text)
   | unknown_file(section: Text, path: Text)
   | unbalanced_tag(section: Text, name: Text)
   | misplaced_tag(section: Text, name: Text)
@@ -20,6 +21,9 @@ pub Problem is Shown {
       :empty_id(title) => "the section titled `{title}` has an empty id"
       :duplicate_id(id) => "the id `{id}` is used more than once"
       :broken_link(section, target) => "`{section}` links to `#{target}`, but nothing has that id"
+      :parted_reference(section, id) =>
+        "`{section}` refers to the id `{id}`, which is on another page, "
+          + "but one block or one indivisible section would keep them together"
       :unknown_file(section, path) => "`{section}` links to `{path}`, which isn't a #id or an asset"
       :unbalanced_tag(section, name) => "`{section}` has a block with an unbalanced <{name}>"
       :misplaced_tag(section, name) => "`{section}` has a <{name}> where a browser may drop it"
@@ -33,7 +37,8 @@ pub Problem is Shown {
   }
 }
 
-// Every problem that was found, so that one run is enough to mend them all.
+// Every problem that was found, so that they can be mended together. Parted references are looked
+// for only once there's no other problem.
 pub data Refused { problems: List<Problem> }
 
 pub Refused is Shown {

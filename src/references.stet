@@ -1,9 +1,29 @@
-// Rewrites an element's id as its anchor, and so too the attributes that name other elements by
-// their ids. Links aren't among those, since they need a page as well.
+// Finds the attributes that name other elements by their ids, and rewrites those ids, and an
+// element's own, as anchors. Links aren't among those, since they need a page as well.
 
 import html { Tag }
 import ./css
 import ./naming
+
+// Returns the ids that `tag` needs to have on its own page. The `aria-*` attributes are left out,
+// since footnotes use them across long documents. In MathML, an `href` is a link.
+pub fn ids_needed_by(tag: Tag, is_svg: Bool) -> List<Text> {
+  var ids = List<Text>()
+  for (attribute, value) in tag.attributes {
+    if attribute is "for" | "list" | "form" | "popovertarget" | "commandfor" {
+      if names_one_id(tag.name, attribute) { ids.push(value) }
+      if lists_ids(tag.name, attribute) {
+        for id in value.words() { ids.push(id) }
+      }
+    } else if takes_urls(tag, attribute) {
+      ids.append(css.urls_in(value).filter_map(url => id_at(url.address)))
+    } else if is_svg and names_a_shape(tag, attribute) and id_at(value) is some(id) {
+      ids.push(id)
+    }
+  }
+
+  ids
+}
 
 pub fn with_anchors(tag: Tag) -> Tag {
   attributes = tag.attributes.map(((name, value)) => (name, anchored_value(tag, name, value)))
@@ -17,8 +37,9 @@ fn anchored_value(tag: Tag, attribute: Str, value: Str) -> Text {
     return value.words().map(id => naming.anchor_for(id)).join(" ")
   }
 
-  is_shape = tag.foreign and tag.name != "a" and attribute is "href" | "xlink:href"
-  if is_shape and id_at(value) is some(id) { return "#" + naming.anchor_for(id) }
+  if names_a_shape(tag, attribute) and id_at(value) is some(id) {
+    return "#" + naming.anchor_for(id)
+  }
 
   value
 }
@@ -55,11 +76,18 @@ fn id_at(address: Str) -> Text? {
   (try address.trim().strip_prefix("#")).percent_decode_lenient().utf8_lossy()
 }
 
+fn names_a_shape(tag: Tag, attribute: Str) -> Bool {
+  is_foreign(tag) and tag.name != "a" and attribute is "href" | "xlink:href"
+}
+
+// A tag's own `foreign` leaves out the outermost <svg>.
+fn is_foreign(tag: Tag) -> Bool { tag.foreign or tag.name == "svg" }
+
 fn takes_urls(tag: Tag, attribute: Str) -> Bool {
   match attribute {
     "style" => true
     "fill" | "stroke" | "clip-path" | "mask" | "filter" | "cursor" | "marker" | "marker-start"
-      | "marker-mid" | "marker-end" => tag.foreign or tag.name == "svg"
+      | "marker-mid" | "marker-end" => is_foreign(tag)
     "from" | "to" | "values" => tag.foreign and tag.name is "animate" | "set"
     else => false
   }
