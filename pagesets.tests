@@ -342,3 +342,36 @@ test "each url() is refused that a split parts from its id" {
   expect refusal_of(clipped(), Options { page_size: 80 })
     == "{cut_off("a", "c|1")}; {cut_off("a", "c|1")}"
 }
+
+test "a picture has to be an asset, unless its address leaves the set" {
+  root = plain("m", [`<img src="logo.png" alt="">`])
+  expect build(root, Record(), Options { assets: ["logo.png"] }) succeeds
+  for options in [Options {}, Options { assets: ["Logo.png"] }] {
+    expect build(root, Record(), options) fails Refused {
+      problems: [:unknown_file("m", "logo.png")],
+    }
+  }
+
+  for address in ["/logo.png", "../logo.png", "data:image/gif;base64,AA=="] {
+    image = "<img src=\"{address}\" alt=\"\">"
+    expect build(plain("m", [image]), Record()).contents("index.html").contains(image)
+  }
+}
+
+test "a video, its poster and an SVG's icons are checked and written as links to assets are" {
+  root = plain("m", [
+    `<video src="v%2Fa.webm" poster="v%2Fa.png"></video>`,
+    `<svg><use href="icons.svg#icon"></use></svg>`,
+  ])
+
+  set = build(root, Record(), Options { assets: ["v/a.webm", "v/a.png", "icons.svg"] })
+  expect set.contents("index.html").contains(`<video src="v/a.webm" poster="v/a.png">`)
+  expect set.contents("index.html").contains(`<use href="icons.svg#icon">`)
+  expect build(root, Record()) fails Refused {
+    problems: [
+      :unknown_file("m", "v/a.webm"),
+      :unknown_file("m", "v/a.png"),
+      :unknown_file("m", "icons.svg"),
+    ],
+  }
+}
