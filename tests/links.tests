@@ -59,10 +59,14 @@ test "a link to an asset is accepted, and reaches it on a strict host, however i
 // value that `attribute` has in the block's last start tag.
 fn anchor_and_value(id: Str, source: Str, attribute: Str) -> (Text, Text) {
   set = pagesets.build(Section { id, title: "Title", body: [markup.any_html(source)] }, Record())
-  :start(tag) = html.tokens(set.files[0].contents).last_where(token => token is :start(_))
+  (set.locations[id].anchor, last_value_of(attribute, set.files[0].contents))
+}
+
+fn last_value_of(attribute: Str, page: Str) -> Text {
+  :start(tag) = html.tokens(page).last_where(token => token is :start(_))
     else panic("the block has a start tag")
 
-  (set.locations[id].anchor, tag.get(attribute) else panic("{attribute} is gone"))
+  tag.get(attribute) else panic("{attribute} is gone")
 }
 
 pub fn escaped(text: Str) -> Text {
@@ -218,4 +222,66 @@ test "a url() follows an id in a template, but is left alone if a script has to 
   template = "<template><svg><pattern id='c|1'/></svg></template>"
   expect anchor_and_value("a", template + shape, "fill").1 == "url(#c~7c1)"
   expect anchor_and_value("a", shape, "fill").1 == "url(#c|1)"
+}
+
+// Returns how the last start tag's `attribute` is written, or else what the block is refused for.
+fn outcome_of(source: Str, attribute: Str) -> Text {
+  root = Section { id: "root", title: "Root", body: [markup.any_html(source)] }
+  set = pagesets.build(root, Record(), Options { assets: ["img/a b.png"] }) catch refused {
+    return "refused: {refused}"
+  }
+
+  last_value_of(attribute, set.files[0].contents)
+}
+
+// Each is the markup before an attribute that names a file, its name, and the markup after it.
+fn places_for_files() -> List<(Text, Text, Text)> {
+  var places: List<(Text, Text, Text)> = [
+    ("<video", "poster", "></video>"),
+    ("<template><IMG id='a|b' style='mask:url(#a|b)'", "src", "></template>"),
+  ]
+
+  for name in "img audio video source track script iframe embed".words() {
+    places.push(("<{name}", "src", if html.is_void(name) { ">" } else { "></{name}>" }))
+  }
+
+  for name in ["image", "use"] {
+    for attribute in ["href", "xlink:href"] { places.push(("<svg><{name}", attribute, "/></svg>")) }
+  }
+
+  places
+}
+
+test "each file that a page loads is checked and written exactly as a link to it is" {
+  start = each("", " ", "./", "x%2F..%2F", "./../", "../", "/", "//example.test/", "https:")
+  path = each("img/a b.png", "img%2fa%20b.png", "img%5Ca b.png", "img/A b.png", "img//a b.png", "")
+  address = start + path + each("", "?to=a%2Fb#c%2Fd")
+  expected = outcome_of("<a href='{address}'></a>", "href")
+  for (before, attribute, after) in places_for_files() {
+    expect outcome_of("{before} {attribute}='{address}'{after}", attribute) == expected
+  }
+}
+
+test "only an SVG's address can name an id in place of a file" {
+  (before, attribute, after) = each(places_for_files())
+  outcome = outcome_of("{before} {attribute}='#root'{after}", attribute)
+  expect if before.starts_with("<svg>") {
+    outcome == "#root"
+  } else {
+    outcome.starts_with("refused")
+  }
+}
+
+test "other addresses are neither checked nor rewritten" {
+  (before, attribute, after) = each(
+    ("<img", "srcset", ">"),
+    ("<img", "poster", ">"),
+    ("<object", "data", "></object>"),
+    ("<my-chart", "src", "></my-chart>"),
+    ("<use", "href", "></use>"),
+    ("<math><image", "href", "/></math>"),
+    ("<svg><feImage", "href", "/></svg>"),
+  )
+
+  expect outcome_of("{before} {attribute}='a%2Fgone'{after}", attribute) == "a%2Fgone"
 }
