@@ -13,6 +13,7 @@ None.
 6. An address that was ever published still leads to the same entry, or says that it was removed.
 7. No reference that's checked, such as a `<use>` or a label's `for`, is on a different page from the
    id that it names.
+8. Each file that's checked, such as a link's or a picture's, is an asset or is outside the set.
 
 ## Other rules
 - A page's size counts only its titles and blocks, and not the navigation and notices that are added.
@@ -26,8 +27,11 @@ None.
 - A `url(#id)` in a `style` attribute, or in an SVG attribute that takes one, is rewritten too if
   anything in the tree has that id. Otherwise it stays as it's written.
 - A `url(#id)` or a `<use>` names the id that it spells with its escapes decoded, as in a browser.
-- Only the `href` of `<a>` and `<area>`, or the `xlink:href` of an SVG's `<a>`, is resolved and
-  checked. `href="#"` and `href=""` are refused.
+- Only the `href` of `<a>` and `<area>`, or the `xlink:href` of an SVG's `<a>`, is resolved as a
+  link. `href="#"` and `href=""` are refused.
+- A `src` or a `poster` that's empty or begins with `#` is refused, as naming no asset. Links and
+  files are checked inside a `<template>` too.
+- If an SVG's `<a>`, `<image>` or `<use>` has both an `href` and an `xlink:href`, its address is the `href`.
 - Only an `id` is a target, so a link to an `<a name>` is refused.
 - A link names the id that it spells with its `%` escapes decoded, or if nothing has that id, the one
   that it spells as it's written.

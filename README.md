@@ -54,7 +54,7 @@ and open tmp/site/list-part-2.html to be forwarded.
 | `Options` has | |
 |-|-|
 | `page_size` | The preferred size of a page, in bytes of titles and blocks. The default is 32,000. |
-| `assets` | Files of your own in the pages' folder. Links can name them, and pages avoid their names. |
+| `assets` | Files of your own in the pages' folder. Links and pictures can name them, and pages avoid their names. |
 | `style` | CSS to add after the package's own, where a browser ignores an `@import`. |
 | `words` | The pages' language, and translations of "Previous", "Next" and so on. |
 
@@ -66,6 +66,10 @@ problems, such as every broken link and repeated id.
 ids have to be different. A link with a scheme, or one that starts with `/` or `../`, leaves the set
 and isn't checked. Any other link has to name one of the `assets`.
 
+**Pictures and other files.** These are checked and written just as a link to an asset is: the `src`
+of `img`, `audio`, `video`, `source`, `track`, `script`, `iframe` and `embed`, a video's `poster`, and
+the address of an SVG's `image` or `use`, unless it begins with `#`.
+
 **References.** These work only within a page, so the tree is refused if a split parts one from the
 id that it names. One block or one indivisible section keeps them together.
 - A `#id` in the `href` or `xlink:href` of an SVG element that isn't a link, such as `<use>`.
@@ -75,7 +79,12 @@ id that it names. One block or one indivisible section keeps them together.
 They're reported once the tree has no other problem. One whose id isn't in the tree is accepted,
 since a script may supply it.
 
-Other references aren't checked, such as an image's `src` or `aria-describedby`.
+**What isn't checked.** No other reference is, including:
+- `srcset`, a `<link>`'s `href`, an `<object>`'s `data`, an `<input>`'s `src` and a form's `action`;
+- a file in a `url()`, or in the `href` of another SVG element, such as `feImage` or `script`;
+- the part after the `#` in an asset's address, as in `icons.svg#icon`;
+- `aria-*`, `headers`, `itemref`, `usemap`, an `href` in MathML, and an animation's `begin` and `end`;
+- anything in a style sheet or a script. Those stay as they're written, even if an id is respelled.
 
 **Blocks.** A block has to close what it opens. It's refused if it has a tag that a browser may
 drop, such as a `<td>` outside a table, or navigation of its own, such as `<a rel="next">`. NOTES.md

@@ -13,7 +13,8 @@ pub type Block {
   pub readonly inert_ids: List<Text> = [],  // those in a <template> or a <noscript>
   pub readonly targets: List<Target> = [],
   pub readonly needed_ids: List<Text> = [],  // what it refers to, which has to be on the same page
-  pub readonly files: List<Text> = [],       // the paths that it links to within the pages' folder
+  // the paths that it links to or loads within the pages' folder
+  pub readonly files: List<Text> = [],
 }
 
 // What follows the # in a link. It names the id `decoded`, or if nothing has that, the id
@@ -41,9 +42,10 @@ pub fn read_block(source: Str, section: Str, edit problems: List<Problem>) -> Bl
     if span.token is :start(tag) {
       if tag.name == "base" { problems.push(:base_tag(section)) }
       if own_navigation(tag) is some(marker) { problems.push(:own_navigation(section, marker)) }
-      needs = references.ids_needed_by(tag, nesting.is_svg(tag))
+      is_svg = nesting.is_svg(tag)
+      needs = references.ids_needed_by(tag, is_svg)
       if nesting.is_inert() { inert_needs.append(needs) } else { block.needed_ids.append(needs) }
-      block.add_start_tag(tag, written, nesting.is_inert())
+      block.add_start_tag(tag, written, nesting.is_inert(), is_svg)
       nesting.enter(tag)
     } else {
       block.add_markup(written)
@@ -119,21 +121,26 @@ fn Block.add_markup(edit self, text: Str) {
   }
 }
 
-fn Block.add_start_tag(edit self, tag: Tag, written: Str, is_inert: Bool) {
+fn Block.add_start_tag(edit self, tag: Tag, written: Str, is_inert: Bool, is_svg: Bool) {
   if tag.get("id") is some(id) and not id.is_empty() {
     if is_inert { @inert_ids.push(id) } else { @ids.push(id) }
   }
 
   var rewritten = references.with_anchors(tag)
-  if tag.name is "a" | "area" and tag.get(link_attribute(tag)) is some(href) {
+  for attribute in address_attributes(tag, is_svg) {
+    href = tag.get(attribute) else continue
     match destination_of(href) {
-      :id(target) => {
+      :id(target) if tag.name is "a" | "area" => {
         @targets.push(target)
         return @parts.push(:link(rewritten, target))
       }
+
+      // An SVG can draw another element. Anything else would load its own page, as an empty path
+      // does.
+      :id(_) => if tag.name is not "image" | "use" { @files.push("") }
       :file(path, address) => {
         @files.push(path)
-        rewritten = editing.with_attribute(rewritten, link_attribute(tag), address)
+        rewritten = editing.with_attribute(rewritten, attribute, address)
       }
       :outside => {}
     }
@@ -144,6 +151,17 @@ fn Block.add_start_tag(edit self, tag: Tag, written: Str, is_inert: Bool) {
     @parts.push(:with_urls(rewritten, text))
   } else {
     @add_markup(text)
+  }
+}
+
+// Returns the attributes of `tag` whose addresses are checked.
+fn address_attributes(tag: Tag, is_svg: Bool) -> List<Text> {
+  match tag.name {
+    "a" | "area" => [link_attribute(tag)]
+    "image" | "use" if is_svg => [link_attribute(tag)]
+    "video" => ["src", "poster"]
+    "img" | "audio" | "source" | "track" | "script" | "iframe" | "embed" => ["src"]
+    else => []
   }
 }
 

@@ -1,8 +1,8 @@
 // What the caller can choose.
 
 // - `page_size` is the preferred size of a page, in bytes of titles and blocks.
-// - `assets` are the paths of files that you put in the pages' folder yourself. Links can name
-//   them, and pages don't take their names.
+// - `assets` are the paths of files that you put in the pages' folder yourself. Links and
+//   pictures can name them, and pages don't take their names.
 // - `style` is CSS to add to the package's own.
 pub data Options {
   page_size: Size = 32_000,
