@@ -12,6 +12,7 @@ pub data Page {
   previous: Text? = none,
   next: Text? = none,
   crumbs: List<Text> = [],
+  contents: List<Link> = [],
   content: List<Text> = [],           // the text of each section's heading, and of each block
   notices: Map<Text, Text?> = Map(),  // where each old anchor leads, if anywhere
   fallback: Text? = none,             // where a retired page leads otherwise
@@ -29,13 +30,14 @@ pub fn open(set: PageSet) -> Site {
 }
 
 fn read_page(source: Str) -> Page {
-  var page = Page {}, is_in_breadcrumbs = false
+  var page = Page {}, is_in_breadcrumbs = false, is_in_contents = false
   tokens = kept_tokens(source)
   for at, token in tokens {
-    if token == :end("nav") { is_in_breadcrumbs = false }
+    if token == :end("nav") { is_in_breadcrumbs = false; is_in_contents = false }
     :start(tag) = token else continue
     text = if tokens.get(at + 1) is some(:text(words)) { words[..] } else { "" }
     if tag.get("class") == "breadcrumbs" { is_in_breadcrumbs = true }
+    if tag.get("class") == "contents" { is_in_contents = true }
     if tag.name == "title" { page.title = text }
     if tag.get("src") == "pagesets.js" { page.has_script = true }
 
@@ -70,6 +72,7 @@ fn read_page(source: Str) -> Page {
       }
 
       if is_in_breadcrumbs { page.crumbs.push(text) }
+      if is_in_contents { page.contents.push(Link { href, label: text }) }
     }
   }
 

@@ -1,0 +1,58 @@
+// Checks the contents lists of sections that have about 500 children, of many sizes and shapes.
+
+import markup
+import pagesets { Options, Record, Section }
+import random { Rng }
+import ./reader { Link }
+
+// Titles repeat, and need escaping. A few of these sections span pages of their own.
+fn random_child(id: Str, edit rng: Rng) -> Section {
+  var child = Section { id, title: "<{rng.below(5)}>", is_indivisible: rng.below(3) == 0 }
+  for _ in 0..rng.below(3) { child.body.push("{".".repeat(rng.below(60))}") }
+  if rng.below(40) == 0 {
+    for number in 0..rng.below(20) { child.children.push(random_child("{id} {number}", edit rng)) }
+  }
+
+  child
+}
+
+test "a contents list leads to each child's page, by ranges if there are over 500" {
+  var rng = random.new(u64(each(0..3)))
+  var long = Section { id: "long", title: "Long", body: ["One", "{".".repeat(rng.below(900))}"] }
+  for number in 0..each(500, 501, 640) { long.children.push(random_child("{number}", edit rng)) }
+
+  after = Section { id: "after", title: "After" }
+  root = if each(true, false) {
+    long
+  } else {
+    Section { id: "root", title: "Root", children: [long, after] }
+  }
+
+  set = pagesets.build(root, Record(), Options { page_size: each(0, 150, 600, 20_000) })
+  site = reader.open(set)
+  contents = site.pages[set.locations["long"].path].contents
+
+  linked = Set.of(contents.map(link => "{link.href.cut('#').0}"))
+  for child in long.children { expect linked.has(set.locations[child.id].path) }
+
+  var expected = List<Link>()
+  for path in site.walk() {
+    here = long.children.filter(child => set.locations[child.id].path == path)
+    if long.children.size > 500 and here.size > 1 {
+      label = "{here[0].title} – {here[here.size - 1].title}"
+      expected.push(Link { href: set.locations[here[0].id].href(), label })
+    } else {
+      for child in here {
+        expected.push(Link { href: set.locations[child.id].href(), label: child.title })
+      }
+    }
+  }
+
+  expect contents == expected
+}
+
+test "a section that's all on one page has no list, however many children it has" {
+  children = List.filled_by(501, number => Section { id: "{number}", title: "Child" })
+  set = pagesets.build(Section { id: "root", title: "Root", children }, Record())
+  expect reader.open(set).pages["index.html"].contents == []
+}
