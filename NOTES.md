@@ -14,6 +14,7 @@ None.
 7. No reference that's checked, such as a `<use>` or a label's `for`, is on a different page from the
    id that it names.
 8. Each file that's checked, such as a link's or a picture's, is an asset or is outside the set.
+9. Every child of a section that has a contents list begins on a page that the list links to.
 
 ## Other rules
 - A page's size counts only its titles and blocks, and not the navigation and notices that are added.

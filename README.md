@@ -92,7 +92,9 @@ has the full list.
 
 **Pages.** A section that fits on a page is never split, and small siblings share pages. A larger
 section starts a page of its own (list.html) that lists its children, and continues on as many as it
-needs (list-part-2.html).
+needs (list-part-2.html). With more than 500 children, the list has one line for each page on which
+any of them begin. It reads "first – last", or has just the title if there's one, and links to the
+first.
 
 **Forwarding.** Each address that was ever published stays in the files, as a notice that links to
 where the entry is now, or says that it was removed. A small script, pagesets.js, follows that link,

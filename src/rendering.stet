@@ -16,6 +16,9 @@ pub const style: Str = embed "pagesets.css"
 pub const script_path = "pagesets.js"
 pub const script: Str = embed "pagesets.js"
 
+// With more children than this, a section's contents list has a line for each page instead.
+const max_listed_children = 500
+
 pub fn page_html(layout: Layout, number: Size, forwards: [Forward], words: Words) -> Text {
   claim links_to_neighbors(result, layout, number)
   claim forwards_all(result, forwards, words)
@@ -191,8 +194,21 @@ fn contents_list(layout: Layout, page: Page, words: Words) -> Text {
   if page.part != 1 or children.is_empty() { return "" }
   if splitting.subtree_end(layout.outline.shapes, page.owner) == page.run.end { return "" }
 
-  items = children.map(child => "<li>{link_to(layout, child.id, child.title)}</li>\n")
+  items = listed_ranges(layout, children).map(range => {
+    (first, last) = (range[0], range[range.size - 1])
+    label: Text = if range.size == 1 { first.title } else { "{first.title} – {last.title}" }
+    "<li>{link_to(layout, first.id, label)}</li>\n"
+  })
+
   "<nav class=\"contents\" aria-label=\"{escaped(words.contents)}\"><ul>\n{items.join("")}</ul></nav>\n"
+}
+
+// Returns the children that each line of a contents list stands for.
+fn listed_ranges(layout: Layout, children: [Section]) -> List<[Section]> {
+  from children
+
+  if children.size <= max_listed_children { return children.chunks(1).list() }
+  children.chunks_by(child => layout.page_numbers[layout.outline.positions[child.id]])
 }
 
 fn pager(layout: Layout, number: Size, words: Words) -> Text {

@@ -35,6 +35,20 @@ fn dictionary(entry_count: Int) -> Section {
   Section { id: "dictionary", title: "Dictionary", children }
 }
 
+// Each entry draws a shape from the one before it, whose id has to be respelled.
+fn drawings(entry_count: Int) -> Section {
+  children = List.filled_by(entry_count, number => {
+    drawing = "<svg><g id='s|{number + 1}' fill='url(#s|{number})'/><use href='#s|{number}'/></svg>"
+    Section {
+      id: "{number}",
+      title: "Drawing",
+      body: [markup.any_html(drawing), "<img src='/a.png'>"],
+    }
+  })
+
+  Section { id: "drawings", title: "Drawings", children }
+}
+
 fn chain(depth: Int) -> Section {
   var section = Section { id: "bottom", title: "Bottom" }
   for level in 0..depth {
@@ -79,6 +93,23 @@ fn check_unclosed(item: Html, item_count: Int) {
   if not is_refused or elapsed > 10s { panic("it wasn't refused in time") }
 }
 
+// Panics unless all the drawings can share a page, and each is refused twice once they can't.
+fn check_drawings(entry_count: Int) {
+  root = drawings(entry_count)
+  started = Clock.monotonic()
+  page = pagesets.build(Section { ..root, is_indivisible: true }, Record()).files[0].contents
+  problem_count = {
+    _ = pagesets.build(root, Record(), Options { page_size: 0 })
+    0
+  } catch refused {
+    refused.problems.size
+  }
+
+  Console.print("Drawings: in {(Clock.monotonic() - started).ms()} ms")
+  if page.count("url(#s~7c") != entry_count - 1 { panic("a url() wasn't respelled") }
+  if problem_count != 2 * (entry_count - 1) { panic("{problem_count} references were refused") }
+}
+
 // Panics unless the files have every address that they link to, and every one in `old_addresses`.
 fn check_links(set: PageSet, old_addresses: [Text]) {
   var present = Set<Text>(), wanted = Set.of(old_addresses)
@@ -117,6 +148,7 @@ fn main() {
   publish(dictionary(20_000), [0, 1_000])
   publish(long_blocks(200_000), [32_000])
   publish(chain(2_000), [500])
+  check_drawings(100_000)
 
   // No kind of tag may take longer for there being many elements open around it.
   for name in "p li dd rt option h2 table td form button select noscript template svg".words() {

@@ -33,7 +33,11 @@ fn read_page(source: Str) -> Page {
   var page = Page {}, is_in_breadcrumbs = false, is_in_contents = false
   tokens = kept_tokens(source)
   for at, token in tokens {
-    if token == :end("nav") { is_in_breadcrumbs = false; is_in_contents = false }
+    if token == :end("nav") {
+      is_in_breadcrumbs = false
+      is_in_contents = false
+    }
+
     :start(tag) = token else continue
     text = if tokens.get(at + 1) is some(:text(words)) { words[..] } else { "" }
     if tag.get("class") == "breadcrumbs" { is_in_breadcrumbs = true }
