@@ -114,6 +114,8 @@ pub fn Layout.locations(self) -> Map<Text, Location> {
 // Returns a problem for each reference that's on a different page from the id that it names. An id
 // that isn't in the tree is no problem, since a script may supply it.
 pub fn Layout.parted_references(self) -> List<Problem> {
+  claim result.is_empty() == @keeps_references_together()
+
   var problems = List<Problem>()
   for at, piece in @outline.pieces {
     for id in piece.block.needed_ids {
@@ -125,6 +127,17 @@ pub fn Layout.parted_references(self) -> List<Problem> {
   }
 
   problems
+}
+
+// Whether no page has a reference to an id that's located on another.
+pub spec fn Layout.keeps_references_together(self) -> Bool {
+  every at, piece in @outline.pieces {
+    every id in piece.block.needed_ids {
+      if @outline.positions.get(id) is some(position) {
+        @pages[@page_numbers[at]].run.start <= position < @pages[@page_numbers[at]].run.end
+      }
+    }
+  }
 }
 
 // Returns what the location record needs to know about these pages.
