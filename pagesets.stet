@@ -68,6 +68,11 @@ pub fn build(root: Section, previous: Record, options: Options = Options {}) -> 
     }
   }
 
+  // Each file that a block links to or loads, within the pages' folder, is one of the assets.
+  claim if succeeds {
+    every section in tree.sections_of(root) { rules.names_only_assets(section, options.assets) }
+  }
+
   // The first files are a chain of next links, and every location is in one of them. The rest only
   // forward, apart from the style sheet and the script.
   claim if succeeds {
@@ -123,6 +128,7 @@ pub fn build(root: Section, previous: Record, options: Options = Options {}) -> 
   proof rules.sections_are_located(root, laid_out, locations)
   proof rules.sections_are_headed(root, laid_out, locations, files)
   proof rules.indivisible_sections_are_whole(root, laid_out, locations)
+  proof rules.files_are_assets(root, laid_out, options.assets)
   proof rules.addresses_are_answered(laid_out, locations, files, record, options.words)
   prove rules.are_the_pages(files[..laid_out.pages.size], locations)
   prove every section in tree.sections_of(root) {

@@ -81,6 +81,14 @@ pub fn outline_of(root: Section, assets: Set<Text>) -> Outline fails Refused {
     stand_for(result.pieces, result.shapes, tree.rows_of(root, 0))
   }
 
+  claim if succeeds {
+    every piece in result.pieces {
+      every path in piece.block.files {
+        paths.normalized(path) is some(normal) and assets.has(normal)
+      }
+    }
+  }
+
   var problems = List<Problem>()
   (pieces, shapes) = flatten(root, edit problems)
   positions = positions_of(pieces, edit problems)

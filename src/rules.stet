@@ -10,6 +10,7 @@ import ./layout { Layout, Location }
 import ./naming
 import ./options { Words }
 import ./outline { Section }
+import ./paths
 import ./splitting
 import ./tree { Row }
 import ./wording { includes }
@@ -23,6 +24,22 @@ pub spec fn is_located(section: Section, locations: Map<Text, Location>) -> Bool
       }
     }
   }
+}
+
+pub spec fn names_only_assets(section: Section, assets: [Text]) -> Bool {
+  every number in 0..section.body.size {
+    if outline.read_block_of(section, number) returns found {
+      every path in found.0.files { is_among(path, assets) }
+    }
+  }
+}
+
+pub spec fn is_among(path: Str, assets: [Text]) -> Bool {
+  paths.normalized(path) returns _
+    and paths.normalized(path) is some(normal)
+    and any asset in assets {
+      paths.normalized(asset) returns _ and paths.normalized(asset) == normal
+    }
 }
 
 // Whether every section and element in `whole`, at any depth, is on the page that it begins on.

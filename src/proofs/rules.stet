@@ -25,6 +25,24 @@ pub proof fn sections_are_located(root: Section, laid_out: Layout, locations: Ma
   }
 }
 
+pub proof fn files_are_assets(root: Section, laid_out: Layout, assets: [Text]) {
+  spec rows = tree.rows_of(root, 0)
+
+  require outline.stand_for(laid_out.outline.pieces, laid_out.outline.shapes, rows)
+  require every piece in laid_out.outline.pieces {
+    every path in piece.block.files { is_among(path, assets) }
+  }
+
+  claim every section in tree.sections_of(root) { names_only_assets(section, assets) }
+
+  tree.begins_with_heading(root, 0)
+  prove identical(rows[0..rows.size], rows)
+  tree.every_block_has_a_row(rows, 0, rows.size, root)
+  prove every section in tree.sections_of(root) { names_only_assets(section, assets) } by {
+    prove every number in 0..section.body.size { tree.has_row(rows, 0, rows.size, section, number) }
+  }
+}
+
 pub proof fn sections_are_headed(
   root: Section,
   laid_out: Layout,
