@@ -207,8 +207,33 @@ fn contents_list(layout: Layout, page: Page, words: Words) -> Text {
 fn listed_ranges(layout: Layout, children: [Section]) -> List<[Section]> {
   from children
 
+  // A line links to the first child of its range.
+  claim every child in children {
+    any range in result {
+      range.size > 0 and first_page_of(layout, range[0]) == first_page_of(layout, child)
+    }
+  }
+
   if children.size <= max_listed_children { return children.chunks(1).list() }
-  children.chunks_by(child => layout.page_numbers[layout.outline.positions[child.id]])
+  ranges = children.chunks_by(child => first_page_of(layout, child))
+  prove identical(ranges.flat_map(range => range), children)
+  prove every range in ranges {
+    every child in range {
+      first_page_of(layout, range[0]) == first_page_of(layout, child)
+    }
+  }
+
+  prove every child in children {
+    any range in ranges {
+      any own in range { identical(own, child) }
+    }
+  }
+
+  ranges
+}
+
+fn first_page_of(layout: Layout, section: Section) -> Size {
+  layout.page_numbers[layout.outline.positions[section.id]]
 }
 
 fn pager(layout: Layout, number: Size, words: Words) -> Text {
