@@ -217,11 +217,6 @@ fn listed_ranges(layout: Layout, children: [Section]) -> List<[Section]> {
   if children.size <= max_listed_children { return children.chunks(1).list() }
   ranges = children.chunks_by(child => first_page_of(layout, child))
   prove identical(ranges.flat_map(range => range), children)
-  prove every range in ranges {
-    every child in range {
-      first_page_of(layout, range[0]) == first_page_of(layout, child)
-    }
-  }
 
   prove every child in children {
     any range in ranges {

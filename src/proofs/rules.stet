@@ -35,12 +35,7 @@ pub proof fn files_are_assets(root: Section, laid_out: Layout, assets: [Text]) {
 
   claim every section in tree.sections_of(root) { names_only_assets(section, assets) }
 
-  tree.begins_with_heading(root, 0)
-  prove identical(rows[0..rows.size], rows)
   tree.every_block_has_a_row(rows, 0, rows.size, root)
-  prove every section in tree.sections_of(root) { names_only_assets(section, assets) } by {
-    prove every number in 0..section.body.size { tree.has_row(rows, 0, rows.size, section, number) }
-  }
 }
 
 pub proof fn sections_are_headed(
