@@ -46,13 +46,13 @@ fn anchored_value(tag: Tag, attribute: Str, value: Str) -> Text {
 
 // Rewrites each `url(#id)` for which `has_id` is true. Any other id has to come from a script,
 // which doesn't respell it.
-pub fn with_anchored_urls(tag: Tag, has_id: fn(Str) -> Bool) -> Tag {
-  var rewritten = copy tag
-  for edit attribute in rewritten.attributes {
-    if takes_urls(tag, attribute.0) { attribute.1 = anchored_urls(attribute.1, has_id) }
+pub fn with_anchored_urls(take tag: Tag, has_id: fn(Str) -> Bool) -> Tag {
+  for at in 0..tag.attributes.size {
+    (name, value) = tag.attributes[at]
+    if takes_urls(tag, name) { tag.attributes[at].1 = anchored_urls(value, has_id) }
   }
 
-  rewritten
+  tag
 }
 
 pub fn has_urls(tag: Tag) -> Bool {
