@@ -1,7 +1,9 @@
 # Notes
 
 ## Open questions
-None.
+- **How should a script spell an id that it supplies, such as `a|b`?** A `for` or a `<use>` that names
+  it is respelled `a~7cb` whether or not the tree has that id, but a `url(#a|b)` is respelled only if
+  it does. Making the two alike would break pages that work today, whichever way it went.
 
 ## Rules that must always hold
 1. Every internal link reaches a page that exists, and an anchor that is on it.

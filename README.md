@@ -100,7 +100,7 @@ first.
 where the entry is now, or says that it was removed. A small script, pagesets.js, follows that link,
 so any static host will do. Without scripts, the visitor clicks it.
 
-A run with 100,000 entries and 90 MB of pages takes a little over a second. All the files are held
+A run with 100,000 entries and 85 MB of pages takes a little over a second. All the files are held
 in memory.
 
 ## What's proved
@@ -111,7 +111,8 @@ the top of `build`, in the terms of src/rules.stet. That a good tree is accepted
 | Proved | Where the proof stops |
 |-|-|
 | **Paths.** No two files have the same path, even when case is ignored, and none has a name that an asset takes up. | Working out that name from the asset's spelling is only tested. That a page's name has only lower-case letters, digits and hyphens is checked as each name is made or read from a record. |
-| **Links.** Every section has a location, and so does every id and `#id` link that was found in its blocks. Each location is one of the pages, with that id's anchor. Different ids have different anchors. A section's heading and anchor are in the text of the file that it's located in. | Finding the ids and links in a block is only tested, and so are links to assets. So is writing out a block with its anchors and the right address in each link, and writing the breadcrumbs and contents. |
+| **Links.** Every section has a location, and so does every id and `#id` link that was found in its blocks. Each location is one of the pages, with that id's anchor. Different ids have different anchors. A section's heading and anchor are in the text of the file that it's located in. | Finding the ids and links in a block is only tested. So is writing out a block with its anchors and the right address in each link, and writing the breadcrumbs. |
+| **Assets.** Each file inside the pages' folder that a block was found to link to or load is one of the `assets`, once both paths are normalized. | Finding those files, telling them from addresses that leave the set, normalizing a path and writing the address are only tested. |
 | **Next links.** The pages begin at index.html, and each has a next link to the one after it and a previous link to the one before. Any file after them has a notice that forwards or says "Removed", apart from the last two, which are the style sheet and the script. | That a page has no other next link, and that the last has none, is only tested. |
 | **Indivisible sections.** Every section in one, and every id that was found in its blocks, is located on the page that it begins on. | Blocks that have no id are covered by the layout, below. |
 | **Old addresses.** The record has every address of this run and of the record before, and this tree's `former_ids`. Each page in it is one of the files. Each id that has been on that page is still located there, or else the page loads the script and has a notice at that anchor. The notice links to where the entry is now, or says "Removed" if it has no location. | It's only tested that a rename is carried on to later runs, that a page keeps its name, that the record says rightly which section a page was for, and that a saved record reads back. |
@@ -122,9 +123,14 @@ The layout is proved too:
 - An indivisible section never spans pages, and nor does one that fits on a page.
 - A page is over the preferred size only if it's one block, with its heading if it's the first, or
   one heading, or one indivisible section.
+- No files are returned if a reference that was found in a block is on a different page from the id
+  that it names. That check refuses no other tree.
+- When a section's children are grouped into the lines of its contents list, each child begins on the
+  same page as the first child of some line.
 
 That `build` lays out with the page size that it was given, and writes each block once on the page
-that the layout gave it, is only tested.
+that the layout gave it, is only tested. So are finding and respelling a block's references, looking up
+the page that a child begins on, how many lines a contents list has, and their words and links.
 
 ## What's only tested
 
@@ -133,8 +139,10 @@ random trees with awkward ids and many forms of block and link, and read the fil
 tokenizer, leaving out the tags that a browser drops. They check that every link reaches what it
 names, that the next links visit each page exactly once, and that the breadcrumbs are right. They
 also move, rename and remove entries over several runs, and follow every earlier address.
-tests/links.tests has links that are spelled with escapes, and other attributes that name an id.
-test/large.stet checks the links of 100,000 entries, and that a badly nested block is refused quickly.
+tests/links.tests has links, files and `url()`s that are spelled with escapes, and other attributes
+that name an id. tests/references.tests checks just which references are refused in random trees, and
+tests/contents.tests reads back the lists of sections with about 500 children. test/large.stet checks
+the links and references of 100,000 entries, and that a badly nested block is refused quickly.
 
 Which blocks are refused is tested on a list of forms, and against the HTML standard's rules on
 random paragraphs and lists. The check isn't a whole HTML parser, so other badly nested markup may be
