@@ -34,7 +34,8 @@
   link. `href="#"` and `href=""` are refused.
 - A `src` or a `poster` that's empty or begins with `#` is refused, as naming no asset. Links and
   files are checked inside a `<template>` too.
-- If an SVG's `<a>`, `<image>` or `<use>` has both an `href` and an `xlink:href`, its address is the `href`.
+- If an SVG's `<a>`, `<image>` or `<use>` has both an `href` and an `xlink:href`, its address is
+  the `href`.
 - Only an `id` is a target, so a link to an `<a name>` is refused.
 - A link names the id that it spells with its `%` escapes decoded, or if nothing has that id, the one
   that it spells as it's written.
