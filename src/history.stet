@@ -3,16 +3,20 @@
 import json { Json }
 import ./naming { PageName, is_page_name }
 
-// Every page that has been published, and the latest id of each section that was renamed. It's
-// empty for a first run.
+// Every page that has been published, the latest id of each section that was renamed, and the last
+// run's pages in reading order. It's empty for a first run, and older versions saved no `last_run`.
 pub type Record {
   internal pages: Map<PageName, Published>,
   internal renamed: Map<Text, Text> = Map(),
-}
+  internal last_run: List<LastPage> = [],
+} where every page in last_run { pages.has(page.name) }
 
 // The section and the part that a page's name stands for, and every id that has been on that page.
 // Anchors aren't saved, since they follow from the ids.
 pub data Published { owner: Text, part: Int, ids: List<Text> }
+
+// The ids that were on a page in the last run, in reading order.
+pub data LastPage { name: PageName, ids: List<Text> }
 
 Record is Json { is_saved = true }
 
@@ -75,7 +79,8 @@ pub fn record_after(
   }
 
   in_use = Set.of(current.flat_map(((_, page)) => page.ids))
-  Record { pages, renamed: renames_after(previous.renamed, renames, in_use) }
+  last_run = current.map(((name, page)) => LastPage { name, ids: page.ids })
+  Record { pages, renamed: renames_after(previous.renamed, renames, in_use), last_run }
 }
 
 fn merged(earlier: [Text], later: [Text]) -> List<Text> {
