@@ -6,6 +6,7 @@
 pub module
 
 import ./src/folder
+import ./src/forwarding
 import ./src/history
 import ./src/layout
 import ./src/naming
@@ -22,6 +23,7 @@ pub type Options = options.Options
 pub type Words = options.Words
 pub type File = folder.File
 pub type Location = layout.Location
+pub type Move = forwarding.Move
 pub type Record = history.Record
 pub type Problem = problems.Problem
 pub type Refused = problems.Refused
@@ -30,7 +32,13 @@ pub type Refused = problems.Refused
 //   visitors, a style sheet and a script.
 // - `locations` says where each id is, for a search index or another site's links.
 // - `record` is to be saved, and passed to the next run.
-pub data PageSet { files: List<File>, locations: Map<Text, Location>, record: Record }
+// - `moves` has each id of the last run that has moved or was removed, in that run's reading order.
+pub data PageSet {
+  files: List<File>,
+  locations: Map<Text, Location>,
+  record: Record,
+  moves: List<Move>,
+}
 
 // `previous` is the record that the last run returned, or `Record()` if there hasn't been one.
 pub fn build(root: Section, previous: Record, options: Options = Options {}) -> PageSet
@@ -142,7 +150,8 @@ pub fn build(root: Section, previous: Record, options: Options = Options {}) -> 
     prove if laid_out.pages.size <= i < files.size - 2 { record.has_page(file.path) }
   }
 
-  PageSet { files, locations, record }
+  moves = forwarding.moves_since(previous, laid_out, record)
+  PageSet { files, locations, record, moves }
 }
 
 pub spec fn have_distinct_paths(files: [File]) -> Bool { folder.have_distinct_paths(files) }

@@ -78,6 +78,21 @@ pub fn retired_pages(layout: Layout, record: Record) -> List<RetiredPage> {
   retired
 }
 
+// An id of the last run, the address that it had then, and the one that its entry has now. There's
+// no new one if the entry was removed.
+pub data Move { id: Text, from: Location, to: Location? }
+
+// Returns a move for each id of the last run that's no longer at its address, in that run's order.
+pub fn moves_since(previous: Record, layout: Layout, record: Record) -> List<Move> {
+  previous.last_run.flat_map(page => {
+    page.ids.filter(id => layout.location(id)?.path != page.name).map(id => Move {
+      id,
+      from: Location { path: page.name, anchor: naming.anchor_for(id) },
+      to: forward_for(id, layout, record).destination?.location,
+    })
+  })
+}
+
 // This goes straight to where the entry is now, so forwards never form a chain or a loop.
 fn forward_for(id: Str, layout: Layout, record: Record) -> Forward {
   claim result.id == id and result.href() == href_now(id, layout, record)
