@@ -8,27 +8,60 @@ pub data Shape { depth: Size, size: Size, is_indivisible: Bool = false }
 // The pieces at `start..end`.
 pub data Run { start: Size, end: Size }
 
-// Cuts the pieces into pages of at most `limit` in size, where that's possible.
-pub fn split(shapes: [Shape], limit: Size) -> List<Run> {
+// Cuts the pieces into pages of at most `limit` in size, where that's possible. `cores` are the
+// stretches that should each stay on a page of their own, in reading order.
+pub fn split(shapes: [Shape], limit: Size, cores: [Run] = []) -> List<Run> {
+  require every core in cores { core.start < shapes.size }
   claim covers_in_order(result, shapes.size)
   claim every page in result { keeps_indivisible_whole(shapes, page) }
   claim every page in result { respects_limit(shapes, page, limit) }
   claim every page in result { cuts_only_what_is_too_large(shapes, page, limit) }
   claim terminates
 
-  var pages = List<Run>(), start: Size = 0
+  counted = cores_that_count(shapes, limit, cores)
+  var pages = List<Run>(), start: Size = 0, begun: Size = 0
   while start < shapes.size {
-    end = page_end(shapes, start, limit)
+    end = page_end(shapes, start, limit, counted[begun..])
     pages.push(Run { start, end })
     start = end
+    while begun < counted.size and counted[begun].start < end { begun += 1 }
   }
 
   pages
 }
 
-// A page takes its first piece, and then whole subtrees for as long as they fit. So a subtree that
-// is too large for any page gets to begin one.
-fn page_end(shapes: [Shape], start: Size, limit: Size) -> Size {
+// A core that begins inside a subtree that's kept whole begins with the outermost one. Of several
+// that then begin together, only the earliest counts.
+fn cores_that_count(shapes: [Shape], limit: Size, cores: [Run]) -> List<Run> {
+  require every core in cores { core.start < shapes.size }
+
+  var counted = List<Run>(), whole = Run { start: 0, end: 0 }
+  for core in cores {
+    if core.start < whole.end { continue }
+    while whole.end <= core.start {
+      whole = Run { start: whole.end, end: whole_end(shapes, whole.end, limit) }
+    }
+
+    counted.push(Run { start: whole.start, end: core.end })
+  }
+
+  counted
+}
+
+// `cores` are those that haven't begun yet. A page ends before the first of them, unless it begins
+// with that one or can hold all of it. Then it ends before the second.
+fn page_end(shapes: [Shape], start: Size, limit: Size, cores: [Run]) -> Size {
+  end = filled_end(shapes, start, limit, cores.get(1)?.start else shapes.size)
+  if cores.first() is some(core) and start < core.start and end < core.end {
+    return filled_end(shapes, start, limit, core.start)
+  }
+
+  end
+}
+
+// A page takes its first piece, and then whole subtrees for as long as they fit and don't go past
+// `stop`. So a subtree that is too large for any page gets to begin one.
+fn filled_end(shapes: [Shape], start: Size, limit: Size, stop: Size) -> Size {
   require start < shapes.size
   claim start < result <= shapes.size
   claim keeps_indivisible_whole(shapes, Run { start, end: result })
@@ -36,7 +69,7 @@ fn page_end(shapes: [Shape], start: Size, limit: Size) -> Size {
   claim cuts_only_what_is_too_large(shapes, Run { start, end: result }, limit)
 
   lead = shapes[start]
-  var end: Size = if lead.is_indivisible { subtree_end(shapes, start) } else { start + 1 }
+  var end: Size = whole_end(shapes, start, limit)
   var used = total_size(shapes[start..end])
 
   // A page stays inside its first piece's parent, so that its breadcrumbs are true of all of it.
@@ -46,18 +79,20 @@ fn page_end(shapes: [Shape], start: Size, limit: Size) -> Size {
 
     next_end = subtree_end(shapes, end)
     used += total_size(shapes[end..next_end])
-    if used > limit {
-      prove if is_cut(shapes, start, Run { start, end }) {
-        overflows(shapes, start, next_end, limit)
-      }
-
-      break
-    }
-
+    if used > limit or next_end > stop { break }
     end = next_end
   }
 
   end
+}
+
+// Returns the end of what has to share a page with the piece at `top`. That's its subtree if it's
+// indivisible or fits on a page, and otherwise just the piece.
+fn whole_end(shapes: [Shape], top: Size, limit: Size) -> Size {
+  require top < shapes.size
+
+  end = subtree_end(shapes, top)
+  if shapes[top].is_indivisible or total_size(shapes[top..end]) <= limit { end } else { top + 1 }
 }
 
 // Returns the position just after the subtree that begins at `top`.
