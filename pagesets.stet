@@ -5,6 +5,7 @@
 
 pub module
 
+import ./src/cores
 import ./src/folder
 import ./src/forwarding
 import ./src/history
@@ -112,7 +113,8 @@ pub fn build(root: Section, previous: Record, options: Options = Options {}) -> 
   reserved = names_taken_by(options.assets, previous)
   assets = Set.of(options.assets.filter_map(asset => paths.normalized(asset)))
   content = outline.outline_of(root, assets)
-  laid_out = layout.lay_out(content, options.page_size, reserved, previous)
+  kept = if options.keep_pages { cores.cores_of(content, previous) } else { [] }
+  laid_out = layout.lay_out(content, options.page_size, reserved, previous, kept)
   parted = laid_out.parted_references()
   if not parted.is_empty() { fail Refused { problems: parted } }
 

@@ -1,5 +1,6 @@
 // Puts the pieces on pages, names the pages, and says where each id ended up.
 
+import ./cores { Core }
 import ./history { Published, Record }
 import ./naming { PageName, Wish }
 import ./outline { Outline }
@@ -10,7 +11,11 @@ pub const first_page: PageName = "index.html"
 
 // A page belongs to the section whose heading is the piece at `owner`. Part 1 begins with that
 // heading, and later parts hold more of its blocks, or several of its children.
-pub data Page { name: PageName, run: Run, owner: Size, part: Int }
+pub data Page { name: PageName, purpose: Purpose, run: Run, owner: Size, part: Int }
+
+// The section and the part that a name was made for. When pages are kept, the page that has the
+// name may have come to hold something else.
+pub data Purpose { owner: Text, part: Int }
 
 // A file's path, and the id of an element in it.
 pub data Location { path: Text, anchor: Text }
@@ -37,21 +42,26 @@ pub type Layout {
   }
   claim every page in @pages { splitting.keeps_indivisible_whole(@outline.shapes, page.run) }
 
-// A page keeps the name that it has in `previous`. No new page gets a name that's `reserved`.
+// A page keeps the name that it has in `previous`, and with no `cores` the pages are packed afresh.
+// No new page gets a name that's `reserved`.
 pub fn lay_out(
   take outline: Outline,
   page_size: Size,
   reserved: Set<Text>,
   previous: Record,
+  cores: [Core] = [],
 ) -> Layout {
   claim identical(result.outline, old outline)
-  claim result.pages.map(page => page.run) == splitting.split(result.outline.shapes, page_size)
+  claim result.pages.map(page => page.run)
+    == splitting.split(result.outline.shapes, page_size, cores.map(core => core.run))
   claim every page in result.pages {
     page.name == first_page or previous.pages.has(page.name) or not reserved.has(page.name)
   }
 
-  runs = splitting.split(outline.shapes, page_size)
+  runs = splitting.split(outline.shapes, page_size, cores.map(core => core.run))
+  page_numbers = page_numbers_of(runs)
   parts = parts_of(outline, runs)
+  purposes = purposes_of(outline, parts, kept_purposes(outline, page_numbers, cores, previous))
 
   var taken = copy reserved
   taken.add(first_page)
@@ -61,7 +71,7 @@ pub fn lay_out(
     taken.add(name)
   }
 
-  names = naming.assign_names(wishes_for(outline, parts, previous), taken)
+  names = naming.assign_names(wishes_for(outline, purposes, previous), taken)
 
   var pages = List<Page>()
   for number, run in runs {
@@ -69,13 +79,14 @@ pub fn lay_out(
 
     pages.push(Page {
       name: names[number],
+      purpose: purposes[number],
       run,
       owner: parts[number].owner,
       part: parts[number].number,
     })
   }
 
-  Layout { outline, pages, page_numbers: page_numbers_of(runs) }
+  Layout { outline, pages, page_numbers }
 }
 
 pub fn Layout.location(self, id: Str) -> Location? {
@@ -149,7 +160,7 @@ pub fn Layout.published(self) -> List<(PageName, Published)> {
   pieces = @outline.pieces
   @pages.map(page => {
     ids = pieces[page.run.start..page.run.end].flat_map(piece => piece.ids())
-    (page.name, Published { owner: pieces[page.owner].section.id, part: page.part, ids })
+    (page.name, Published { owner: page.purpose.owner, part: page.purpose.part, ids })
   })
 }
 
@@ -177,10 +188,58 @@ fn parts_of(outline: Outline, runs: [Run]) -> List<Part> {
   parts
 }
 
-fn wishes_for(outline: Outline, parts: [Part], previous: Record) -> List<Wish> {
-  claim result.size == parts.size
-  claim every i, part in parts {
-    if part.owner == 0 and part.number == 1 { result[i].existing == first_page }
+// Returns the purpose of each name that a core brings with it, by the number of the page that gets
+// it.
+fn kept_purposes(
+  outline: Outline,
+  page_numbers: [Size],
+  cores: [Core],
+  previous: Record,
+) -> Map<Size, Purpose> {
+  var kept = Map<Size, Purpose>()
+  for together in cores.chunks_by(core => page_numbers[core.run.start]) {
+    earliest = together[0]
+    number = page_numbers[earliest.run.start]
+    if number == 0 { continue }  // The first page is always the root's.
+
+    // A name that was made for one section goes only to a page on which that section begins.
+    page = previous.pages[earliest.name]
+    if page.part != 1 or outline.heading_of(page.owner).map(at => page_numbers[at]) == number {
+      kept[number] = Purpose { owner: page.owner, part: page.part }
+    }
+  }
+
+  kept
+}
+
+// A page that keeps no name is named for what it holds, and a part takes the lowest number that's
+// free.
+fn purposes_of(outline: Outline, parts: [Part], kept: Map<Size, Purpose>) -> List<Purpose> {
+  taken = Set.of(kept.values())
+  var purposes = List<Purpose>(), last_numbers = Map<Size, Int>()
+  for at, part in parts {
+    owner = outline.pieces[part.owner].section.id
+    if kept.get(at) is some(purpose) {
+      purposes.push(purpose)
+    } else if part.number == 1 {
+      purposes.push(Purpose { owner, part: 1 })
+    } else {
+      edit number = last_numbers.get_or_insert(part.owner, 1)
+      number += 1
+      while taken.has(Purpose { owner, part: number }) { number += 1 }
+      purposes.push(Purpose { owner, part: number })
+    }
+  }
+
+  purposes
+}
+
+fn wishes_for(outline: Outline, purposes: [Purpose], previous: Record) -> List<Wish> {
+  claim result.size == purposes.size
+  claim every i, purpose in purposes {
+    if purpose.owner == outline.pieces[0].section.id and purpose.part == 1 {
+      result[i].existing == first_page
+    }
   }
 
   claim every wish in result {
@@ -195,10 +254,10 @@ fn wishes_for(outline: Outline, parts: [Part], previous: Record) -> List<Wish> {
 
   names[(outline.pieces[0].section.id, 1)] = first_page
 
-  parts.map(part => {
-    id = outline.pieces[part.owner].section.id
-    suffix = if part.number == 1 { "" } else { "-part-{part.number}" }
-    Wish { stem: naming.stem_for(id) + suffix, existing: names.get((id, part.number)) }
+  purposes.map(purpose => {
+    Purpose { owner, part } = purpose
+    suffix = if part == 1 { "" } else { "-part-{part}" }
+    Wish { stem: naming.stem_for(owner) + suffix, existing: names.get((owner, part)) }
   })
 }
 

@@ -4,11 +4,14 @@
 // - `assets` are the paths of files that you put in the pages' folder yourself. Links and
 //   pictures can name them, and pages don't take their names.
 // - `style` is CSS to add to the package's own.
+// - `keep_pages` keeps entries on the pages that they had in the last run, where that's possible,
+//   and doesn't pack the pages afresh.
 pub data Options {
   page_size: Size = 32_000,
   assets: List<Text> = [],
   style: Text = "",
   words: Words = Words {},
+  keep_pages: Bool = false,
 }
 
 // The words that the package adds to your pages, and the language that the pages are in.

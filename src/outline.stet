@@ -70,6 +70,12 @@ pub fn Outline.id_named_by(self, target: Target) -> Text { named_id(target, @pos
 // Whether anything has this id, even where a link couldn't reach it.
 pub fn Outline.has_id(self, id: Str) -> Bool { @positions.has(id) or @inert_ids.has(id) }
 
+// Returns the position of the section that has this id, or none if only an element or nothing does.
+pub fn Outline.heading_of(self, id: Str) -> Size? {
+  position = try @positions.get(id)
+  if @pieces[position].section.id == id { position } else { none }
+}
+
 fn named_id(target: Target, positions: Map<Text, Size>) -> Text {
   if positions.has(target.decoded) { target.decoded } else { target.written }
 }

@@ -1,10 +1,11 @@
 // Follows a small manual from one release to the next, to see where its pages end and what moves.
 
 import markup
-import pagesets { Options, PageSet, Record, Section }
+import pagesets { Options, PageSet, Record, Refused, Section }
 import ./reader
 
 const repacking = Options { page_size: 301 }
+const keeping = Options { page_size: 301, keep_pages: true }
 
 // With its title, this has a size of 100.
 fn entry(id: Str) -> Section {
@@ -36,8 +37,8 @@ fn PageSet.listed(self) -> List<Text> {
   @moves.map(move => "{move.id}: {move.from.href()} -> {move.to?.href() else "removed"}")
 }
 
-test "a first run lists nothing" {
-  first = first_run()
+test "a first run is packed afresh, and lists nothing" {
+  first = first_run(each(repacking, keeping))
   expect first.pages() == "index.html (m a b c), m-part-2.html (d e f), m-part-3.html (g h i)"
   expect first.moves.is_empty()
 }
@@ -73,8 +74,129 @@ const older_record = `{"pages":{"index.html":{"owner":"m","part":1,"ids":["m","a
   + `"m-part-2.html":{"owner":"m","part":2,"ids":["d","e","f"]},`
   + `"m-part-3.html":{"owner":"m","part":3,"ids":["g","h","i"]}},"renamed":{}}`
 
-test "an older record still forwards, and lists nothing" {
-  second = pagesets.build(manual("a x b c d e f g h i"), Record.decode(older_record), repacking)
+test "an older record still forwards, but the pages are packed afresh and nothing is listed" {
+  options = each(repacking, keeping)
+  second = pagesets.build(manual("a x b c d e f g h i"), Record.decode(older_record), options)
+  expect second.pages()
+    == "index.html (m a x b), m-part-2.html (c d e), m-part-3.html (f g h), i.html (i)"
   expect second.moves.is_empty()
   expect reader.open(second).pages["index.html"].notices["c"] == "m-part-2.html#c"
+
+  third = second.then(manual("a b c d e f g h i"), keeping)
+  expect third.listed() == ["x: index.html#x -> removed"]
+}
+
+// Keeps the pages of a first run, which may or may not have had the option itself.
+fn second_run(root: Section, page_size: Size = 301) -> PageSet {
+  first_run(each(repacking, keeping)).then(root, Options { ..keeping, page_size })
+}
+
+const later_pages = "m-part-2.html (d e f), m-part-3.html (g h i)"
+
+test "what overflows a kept page gets a new one, until a run repacks them" {
+  root = manual("a x b c d e f g h i")
+  second = second_run(root)
+  expect second.pages() == "index.html (m a x b), c.html (c), {later_pages}"
+  expect second.listed() == ["c: index.html#c -> c.html#c"]
+
+  again = second.then(root, keeping)
+  expect again.files == second.files and again.moves.is_empty()
+
+  repacked = second.then(root, repacking)
+  expect repacked.pages()
+    == "index.html (m a x b), m-part-2.html (c d e), m-part-3.html (f g h), i.html (i)"
+  expect repacked.moves.map(move => move.id) == ["c", "f", "i"]
+  expect reader.open(repacked).pages["c.html"].fallback == "m-part-2.html#c"
+}
+
+test "a new part takes the lowest number that's free" {
+  second = second_run(manual("a x y b c d e f g h i"))
+  expect second.pages() == "index.html (m a x y), m-part-4.html (b c), {later_pages}"
+  expect second.moves.map(move => move.id) == ["b", "c"]
+}
+
+test "a part's number is free again once its page only forwards" {
+  third = second_run(manual("a b c g h i")).then(manual("a b c g h i x y"), keeping)
+  expect third.pages() == "index.html (m a b c), m-part-3.html (g h i), m-part-2.html (x y)"
+}
+
+test "a section's own name stays with a shared page only while that section is on it" {
+  third = second_run(manual("a x b c d e f g h i")).then(manual("a x y b c d e f g h i"), keeping)
+  expect third.pages() == "index.html (m a x y), c.html (b c), {later_pages}"
+  expect third.listed() == ["b: index.html#b -> c.html#b"]
+  expect reader.open(third).pages["c.html"].title == "b – c · m"
+
+  fourth = third.then(manual("a x y b d e f g h i"), keeping)
+  expect fourth.pages() == "index.html (m a x y), b.html (b), {later_pages}"
+  expect fourth.listed() == ["b: c.html#b -> b.html#b", "c: c.html#c -> removed"]
+
+  retired = fourth.files.first_where(file => file.path == "c.html")?.contents else ""
+  expect retired.contains(`id="c">Removed: c</p>`) and retired.contains(`fallback">Removed: c</p>`)
+}
+
+test "a section's own name doesn't go to a page where only an element has its id" {
+  second = second_run(manual("a x b c d e f g h i"))
+  y = Section { id: "y", title: "y", body: [block_with("c")] }
+  third = second.then(root_of(entries("a x b") + [y] + entries("d e f g h i")), keeping)
+  expect third.listed() == ["c: c.html#c -> y.html#c"]
+}
+
+test "what overflows joins the next page if there's room" {
+  z = Section { ..entry("z"), former_ids: ["e"] }
+  second = second_run(root_of(entries("a i b c") + [z] + entries("f g h")))
+  expect second.pages() == "index.html (m a i b), m-part-2.html (c z f), m-part-3.html (g h)"
+  expect second.listed() == [
+    "c: index.html#c -> m-part-2.html#c",
+    "d: m-part-2.html#d -> removed",
+    "e: m-part-2.html#e -> m-part-2.html#z",
+    "i: m-part-3.html#i -> index.html#i",
+  ]
+}
+
+test "a core that begins in an indivisible section begins with it" {
+  w = Section { id: "w", title: "w", children: entries("c d"), is_indivisible: true }
+  expect second_run(root_of(entries("a b") + [w] + entries("e f g h i"))).pages()
+    == "index.html (m a b), m-part-2.html (w c d e), f.html (f), m-part-3.html (g h i)"
+}
+
+test "kept pages follow this run's page size" {
+  root = manual("a b c d e f g h i")
+  larger = second_run(root, 601)
+  expect larger.pages() == "index.html (m a b c), {later_pages}" and larger.moves.is_empty()
+
+  whole = second_run(root, 901)
+  expect whole.pages() == "index.html (m a b c d e f g h i)"
+  expect whole.moves.map(move => move.id) == ["d", "e", "f", "g", "h", "i"]
+
+  expect second_run(root, 201).pages()
+    == "index.html (m a b), c.html (c), m-part-2.html (d e), f.html (f), "
+      + "m-part-3.html (g h), i.html (i)"
+}
+
+// Pads `start` to a block of 100 bytes.
+fn block(start: Str) -> Html { markup.any_html(start.pad_end(100, '.')) }
+
+fn block_with(id: Str) -> Html { block("<i id='{id}'></i>") }
+
+fn guide(body: List<Html>) -> Section { Section { id: "m", title: "m", body } }
+
+test "a long body's pages are kept by the ids in its blocks, and are titled in reading order" {
+  var body = "p1 p2 p3 p4 p5 p6".words().map(id => block_with(id))
+  first = pagesets.build(guide(body), Record(), keeping)
+  expect first.pages() == "index.html (m p1 p2 p3), m-part-2.html (p4 p5 p6)"
+
+  body.insert(1, block(""))
+  second = first.then(guide(body), keeping)
+  expect second.pages() == "index.html (m p1 p2), m-part-3.html (p3), m-part-2.html (p4 p5 p6)"
+  expect second.listed() == ["p3: index.html#p3 -> m-part-3.html#p3"]
+
+  site = reader.open(second)
+  expect site.walk().map(path => site.pages[path].title) == ["m", "m (2) · m", "m (3) · m"]
+}
+
+test "a reference is refused if kept pages part it from its id" {
+  c = Section { id: "c", title: "c", body: ["<label for='d'>d</label>"] }
+  root = root_of(entries("a b") + [c] + entries("d e f g h i"))
+  expect first_run().then(root, Options { page_size: 326 }) succeeds
+  expect second_run(root, 326) fails Refused { problems: [:parted_reference("c", "d")] }
 }
