@@ -1,7 +1,7 @@
 // Checks kept pages and the list of moves on random trees, over several releases.
 
 import pagesets { Options, PageSet, Record }
-import ./drafts { Draft }
+import ./drafts { Draft, Line }
 import ./model { Page }
 import ./reader
 
@@ -44,5 +44,87 @@ test "the pages, their names and the moves are those of a slow model" (seed: u64
     last_run = pages
     draft.revise()
     if draft.rng.below(4) == 0 { page_size = draft.new_page_size() }
+  }
+}
+
+// Publishes a few releases, so that the pages are no longer packed, and returns the last.
+fn Draft.aged(edit self, options: Options) -> PageSet {
+  var set = pagesets.build(@tree(), Record(), Options { ..options, page_size: @new_page_size() })
+  for _ in 0..@rng.below(4) {
+    @revise()
+    set = pagesets.build(@tree(), set.record, options)
+  }
+
+  pagesets.build(@tree(), set.record, options)
+}
+
+test "running again with the same tree and options moves no id" (seed: u64) {
+  var draft = drafts.random_draft(seed)
+  options = Options { page_size: draft.new_page_size(), keep_pages: true }
+  var set = pagesets.build(draft.tree(), Record(), options)
+  for _ in 0..6 {
+    again = pagesets.build(draft.tree(), set.record, options)
+    expect again.locations == set.locations and again.moves.is_empty()
+
+    draft.revise()
+    set = pagesets.build(draft.tree(), set.record, options)
+  }
+}
+
+// Makes a few changes, each to something that `set` has on the page at `path`.
+fn Draft.revise_page(edit self, path: Str, set: PageSet) {
+  for _ in 0..=@rng.below(4) {
+    here = List
+      .filled_by(@lines.size, at => at)
+      .filter(at => set.locations.get(@lines[at].id)?.path == path)
+    if @rng.choice(here) is some(at) { @revise_line(at) }
+  }
+
+  // A long body's later blocks can be on a page with no heading.
+  for at in 0..@lines.size {
+    for number in reverse 1..max(1, @lines[at].blocks.size) {
+      if not @lines[at].blocks[number].ids.any(id => set.locations.get(id)?.path == path) {
+        continue
+      }
+
+      match @rng.below(4) {
+        0 => _ = @lines[at].blocks.remove(number)
+        1 => @lines[at].blocks.insert(number, @new_block())
+        2 => @lines[at].blocks[number].padding = @rng.below(300)
+        else => {}
+      }
+    }
+  }
+}
+
+// Changes only what's on the page that the line's heading is on. The root stays the root.
+fn Draft.revise_line(edit self, at: Int) {
+  line = @lines[at]
+  is_leaf = @lines.get(at + 1).map(next => next.depth <= line.depth) else true
+  match @rng.below(4) {
+    0 => if at > 0 and is_leaf and line.blocks.size <= 1 { _ = @lines.remove(at) }
+    1 => if at > 0 { @lines.insert(at, Line { ..@new_line(), depth: line.depth }) }
+    2 => if at > 0 { @rename(at) }
+    else => if line.blocks.size > 0 { @lines[at].blocks[0].padding = @rng.below(300) }
+  }
+}
+
+test "a change to one page moves no id on another, unless it makes a split section whole" (
+  seed: u64,
+) {
+  var draft = drafts.random_draft(seed)
+  options = Options { page_size: draft.new_page_size(), keep_pages: true }
+  before = draft.aged(options)
+  for page in pages_in(before) {
+    var revised = copy draft
+    revised.revise_page(page.name, before)
+    joins_pages = model.wholes_in(revised.tree(), options.page_size).any(ids => {
+      Set.of(ids.filter_map(id => before.locations.get(id)?.path)).size > 1
+    })
+
+    after = pagesets.build(revised.tree(), before.record, options)
+    for id, location in before.locations {
+      expect joins_pages or location.path == page.name or after.locations[id] == location
+    }
   }
 }
