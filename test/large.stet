@@ -143,8 +143,45 @@ fn publish(root: Section, page_sizes: [Size]) {
   }
 }
 
+// Panics unless a release that keeps its pages takes seconds, and moves only ids from the pages
+// that have a new entry. One is put before every hundredth entry of each module.
+fn check_kept_pages(entry_count: Int, page_size: Size) {
+  var root = reference(entry_count), changed_pages = Set<Text>()
+  options = Options { page_size, keep_pages: true }
+  first = pagesets.build(root, Record(), options)
+  for edit module in root.children {
+    var children = List<Section>()
+    for at, child in module.children {
+      if at % 100 == 0 {
+        changed_pages.add(first.locations[child.id].path)
+        children.push(Section { ..child, id: "new {child.id}" })
+      }
+
+      children.push(child)
+    }
+
+    module.children = children
+  }
+
+  saved = first.record.encode()
+  started = Clock.monotonic()
+  second = pagesets.build(root, Record.decode(saved), options)
+  elapsed = Clock.monotonic() - started
+  Console.print("Kept: {second.files.size} files, {second.moves.size} moves, in {elapsed.ms()} ms")
+  if elapsed > 20s { panic("keeping the pages took too long") }
+  if second.moves.any(move => not changed_pages.has(move.from.path)) {
+    panic("an id moved from a page that didn't change")
+  }
+
+  check_links(second, first.locations.map((_, location) => location.href()))
+  if not pagesets.build(root, second.record, options).moves.is_empty() {
+    panic("a rerun moved an id")
+  }
+}
+
 fn main() {
   publish(reference(100_000), [32_000, 0, 100_000])
+  check_kept_pages(100_000, 32_000)
   publish(dictionary(20_000), [0, 1_000])
   publish(long_blocks(200_000), [32_000])
   publish(chain(2_000), [500])

@@ -163,9 +163,14 @@ test "every address that was ever published leads to its entry, or says it's rem
   var rng = random.new(seed)
   var entries = trees.random_entries(edit rng), record = Record()
   var published = Map<Text, Meaning>()
+  may_keep_pages = each(false, true)
   for _ in 0..6 {
     root = trees.tree_of(entries, edit rng)
-    options = Options { page_size: [0, 300, 800, 900, 2_000, 1_000_000][rng.below(6)] }
+    options = Options {
+      page_size: [0, 300, 800, 900, 2_000, 1_000_000][rng.below(6)],
+      keep_pages: may_keep_pages and rng.below(4) > 0,
+    }
+
     set = pagesets.build(root, record, options)
     expect_rules(root, options.page_size, set)
 
@@ -174,7 +179,12 @@ test "every address that was ever published leads to its entry, or says it's rem
     for href, edit meaning in published {
       if current.has(meaning.first_id) { meaning.id = meaning.first_id }
       id = meaning.id
-      expect site.visit(href) == if current.has(id) { some(label_of(id)) } else { none }
+      if options.keep_pages and site.pages.get(href) is some(page) and not page.is_retired {
+        // With no anchor, a kept page has its section, but others may have come before it.
+        expect page.content.has(label_of(id))
+      } else {
+        expect site.visit(href) == if current.has(id) { some(label_of(id)) } else { none }
+      }
     }
 
     for id, location in set.locations {
@@ -182,7 +192,10 @@ test "every address that was ever published leads to its entry, or says it's rem
 
       // A section's own page is also found with no anchor. The other pages aren't any one entry's.
       is_own_page = site.pages[location.path].title == "{label_of(id)} · {root.title}"
-      if is_own_page { published[location.path] = Meaning { first_id: id, id } }
+
+      // A kept page may be left with one section, and still have a name that was made for a part.
+      may_be_kept = options.keep_pages and record.has_page(location.path)
+      if is_own_page and not may_be_kept { published[location.path] = Meaning { first_id: id, id } }
     }
 
     // Building the same tree again changes nothing.
