@@ -196,6 +196,8 @@ fn kept_purposes(
   cores: [Core],
   previous: Record,
 ) -> Map<Size, Purpose> {
+  claim not result.has(0)
+
   var kept = Map<Size, Purpose>()
   for together in cores.chunks_by(core => page_numbers[core.run.start]) {
     earliest = together[0]
@@ -215,6 +217,13 @@ fn kept_purposes(
 // A page that keeps no name is named for what it holds, and a part takes the lowest number that's
 // free.
 fn purposes_of(outline: Outline, parts: [Part], kept: Map<Size, Purpose>) -> List<Purpose> {
+  claim result.size == parts.size
+  claim every i, part in parts {
+    if part.number == 1 and not kept.has(i) {
+      result[i].owner == outline.pieces[part.owner].section.id and result[i].part == 1
+    }
+  }
+
   taken = Set.of(kept.values())
   var purposes = List<Purpose>(), last_numbers = Map<Size, Int>()
   for at, part in parts {
