@@ -110,6 +110,14 @@ pub fn build(root: Section, previous: Record, options: Options = Options {}) -> 
     }
   }
 
+  // The moves are exactly the ids of the last run that aren't where they were, and the record
+  // gives the next run exactly this one's addresses to compare with.
+  claim if succeeds {
+    rules.are_the_moves(result.moves, previous, result.locations, result.record)
+  }
+
+  claim if succeeds { rules.has_as_last_run(result.record, result.locations) }
+
   reserved = names_taken_by(options.assets, previous)
   assets = Set.of(options.assets.filter_map(asset => paths.normalized(asset)))
   content = outline.outline_of(root, assets)

@@ -82,8 +82,27 @@ pub fn retired_pages(layout: Layout, record: Record) -> List<RetiredPage> {
 // no new one if the entry was removed.
 pub data Move { id: Text, from: Location, to: Location? }
 
+pub spec fn Move.href(self) -> [u8]? {
+  location = try @to
+  location.path.bytes + "#" + location.anchor.bytes
+}
+
 // Returns a move for each id of the last run that's no longer at its address, in that run's order.
 pub fn moves_since(previous: Record, layout: Layout, record: Record) -> List<Move> {
+  claim every page in previous.last_run {
+    every id in page.ids {
+      is_on(page.name, id, layout)
+        or any move in result { move.id == id and move.from.path == page.name }
+    }
+  }
+
+  claim every move in result {
+    previous.last_had(move.from.path, move.id)
+      and move.from.anchor == naming.anchor_of(move.id)
+      and not is_on(move.from.path, move.id, layout)
+      and move.href() == href_now(move.id, layout, record)
+  }
+
   previous.last_run.flat_map(page => {
     page.ids.filter(id => layout.location(id)?.path != page.name).map(id => Move {
       id,

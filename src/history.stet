@@ -30,6 +30,11 @@ pub spec fn Record.has_address(self, path: Str, id: Str) -> Bool {
   is_page_name(path) and @pages.get(path) is some(page) and page.ids.has(id)
 }
 
+// Whether `id` was on the page at `path` in the last run.
+pub spec fn Record.last_had(self, path: Str, id: Str) -> Bool {
+  any page in @last_run { page.name == path and page.ids.has(id) }
+}
+
 pub spec fn Record.new_id_of(self, former: Str) -> [u8]? { (try @renamed.get(former)).bytes }
 
 // Whether this has every page that `earlier` has, and every id that has been on each.
@@ -65,6 +70,11 @@ pub fn record_after(
   }
 
   claim every former, id in renames { result.renamed.get(former) == id }
+
+  claim result.last_run.size == current.size
+  claim every at, (name, page) in current {
+    result.last_run[at].name == name and result.last_run[at].ids == page.ids
+  }
 
   // An id that's in use again means the entry that has it now.
   claim every (_, page) in current {

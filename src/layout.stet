@@ -156,6 +156,11 @@ pub fn Layout.published(self) -> List<(PageName, Published)> {
   claim result.size == @pages.size
   claim every number, page in @pages { result[number].0 == page.name }
   claim every id, position in @outline.positions { result[@page_numbers[position]].1.ids.has(id) }
+  claim every number, (_, page) in result {
+    every id in page.ids {
+      @outline.positions.get(id) is some(position) and @page_numbers[position] == number
+    }
+  }
 
   pieces = @outline.pieces
   @pages.map(page => {

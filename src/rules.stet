@@ -4,7 +4,7 @@
 part proofs/rules
 
 import ./folder { File }
-import ./forwarding
+import ./forwarding { Move }
 import ./history { Record }
 import ./layout { Layout, Location }
 import ./naming
@@ -120,6 +120,36 @@ pub spec fn is_retired(
       wording.fallback(page.owner, href_now(page.owner, locations, record), words),
     )
     and includes(file.contents, wording.script_tag())
+}
+
+// Whether `moves` has each id of the last run that isn't on its page any more, and no other, with
+// the address that it had and the one that it's forwarded to.
+pub spec fn are_the_moves(
+  moves: [Move],
+  previous: Record,
+  locations: Map<Text, Location>,
+  record: Record,
+) -> Bool {
+  (every page in previous.last_run {
+    every id in page.ids {
+      locations.get(id)?.path == page.name
+        or any move in moves { move.id == id and move.from.path == page.name }
+    }
+  })
+    and every move in moves {
+      previous.last_had(move.from.path, move.id)
+        and move.from.anchor == naming.anchor_of(move.id)
+        and locations.get(move.id)?.path != move.from.path
+        and move.href() == href_now(move.id, locations, record)
+    }
+}
+
+// Whether the record's last run has each id on the page that it's located on, and nothing else.
+pub spec fn has_as_last_run(record: Record, locations: Map<Text, Location>) -> Bool {
+  (every id, location in locations { record.last_had(location.path, id) })
+    and every page in record.last_run {
+      every id in page.ids { locations.get(id)?.path == page.name }
+    }
 }
 
 // An id that's in use means the entry that has it now. Any other may have been renamed.
