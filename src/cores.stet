@@ -9,29 +9,30 @@ import ./splitting { Run }
 // The pieces from the first to the last of the ids that should stay on the page called `name`.
 pub data Core { name: PageName, run: Run }
 
-// An id of the last run that's still in the tree: the page that it was on, and its piece now.
-data Survivor { name: PageName, position: Size }
+// Ids that were on one page in the last run, with none from another page in between.
+data Stretch { name: PageName, run: Run, id_count: Int = 0 }
 
-// Returns the cores in reading order. A page's core is its longest stretch of ids with none from
-// another page in between, or the earliest such stretch. The first page's is the root alone.
+// Returns the cores in reading order. A page's core is its longest stretch, or the earliest of
+// those. The first page's is the root alone.
 pub fn cores_of(outline: Outline, previous: Record) -> List<Core> {
-  survivors = survivors_in(outline, previous)
-  stretches = survivors.chunks_by(survivor => survivor.name)
+  claim splitting.are_in_order(result.map(core => core.run), outline.shapes.size)
 
+  stretches = stretches_in(outline, previous)
   var longest = Map<PageName, Size>()
   for at, stretch in stretches {
-    edit best = longest.get_or_insert(stretch[0].name, at)
-    if stretch.size > stretches[best].size { best = at }
+    edit best = longest.get_or_insert(stretch.name, at)
+    if stretch.id_count > stretches[best].id_count { best = at }
   }
 
   var cores: List<Core> = [Core { name: first_page, run: Run { start: 0, end: 1 } }]
   for at, stretch in stretches {
-    (first, last) = (stretch[0], stretch[stretch.size - 1])
-    if first.name != first_page and longest[first.name] == at {
-      cores.push(Core {
-        name: first.name,
-        run: Run { start: first.position, end: last.position + 1 },
-      })
+    invariant splitting.are_in_order(cores.map(core => core.run), outline.shapes.size)
+    invariant every core in cores {
+      every later in stretches[at..] { core.run.start <= later.run.start }
+    }
+
+    if stretch.name != first_page and longest[stretch.name] == at {
+      cores.push(Core { name: stretch.name, run: stretch.run })
     }
   }
 
@@ -39,18 +40,31 @@ pub fn cores_of(outline: Outline, previous: Record) -> List<Core> {
 }
 
 // Former ids aren't followed, since a renamed section's address changes wherever it goes.
-fn survivors_in(outline: Outline, previous: Record) -> List<Survivor> {
+fn stretches_in(outline: Outline, previous: Record) -> List<Stretch> {
+  claim splitting.are_in_order(result.map(stretch => stretch.run), outline.shapes.size)
+
   var old_pages = Map<Text, PageName>()
   for page in previous.last_run {
     for id in page.ids { old_pages[id] = page.name }
   }
 
-  var survivors = List<Survivor>()
+  var stretches = List<Stretch>()
   for position, piece in outline.pieces {
+    invariant splitting.are_in_order(stretches.map(stretch => stretch.run), position)
+
     for id in piece.ids() {
-      if old_pages.get(id) is some(name) { survivors.push(Survivor { name, position }) }
+      invariant splitting.are_in_order(stretches.map(stretch => stretch.run), position + 1)
+
+      name = old_pages.get(id) else continue
+      if stretches.last()?.name != name {
+        stretches.push(Stretch { name, run: Run { start: position, end: position } })
+      }
+
+      edit stretch = stretches[stretches.size - 1]
+      stretch.run.end = position + 1
+      stretch.id_count += 1
     }
   }
 
-  survivors
+  stretches
 }

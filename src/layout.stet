@@ -51,6 +51,7 @@ pub fn lay_out(
   previous: Record,
   cores: [Core] = [],
 ) -> Layout {
+  proved require splitting.are_in_order(cores.map(core => core.run), outline.shapes.size)
   claim identical(result.outline, old outline)
   claim result.pages.map(page => page.run)
     == splitting.split(result.outline.shapes, page_size, cores.map(core => core.run))

@@ -3,6 +3,8 @@
 // The tree is given as a list of pieces in reading order. A piece's subtree is the piece itself and
 // the deeper pieces that directly follow it.
 
+part proofs/splitting
+
 pub data Shape { depth: Size, size: Size, is_indivisible: Bool = false }
 
 // The pieces at `start..end`.
@@ -11,17 +13,24 @@ pub data Run { start: Size, end: Size }
 // Cuts the pieces into pages of at most `limit` in size, where that's possible. `cores` are the
 // stretches that should each stay on a page of their own, in reading order.
 pub fn split(shapes: [Shape], limit: Size, cores: [Run] = []) -> List<Run> {
-  require every core in cores { core.start < shapes.size }
+  proved require are_in_order(cores, shapes.size)
   claim covers_in_order(result, shapes.size)
   claim every page in result { keeps_indivisible_whole(shapes, page) }
   claim every page in result { respects_limit(shapes, page, limit) }
   claim every page in result { cuts_only_what_is_too_large(shapes, page, limit) }
+  claim every page in result { keeps_cores_apart(shapes, page, limit, cores) }
+  claim every page in result { pushes_no_core_along(shapes, page, limit, cores) }
   claim terminates
 
   counted = cores_that_count(shapes, limit, cores)
   var pages = List<Run>(), start: Size = 0, begun: Size = 0
   while start < shapes.size {
+    invariant can_begin_page(shapes, start, limit)
+    invariant begun <= counted.size
+    invariant every i, core in counted { (i < begun) == (core.start < start) }
+
     end = page_end(shapes, start, limit, counted[begun..])
+    proof page_suits_cores(shapes, Run { start, end }, limit, cores, counted)
     pages.push(Run { start, end })
     start = end
     while begun < counted.size and counted[begun].start < end { begun += 1 }
@@ -33,12 +42,33 @@ pub fn split(shapes: [Shape], limit: Size, cores: [Run] = []) -> List<Run> {
 // A core that begins inside a subtree that's kept whole begins with the outermost one. Of several
 // that then begin together, only the earliest counts.
 fn cores_that_count(shapes: [Shape], limit: Size, cores: [Run]) -> List<Run> {
-  require every core in cores { core.start < shapes.size }
+  proved require are_in_order(cores, shapes.size)
+  claim are_page_starts(shapes, limit, result)
+  claim stand_for(shapes, limit, result, cores)
 
   var counted = List<Run>(), whole = Run { start: 0, end: 0 }
-  for core in cores {
+  for at, core in cores {
+    invariant are_page_starts(shapes, limit, counted)
+    invariant whole.end <= shapes.size and can_begin_page(shapes, whole.end, limit)
+    invariant every i in whole.start..whole.end { binds(shapes, whole.start, i, limit) }
+    invariant if at == 0 {
+      counted.is_empty() and whole.end == 0
+    } else {
+      counted.last()?.start == whole.start
+        and whole.start < whole.end
+        and (any i in 0..at { whole.start <= cores[i].start })
+        and every i in 0..at { cores[i].start < whole.end }
+    }
+
+    invariant stand_for(shapes, limit, counted, cores[..at])
+
     if core.start < whole.end { continue }
     while whole.end <= core.start {
+      invariant whole.end <= shapes.size and can_begin_page(shapes, whole.end, limit)
+      invariant can_begin_page(shapes, whole.start, limit) or whole.end <= core.start
+      invariant every i in whole.start..whole.end { binds(shapes, whole.start, i, limit) }
+      decreases shapes.size - whole.end
+
       whole = Run { start: whole.end, end: whole_end(shapes, whole.end, limit) }
     }
 
@@ -51,6 +81,18 @@ fn cores_that_count(shapes: [Shape], limit: Size, cores: [Run]) -> List<Run> {
 // `cores` are those that haven't begun yet. A page ends before the first of them, unless it begins
 // with that one or can hold all of it. Then it ends before the second.
 fn page_end(shapes: [Shape], start: Size, limit: Size, cores: [Run]) -> Size {
+  require start < shapes.size
+  proved require are_page_starts(shapes, limit, cores)
+  proved require every core in cores { start <= core.start }
+  claim start < result <= shapes.size
+  claim keeps_indivisible_whole(shapes, Run { start, end: result })
+  claim respects_limit(shapes, Run { start, end: result }, limit)
+  claim cuts_only_what_is_too_large(shapes, Run { start, end: result }, limit)
+  claim every i in 1..cores.size { result <= cores[i].start }
+  claim every core in cores {
+    if start < core.start < result { core.end <= result }
+  }
+
   end = filled_end(shapes, start, limit, cores.get(1)?.start else shapes.size)
   if cores.first() is some(core) and start < core.start and end < core.end {
     return filled_end(shapes, start, limit, core.start)
@@ -67,6 +109,7 @@ fn filled_end(shapes: [Shape], start: Size, limit: Size, stop: Size) -> Size {
   claim keeps_indivisible_whole(shapes, Run { start, end: result })
   claim respects_limit(shapes, Run { start, end: result }, limit)
   claim cuts_only_what_is_too_large(shapes, Run { start, end: result }, limit)
+  claim if start < stop and not binds(shapes, start, stop, limit) { result <= stop }
 
   lead = shapes[start]
   var end: Size = whole_end(shapes, start, limit)
@@ -90,6 +133,9 @@ fn filled_end(shapes: [Shape], start: Size, limit: Size, stop: Size) -> Size {
 // indivisible or fits on a page, and otherwise just the piece.
 fn whole_end(shapes: [Shape], top: Size, limit: Size) -> Size {
   require top < shapes.size
+  claim top < result <= shapes.size
+  claim every last in top..result { binds(shapes, top, last, limit) }
+  claim every inner in top..result { not binds(shapes, inner, result, limit) }
 
   end = subtree_end(shapes, top)
   if shapes[top].is_indivisible or total_size(shapes[top..end]) <= limit { end } else { top + 1 }
@@ -151,4 +197,41 @@ pub spec fn overflows(shapes: [Shape], top: Int, stop: Int, limit: Int) -> Bool 
   0 <= top < stop <= shapes.size
     and (every i in top + 1..stop { shapes[i].depth > shapes[top].depth })
     and shapes[top..stop].sum(shape => shape.size) > limit
+}
+
+// Whether the piece at `last` has to be on the same page as the one at `top`, since it's that
+// piece, or is in its subtree and that's indivisible or fits on a page.
+pub spec fn binds(shapes: [Shape], top: Int, last: Int, limit: Int) -> Bool {
+  0 <= top <= last < shapes.size
+    and (every i in top + 1..=last { shapes[i].depth > shapes[top].depth })
+    and (top == last
+      or shapes[top].is_indivisible
+      or not any stop in 0..=shapes.size { overflows(shapes, top, stop, limit) })
+}
+
+// Whether each core begins at one of the pieces, and none before the one that it follows.
+pub spec fn are_in_order(cores: [Run], piece_count: Int) -> Bool {
+  every j, core in cores {
+    core.start < piece_count and every i in 0..j { cores[i].start <= core.start }
+  }
+}
+
+// Two cores begin on one page only if they can't be parted.
+pub spec fn keeps_cores_apart(shapes: [Shape], page: Run, limit: Int, cores: [Run]) -> Bool {
+  every first in cores {
+    every second in cores {
+      if page.start <= first.start <= second.start < page.end {
+        any top in page.start..=first.start { binds(shapes, top, second.start, limit) }
+      }
+    }
+  }
+}
+
+// The first core that begins on a page is all there, unless it begins as early on it as it can.
+pub spec fn pushes_no_core_along(shapes: [Shape], page: Run, limit: Int, cores: [Run]) -> Bool {
+  every i, core in cores {
+    if page.start <= core.start < page.end and (i == 0 or cores[i - 1].start < page.start) {
+      core.end <= page.end or binds(shapes, page.start, core.start, limit)
+    }
+  }
 }
