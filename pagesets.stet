@@ -142,6 +142,7 @@ pub fn build(root: Section, previous: Record, options: Options = Options {}) -> 
     prove published[number].0 == location.path and published[number].1.ids.has(id)
   }
 
+  proof rules.last_run_is_recorded(laid_out, published, locations, record)
   files = folder.files_of(laid_out, record, options)
   proof rules.sections_are_located(root, laid_out, locations)
   proof rules.sections_are_headed(root, laid_out, locations, files)
@@ -161,6 +162,7 @@ pub fn build(root: Section, previous: Record, options: Options = Options {}) -> 
   }
 
   moves = forwarding.moves_since(previous, laid_out, record)
+  proof rules.moves_are_listed(moves, previous, laid_out, locations, record)
   PageSet { files, locations, record, moves }
 }
 

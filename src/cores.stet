@@ -26,7 +26,6 @@ pub fn cores_of(outline: Outline, previous: Record) -> List<Core> {
 
   var cores: List<Core> = [Core { name: first_page, run: Run { start: 0, end: 1 } }]
   for at, stretch in stretches {
-    invariant splitting.are_in_order(cores.map(core => core.run), outline.shapes.size)
     invariant every core in cores {
       every later in stretches[at..] { core.run.start <= later.run.start }
     }
@@ -50,8 +49,6 @@ fn stretches_in(outline: Outline, previous: Record) -> List<Stretch> {
 
   var stretches = List<Stretch>()
   for position, piece in outline.pieces {
-    invariant splitting.are_in_order(stretches.map(stretch => stretch.run), position)
-
     for id in piece.ids() {
       invariant splitting.are_in_order(stretches.map(stretch => stretch.run), position + 1)
 

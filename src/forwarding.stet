@@ -89,19 +89,7 @@ pub spec fn Move.href(self) -> [u8]? {
 
 // Returns a move for each id of the last run that's no longer at its address, in that run's order.
 pub fn moves_since(previous: Record, layout: Layout, record: Record) -> List<Move> {
-  claim every page in previous.last_run {
-    every id in page.ids {
-      is_on(page.name, id, layout)
-        or any move in result { move.id == id and move.from.path == page.name }
-    }
-  }
-
-  claim every move in result {
-    previous.last_had(move.from.path, move.id)
-      and move.from.anchor == naming.anchor_of(move.id)
-      and not is_on(move.from.path, move.id, layout)
-      and move.href() == href_now(move.id, layout, record)
-  }
+  claim are_moves_since(result, previous, layout, record)
 
   previous.last_run.flat_map(page => {
     page.ids.filter(id => layout.location(id)?.path != page.name).map(id => Move {
@@ -110,6 +98,26 @@ pub fn moves_since(previous: Record, layout: Layout, record: Record) -> List<Mov
       to: forward_for(id, layout, record).destination?.location,
     })
   })
+}
+
+pub spec fn are_moves_since(
+  moves: [Move],
+  previous: Record,
+  layout: Layout,
+  record: Record,
+) -> Bool {
+  (every page in previous.last_run {
+    every id in page.ids {
+      is_on(page.name, id, layout)
+        or any move in moves { move.id == id and move.from.path == page.name }
+    }
+  })
+    and every move in moves {
+      previous.last_had(move.from.path, move.id)
+        and move.from.anchor == naming.anchor_of(move.id)
+        and not is_on(move.from.path, move.id, layout)
+        and move.href() == href_now(move.id, layout, record)
+    }
 }
 
 // This goes straight to where the entry is now, so forwards never form a chain or a loop.

@@ -264,6 +264,9 @@ fn wishes_for(outline: Outline, purposes: [Purpose], previous: Record) -> List<W
   // The first page's name goes to the root, whichever section had it before.
   var names = Map<(Text, Int), PageName>()
   for name, page in previous.pages {
+    // Without this step, the claim about existing names takes a long search.
+    invariant every _, own in names { previous.pages.has(own) }
+
     if name != first_page { names[(page.owner, page.part)] = name }
   }
 

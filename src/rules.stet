@@ -5,9 +5,9 @@ part proofs/rules
 
 import ./folder { File }
 import ./forwarding { Move }
-import ./history { Record }
+import ./history { Published, Record }
 import ./layout { Layout, Location }
-import ./naming
+import ./naming { PageName }
 import ./options { Words }
 import ./outline { Section }
 import ./paths

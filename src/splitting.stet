@@ -25,8 +25,8 @@ pub fn split(shapes: [Shape], limit: Size, cores: [Run] = []) -> List<Run> {
   counted = cores_that_count(shapes, limit, cores)
   var pages = List<Run>(), start: Size = 0, begun: Size = 0
   while start < shapes.size {
+    // No page begins inside what's kept whole, so a core is on the page that it's counted on.
     invariant can_begin_page(shapes, start, limit)
-    invariant begun <= counted.size
     invariant every i, core in counted { (i < begun) == (core.start < start) }
 
     end = page_end(shapes, start, limit, counted[begun..])
@@ -118,7 +118,6 @@ fn filled_end(shapes: [Shape], start: Size, limit: Size, stop: Size) -> Size {
   // A page stays inside its first piece's parent, so that its breadcrumbs are true of all of it.
   while end < shapes.size and shapes[end].depth >= lead.depth {
     invariant used == shapes[start..end].sum(shape => shape.size)
-    invariant every top in start + 1..end { not is_cut(shapes, top, Run { start, end }) }
 
     next_end = subtree_end(shapes, end)
     used += total_size(shapes[end..next_end])

@@ -155,3 +155,38 @@ pub proof fn addresses_are_answered(
     href_now(id, locations, record) == forwarding.href_now(id, laid_out, record)
   }
 }
+
+// Without this lemma, `build`'s claim about the moves takes a long search.
+pub proof fn moves_are_listed(
+  moves: [Move],
+  previous: Record,
+  laid_out: Layout,
+  locations: Map<Text, Location>,
+  record: Record,
+) {
+  require laid_out.has_locations(locations)
+  require every id, _ in locations { record.new_id_of(id) is none }
+  require forwarding.are_moves_since(moves, previous, laid_out, record)
+  claim are_the_moves(moves, previous, locations, record)
+}
+
+// Without this lemma, `build`'s claim about the record's last run takes a long search.
+pub proof fn last_run_is_recorded(
+  laid_out: Layout,
+  published: [(PageName, Published)],
+  locations: Map<Text, Location>,
+  record: Record,
+) {
+  require laid_out.has_locations(locations), identical(published, laid_out.published())
+  require record.last_run.size == published.size
+  require every at, (name, page) in published {
+    record.last_run[at].name == name and record.last_run[at].ids == page.ids
+  }
+
+  claim has_as_last_run(record, locations)
+
+  prove every id, location in locations { record.last_had(location.path, id) } by {
+    spec page = record.last_run[laid_out.page_numbers[laid_out.outline.positions[id]]]
+    prove page.name == location.path and page.ids.has(id)
+  }
+}
