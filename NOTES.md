@@ -1,7 +1,10 @@
 # Notes
 
 ## Open questions
-None.
+- **Should `keep_pages` also keep a block that has no id in place?** A core is made of ids, so such a
+  block can change pages on a rerun of the same tree, though no id does. If it has a reference, such
+  as a label's `for`, that rerun can be refused though the run before it wasn't. An id in the block
+  keeps it in place. The last test in tests/releases.tests has an example.
 
 ## Rules that must always hold
 1. Every internal link reaches a page that exists, and an anchor that is on it.

@@ -200,3 +200,17 @@ test "a reference is refused if kept pages part it from its id" {
   expect first_run().then(root, Options { page_size: 326 }) succeeds
   expect second_run(root, 326) fails Refused { problems: [:parted_reference("c", "d")] }
 }
+
+// NOTES.md has this as an open question.
+test "a block with no id isn't kept in place, so a rerun can part its reference" {
+  (p1, p2, label) = (block_with("p1"), block_with("p2"), block("<label for='p1'></label>"))
+  full = markup.any_html(".".repeat(200))
+  options = Options { page_size: 201, keep_pages: true }
+  first = pagesets.build(guide([full, p1, p2]), Record(), options)
+
+  root = guide([full, block(""), p1, label, p2])
+  second = first.then(root, options)
+  expect second.pages()
+    == "index.html (m), m-part-3.html (), m-part-2.html (p1), m-part-4.html (p2)"
+  expect second.then(root, options) fails Refused { problems: [:parted_reference("m", "p1")] }
+}
