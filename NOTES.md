@@ -1,10 +1,10 @@
 # Notes
 
 ## Open questions
-- **Should `keep_pages` also keep a block that has no id in place?** A core is made of ids, so such a
-  block can change pages on a rerun of the same tree, though no id does. If it has a reference, such
-  as a label's `for`, that rerun can be refused though the run before it wasn't. An id in the block
-  keeps it in place. The last test in tests/releases.tests has an example.
+- **Should `keep_pages` also keep a block that has no id in place?** A core is made of ids, so such
+  a block can change pages on a rerun of the same tree, though no id does. If it has a reference,
+  such as a label's `for`, that rerun can be refused though the run before it wasn't. An id in the
+  block keeps it in place. The last test in tests/releases.tests has an example.
 
 ## Rules that must always hold
 1. Every internal link reaches a page that exists, and an anchor that is on it.
@@ -34,8 +34,8 @@
   sheet or a script isn't.
 - A `url(#id)` in a `style` attribute, or in an SVG attribute that takes one, is rewritten too if
   anything in the tree has that id. Otherwise it stays as it's written.
-- So an id that a script supplies, such as `a|b`, has to be spelled `a~7cb` for a `for` or a `<use>`,
-  and `a|b` for a `url(#a|b)`.
+- So an id that a script supplies, such as `a|b`, has to be spelled `a~7cb` for a `for` or a
+  `<use>`, and `a|b` for a `url(#a|b)`.
 - A `url(#id)` or a `<use>` names the id that it spells with its escapes decoded, as in a browser.
 - Only the `href` of `<a>` and `<area>`, or the `xlink:href` of an SVG's `<a>`, is resolved as a
   link. `href="#"` and `href=""` are refused.
@@ -82,21 +82,21 @@
 - Two runs' entries are the same if they have the same id, or `former_ids` says so. If an id is used
   again after a removal or a rename, its old addresses lead to whatever has it now. So a rename
   that's undone needs `former_ids` too, or the addresses of its other ids say "Removed".
-- With `keep_pages`, each page of the last run has a *core*. That's the longest stretch of its ids, in
-  today's reading order, with no id from another old page in between. It's counted in ids, and the
-  earliest wins a tie. The core of index.html is the root alone.
+- With `keep_pages`, each page of the last run has a *core*. That's the longest stretch of its ids,
+  in today's reading order, with no id from another old page in between. It's counted in ids, and
+  the earliest wins a tie. The core of index.html is the root alone.
 - An id that the last run didn't have is new, even if its section was renamed. One that it had is
   old, even if its section has former ids.
 - A core that begins inside a section that's indivisible, or that fits on a page, begins with the
   outermost such section. Of several that begin together, or in one block, only the earliest counts.
-- A page ends just before each core begins. But one on which no core has begun goes on into the next,
-  if it then holds that core's last id, while still ending before the core after that.
-- A page on which a core begins has the name of the core's old page. But a name that was made for one
-  section, such as c.html, goes only to a page on which that section begins, under the same id.
+- A page ends just before each core begins. But one on which no core has begun goes on into the
+  next, if it then holds that core's last id, while still ending before the core after that.
+- A page on which a core begins has the name of the core's old page. But a name that was made for
+  one section, such as c.html, goes only to a page on which that section begins, under the same id.
 - Any other part takes the lowest number, from 2, that no other page of this run has for the same
   section. That can be the number of a page that only forwarded.
-- A page's title, breadcrumbs and contents follow from what it holds. So the number in a title such as
-  "Guide (2)" follows the reading order, though the one in its name may not.
+- A page's title, breadcrumbs and contents follow from what it holds. So the number in a title such
+  as "Guide (2)" follows the reading order, though the one in its name may not.
 - A record that was saved before moves were listed doesn't say what its last run was. A run that's
   given one packs afresh and lists no moves.
 - A caller can add nothing to a page's head but `style`. The package's own rules also apply to a

@@ -30,11 +30,12 @@ fn main() {
 
   saved: Path = "locations.json"
   previous = if io.exists(saved) { Record.decode(io.read(saved)) } else { Record() }
-  set = pagesets.build(manual, previous, Options { page_size: 50 })
+  set = pagesets.build(manual, previous, Options { page_size: 50, keep_pages: true })
 
   io.save(saved, set.record.encode())
   io.make_folders("site")
   for file in set.files { io.save("site/{file.path}", file.contents) }
+  for move in set.moves { Console.print("{move.from.href()}: {move.to?.href() else "removed"}") }
 }
 ```
 
@@ -57,10 +58,11 @@ and open tmp/site/list-part-2.html to be forwarded.
 | `assets` | Files of your own in the pages' folder. Links and pictures can name them, and pages avoid their names. |
 | `style` | CSS to add after the package's own, where a browser ignores an `@import`. |
 | `words` | The pages' language, and translations of "Previous", "Next" and so on. |
+| `keep_pages` | Keeps entries on the pages that they had in the last run. It's off by default. |
 
-`build` returns `files`, which all go in one folder, the `record`, and `locations`, which has the
-path and anchor of each id, for a search index. Or it fails with `Refused`, which lists the
-problems, such as every broken link and repeated id.
+`build` returns `files`, which all go in one folder, the `record`, the `moves` since the last run,
+and `locations`, which has the path and anchor of each id, for a search index. Or it fails with
+`Refused`, which lists the problems, such as every broken link and repeated id.
 
 **Links.** `#id` names a section, or an element in a block, such as `<dt id="List.push.item">`. All
 ids have to be different. A link with a scheme, or one that starts with `/` or `../`, leaves the set
@@ -96,12 +98,26 @@ needs (list-part-2.html). With more than 500 children, the list has one line for
 any of them begin. It reads "first – last", or has just the title if there's one, and links to the
 first.
 
+**Keeping pages.** A run packs the pages afresh, so one new entry can push many others along. With
+`keep_pages`, a page ends where the next of the last run's pages begins, and keeps its name. What
+overflows joins the next page if there's room, and otherwise gets a new one. So a change to one page
+moves no id on another, unless the root changes or a section that was split must now be whole. The
+numbers in the pages' names may then not follow the reading order. NOTES.md has the exact rules.
+
+Kept pages grow less full over time. One run without the option repacks them.
+
+**What moved.** With or without the option, `moves` has each id of the last run whose address has
+changed, in that run's reading order. A `Move` has the `id`, the location that it came `from`, and
+the one that it went `to`, which is none if it was removed. Former ids are followed. A record that
+was saved before there were `moves` still forwards, but the run that's given it packs afresh and
+lists nothing.
+
 **Forwarding.** Each address that was ever published stays in the files, as a notice that links to
 where the entry is now, or says that it was removed. A small script, pagesets.js, follows that link,
 so any static host will do. Without scripts, the visitor clicks it.
 
-A run with 100,000 entries and 85 MB of pages takes a little over a second. All the files are held
-in memory.
+A run with 100,000 entries and 85 MB of pages takes a second or two, with or without `keep_pages`.
+All the files are held in memory.
 
 ## What's proved
 
@@ -116,8 +132,9 @@ the top of `build`, in the terms of src/rules.stet. That a good tree is accepted
 | **Next links.** The pages begin at index.html, and each has a next link to the one after it and a previous link to the one before. Any file after them has a notice that forwards or says "Removed", apart from the last two, which are the style sheet and the script. | That a page has no other next link, and that the last has none, is only tested. |
 | **Indivisible sections.** Every section in one, and every id that was found in its blocks, is located on the page that it begins on. | Blocks that have no id are covered by the layout, below. |
 | **Old addresses.** The record has every address of this run and of the record before, and this tree's `former_ids`. Each page in it is one of the files. Each id that has been on that page is still located there, or else the page loads the script and has a notice at that anchor. The notice links to where the entry is now, or says "Removed" if it has no location. | It's only tested that a rename is carried on to later runs, that a page keeps its name, that the record says rightly which section a page was for, and that a saved record reads back. |
+| **Moves.** `moves` has each id in the given record's last run that's no longer on its page, and no other. Each has its old address, and the one that it's forwarded to, or none if it has no location. The new record's last run has exactly this run's ids, each on its page. | Their order, and that none is listed twice, are only tested. |
 
-The layout is proved too:
+The layout is proved too, with or without `keep_pages`:
 - The tree is flattened into exactly its headings and blocks, in reading order.
 - The pages cover that list in order, with nothing left out or repeated, and no page is empty.
 - An indivisible section never spans pages, and nor does one that fits on a page.
@@ -127,10 +144,17 @@ The layout is proved too:
   that it names. That check refuses no other tree.
 - When a section's children are grouped into the lines of its contents list, each child begins on the
   same page as the first child of some line.
+- Two cores (see NOTES.md) begin on one page only if they begin in one block, or in one section
+  that's indivisible or fits on a page.
+- The first core that begins on a page is all on it, unless the page begins with that core, or with
+  such a section around its start.
 
 That `build` lays out with the page size that it was given, and writes each block once on the page
 that the layout gave it, is only tested. So are finding and respelling a block's references, looking up
 the page that a child begins on, how many lines a contents list has, and their words and links.
+
+Finding the cores and naming kept pages are only tested. So it's only tested that a change to one
+page moves no id on another, and that a rerun moves none.
 
 ## What's only tested
 
@@ -142,7 +166,12 @@ also move, rename and remove entries over several runs, and follow every earlier
 tests/links.tests has links, files and `url()`s that are spelled with escapes, and other attributes
 that name an id. tests/references.tests checks just which references are refused in random trees, and
 tests/contents.tests reads back the lists of sections with about 500 children. test/large.stet checks
-the links and references of 100,000 entries, and that a badly nested block is refused quickly.
+the links and references of 100,000 entries, that their pages are kept within seconds, and that a
+badly nested block is refused quickly.
+
+tests/keeping.tests compares the pages, their names and the moves with a slow model, over random
+releases. It also runs each tree again, and changes each page in turn, to see that nothing else
+moves.
 
 Which blocks are refused is tested on a list of forms, and against the HTML standard's rules on
 random paragraphs and lists. The check isn't a whole HTML parser, so other badly nested markup may be
