@@ -1,10 +1,10 @@
 # Notes
 
 ## Open questions
-- **Should `keep_pages` also keep a block that has no id in place?** A core is made of ids, so such
-  a block can change pages on a rerun of the same tree, though no id does. If it has a reference,
-  such as a label's `for`, that rerun can be refused though the run before it wasn't. An id in the
-  block keeps it in place. The last test in tests/releases.tests has an example.
+- **What should `has_own_page` do inside an indivisible section?** The marked section can't have its
+  own page unless the indivisible one spans pages, so rule 4 wins. The indivisible section stays
+  whole, and has a page to itself as it would if it were too large. Refusing the tree is the other
+  choice.
 
 ## Rules that must always hold
 1. Every internal link reaches a page that exists, and an anchor that is on it.
@@ -22,6 +22,9 @@
     changes or a section that was split must now be whole.
 11. With `keep_pages`, running again with the same tree and options moves no id.
 12. The list of moves has exactly the ids of the last run that moved or went.
+13. The pages of a section that's marked `has_own_page` hold nothing from outside it, unless it's
+    inside an indivisible section.
+14. A tree with no such marks gives the same files as it did before there were any.
 
 ## Other rules
 - A page's size counts only its titles and blocks, and not the navigation and notices that are added.
@@ -74,6 +77,8 @@
   `%2F` or `%5C` in its path is written as `/`.
 - A heading stays with its section's first block, and a page never goes on past the end of its first
   item's parent.
+- A section that has a marked one below it, at any depth, doesn't count as fitting on a page. That
+  holds even if the marked one is inside an indivisible section.
 - A page that only forwards isn't in the reading order. With no anchor, or an unknown one, it leads
   to the section that its name was made for.
 - With no anchor, an address such as `list-part-2.html` leads to whatever is on that page now.
@@ -93,8 +98,13 @@
   next, if it then holds that core's last id, while still ending before the core after that.
 - A page on which a core begins has the name of the core's old page. But a name that was made for
   one section, such as c.html, goes only to a page on which that section begins, under the same id.
+- A marked section's first page has that section's own name, even if a core begins on it. The name
+  of that core's old page is then free.
 - Any other part takes the lowest number, from 2, that no other page of this run has for the same
   section. That can be the number of a page that only forwarded.
+- A core is made of ids, so a block that has no id can change pages on a rerun of the same tree. If
+  it has a reference, such as a label's `for`, that rerun can be refused though the run before it
+  wasn't. An id in the block keeps it in place.
 - A page's title, breadcrumbs and contents follow from what it holds. So the number in a title such
   as "Guide (2)" follows the reading order, though the one in its name may not.
 - A record that was saved before moves were listed doesn't say what its last run was. A run that's
