@@ -104,6 +104,10 @@ overflows joins the next page if there's room, and otherwise gets a new one. So 
 moves no id on another, unless the root changes or a section that was split must now be whole. The
 numbers in the pages' names may then not follow the reading order. NOTES.md has the exact rules.
 
+Pages are kept by their ids, so a block that has no id can change pages, even on a rerun of the same
+tree. If that parts a reference in it from its id, the run is refused. An id in the block keeps it in
+place.
+
 Kept pages grow less full over time. One run without the option repacks them.
 
 **What moved.** With or without the option, `moves` has each id of the last run whose address has

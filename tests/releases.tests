@@ -201,7 +201,6 @@ test "a reference is refused if kept pages part it from its id" {
   expect second_run(root, 326) fails Refused { problems: [:parted_reference("c", "d")] }
 }
 
-// NOTES.md has this as an open question.
 test "a block with no id isn't kept in place, so a rerun can part its reference" {
   (p1, p2, label) = (block_with("p1"), block_with("p2"), block("<label for='p1'></label>"))
   full = markup.any_html(".".repeat(200))
@@ -213,4 +212,14 @@ test "a block with no id isn't kept in place, so a rerun can part its reference"
   expect second.pages()
     == "index.html (m), m-part-3.html (), m-part-2.html (p1), m-part-4.html (p2)"
   expect second.then(root, options) fails Refused { problems: [:parted_reference("m", "p1")] }
+}
+
+test "an id in a block keeps it in place" {
+  (p1, p2, label) = (block_with("p1"), block_with("p2"), block("<label id='l' for='p1'></label>"))
+  full = markup.any_html(".".repeat(200))
+  options = Options { page_size: 201, keep_pages: true }
+  root = guide([full, block(""), p1, label, p2])
+  second = pagesets.build(guide([full, p1, p2]), Record(), options).then(root, options)
+  expect second.locations["l"].path == second.locations["p1"].path
+  expect second.then(root, options).files == second.files
 }
