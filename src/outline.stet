@@ -11,6 +11,8 @@ import ./tree { Row }
 //   and should stay the same from run to run.
 // - `body` comes before the children. A page can end between two of its blocks, but not inside one.
 // - `is_indivisible` keeps the section on one page with all that's below it, however large that is.
+// - `has_own_page` keeps everything else off its pages, however small it is. Inside an indivisible
+//   section, it's that whole section that gets a page to itself.
 // - `former_ids` are ids that it had in earlier runs, whose addresses should now lead here. The
 //   record remembers them, so they need only be given once.
 pub data Section {
@@ -19,6 +21,7 @@ pub data Section {
   body: List<Html> = [],
   children: List<Section> = [],
   is_indivisible: Bool = false,
+  has_own_page: Bool = false,
   former_ids: List<Text> = [],
 }
 
@@ -156,8 +159,12 @@ fn flatten(root: Section, edit problems: List<Problem>) -> (List<Piece>, List<Sh
       size = section.body.get(number)?.text().size else 0
       if number == 0 {
         pieces.push(Piece { section, parent, number, block })
-        is_indivisible = section.is_indivisible
-        shapes.push(Shape { depth, size: section.title.size + size, is_indivisible })
+        shapes.push(Shape {
+          depth,
+          size: section.title.size + size,
+          is_indivisible: section.is_indivisible,
+          has_own_page: section.has_own_page,
+        })
       } else {
         pieces.push(Piece { section, parent: heading, number, block })
         shapes.push(Shape { depth: depth + 1, size })
@@ -211,6 +218,7 @@ pub spec fn is_shape_of(shape: Shape, row: Row) -> Bool {
   shape.depth == row.depth
     and shape.size == title_size + (row.section.body.get(row.number)?.text().size else 0)
     and shape.is_indivisible == (row.number == 0 and row.section.is_indivisible)
+    and shape.has_own_page == (row.number == 0 and row.section.has_own_page)
 }
 
 fn positions_of(pieces: [Piece], edit problems: List<Problem>) -> Map<Text, Size> {

@@ -1,11 +1,12 @@
 // Decides where pages begin and end. This module knows only the shape of the content.
 //
 // The tree is given as a list of pieces in reading order. A piece's subtree is the piece itself and
-// the deeper pieces that directly follow it.
+// the deeper pieces that directly follow it. A subtree fits on a page if it's within the limit, and
+// no piece below its top is marked as having its own page.
 
 part proofs/splitting
 
-pub data Shape { depth: Size, size: Size, is_indivisible: Bool = false }
+pub data Shape { depth: Size, size: Size, is_indivisible: Bool = false, has_own_page: Bool = false }
 
 // The pieces at `start..end`.
 pub data Run { start: Size, end: Size }
@@ -17,7 +18,7 @@ pub fn split(shapes: [Shape], limit: Size, cores: [Run] = []) -> List<Run> {
   claim covers_in_order(result, shapes.size)
   claim every page in result { keeps_indivisible_whole(shapes, page) }
   claim every page in result { respects_limit(shapes, page, limit) }
-  claim every page in result { cuts_only_what_is_too_large(shapes, page, limit) }
+  claim every page in result { cuts_only_what_does_not_fit(shapes, page, limit) }
   claim every page in result { keeps_cores_apart(shapes, page, limit, cores) }
   claim every page in result { pushes_no_core_along(shapes, page, limit, cores) }
   claim terminates
@@ -87,7 +88,7 @@ fn page_end(shapes: [Shape], start: Size, limit: Size, cores: [Run]) -> Size {
   claim start < result <= shapes.size
   claim keeps_indivisible_whole(shapes, Run { start, end: result })
   claim respects_limit(shapes, Run { start, end: result }, limit)
-  claim cuts_only_what_is_too_large(shapes, Run { start, end: result }, limit)
+  claim cuts_only_what_does_not_fit(shapes, Run { start, end: result }, limit)
   claim every i in 1..cores.size { result <= cores[i].start }
   claim every core in cores {
     if start < core.start < result { core.end <= result }
@@ -102,17 +103,19 @@ fn page_end(shapes: [Shape], start: Size, limit: Size, cores: [Run]) -> Size {
 }
 
 // A page takes its first piece, and then whole subtrees for as long as they fit and don't go past
-// `stop`. So a subtree that is too large for any page gets to begin one.
+// `stop`. So a subtree that is too large for any page gets to begin one. So does one that has a
+// mark in it, and its pages take nothing from after it.
 fn filled_end(shapes: [Shape], start: Size, limit: Size, stop: Size) -> Size {
   require start < shapes.size
   claim start < result <= shapes.size
   claim keeps_indivisible_whole(shapes, Run { start, end: result })
   claim respects_limit(shapes, Run { start, end: result }, limit)
-  claim cuts_only_what_is_too_large(shapes, Run { start, end: result }, limit)
+  claim cuts_only_what_does_not_fit(shapes, Run { start, end: result }, limit)
   claim if start < stop and not binds(shapes, start, stop, limit) { result <= stop }
 
   lead = shapes[start]
   var end: Size = whole_end(shapes, start, limit)
+  if has_mark(shapes[start..end]) and end == subtree_end(shapes, start) { return end }
   var used = total_size(shapes[start..end])
 
   // A page stays inside its first piece's parent, so that its breadcrumbs are true of all of it.
@@ -121,7 +124,7 @@ fn filled_end(shapes: [Shape], start: Size, limit: Size, stop: Size) -> Size {
 
     next_end = subtree_end(shapes, end)
     used += total_size(shapes[end..next_end])
-    if used > limit or next_end > stop { break }
+    if used > limit or next_end > stop or has_mark(shapes[end..next_end]) { break }
     end = next_end
   }
 
@@ -137,7 +140,8 @@ fn whole_end(shapes: [Shape], top: Size, limit: Size) -> Size {
   claim every inner in top..result { not binds(shapes, inner, result, limit) }
 
   end = subtree_end(shapes, top)
-  if shapes[top].is_indivisible or total_size(shapes[top..end]) <= limit { end } else { top + 1 }
+  fits = total_size(shapes[top..end]) <= limit and not has_mark(shapes[top + 1..end])
+  if shapes[top].is_indivisible or fits { end } else { top + 1 }
 }
 
 // Returns the position just after the subtree that begins at `top`.
@@ -153,6 +157,8 @@ pub fn subtree_end(shapes: [Shape], top: Size) -> Size {
 }
 
 fn total_size(shapes: [Shape]) -> Int { shapes.sum(shape => shape.size) }
+
+fn has_mark(shapes: [Shape]) -> Bool { shapes.any(shape => shape.has_own_page) }
 
 // The pages follow one another from the first piece to the last, and none is empty.
 pub spec fn covers_in_order(pages: [Run], piece_count: Int) -> Bool {
@@ -183,7 +189,7 @@ pub spec fn respects_limit(shapes: [Shape], page: Run, limit: Int) -> Bool {
         and every i in page.start + 1..page.end { shapes[i].depth > shapes[page.start].depth })
 }
 
-pub spec fn cuts_only_what_is_too_large(shapes: [Shape], page: Run, limit: Int) -> Bool {
+pub spec fn cuts_only_what_does_not_fit(shapes: [Shape], page: Run, limit: Int) -> Bool {
   every top in page.start..page.end {
     if is_cut(shapes, top, page) {
       any stop in 0..=shapes.size { overflows(shapes, top, stop, limit) }
@@ -191,11 +197,12 @@ pub spec fn cuts_only_what_is_too_large(shapes: [Shape], page: Run, limit: Int) 
   }
 }
 
-// Whether `top..stop` lies within the subtree at `top`, and is already over the limit.
+// Whether `top..stop` lies within the subtree at `top`, and already doesn't fit on a page.
 pub spec fn overflows(shapes: [Shape], top: Int, stop: Int, limit: Int) -> Bool {
   0 <= top < stop <= shapes.size
     and (every i in top + 1..stop { shapes[i].depth > shapes[top].depth })
-    and shapes[top..stop].sum(shape => shape.size) > limit
+    and (shapes[top..stop].sum(shape => shape.size) > limit
+      or any i in top + 1..stop { shapes[i].has_own_page })
 }
 
 // Whether the piece at `last` has to be on the same page as the one at `top`, since it's that

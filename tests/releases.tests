@@ -223,3 +223,82 @@ test "an id in a block keeps it in place" {
   expect second.locations["l"].path == second.locations["p1"].path
   expect second.then(root, options).files == second.files
 }
+
+// Gives each of these sections its own page.
+fn marked(section: Section, ids: Str) -> Section {
+  children = section.children.map(child => marked(child, ids))
+  Section { ..section, children, has_own_page: ids.words().has(section.id) }
+}
+
+fn nine() -> Section { manual("a b c d e f g h i") }
+
+// The same manual, with children under `e`.
+fn nested() -> Section {
+  var root = nine()
+  root.children[4].children = entries("x y z")
+  root
+}
+
+fn packed(root: Section, page_size: Size = 32_000) -> PageSet {
+  pagesets.build(root, Record(), Options { page_size })
+}
+
+fn PageSet.contents_on(self, path: Str) -> Text {
+  reader.open(self).pages[path].contents.map(link => link.label).join(" ")
+}
+
+test "a marked section has its own page, however small it is" {
+  set = packed(marked(nine(), "e"))
+  expect set.pages() == "index.html (m a b c d), e.html (e), m-part-2.html (f g h i)"
+  expect set.contents_on("index.html") == "a b c d e f g h i"
+}
+
+test "marking the root changes nothing" {
+  page_size = each(0, 301, 32_000)
+  expect packed(marked(nine(), "m"), page_size).files == packed(nine(), page_size).files
+}
+
+test "the sections around a marked one share pages as they would otherwise" {
+  expect packed(marked(nine(), "e"), 301).pages()
+    == "index.html (m a b c), d.html (d), e.html (e), m-part-2.html (f g h), i.html (i)"
+}
+
+test "marked sections can come first, last and together" {
+  expect packed(marked(nine(), "a b i")).pages()
+    == "index.html (m), a.html (a), b.html (b), m-part-2.html (c d e f g h), i.html (i)"
+}
+
+test "a section that has a marked one below it is split as a large one is" {
+  set = packed(marked(nested(), "y"))
+  expect set.pages()
+    == "index.html (m a b c d), e.html (e x), y.html (y), z.html (z), m-part-2.html (f g h i)"
+  expect set.contents_on("e.html") == "x y z"
+
+  y = reader.open(set).pages["y.html"]
+  expect y.crumbs == ["m", "e"]
+  expect y.links.map(link => link.href) == ["index.html#m", "e.html#e"]
+}
+
+test "a marked section is split only if it's too large" {
+  set = packed(marked(nested(), "e"))
+  expect set.pages() == "index.html (m a b c d), e.html (e x y z), m-part-2.html (f g h i)"
+  expect set.contents_on("e.html") == ""
+  expect packed(marked(nested(), "e"), 301).files == packed(nested(), 301).files
+}
+
+test "a mark doesn't split an indivisible section, which gets the page instead" {
+  var root = marked(nested(), each("y", "e", "e x z"))
+  root.children[4].is_indivisible = true
+  expect packed(root).pages() == "index.html (m a b c d), e.html (e x y z), m-part-2.html (f g h i)"
+
+  root.is_indivisible = true
+  expect packed(root).files == packed(nested()).files
+}
+
+test "a reference is refused if a mark parts it from its id" {
+  root = root_of([Section { id: "a", title: "a", body: ["<label for='b'>b</label>"] }, entry("b")])
+  expect packed(root) succeeds
+  expect packed(marked(root, each("a", "b"))) fails Refused {
+    problems: [:parted_reference("a", "b")],
+  }
+}
