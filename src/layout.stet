@@ -62,7 +62,8 @@ pub fn lay_out(
   runs = splitting.split(outline.shapes, page_size, cores.map(core => core.run))
   page_numbers = page_numbers_of(runs)
   parts = parts_of(outline, runs)
-  purposes = purposes_of(outline, parts, kept_purposes(outline, page_numbers, cores, previous))
+  kept = kept_purposes(outline, runs, page_numbers, cores, previous)
+  purposes = purposes_of(outline, parts, kept)
 
   var taken = copy reserved
   taken.add(first_page)
@@ -198,6 +199,7 @@ fn parts_of(outline: Outline, runs: [Run]) -> List<Part> {
 // it.
 fn kept_purposes(
   outline: Outline,
+  runs: [Run],
   page_numbers: [Size],
   cores: [Core],
   previous: Record,
@@ -209,6 +211,9 @@ fn kept_purposes(
     earliest = together[0]
     number = page_numbers[earliest.run.start]
     if number == 0 { continue }  // The first page is always the root's.
+
+    // A page that begins with a marked section is named for it.
+    if outline.shapes[runs[number].start].has_own_page { continue }
 
     // A name that was made for one section goes only to a page on which that section begins.
     page = previous.pages[earliest.name]

@@ -302,3 +302,34 @@ test "a reference is refused if a mark parts it from its id" {
     problems: [:parted_reference("a", "b")],
   }
 }
+
+test "a marked section's page has its own name, though a core begins on it" {
+  second = second_run(marked(nine(), "d"))
+  expect second.pages()
+    == "index.html (m a b c), d.html (d), m-part-2.html (e f), m-part-3.html (g h i)"
+  expect second.listed() == ["d: m-part-2.html#d -> d.html#d"]
+  expect reader.open(second).pages["m-part-2.html"].notices["d"] == "d.html#d"
+}
+
+test "once a mark is taken off, its page stays until a run repacks them" {
+  second = second_run(marked(nine(), "d"))
+  kept = second.then(nine(), keeping)
+  expect kept.pages() == second.pages() and kept.moves.is_empty()
+
+  repacked = second.then(nine(), repacking)
+  expect repacked.pages() == first_run().pages()
+  expect reader.open(repacked).pages["d.html"].fallback == "m-part-2.html#d"
+}
+
+test "a new marked section doesn't join the next page, though there's room" {
+  second = second_run(marked(manual("a b c x d e f g h i"), "x"), 601)
+  expect second.pages() == "index.html (m a b c), x.html (x), {later_pages}"
+  expect second.moves.is_empty()
+}
+
+test "a new marked section around older entries takes them to its own name" {
+  root =
+    root_of(entries("a b c") + [Section { id: "w", title: "w", children: entries("d e f g h i") }])
+  expect second_run(marked(root, "w")).pages()
+    == "index.html (m a b c), w.html (w d e f), m-part-3.html (g h i)"
+}
