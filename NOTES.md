@@ -5,6 +5,10 @@
   own page unless the indivisible one spans pages, so rule 4 wins. The indivisible section stays
   whole, and has a page to itself as it would if it were too large. Refusing the tree is the other
   choice.
+- **Should a marked section's first page ever stop short of a core that it has room for?** It has
+  its own name, so going on into a core moves all of that core's ids. After a change to just that
+  page, such as a new id for the section, that would break rule 10, so it stops short. The exact
+  rule is below.
 
 ## Rules that must always hold
 1. Every internal link reaches a page that exists, and an anchor that is on it.
@@ -100,6 +104,9 @@
   one section, such as c.html, goes only to a page on which that section begins, under the same id.
 - A marked section's first page has that section's own name, even if a core begins on it. The name
   of that core's old page is then free.
+- That page doesn't go on into a core that has all of its old page's ids, if the section may have
+  begun the old page before that one. It may have if that page isn't index.html, and its first id is
+  the section's or is gone. Pages with no ids are passed over.
 - Any other part takes the lowest number, from 2, that no other page of this run has for the same
   section. That can be the number of a page that only forwarded.
 - A core is made of ids, so a block that has no id can change pages on a rerun of the same tree. If

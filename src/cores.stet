@@ -1,6 +1,6 @@
 // Finds what's left of the last run's pages in today's tree.
 
-import ./history { Record }
+import ./history { LastPage, Record }
 import ./layout { first_page }
 import ./naming { PageName }
 import ./outline { Outline }
@@ -13,7 +13,7 @@ pub data Core { name: PageName, run: Run }
 data Stretch { name: PageName, run: Run, id_count: Int = 0 }
 
 // Returns the cores in reading order. A page's core is its longest stretch, or the earliest of
-// those. The first page's is the root alone.
+// those. The first page's is the root alone. A marked section's heading can be one too.
 pub fn cores_of(outline: Outline, previous: Record) -> List<Core> {
   claim splitting.are_in_order(result.map(core => core.run), outline.shapes.size)
 
@@ -24,6 +24,9 @@ pub fn cores_of(outline: Outline, previous: Record) -> List<Core> {
     if stretch.id_count > stretches[best].id_count { best = at }
   }
 
+  var numbers = Map<PageName, Size>()
+  for number, page in previous.last_run { numbers[page.name] = number }
+
   var cores: List<Core> = [Core { name: first_page, run: Run { start: 0, end: 1 } }]
   for at, stretch in stretches {
     invariant every core in cores {
@@ -31,11 +34,43 @@ pub fn cores_of(outline: Outline, previous: Record) -> List<Core> {
     }
 
     if stretch.name != first_page and longest[stretch.name] == at {
+      if heading_before(stretch, outline, previous.last_run, numbers[stretch.name]) is some(heading)
+          and cores[cores.size - 1].run.start < heading.run.start < stretch.run.start {
+        cores.push(heading)
+      }
+
       cores.push(Core { name: stretch.name, run: stretch.run })
     }
   }
 
   cores
+}
+
+// A marked section's first page has its own name, so any core that it goes on into is moved. A
+// change to just that page, such as a new id for the section, mustn't do that to the next. So this
+// returns the section's heading as a core, if `stretch` is all of `last_run[number]`, and the
+// section may have begun the page before that.
+fn heading_before(stretch: Stretch, outline: Outline, last_run: [LastPage], number: Size) -> Core? {
+  top = try marked_section_above(outline, stretch.run.start)
+  before = try last_run[..number].last_where(page => not page.ids.is_empty())
+  lead = before.ids[0]
+  may_have_begun = before.name != first_page
+    and (lead == outline.pieces[top].section.id or not outline.positions.has(lead))
+
+  if not may_have_begun or stretch.id_count != last_run[number].ids.size { return none }
+  Core { name: before.name, run: Run { start: top, end: top + 1 } }
+}
+
+// Returns the nearest marked heading above a piece, apart from those in an indivisible section.
+fn marked_section_above(outline: Outline, position: Size) -> Size? {
+  var nearest: Size? = none, above = outline.pieces[position].parent
+  while above is some(at) {
+    if nearest is none and outline.shapes[at].has_own_page { nearest = at }
+    if outline.shapes[at].is_indivisible { nearest = none }
+    above = outline.pieces[at].parent
+  }
+
+  nearest
 }
 
 // Former ids aren't followed, since a renamed section's address changes wherever it goes.

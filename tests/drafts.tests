@@ -13,14 +13,16 @@ pub data Line {
   id: Text,
   depth: Int,
   is_indivisible: Bool,
+  has_own_page: Bool,
   blocks: List<Block>,
   former_ids: List<Text> = [],
 }
 
-pub data Draft { lines: List<Line>, rng: Rng, id_count: Int = 0 }
+// Only a draft that `has_marks` ever gives a section its own page.
+pub data Draft { lines: List<Line>, rng: Rng, has_marks: Bool, id_count: Int = 0 }
 
-pub fn random_draft(seed: u64) -> Draft {
-  var draft = Draft { lines: [], rng: random.new(seed) }
+pub fn random_draft(seed: u64, has_marks: Bool) -> Draft {
+  var draft = Draft { lines: [], rng: random.new(seed), has_marks }
   for _ in 0..=draft.rng.below(30) { draft.lines.push(draft.new_line()) }
   draft
 }
@@ -40,7 +42,8 @@ pub fn Draft.new_line(edit self) -> Line {
   var blocks = List<Block>()
   for _ in 0..[0, 1, 1, 1, 2, 6][@rng.below(6)] { blocks.push(@new_block()) }
   depth = [0, 1, 1, 1, 2, 2, 3][@rng.below(7)]
-  Line { id: @new_id(), depth, is_indivisible: @rng.below(12) == 0, blocks }
+  has_own_page = @has_marks and @rng.below(5) == 0
+  Line { id: @new_id(), depth, is_indivisible: @rng.below(12) == 0, has_own_page, blocks }
 }
 
 pub fn Draft.rename(edit self, at: Int) {
@@ -48,10 +51,16 @@ pub fn Draft.rename(edit self, at: Int) {
   @lines[at].id = @new_id()
 }
 
+// Sometimes gives the line a mark, or takes its mark off.
+pub fn Draft.revise_mark(edit self, at: Int) {
+  if @has_marks and @rng.below(3) == 0 { @lines[at].has_own_page = not @lines[at].has_own_page }
+}
+
 // Makes a few changes of any kind. Any of them may be to the root.
 pub fn Draft.revise(edit self) {
   for _ in 0..@rng.below(6) {
     (at, other) = (@rng.below(@lines.size), @rng.below(@lines.size))
+    @revise_mark(other)
     match @rng.below(8) {
       0 => if @lines.size > 1 { _ = @lines.remove(at) }
       1 => @lines.insert(at, @new_line())
@@ -78,6 +87,7 @@ fn subtree(lines: [Line]) -> Section {
     title: top.id,
     body: top.blocks.map(block => markup.any_html(block.html())),
     is_indivisible: top.is_indivisible,
+    has_own_page: top.has_own_page,
     former_ids: top.former_ids,
   }
 

@@ -29,7 +29,9 @@ fn expected_moves(last_run: [Page], pages: [Page], draft: Draft) -> List<Text> {
 }
 
 test "the pages, their names and the moves are those of a slow model" (seed: u64) {
-  var draft = drafts.random_draft(seed), record = Record(), last_run = List<Page>()
+  var draft = drafts.random_draft(seed, has_marks: each(false, true))
+  var record = Record()
+  var last_run = List<Page>()
   var page_size = draft.new_page_size()
   for _ in 0..6 {
     keep_pages = draft.rng.below(5) > 0
@@ -59,7 +61,7 @@ fn Draft.aged(edit self, options: Options) -> PageSet {
 }
 
 test "running again with the same tree and options moves no id" (seed: u64) {
-  var draft = drafts.random_draft(seed)
+  var draft = drafts.random_draft(seed, has_marks: each(false, true))
   options = Options { page_size: draft.new_page_size(), keep_pages: true }
   var set = pagesets.build(draft.tree(), Record(), options)
   for _ in 0..6 {
@@ -99,6 +101,7 @@ fn Draft.revise_page(edit self, path: Str, set: PageSet) {
 
 // Changes only what's on the page that the line's heading is on. The root stays the root.
 fn Draft.revise_line(edit self, at: Int) {
+  @revise_mark(at)
   line = @lines[at]
   is_leaf = @lines.get(at + 1).map(next => next.depth <= line.depth) else true
   match @rng.below(4) {
@@ -112,7 +115,7 @@ fn Draft.revise_line(edit self, at: Int) {
 test "a change to one page moves no id on another, unless it makes a split section whole" (
   seed: u64,
 ) {
-  var draft = drafts.random_draft(seed)
+  var draft = drafts.random_draft(seed, has_marks: each(false, true))
   options = Options { page_size: draft.new_page_size(), keep_pages: true }
   before = draft.aged(options)
   for page in pages_in(before) {

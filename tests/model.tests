@@ -6,8 +6,14 @@ import pagesets { Section }
 pub data Page { name: Text, ids: List<Text> }
 
 // A block, with its section's heading if it's the first. `within` has the id of each section that
-// it's part of, from the root down.
-data Item { ids: List<Text>, size: Int, within: List<Text>, is_heading: Bool }
+// it's part of, from the root down. Only a heading `is_marked`.
+data Item {
+  ids: List<Text>,
+  size: Int,
+  within: List<Text>,
+  is_heading: Bool,
+  is_marked: Bool = false,
+}
 
 fn Item.section(self) -> Text { @within[@within.size - 1] }
 
@@ -17,7 +23,13 @@ fn Item.above(self) -> List<Text> { @within.filter(id => not @is_heading or id !
 fn items_of(section: Section, above: List<Text> = []) -> List<Item> {
   within = above + [section.id]
   var items: List<Item> = [
-    Item { ids: [section.id], size: section.title.size, within, is_heading: true },
+    Item {
+      ids: [section.id],
+      size: section.title.size,
+      within,
+      is_heading: true,
+      is_marked: section.has_own_page,
+    },
   ]
   for number, block in section.body {
     if number > 0 {
@@ -36,15 +48,21 @@ fn items_of(section: Section, above: List<Text> = []) -> List<Item> {
 // Returns the ids in each outermost section that's indivisible or fits on a page.
 pub fn wholes_in(section: Section, page_size: Int) -> List<List<Text>> {
   items = items_of(section)
-  if section.is_indivisible or items.sum(item => item.size) <= page_size {
-    return [items.flat_map(item => item.ids)]
-  }
+  fits = items.sum(item => item.size) <= page_size and not items[1..].any(item => item.is_marked)
+  if section.is_indivisible or fits { return [items.flat_map(item => item.ids)] }
 
   section.children.flat_map(child => wholes_in(child, page_size))
 }
 
-// `first` and `last` are positions of items.
-data Core { name: Text, first: Int, last: Int }
+// `first` and `last` are positions of items. A core that has all of its old page's ids knows the id
+// that began the page before, unless that was index.html.
+data Core { name: Text, first: Int, last: Int, lead_before: Text? = none }
+
+fn lead_before(core: Page, last_run: [Page]) -> Text? {
+  pages = last_run.filter(page => page.name != "index.html" and not page.ids.is_empty())
+  at = try pages.find_where(page => page.name == core.name and page.ids.size == core.ids.size)
+  (try pages.get(at - 1)).ids[0]
+}
 
 // Tries every stretch of the page's ids.
 fn core_of(page: Page, last_run: [Page], ids: [Text]) -> List<Text> {
@@ -73,7 +91,12 @@ fn cores_of(items: [Item], wholes: [List<Text>], last_run: [Page]) -> List<Core>
     first = position_of(opening, items)
     last = position_of(stretch.ids[stretch.ids.size - 1], items)
     if cores.all(core => core.first != first) {
-      cores.push(Core { name: stretch.name, first, last })
+      cores.push(Core {
+        name: stretch.name,
+        first,
+        last,
+        lead_before: lead_before(stretch, last_run),
+      })
     }
   }
 
@@ -103,13 +126,29 @@ fn can_hold(items: [Item], wholes: [List<Text>], start: Int, end: Int, page_size
     and (is_one_thing or page.sum(item => item.size) <= page_size)
 }
 
+// Whether each section that's marked, or has a marked one below it, has all of `page` or none of
+// it. That can't be asked of one that's inside an indivisible section.
+fn respects_marks(items: [Item], wholes: [List<Text>], page: [Item]) -> Bool {
+  items.filter(item => item.is_marked).flat_map(item => item.within).all(id => {
+    wholes.any(whole => whole[1..].has(id))
+      or page.all(item => item.within.has(id))
+      or page.all(item => not item.within.has(id))
+  })
+}
+
 // Whether no core begins in the middle of `start..end`, unless it's the only one and is all there.
-fn suits(cores: [Core], start: Int, end: Int) -> Bool {
+fn suits(items: [Item], cores: [Core], start: Int, end: Int) -> Bool {
   match cores.filter(core => start <= core.first < end)[..] {
     [] => true
-    [core] => core.first == start or core.last < end
+    [core] => core.first == start or (core.last < end and may_go_on_into(core, items, start))
     else => false
   }
+}
+
+fn may_go_on_into(core: Core, items: [Item], start: Int) -> Bool {
+  id = core.lead_before else return true
+  is_gone = not items.any(item => item.ids.has(id))
+  not (items[start].is_marked and (is_gone or id == items[start].section()))
 }
 
 // With an empty `last_run`, the pages are packed afresh.
@@ -120,7 +159,9 @@ pub fn pages_of(root: Section, page_size: Int, last_run: [Page]) -> List<Page> {
   var held = List<List<Item>>(), names = List<Text?>(), start = 0
   while start < items.size {
     var end = items.size
-    while not (suits(cores, start, end) and can_hold(items, wholes, start, end, page_size)) {
+    while not (suits(items, cores, start, end)
+        and can_hold(items, wholes, start, end, page_size)
+        and respects_marks(items, wholes, items[start..end])) {
       end -= 1
     }
 
@@ -143,9 +184,9 @@ pub fn pages_of(root: Section, page_size: Int, last_run: [Page]) -> List<Page> {
 }
 
 fn can_have(name: Str, page: [Item]) -> Bool {
-  name == "index.html"
-    or name.contains("-part-")
-    or page.any(item => item.is_heading and name == "{item.section()}.html")
+  if name == "index.html" { return true }
+  if page[0].is_marked { return false }
+  name.contains("-part-") or page.any(item => item.is_heading and name == "{item.section()}.html")
 }
 
 fn fresh_name(page: [Item], taken: [Text?]) -> Text {

@@ -333,3 +333,44 @@ test "a new marked section around older entries takes them to its own name" {
   expect second_run(marked(root, "w")).pages()
     == "index.html (m a b c), w.html (w d e f), m-part-3.html (g h i)"
 }
+
+// A marked section with the children `a` to `f`, after any entries that are named in `before`.
+fn module(id: Str, intro_size: Int, before: Str = "") -> Section {
+  intro = markup.any_html(".".repeat(intro_size))
+  own = Section {
+    id,
+    title: id,
+    body: [intro],
+    children: entries("a b c d e f"),
+    has_own_page: true,
+  }
+
+  root_of(entries(before) + [own])
+}
+
+const module_parts = "s-part-2.html (a b c), s-part-3.html (d e f)"
+
+test "renaming a marked section moves no id on its later pages, though its first has room" {
+  first = packed(module("s", 300), 301)
+  expect first.pages() == "index.html (m), s.html (s), {module_parts}"
+
+  var root = module("t", 0)
+  if each(false, true) { root.children[0].former_ids = ["s"] }
+  second = first.then(root, keeping)
+  expect second.pages() == "index.html (m), t.html (t), {module_parts}"
+  expect second.moves.map(move => move.id) == ["s"]
+}
+
+test "moving an entry out of a marked section's first page moves no id on its later pages" {
+  var root = module("s", 200)
+  root.children[0].children.insert(0, entry("x"))
+  first = packed(root, 301)
+  expect first.pages() == "index.html (m), s.html (s x), {module_parts}"
+  expect first.then(module("s", 0, "x"), keeping).pages()
+    == "index.html (m), x.html (x), s.html (s), {module_parts}"
+}
+
+test "a renamed marked section keeps the entries that shared its first page" {
+  second = packed(module("s", 0), 301).then(module("t", 0), keeping)
+  expect second.pages() == "index.html (m), t.html (t a b c), s-part-2.html (d e f)"
+}

@@ -50,9 +50,19 @@ pub fn expect_rules(root: Section, page_size: Size, set: PageSet) {
     own = items_of(section, [])
     labels = own.map(item => item.label)
     if section.is_indivisible { indivisible.push(labels) }
-    if section.is_indivisible or own.sum(item => item.size) <= page_size {
+    has_mark_below = sections_of(section)[1..].any(inner => inner.has_own_page)
+    if section.is_indivisible or (own.sum(item => item.size) <= page_size and not has_mark_below) {
       page = site.pages[set.locations[section.id].path]
       expect labels.all(label => page.content.has(label))
+    }
+  }
+
+  // A marked section's pages hold nothing from outside it, unless it's in an indivisible one.
+  for section in sections_of(root).filter(section => section.has_own_page) {
+    labels = items_of(section, []).map(item => item.label)
+    if indivisible.any(whole => whole[1..].has(section.title)) { continue }
+    for content in paths.map(path => site.pages[path].content) {
+      expect not content.any(label => labels.has(label)) or content.all(label => labels.has(label))
     }
   }
 
@@ -77,7 +87,9 @@ pub fn expect_rules(root: Section, page_size: Size, set: PageSet) {
 
 test "the rules hold for any tree and any page size" (seed: u64) {
   var rng = random.new(seed)
-  root = trees.tree_of(trees.random_entries(edit rng), edit rng)
+  var entries = trees.random_entries(edit rng)
+  if each(false, true) { trees.revise_marks(edit entries, edit rng) }
+  root = trees.tree_of(entries, edit rng)
   page_size = each(0, 300, 800, 2_000, 1_000_000)
   expect_rules(root, page_size, pagesets.build(root, Record(), Options { page_size }))
 }
@@ -163,8 +175,9 @@ test "every address that was ever published leads to its entry, or says it's rem
   var rng = random.new(seed)
   var entries = trees.random_entries(edit rng), record = Record()
   var published = Map<Text, Meaning>()
-  may_keep_pages = each(false, true)
+  (may_keep_pages, has_marks) = (each(false, true), each(false, true))
   for _ in 0..6 {
+    if has_marks { trees.revise_marks(edit entries, edit rng) }
     root = trees.tree_of(entries, edit rng)
     options = Options {
       page_size: [0, 300, 800, 900, 2_000, 1_000_000][rng.below(6)],

@@ -16,6 +16,7 @@ pub data Entry {
   depth: Int,
   is_indivisible: Bool,
   block_sizes: List<Int>,
+  has_own_page: Bool = false,
   former_ids: List<Text> = [],
 }
 
@@ -30,6 +31,14 @@ pub fn random_entries(edit rng: Rng) -> List<Entry> {
   rng.shuffle(edit unused)
   for id in unused[..1 + rng.below(ids.size)] { entries.push(random_entry(edit rng, id)) }
   entries
+}
+
+// Gives a few of the entries their own pages, and takes a few such marks off.
+pub fn revise_marks(edit entries: List<Entry>, edit rng: Rng) {
+  for _ in 0..rng.below(5) {
+    edit entry = entries[rng.below(entries.size)]
+    entry.has_own_page = not entry.has_own_page
+  }
 }
 
 // Whatever has the id `id` begins with this text, and so does each link to it.
@@ -58,6 +67,7 @@ fn subtree(entries: [Entry], targets: [Text], edit rng: Rng) -> Section {
     id: top.id,
     title: label_of(top.id),
     is_indivisible: top.is_indivisible,
+    has_own_page: top.has_own_page,
     former_ids: top.former_ids,
   }
 
