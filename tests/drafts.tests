@@ -47,7 +47,7 @@ pub fn Draft.new_line(edit self) -> Line {
 }
 
 pub fn Draft.rename(edit self, at: Int) {
-  @lines[at].former_ids = [@lines[at].id]
+  @lines[at].former_ids.push(@lines[at].id)
   @lines[at].id = @new_id()
 }
 

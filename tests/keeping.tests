@@ -122,7 +122,11 @@ test "a change to one page moves no id on another, unless it makes a split secti
     var revised = copy draft
     revised.revise_page(page.name, before)
     joins_pages = model.wholes_in(revised.tree(), options.page_size).any(ids => {
-      Set.of(ids.filter_map(id => before.locations.get(id)?.path)).size > 1
+      // A marked section takes its ids to its own name, so it counts even if it was renamed.
+      former_ids = revised.lines.first_where(
+        line => line.id == ids[0] and line.has_own_page
+      )?.former_ids else []
+      Set.of((ids + former_ids).filter_map(id => before.locations.get(id)?.path)).size > 1
     })
 
     after = pagesets.build(revised.tree(), before.record, options)

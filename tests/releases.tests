@@ -374,3 +374,13 @@ test "a renamed marked section keeps the entries that shared its first page" {
   second = packed(module("s", 0), 301).then(module("t", 0), keeping)
   expect second.pages() == "index.html (m), t.html (t a b c), s-part-2.html (d e f)"
 }
+
+test "a renamed marked section that was split, and now fits, is whole under its own name" {
+  var root = module("s", 300)
+  root.children[0].children = entries("a b")
+  first = packed(root, 301)
+  expect first.pages() == "index.html (m), s.html (s), s-part-2.html (a b)"
+
+  root.children[0] = Section { ..root.children[0], id: "t", body: [], former_ids: ["s"] }
+  expect first.then(root, keeping).pages() == "index.html (m), t.html (t a b)"
+}
