@@ -17,6 +17,7 @@ pub fn split(shapes: [Shape], limit: Size, cores: [Run] = []) -> List<Run> {
   proved require are_in_order(cores, shapes.size)
   claim covers_in_order(result, shapes.size)
   claim every page in result { keeps_indivisible_whole(shapes, page) }
+  claim every page in result { keeps_marked_apart(shapes, page) }
   claim every page in result { respects_limit(shapes, page, limit) }
   claim every page in result { cuts_only_what_does_not_fit(shapes, page, limit) }
   claim every page in result { keeps_cores_apart(shapes, page, limit, cores) }
@@ -87,6 +88,7 @@ fn page_end(shapes: [Shape], start: Size, limit: Size, cores: [Run]) -> Size {
   proved require every core in cores { start <= core.start }
   claim start < result <= shapes.size
   claim keeps_indivisible_whole(shapes, Run { start, end: result })
+  claim keeps_marked_apart(shapes, Run { start, end: result })
   claim respects_limit(shapes, Run { start, end: result }, limit)
   claim cuts_only_what_does_not_fit(shapes, Run { start, end: result }, limit)
   claim every i in 1..cores.size { result <= cores[i].start }
@@ -109,6 +111,7 @@ fn filled_end(shapes: [Shape], start: Size, limit: Size, stop: Size) -> Size {
   require start < shapes.size
   claim start < result <= shapes.size
   claim keeps_indivisible_whole(shapes, Run { start, end: result })
+  claim keeps_marked_apart(shapes, Run { start, end: result })
   claim respects_limit(shapes, Run { start, end: result }, limit)
   claim cuts_only_what_does_not_fit(shapes, Run { start, end: result }, limit)
   claim if start < stop and not binds(shapes, start, stop, limit) { result <= stop }
@@ -177,6 +180,23 @@ pub spec fn is_cut(shapes: [Shape], top: Int, page: Run) -> Bool {
 pub spec fn keeps_indivisible_whole(shapes: [Shape], page: Run) -> Bool {
   page.end <= shapes.size and every top in page.start..page.end {
     if shapes[top].is_indivisible { not is_cut(shapes, top, page) }
+  }
+}
+
+// Whether the piece at `at` is in the subtree at `top`.
+pub spec fn is_within(shapes: [Shape], top: Int, at: Int) -> Bool {
+  0 <= top <= at < shapes.size and every i in top + 1..=at { shapes[i].depth > shapes[top].depth }
+}
+
+// A page that has any of a marked subtree has nothing else, unless that's inside an indivisible
+// one.
+pub spec fn keeps_marked_apart(shapes: [Shape], page: Run) -> Bool {
+  every top, shape in shapes {
+    if shape.has_own_page and any at in page.start..page.end { is_within(shapes, top, at) } {
+      (every at in page.start..page.end { is_within(shapes, top, at) }) or any outer in 0..top {
+        shapes[outer].is_indivisible and is_within(shapes, outer, top)
+      }
+    }
   }
 }
 
