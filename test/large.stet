@@ -179,9 +179,42 @@ fn check_kept_pages(entry_count: Int, page_size: Size) {
   }
 }
 
+// Panics unless a release that keeps its pages, and marks each module and every `step`th entry,
+// takes seconds and leaves each of those entries alone on a page.
+fn check_marks(entry_count: Int, step: Int) {
+  var root = reference(entry_count), marked = List<Text>()
+  options = Options { keep_pages: true }
+  first = pagesets.build(root, Record(), options)
+  for edit module in root.children {
+    module.has_own_page = true
+    for at in 0..module.children.size by step {
+      module.children[at].has_own_page = true
+      marked.push(module.children[at].id)
+    }
+  }
+
+  started = Clock.monotonic()
+  second = pagesets.build(root, first.record, options)
+  elapsed = Clock.monotonic() - started
+  Console.print("Marked: {second.files.size} files, in {elapsed.ms()} ms")
+  if elapsed > 20s { panic("the marks took too long") }
+
+  var id_counts = Map<Text, Int>()
+  for _, location in second.locations { id_counts.increment(location.path) }
+  for id in marked {
+    if id_counts[second.locations[id].path] != 1 { panic("{id} shares its page") }
+  }
+
+  check_links(second, first.locations.map((_, location) => location.href()))
+  if not pagesets.build(root, second.record, options).moves.is_empty() {
+    panic("a rerun moved an id")
+  }
+}
+
 fn main() {
   publish(reference(100_000), [32_000, 0, 100_000])
   check_kept_pages(100_000, 32_000)
+  check_marks(100_000, 2)
   publish(dictionary(20_000), [0, 1_000])
   publish(long_blocks(200_000), [32_000])
   publish(chain(2_000), [500])
