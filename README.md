@@ -50,6 +50,7 @@ and open tmp/site/list-part-2.html to be forwarded.
 | `body` | Blocks of `Html`. A page can end between two blocks, but not inside one. |
 | `children` | The sections below it. |
 | `is_indivisible` | Keeps it on one page with all that's below it, however large that is. |
+| `has_own_page` | Keeps everything else off its pages, however small it is. It's off by default. |
 | `former_ids` | Ids that it had before, whose addresses should now lead to it. |
 
 | `Options` has | |
@@ -98,6 +99,18 @@ needs (list-part-2.html). With more than 500 children, the list has one line for
 any of them begin. It reads "first – last", or has just the title if there's one, and links to the
 first.
 
+**A page of its own.** To have `csv` at csv.html however small it is, mark it:
+
+```stet
+csv = Section { id: "csv", title: "csv", body: ["<p>Reads CSV files.</p>"], has_own_page: true }
+```
+
+It begins a page that's named from its id, with or without `keep_pages`, and what follows it begins
+another. If it's too large for one page, it's split as usual. Each section above it no longer counts
+as fitting on a page, so that begins one too, and lists its children. Marking the root changes
+nothing. A mark never splits an indivisible section. If there's one inside, that whole section gets a
+page to itself.
+
 **Keeping pages.** A run packs the pages afresh, so one new entry can push many others along. With
 `keep_pages`, a page ends where the next of the last run's pages begins, and keeps its name. What
 overflows joins the next page if there's room, and otherwise gets a new one. So a change to one page
@@ -141,7 +154,10 @@ the top of `build`, in the terms of src/rules.stet. That a good tree is accepted
 The layout is proved too, with or without `keep_pages`:
 - The tree is flattened into exactly its headings and blocks, in reading order.
 - The pages cover that list in order, with nothing left out or repeated, and no page is empty.
-- An indivisible section never spans pages, and nor does one that fits on a page.
+- An indivisible section never spans pages, and nor does one that fits on a page. One that has a
+  marked section below it doesn't count as fitting.
+- The pages of a section that's marked `has_own_page` hold nothing from outside it, unless it's inside
+  an indivisible section.
 - A page is over the preferred size only if it's one block, with its heading if it's the first, or
   one heading, or one indivisible section.
 - No files are returned if a reference that was found in a block is on a different page from the id
@@ -158,7 +174,9 @@ that the layout gave it, is only tested. So are finding and respelling a block's
 the page that a child begins on, how many lines a contents list has, and their words and links.
 
 Finding the cores and naming kept pages are only tested. So it's only tested that a change to one
-page moves no id on another, and that a rerun moves none.
+page moves no id on another, and that a rerun moves none. It's also only tested that a marked
+section's first page has its name, that the sections above it begin pages, and that those around it
+still share them.
 
 ## What's only tested
 
@@ -170,12 +188,12 @@ also move, rename and remove entries over several runs, and follow every earlier
 tests/links.tests has links, files and `url()`s that are spelled with escapes, and other attributes
 that name an id. tests/references.tests checks just which references are refused in random trees, and
 tests/contents.tests reads back the lists of sections with about 500 children. test/large.stet checks
-the links and references of 100,000 entries, that their pages are kept within seconds, and that a
-badly nested block is refused quickly.
+the links and references of 100,000 entries, that their pages are kept within seconds, even if half
+of them are marked, and that a badly nested block is refused quickly.
 
 tests/keeping.tests compares the pages, their names and the moves with a slow model, over random
-releases. It also runs each tree again, and changes each page in turn, to see that nothing else
-moves.
+releases with and without marks. It also runs each tree again, and changes each page in turn, to see
+that nothing else moves.
 
 Which blocks are refused is tested on a list of forms, and against the HTML standard's rules on
 random paragraphs and lists. The check isn't a whole HTML parser, so other badly nested markup may be
