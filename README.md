@@ -139,52 +139,56 @@ All the files are held in memory.
 ## What's proved
 
 These hold whenever `build` returns a page set, for any tree, options and record. Most are stated at
-the top of `build`, in the terms of src/rules.stet. That a good tree is accepted is only tested.
+the top of `build`, in the terms of src/rules.stet.
+
+The proofs share some gaps. It's only tested that:
+- a good tree is accepted;
+- every id, link, file and reference in a block is found;
+- each block is written once, on the page that was chosen for it, with the right anchors and addresses;
+- a browser reads the files as intended. The proofs say only that some text is in a file.
 
 | Proved | Where the proof stops |
 |-|-|
-| **Paths.** No two files have the same path, even when case is ignored, and none has a name that an asset takes up. | Working out that name from the asset's spelling is only tested. That a page's name has only lower-case letters, digits and hyphens is checked as each name is made or read from a record. |
-| **Links.** Every section has a location, and so does every id and `#id` link that was found in its blocks. Each location is one of the pages, with that id's anchor. Different ids have different anchors. A section's heading and anchor are in the text of the file that it's located in. | Finding the ids and links in a block is only tested. So is writing out a block with its anchors and the right address in each link, and writing the breadcrumbs. |
-| **Assets.** Each file inside the pages' folder that a block was found to link to or load is one of the `assets`, once both paths are normalized. | Finding those files, telling them from addresses that leave the set, normalizing a path and writing the address are only tested. |
-| **Next links.** The pages begin at index.html, and each has a next link to the one after it and a previous link to the one before. Any file after them has a notice that forwards or says "Removed", apart from the last two, which are the style sheet and the script. | That a page has no other next link, and that the last has none, is only tested. |
-| **Indivisible sections.** Every section in one, and every id that was found in its blocks, is located on the page that it begins on. | Blocks that have no id are covered by the layout, below. |
-| **Old addresses.** The record has every address of this run and of the record before, and this tree's `former_ids`. Each page in it is one of the files. Each id that has been on that page is still located there, or else the page loads the script and has a notice at that anchor. The notice links to where the entry is now, or says "Removed" if it has no location. | It's only tested that a rename is carried on to later runs, that a page keeps its name, that the record says rightly which section a page was for, and that a saved record reads back. |
-| **Moves.** `moves` has each id in the given record's last run that's no longer on its page, and no other. Each has its old address, and the one that it's forwarded to, or none if it has no location. The new record's last run has exactly this run's ids, each on its page. | Their order, and that none is listed twice, are only tested. |
+| **Paths.** No two files have the same path, even when case is ignored, and none takes an asset's name. | Working out that name from the asset's spelling is only tested. That a page's name has only lower-case letters, digits and hyphens is checked as each name is made or read from a record. |
+| **Links.** Every section, every id in a block and the target of every `#id` link has a location: one of the pages, and an anchor that no other id has. A section's heading and anchor are in that page's file. | That a link as it's written reaches that location is only tested, in blocks, breadcrumbs and contents lists alike. |
+| **Assets.** Each file inside the pages' folder that a block links to or loads is one of the `assets`. | Telling which addresses leave the set, and which spellings mean the same file, is only tested. |
+| **Next links.** The pages begin at index.html, and each has a next link to the one after it and a previous link to the one before. Every other file, apart from the style sheet and the script, has a notice that forwards or says "Removed". | That a page has no other next link, and that the last has none, is only tested. |
+| **Old addresses.** The record has every address of this run and of the record before, and each page in it is one of the files. An id that has left a page has a notice at its old anchor, and the page loads the script. The notice links to where that id is now, or to the section that has it in `former_ids`. | For any other id, there's a notice, but it's only tested that it follows an earlier run's rename or else says "Removed". It's also only tested that a page keeps its name, where an address with no anchor leads, and that a saved record reads back. |
+| **Moves.** `moves` has each id of the last run that's no longer on its page, and no other. Each has its old address, and the one that its notice links to, if any. The new record's last run has exactly this run's ids, each on its page. | Their order, and that none is listed twice, are only tested. |
 
-The layout is proved too, with or without `keep_pages`:
-- The tree is flattened into exactly its headings and blocks, in reading order.
-- The pages cover that list in order, with nothing left out or repeated, and no page is empty.
-- An indivisible section never spans pages, and nor does one that fits on a page. One that has a
-  marked section below it doesn't count as fitting.
+Where pages split is proved too, with or without `keep_pages`:
+- The pages are given all the headings and blocks, once each and in reading order. No page is empty.
+- An indivisible section never spans pages. Nor does one that fits on a page, unless it has a marked
+  section below it.
 - The pages of a section that's marked `has_own_page` hold nothing from outside it, unless it's inside
   an indivisible section.
-- A page is over the preferred size only if it's one block, with its heading if it's the first, or
-  one heading, or one indivisible section.
-- No files are returned if a reference that was found in a block is on a different page from the id
-  that it names. That check refuses no other tree.
-- When a section's children are grouped into the lines of its contents list, each child begins on the
-  same page as the first child of some line.
-- Two cores (see NOTES.md) begin on one page only if they begin in one block, or in one section
-  that's indivisible or fits on a page.
+- A page's titles and blocks add up to more than the page size only if it holds just one block, one
+  heading with any first block, or one indivisible section. The file can be much larger, since that
+  sum leaves out navigation, contents lists, notices and the page names that are added to links.
+- Every run checks that each reference, such as a label's `for`, is on the same page as the id that
+  it names. That check refuses the tree if one isn't, and never otherwise.
+- When a contents list groups children into lines, each child begins on the same page as the first
+  child of some line.
+
+It's only tested that `build` splits by the page size that you gave it, and that small sections share
+pages. So is the rest of a contents list: which sections have one, its lines, and the pages that they
+stand for. For a marked section, it's only tested that its first page has its name, and that the
+sections above it begin pages.
+
+With `keep_pages`, it's only tested that a change to one page moves no id on another, and that a rerun
+moves none. Both depend on each old page's *core*, the longest stretch of its ids that's still
+together. Finding the cores and naming their pages are only tested, but these are proved:
+- Two cores begin on one page only if they can't be parted, because they begin in one block, or in
+  one section that's indivisible or fits on a page.
 - The first core that begins on a page is all on it, unless the page begins with that core, or with
-  such a section around its start.
-
-That `build` lays out with the page size that it was given, and writes each block once on the page
-that the layout gave it, is only tested. So are finding and respelling a block's references, looking up
-the page that a child begins on, how many lines a contents list has, and their words and links.
-
-Finding the cores and naming kept pages are only tested. So it's only tested that a change to one
-page moves no id on another, and that a rerun moves none. It's also only tested that a marked
-section's first page has its name, that the sections above it begin pages, and that those around it
-still share them.
+  something that can't be parted from it.
 
 ## What's only tested
 
-The proofs say that some text is in a file, and not how a browser reads it. So the tests build
-random trees with awkward ids and many forms of block and link, and read the files back with an HTML
-tokenizer, leaving out the tags that a browser drops. They check that every link reaches what it
-names, that the next links visit each page exactly once, and that the breadcrumbs are right. They
-also move, rename and remove entries over several runs, and follow every earlier address.
+The tests build random trees with awkward ids and many forms of block and link, and read the files
+back with an HTML tokenizer, leaving out the tags that a browser drops. They check that every link
+reaches what it names, that the next links visit each page exactly once, and that the breadcrumbs are
+right. They also move, rename and remove entries over several runs, and follow every earlier address.
 tests/links.tests has links, files and `url()`s that are spelled with escapes, and other attributes
 that name an id. tests/references.tests checks just which references are refused in random trees, and
 tests/contents.tests reads back the lists of sections with about 500 children. test/large.stet checks
