@@ -46,3 +46,60 @@ Each of these does what README.md or NOTES.md says, but could hurt a user. The w
 
 A kept rerun of an accepted tree can also be refused, if a block with a reference has no id. I saw
 that too, but the last ticket settled it.
+
+## 2027-01-07, at 313bb0c
+
+**No bug was found.** I looked where the review above didn't, again from a program of my own:
+- Pages read back with html5lib, which builds a document as a browser does. I gave 1,947 real files as
+  blocks: Rust's, Node's and Valgrind's manuals, and SVG icons, with their links to other files
+  pointed outside the set. Two were refused for repeated ids, and the rest came back the same, apart
+  from ids and addresses. So did 7,000 character references in tags that are rewritten.
+- 80,000 randomly nested blocks. In the 42,000 that were accepted, html5lib found every id and every
+  link's target, and no element swallowed the next heading or the pager. These had no `<template>`, and
+  no `<hr>`, since html5lib predates their rules, and no `<main>` (see 8 below).
+- Node's reference as one tree, with 9,000 ids and 9,400 links, over three page sizes. Every link and
+  old address reached its anchor.
+- 108,000 runs, with the record saved and read between each. A release made up to six changes at
+  once, including a new root, a reused id, a moved block and another page size. Notices, moves,
+  reading order and contents lists were as expected, and two kept reruns of each moved nothing.
+- Earlier versions. 3,000 runs with no marks gave the same files, records and moves as at 1d9b9f0
+  (rule 14), and 600 records that were written at 2f48a82 forwarded as today's do.
+- Records with CR LF, a byte order mark or sorted keys, and one page set as another's assets.
+- One block of 100,000 rows, shapes or attributes, a tag of 40 MB, 100,000 pages that want one name,
+  and a tree 2,000 deep. None took a second. A million entries took 4 seconds.
+
+I had no real browser either, and didn't run pagesets.js.
+
+### For the owner to decide
+README.md or NOTES.md allows each of these, or names the gap, but each could hurt a user. The worst
+are first.
+
+1. **A dead link is published with no warning if Stet has replaced its address.** With the id
+   `App\User` and `href = "#{id}"`, Stet turns `"<a href='{href}'>"` into `href='about:invalid'`. That
+   has a scheme, so the package accepts it. `"<a href='#{id}'>"` works. Should `about:invalid` be refused?
+2. **A reused id takes over an entry's old addresses, for good.** Rename a marked `a` to `b` with
+   `former_ids`. Let one release have a `<p id="a">` elsewhere, and take it out in the next. a.html now
+   says "Removed: a", though the entry is at b.html. Numbered ids are reused all the time: when an
+   earlier module gains a footnote, a.html#fn1 forwards to that module's.
+3. **A notice takes an id that a script now supplies.** Publish `<label for="q">Q</label><input id="q">`,
+   and then move the input into a `<template>`. From then on the page has a hidden
+   `<p id="q">Removed: q</p>` before its content, so that's the first element that `q` names.
+4. **Without `keep_pages`, notices come to outweigh the content.** Start with 5,000 entries of 300
+   bytes, and add 50 at random in each of 50 releases. The largest file grows from 38 KB to 225 KB, and
+   the record from 188 KB to 1.6 MB. With the option, they reach 44 KB and 319 KB.
+5. **A record that git has merged can give wrong moves.** Publish `a` to `l`, of 99 bytes each, at a page
+   size of 301. Two branches keep the pages at 401, one with `e` moved after `a`, and one after `j`. The
+   records merge with no conflict, and the result is accepted with `e` on two pages of its last run. With
+   the first tree again, `moves` lists `e` twice.
+6. **Marked sections can get names that nobody would guess.** `C++`, `C#` and `C`, in that order, get
+   c.html, c-2.html and c-3.html. `Größe` gets gr-e.html, and `配列` and `文字列` get page.html and
+   page-2.html. `404` gets 404.html, which many static hosts show for every missing page.
+7. **A page can say "Removed" though all that it held still exists.** Remove a split section `g`, and
+   give its children to the root. After a run that repacks, g-part-2.html with no anchor says
+   "Removed: g".
+8. **Some odd content is accepted.**
+   - An empty title gives links with no text, in the contents list and in its notice.
+   - `<noscript><p id="a">` can repeat a section's id. With scripts off, it's the first `a` on the page.
+   - `<svg><foreignObject><div><![CDATA[ > <a href="#z">z</a> ]]></div></foreignObject></svg>` isn't
+     valid HTML, and html5lib finds a link in it that's left as `#z`.
+   - A `<main>` between two nested `<a>`s, also invalid, displaces the heading that follows it.
