@@ -1,15 +1,5 @@
 # Notes
 
-## Open questions
-- **What should `has_own_page` do inside an indivisible section?** The marked section can't have its
-  own page unless the indivisible one spans pages, so rule 4 wins. The indivisible section stays
-  whole, and has a page to itself as it would if it were too large. Refusing the tree is the other
-  choice.
-- **Should a marked section's first page ever stop short of a core that it has room for?** It has
-  its own name, so going on into a core moves all of that core's ids. After a change to just that
-  page, such as a new id for the section, that would break rule 10, so it stops short. The exact
-  rule is below.
-
 ## Rules that must always hold
 1. Every internal link reaches a page that exists, and an anchor that is on it.
 2. Following the next links from the first page visits each page exactly once, and so reads
@@ -29,6 +19,8 @@
 13. The pages of a section that's marked `has_own_page` hold nothing from outside it, unless it's
     inside an indivisible section.
 14. A tree with no such marks gives the same files as it did before there were any.
+15. A mark inside an indivisible section gives that whole section a page to itself.
+16. A marked section's first page stops short of a core where rule 10 needs it.
 
 ## Other rules
 - A page's size counts only its titles and blocks, and not the navigation and notices that are added.
