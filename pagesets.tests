@@ -404,3 +404,20 @@ test "a section with 500 children lists each of them" {
     expect line.ends_with("#e{number.zero_pad(3)}\">e{number.zero_pad(3)}</a></li>")
   }
 }
+
+test "a link or a file whose address is about:invalid is refused, along with any broken links" {
+  root = plain(
+    "m",
+    [],
+    [
+      plain("a", [`<a href="about:invalid">x</a>`]),
+      plain("b", [`<img src="about:invalid#x">`]),
+      plain("c", [`<a href="#nowhere">x</a>`]),
+    ],
+  )
+
+  expect refusal_of(root, Options {}).split_text("; ").map(message => "{message.cut(',').0}")
+    == ["`a` links to `about:invalid`", "`b` links to `about:invalid#x`", "`c` links to `#nowhere`"]
+
+  expect build(plain("m", [`<iframe src="about:blank"></iframe>`]), Record()) succeeds
+}
