@@ -285,3 +285,41 @@ test "other addresses are neither checked nor rewritten" {
 
   expect outcome_of("{before} {attribute}='a%2Fgone'{after}", attribute) == "a%2Fgone"
 }
+
+// Stet escapes an id that follows a literal #, but replaces a whole address that it doesn't trust.
+test "a link that's interpolated whole reaches its entry, or is refused if its address was lost" (
+  ending: Text,
+) {
+  id = each(trees.ids) + ending + "."
+  href = "#" + each(id.replace("%", "%25"), id.percent_encode())
+  link: Html = match each(0..3) {
+    0 => "<a href='{href}'>Link</a>"
+    1 => "<map name='map'><area href='{href}'></map>"
+    else => "<svg><a href='{href}'>Link</a></svg>"
+  }
+
+  set = pagesets.build(Section { id, title: "Target", body: [link] }, Record()) catch refused {
+    expect refused.problems.size == 1 and not last_value_of("href", link.text()).starts_with("#")
+    return
+  }
+
+  site = reader.open(set)
+  expect site.pages["index.html"].links.map(found => site.text_at(found.href)) == ["Target"]
+}
+
+test "of the addresses that have a scheme, just about:invalid is refused, wherever one is checked" {
+  links: List<(Text, Text, Text)> = [
+    ("<a", "href", "></a>"),
+    ("<area", "href", ">"),
+    ("<svg><a", "xlink:href", "/></svg>"),
+  ]
+  (before, attribute, after) = each(links + places_for_files())
+  for address in ["about:invalid", "about:invalid#", "about:invalid#a?b", " ABOUT:invalid\n"] {
+    expect outcome_of("{before} {attribute}='{address}'{after}", attribute)
+      .starts_with("refused: `root` links to `{address.trim()}`")
+  }
+
+  for address in ["about:blank", "about:invalidate", "about:blank#about:invalid", "x:invalid"] {
+    expect outcome_of("{before} {attribute}='{address}'{after}", attribute) == address
+  }
+}
