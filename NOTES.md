@@ -38,6 +38,7 @@
 - A `url(#id)` or a `<use>` names the id that it spells with its escapes decoded, as in a browser.
 - Only the `href` of `<a>` and `<area>`, or the `xlink:href` of an SVG's `<a>`, is resolved as a
   link. `href="#"` and `href=""` are refused.
+- `about:invalid` is refused whatever the case of its scheme. The rest has to match exactly.
 - A `src` or a `poster` that's empty or begins with `#` is refused, as naming no asset. Links and
   files are checked inside a `<template>` too.
 - If an SVG's `<a>`, `<image>` or `<use>` has both an `href` and an `xlink:href`, its address is

@@ -69,6 +69,9 @@ and `locations`, which has the path and anchor of each id, for a search index. O
 ids have to be different. A link with a scheme, or one that starts with `/` or `../`, leaves the set
 and isn't checked. Any other link has to name one of the `assets`.
 
+The one exception is `about:invalid`, with or without a `#` part, which is refused. Stet writes that
+in place of a whole address that it doesn't trust, so interpolate just the id, as in `href='#{id}'`.
+
 **Pictures and other files.** These are checked and written just as a link to an asset is: the `src`
 of `img`, `audio`, `video`, `source`, `track`, `script`, `iframe` and `embed`, a video's `poster`, and
 the address of an SVG's `image` or `use`, unless it begins with `#`.

@@ -15,6 +15,7 @@ pub type Block {
   pub readonly needed_ids: List<Text> = [],  // what it refers to, which has to be on the same page
   // the paths that it links to or loads within the pages' folder
   pub readonly files: List<Text> = [],
+  pub readonly dead_addresses: List<Text> = [],
 }
 
 // What follows the # in a link. It names the id `decoded`, or if nothing has that, the id
@@ -142,6 +143,7 @@ fn Block.add_start_tag(edit self, tag: Tag, written: Str, is_inert: Bool, is_svg
         @files.push(path)
         rewritten = editing.with_attribute(rewritten, attribute, address)
       }
+      :dead(address) => @dead_addresses.push(address)
       :outside => {}
     }
   }
@@ -170,7 +172,7 @@ fn link_attribute(tag: Tag) -> Text {
   if tag.foreign and tag.get("href") is none { "xlink:href" } else { "href" }
 }
 
-type Destination = id(Target) | file(path: Text, address: Text) | outside
+type Destination = id(Target) | file(path: Text, address: Text) | dead(address: Text) | outside
 
 fn destination_of(href: Str) -> Destination {
   address = href.trim()
@@ -178,6 +180,7 @@ fn destination_of(href: Str) -> Destination {
     return :id(Target { decoded: decoded(written), written })
   }
 
+  if is_dead(address) { return :dead(address) }
   if has_scheme(address) or address.starts_with("/") or address.starts_with("../") {
     return :outside
   }
@@ -193,6 +196,12 @@ fn with_plain_slashes(path: Str) -> Text {
 
 // As in a browser, a % that doesn't begin an escape stands for itself.
 fn decoded(text: Str) -> Text { text.percent_decode_lenient().utf8_lossy() }
+
+// Stet and other template languages write this in place of an address that they don't trust.
+fn is_dead(address: Str) -> Bool {
+  (scheme, rest) = address.cut('#').0.cut(':')
+  scheme.equals_no_case_ascii("about") and rest == "invalid"
+}
 
 fn has_scheme(address: Str) -> Bool {
   (scheme, rest) = address.cut(':')

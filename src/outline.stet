@@ -109,6 +109,10 @@ pub fn outline_of(root: Section, assets: Set<Text>) -> Outline fails Refused {
       }
     }
 
+    for address in piece.block.dead_addresses {
+      problems.push(:dead_address(piece.section.id, address))
+    }
+
     for path in piece.block.files {
       if not is_asset(path, assets) { problems.push(:unknown_file(piece.section.id, path)) }
     }

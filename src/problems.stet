@@ -5,6 +5,7 @@ pub type Problem =
   | empty_id(title: Text)
   | duplicate_id(id: Text)
   | broken_link(section: Text, target: Text)
+  | dead_address(section: Text, address: Text)
   | parted_reference(section: Text, id: Text)
   | unknown_file(section: Text, path: Text)
   | unbalanced_tag(section: Text, name: Text)
@@ -21,6 +22,7 @@ pub Problem is Shown {
       :empty_id(title) => "the section titled `{title}` has an empty id"
       :duplicate_id(id) => "the id `{id}` is used more than once"
       :broken_link(section, target) => "`{section}` links to `#{target}`, but nothing has that id"
+      :dead_address(section, address) => "`{section}` links to `{address}`, which escaping puts in place of an address that it rejects"
       :parted_reference(section, id) =>
         "`{section}` refers to the id `{id}`, which is on another page, "
           + "but one block or one indivisible section would keep them together"
