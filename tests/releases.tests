@@ -384,3 +384,46 @@ test "a renamed marked section that was split, and now fits, is whole under its 
   root.children[0] = Section { ..root.children[0], id: "t", body: [], former_ids: ["s"] }
   expect first.then(root, keeping).pages() == "index.html (m), t.html (t a b)"
 }
+
+// A marked section, and then `c`, which has a paragraph for each of `paragraph_ids`.
+fn before_c(id: Str, former_ids: List<Text> = [], paragraph_ids: Str = "") -> Section {
+  body = paragraph_ids.words().map(own => markup.any_html("<p id=\"{own}\">x</p>"))
+  root_of([
+    Section { id, title: id, has_own_page: true, former_ids },
+    Section { id: "c", title: "c", body },
+  ])
+}
+
+fn PageSet.forward_from(self, href: Str) -> Text {
+  (path, anchor) = href.cut('#')
+  page = reader.open(self).pages[path]
+  expect anchor is not none or page.is_retired
+  (if anchor is some(name) { page.notices[name] } else { page.fallback }) else "removed"
+}
+
+// Renames `a` to `b`, and then gives its old id to a paragraph.
+fn with_id_reused(options: Options) -> PageSet {
+  first = pagesets.build(before_c("a"), Record(), options)
+  expect first.pages() == "index.html (m), a.html (a), c.html (c)"
+  first.then(before_c("b", ["a"]), options).then(before_c("b", [], "a"), options)
+}
+
+test "a renamed entry gets its old addresses back once what reused its id is removed" {
+  options = Options { keep_pages: each(false, true) }
+  third = with_id_reused(options)
+  expect third.forward_from("a.html#a") == "c.html#a"
+
+  fourth = third.then(before_c("b"), options)
+  expect fourth.forward_from(each("a.html", "a.html#a")) == "b.html#b"
+  expect fourth.forward_from("c.html#a") == "removed"
+  expect fourth.listed() == ["a: c.html#a -> removed"]
+}
+
+test "it gets them back though it was renamed again meanwhile, until it's removed itself" {
+  options = Options { keep_pages: each(false, true) }
+  fifth =
+    with_id_reused(options).then(before_c("d", ["b"], "a"), options).then(before_c("d"), options)
+  href = each("a.html#a", "b.html#b")
+  expect fifth.forward_from(href) == "d.html#d"
+  expect fifth.then(manual("c"), options).forward_from(href) == "removed"
+}
