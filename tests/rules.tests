@@ -161,15 +161,27 @@ fn rename_one(edit entries: List<Entry>, edit published: Map<Text, Meaning>, edi
 
   edit chosen = entries[rng.below(entries.size)]
   chosen.former_ids = [chosen.id]
-  for _, edit meaning in published {
-    if meaning.first_id == chosen.id or meaning.id == chosen.id { meaning.id = id }
-  }
-
+  for _, edit meaning in published { meaning.follow_rename(chosen.id, id) }
   chosen.id = id
 }
 
-// The id that an address was published for, and the id that it should lead to now.
-data Meaning { first_id: Text, id: Text }
+// The id that an address was published for, and today's id of each section that has been renamed
+// from that since.
+data Meaning { id: Text, heirs: List<Text> = [] }
+
+fn Meaning.follow_rename(edit self, former: Str, id: Str) {
+  for edit heir in @heirs {
+    if heir == former { heir = id }
+  }
+
+  if @id == former { @heirs.push(id) }
+}
+
+// Returns the text that the address should lead to, when the tree has the ids in `current`.
+fn Meaning.label(self, current: [Text]) -> Text? {
+  candidates = @heirs + [@id]
+  label_of(try candidates.last_where(id => current.has(id)))
+}
 
 test "every address that was ever published leads to its entry, or says it's removed" (seed: u64) {
   var rng = random.new(seed)
@@ -189,26 +201,26 @@ test "every address that was ever published leads to its entry, or says it's rem
 
     site = reader.open(set)
     current = trees.all_ids(entries)
-    for href, edit meaning in published {
-      if current.has(meaning.first_id) { meaning.id = meaning.first_id }
-      id = meaning.id
+    for href, meaning in published {
       if options.keep_pages and site.pages.get(href) is some(page) and not page.is_retired {
         // With no anchor, a kept page has its section, but others may have come before it.
-        expect page.content.has(label_of(id))
+        expect page.content.has(label_of(meaning.id))
       } else {
-        expect site.visit(href) == if current.has(id) { some(label_of(id)) } else { none }
+        expect site.visit(href) == meaning.label(current)
       }
     }
 
     for id, location in set.locations {
-      published[location.href()] = Meaning { first_id: id, id }
+      _ = published.get_or_insert(location.href(), Meaning { id })
 
       // A section's own page is also found with no anchor. The other pages aren't any one entry's.
       is_own_page = site.pages[location.path].title == "{label_of(id)} · {root.title}"
 
       // A kept page may be left with one section, and still have a name that was made for a part.
       may_be_kept = options.keep_pages and record.has_page(location.path)
-      if is_own_page and not may_be_kept { published[location.path] = Meaning { first_id: id, id } }
+      if is_own_page and not may_be_kept {
+        _ = published.get_or_insert(location.path, Meaning { id })
+      }
     }
 
     // Building the same tree again changes nothing.
@@ -218,5 +230,58 @@ test "every address that was ever published leads to its entry, or says it's rem
 
     revise(edit entries, edit rng)
     rename_one(edit entries, edit published, edit rng)
+  }
+}
+
+// Each of a few ids is a section's, a paragraph's, a former id or unused, so they're often reused.
+fn tree_of_few_ids(edit rng: Rng) -> Section {
+  var ids: List<Text> = ["a", "b", "c", "d", "e"]
+  var sections: List<Section> = [Section { id: "m", title: label_of("m") }]
+  rng.shuffle(edit ids)
+  for id in ids {
+    at = rng.below(sections.size)
+    match rng.below(6) {
+      0 | 1 => sections.push(Section { id, title: label_of(id), has_own_page: rng.below(2) == 0 })
+      2 => sections[at].body.push("<p id='{id}'>{label_of(id)}</p>")
+      3 => sections[at].former_ids.push(id)
+      else => sections[at].body.push("<p>Some words that have no id.</p>")
+    }
+  }
+
+  Section { ..sections[0], children: sections[1..] }
+}
+
+test "however ids are reused, an address says it's removed only if all its entries are" (
+  seed: u64,
+) {
+  var rng = random.new(seed), record = Record(), published = Map<Text, Meaning>()
+  for _ in 0..12 {
+    root = tree_of_few_ids(edit rng)
+    for section in sections_of(root) {
+      for former in section.former_ids {
+        for _, edit meaning in published { meaning.follow_rename(former, section.id) }
+      }
+    }
+
+    options = Options { page_size: [0, 60, 1_000][rng.below(3)], keep_pages: rng.below(2) == 0 }
+    set = pagesets.build(root, record, options)
+    site = reader.open(set)
+    for href, meaning in published {
+      if href.contains("#") or site.pages[href].is_retired {
+        expect site.visit(href) == meaning.label(set.locations.keys())
+      }
+    }
+
+    for move in set.moves {
+      expect move.to?.href() == site.pages[move.from.path].notices[move.from.anchor]
+    }
+
+    for id, location in set.locations {
+      _ = published.get_or_insert(location.href(), Meaning { id })
+    }
+
+    // A page's name begins with the id of the section that it was made for.
+    for path in site.walk()[1..] { _ = published.get_or_insert(path, Meaning { id: path[..1] }) }
+    record = Record.decode(set.record.encode())
   }
 }
