@@ -1,5 +1,11 @@
 # Notes
 
+## Open questions
+- **What if the newcomer to a renamed entry's old id is itself renamed, and later removed?** Say `a`
+  becomes `b`, and a new `a` becomes `z`. All of `a`'s addresses follow `z`. Once `z` is removed, those
+  from before the first rename lead to `b` again, since it still exists. Saying "Removed" is the other
+  choice.
+
 ## Rules that must always hold
 1. Every internal link reaches a page that exists, and an anchor that is on it.
 2. Following the next links from the first page visits each page exactly once, and so reads
@@ -21,6 +27,8 @@
 14. A tree with no such marks gives the same files as it did before there were any.
 15. A mark inside an indivisible section gives that whole section a page to itself.
 16. A marked section's first page stops short of a core where rule 10 needs it.
+17. An id that's used again and then removed leaves a renamed entry's old addresses leading to that
+    entry.
 
 ## Other rules
 - A page's size counts only its titles and blocks, and not the navigation and notices that are added.
@@ -82,8 +90,12 @@
 - Forwards are kept for good, so long as each run is given the record of the one before. So the record
   and the notices only grow, and a removed entry's id stays visible in its notice.
 - Two runs' entries are the same if they have the same id, or `former_ids` says so. If an id is used
-  again after a removal or a rename, its old addresses lead to whatever has it now. So a rename
-  that's undone needs `former_ids` too, or the addresses of its other ids say "Removed".
+  again after a removal or a rename, its old addresses lead to whatever has it now, as its id or a
+  former one. So a rename that's undone needs `former_ids` too, or the addresses of its other ids say
+  "Removed".
+- If that newcomer is removed, each address goes to the last section that was renamed from the id
+  since the address was first published, of those that still exist. So if the newcomer was at such an
+  address, its move is to that section, and isn't listed as a removal.
 - With `keep_pages`, each page of the last run has a *core*. That's the longest stretch of its ids,
   in today's reading order, with no id from another old page in between. It's counted in ids, and
   the earliest wins a tie. The core of index.html is the root alone.

@@ -136,6 +136,12 @@ lists nothing.
 where the entry is now, or says that it was removed. A small script, pagesets.js, follows that link,
 so any static host will do. Without scripts, the visitor clicks it.
 
+If something else takes a renamed entry's old id, as its id or a former one, the old addresses lead
+to that newcomer. Once it's removed, those from before the rename lead to the renamed entry again,
+and any that only the newcomer had say "Removed". There are two limits. If the newcomer is renamed
+instead, all of the id's addresses follow it, for as long as it exists. And an older version's record
+has lost any rename whose id was reused, so give that former id once more.
+
 A run with 100,000 entries and 85 MB of pages takes a second or two, with or without `keep_pages`.
 All the files are held in memory.
 

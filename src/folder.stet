@@ -118,7 +118,7 @@ pub spec fn has_old_addresses(file: File, laid_out: Layout, record: Record, word
     forwarding.is_on(file.path, id, laid_out)
       or (includes(
         file.contents,
-        wording.notice(id, forwarding.href_now(id, laid_out, record), words),
+        wording.notice(id, forwarding.href_now(id, :anchor_on(file.path), laid_out, record), words),
       ) and includes(file.contents, wording.script_tag()))
   }
 }
@@ -128,7 +128,11 @@ pub spec fn has_fallback(file: File, laid_out: Layout, record: Record, words: Wo
     and record.pages.get(file.path) is some(page)
     and includes(
       file.contents,
-      wording.fallback(page.owner, forwarding.href_now(page.owner, laid_out, record), words),
+      wording.fallback(
+        page.owner,
+        forwarding.href_now(page.owner, :page(file.path), laid_out, record),
+        words,
+      ),
     )
     and includes(file.contents, wording.script_tag())
 }

@@ -1,7 +1,7 @@
 // Works out where the addresses of earlier runs should lead now. Each `record` here already
 // includes the current run.
 
-import ./history { Record }
+import ./history { Address, Record }
 import ./layout { Layout, Location }
 import ./naming { PageName }
 
@@ -15,9 +15,9 @@ pub spec fn Forward.href(self) -> [u8]? {
   location.path.bytes + "#" + location.anchor.bytes
 }
 
-// The address that the entry which had `id` has now, unless it was removed.
-pub spec fn href_now(id: Str, layout: Layout, record: Record) -> [u8]? {
-  latest = record.renamed.get(id) else id
+// Where one of `id`'s addresses leads now, unless its entry was removed.
+pub spec fn href_now(id: Str, address: Address, layout: Layout, record: Record) -> [u8]? {
+  latest = try id_now(id, address, layout, record)
   position = try layout.outline.positions.get(latest)
   layout.pages[layout.page_numbers[position]].name.bytes + "#" + naming.anchor_of(latest)
 }
@@ -30,7 +30,8 @@ pub spec fn is_on(name: Str, id: Str, layout: Layout) -> Bool {
 // Returns a forward for each id that has been on the page called `name`, and isn't there now.
 pub fn forwards_from(name: PageName, layout: Layout, record: Record) -> List<Forward> {
   claim every forward in result {
-    forward.href() == href_now(forward.id, layout, record) and not is_on(name, forward.id, layout)
+    forward.href() == href_now(forward.id, :anchor_on(name), layout, record)
+      and not is_on(name, forward.id, layout)
   }
 
   claim every id in record.pages.get(name)?.ids else [] {
@@ -38,9 +39,10 @@ pub fn forwards_from(name: PageName, layout: Layout, record: Record) -> List<For
   }
 
   page = record.pages.get(name) else return []
+  address = Address.anchor_on(name)
   page.ids
     .filter(id => layout.location(id)?.path != name)
-    .map(id => forward_for(id, layout, record))
+    .map(id => forward_for(id, address, layout, record))
 }
 
 // A page that was published, and that this run doesn't have. An address with no anchor goes to
@@ -62,7 +64,7 @@ pub fn retired_pages(layout: Layout, record: Record) -> List<RetiredPage> {
 
   claim every gone in result {
     record.pages.get(gone.name)?.owner == gone.fallback.id
-      and gone.fallback.href() == href_now(gone.fallback.id, layout, record)
+      and gone.fallback.href() == href_now(gone.fallback.id, :page(gone.name), layout, record)
   }
 
   current = Set.of(layout.pages.map(page => page.name))
@@ -71,7 +73,8 @@ pub fn retired_pages(layout: Layout, record: Record) -> List<RetiredPage> {
     invariant every gone in retired { not _rest.has(gone.name) }
 
     if not current.has(name) {
-      retired.push(RetiredPage { name, fallback: forward_for(page.owner, layout, record) })
+      fallback = forward_for(page.owner, :page(name), layout, record)
+      retired.push(RetiredPage { name, fallback })
     }
   }
 
@@ -92,10 +95,11 @@ pub fn moves_since(previous: Record, layout: Layout, record: Record) -> List<Mov
   claim are_moves_since(result, previous, layout, record)
 
   previous.last_run.flat_map(page => {
+    address = Address.anchor_on(page.name)
     page.ids.filter(id => layout.location(id)?.path != page.name).map(id => Move {
       id,
       from: Location { path: page.name, anchor: naming.anchor_for(id) },
-      to: forward_for(id, layout, record).destination?.location,
+      to: forward_for(id, address, layout, record).destination?.location,
     })
   })
 }
@@ -116,16 +120,27 @@ pub spec fn are_moves_since(
       previous.last_had(move.from.path, move.id)
         and move.from.anchor == naming.anchor_of(move.id)
         and not is_on(move.from.path, move.id, layout)
-        and move.href() == href_now(move.id, layout, record)
+        and move.href() == href_now(move.id, :anchor_on(move.from.path), layout, record)
     }
 }
 
 // This goes straight to where the entry is now, so forwards never form a chain or a loop.
-fn forward_for(id: Str, layout: Layout, record: Record) -> Forward {
-  claim result.id == id and result.href() == href_now(id, layout, record)
+fn forward_for(id: Str, address: Address, layout: Layout, record: Record) -> Forward {
+  claim result.id == id and result.href() == href_now(id, address, layout, record)
 
-  latest = record.renamed.get(id) else id
-  location = layout.location(latest) else return Forward { id, destination: none }
+  latest = id_now(id, address, layout, record) else return Forward { id, destination: none }
+  location = layout.location(latest) else panic("that id is in the tree")
   title = layout.outline.pieces[layout.outline.positions[latest]].section.title
   Forward { id, destination: Destination { location, title } }
+}
+
+// An address leads to whatever last had its id. If that's gone, it goes back to the section that
+// was last renamed from it, of those that are left.
+fn id_now(id: Str, address: Address, layout: Layout, record: Record) -> Str? {
+  positions = layout.outline.positions
+  latest = record.renamed.get(id) else id
+  if positions.has(latest) { return latest }
+
+  earlier = try record.displaced.get(id)
+  (try earlier.last_where(own => own.addresses.has(address) and positions.has(own.new_id))).new_id
 }

@@ -5,9 +5,12 @@ import ./naming { PageName, is_page_name }
 
 // Every page that has been published, the latest id of each section that was renamed, and the last
 // run's pages in reading order. It's empty for a first run, and older versions saved no `last_run`.
+// A rename moves from `renamed` to the end of its former id's list in `displaced` when something
+// else takes that id.
 pub type Record {
   internal pages: Map<PageName, Published>,
   internal renamed: Map<Text, Text> = Map(),
+  internal displaced: Map<Text, List<Displaced>> = Map(),
   internal last_run: List<LastPage> = [],
 } where every page in last_run { pages.has(page.name) }
 
@@ -17,6 +20,12 @@ pub data Published { owner: Text, part: Int, ids: List<Text> }
 
 // The ids that were on a page in the last run, in reading order.
 pub data LastPage { name: PageName, ids: List<Text> }
+
+// One of an id's addresses: its anchor on a page, or just a page whose name was made for it.
+pub type Address = anchor_on(path: Text) | page(path: Text)
+
+// A renamed section's latest id, and the addresses that its former id had before the rename.
+pub data Displaced { new_id: Text, addresses: Set<Address> }
 
 Record is Json { is_saved = true }
 
@@ -90,7 +99,8 @@ pub fn record_after(
 
   in_use = Set.of(current.flat_map(((_, page)) => page.ids))
   last_run = current.map(((name, page)) => LastPage { name, ids: page.ids })
-  Record { pages, renamed: renames_after(previous.renamed, renames, in_use), last_run }
+  renamed = renames_after(previous.renamed, renames, in_use)
+  Record { pages, renamed, displaced: displaced_after(previous, renames, renamed), last_run }
 }
 
 fn merged(earlier: [Text], later: [Text]) -> List<Text> {
@@ -118,4 +128,43 @@ fn renames_after(
 
   for former, id in renames { renamed[former] = id }
   renamed
+}
+
+// Applies this run's `renames` to those that were displaced, and adds each of the previous record's
+// that's no longer in `renamed`, unless its section has gone back to that former id.
+fn displaced_after(
+  previous: Record,
+  renames: Map<Text, Text>,
+  renamed: Map<Text, Text>,
+) -> Map<Text, List<Displaced>> {
+  var displaced = Map<Text, List<Displaced>>()
+  for former, earlier in previous.displaced {
+    displaced[former] =
+      earlier.map(own => Displaced { ..own, new_id: renames.get(own.new_id) else own.new_id })
+  }
+
+  var lost = Map<Text, Text>()
+  for former, id in previous.renamed {
+    new_id = renames.get(id) else id
+    if renamed.get(former) != new_id and new_id != former { lost[former] = new_id }
+  }
+
+  for former, addresses in previous.addresses_of(lost.keys()) {
+    displaced.get_or_insert(former, []).push(Displaced { new_id: lost[former], addresses })
+  }
+
+  displaced
+}
+
+// Returns every address that each of `ids` has had.
+fn Record.addresses_of(self, ids: [Text]) -> Map<Text, Set<Address>> {
+  var found = Map.of(ids, id => (id, Set<Address>()))
+  for path, page in @pages {
+    if edit found.get(page.owner) is some(own) { own.add(:page(path)) }
+    for id in page.ids {
+      if edit found.get(id) is some(own) { own.add(:anchor_on(path)) }
+    }
+  }
+
+  found
 }

@@ -5,7 +5,7 @@ part proofs/rules
 
 import ./folder { File }
 import ./forwarding { Move }
-import ./history { Published, Record }
+import ./history { Address, Published, Record }
 import ./layout { Layout, Location }
 import ./naming { PageName }
 import ./options { Words }
@@ -100,8 +100,10 @@ pub spec fn answers(
 ) -> Bool {
   every id in ids {
     locations.get(id)?.path == file.path
-      or (includes(file.contents, wording.notice(id, href_now(id, locations, record), words))
-        and includes(file.contents, wording.script_tag()))
+      or (includes(
+        file.contents,
+        wording.notice(id, href_now(id, :anchor_on(file.path), locations, record), words),
+      ) and includes(file.contents, wording.script_tag()))
   }
 }
 
@@ -117,7 +119,11 @@ pub spec fn is_retired(
     and record.pages.get(file.path) is some(page)
     and includes(
       file.contents,
-      wording.fallback(page.owner, href_now(page.owner, locations, record), words),
+      wording.fallback(
+        page.owner,
+        href_now(page.owner, :page(file.path), locations, record),
+        words,
+      ),
     )
     and includes(file.contents, wording.script_tag())
 }
@@ -140,7 +146,7 @@ pub spec fn are_the_moves(
       previous.last_had(move.from.path, move.id)
         and move.from.anchor == naming.anchor_of(move.id)
         and locations.get(move.id)?.path != move.from.path
-        and move.href() == href_now(move.id, locations, record)
+        and move.href() == href_now(move.id, :anchor_on(move.from.path), locations, record)
     }
 }
 
@@ -152,8 +158,19 @@ pub spec fn has_as_last_run(record: Record, locations: Map<Text, Location>) -> B
     }
 }
 
-// An id that's in use means the entry that has it now. Any other may have been renamed.
-pub spec fn href_now(id: Str, locations: Map<Text, Location>, record: Record) -> [u8]? {
-  location = try (locations.get(id) else locations.get(record.renamed.get(id) else id))
+// An id that's in use means the entry that has it now. Any other may have been renamed. If that
+// leads nowhere, the address may be one that a renamed section lost when its former id was reused.
+pub spec fn href_now(
+  id: Str,
+  address: Address,
+  locations: Map<Text, Location>,
+  record: Record,
+) -> [u8]? {
+  displaced = (record.displaced.get(id) else []).last_where(
+    own => own.addresses.has(address) and locations.has(own.new_id)
+  )
+  location = try (locations.get(id)
+    else locations.get(record.renamed.get(id) else id)
+    else locations.get((try displaced).new_id))
   location.path.bytes + "#" + location.anchor.bytes
 }

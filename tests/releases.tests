@@ -427,3 +427,35 @@ test "it gets them back though it was renamed again meanwhile, until it's remove
   expect fifth.forward_from(href) == "d.html#d"
   expect fifth.then(manual("c"), options).forward_from(href) == "removed"
 }
+
+test "a newcomer that's renamed takes all of its id's addresses, for as long as it exists" {
+  options = Options { keep_pages: each(false, true) }
+  var root = before_c("b")
+  root.children.push(Section { id: "z", title: "z", has_own_page: true, former_ids: ["a"] })
+  fourth = with_id_reused(options).then(root, options)
+  root.children[2].former_ids.clear()
+  fifth = fourth.then(root, options)
+  for href in ["a.html", "a.html#a", "c.html#a"] {
+    expect fourth.forward_from(href) == "z.html#z" and fifth.forward_from(href) == "z.html#z"
+  }
+
+  sixth = fifth.then(before_c("b"), options)
+  expect sixth.forward_from("a.html#a") == "b.html#b"
+  expect sixth.forward_from("c.html#a") == "removed"
+}
+
+// A record from after `a` became `b`, as it was saved before displaced renames were kept.
+const record_with_rename = `{"pages":{"index.html":{"owner":"m","part":1,"ids":["m"]},`
+  + `"a.html":{"owner":"a","part":1,"ids":["a"]},"c.html":{"owner":"c","part":1,"ids":["c"]},`
+  + `"b.html":{"owner":"b","part":1,"ids":["b"]}},"renamed":{"a":"b"},"last_run":[`
+  + `{"name":"index.html","ids":["m"]},{"name":"b.html","ids":["b"]},{"name":"c.html","ids":["c"]}]}`
+
+test "an older record's rename still forwards, and outlasts a later reuse of its id" {
+  record = Record.decode(record_with_rename)
+  href = each("a.html", "a.html#a")
+  expect pagesets.build(before_c("b"), record).forward_from(href) == "b.html#b"
+
+  reused = pagesets.build(before_c("b", [], "a"), record)
+  expect reused.forward_from(href) == "c.html#a"
+  expect reused.then(before_c("b"), Options {}).forward_from(href) == "b.html#b"
+}

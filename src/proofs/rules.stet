@@ -152,7 +152,9 @@ pub proof fn addresses_are_answered(
   }
 
   prove every id: Text {
-    href_now(id, locations, record) == forwarding.href_now(id, laid_out, record)
+    every address: Address {
+      href_now(id, address, locations, record) == forwarding.href_now(id, address, laid_out, record)
+    }
   }
 }
 
