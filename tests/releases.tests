@@ -459,3 +459,20 @@ test "an older record's rename still forwards, and outlasts a later reuse of its
   expect reused.forward_from(href) == "c.html#a"
   expect reused.then(before_c("b"), Options {}).forward_from(href) == "b.html#b"
 }
+
+test "a marked section chooses its name before an earlier page does" {
+  (root, options) =
+    (marked(manual("a Array array"), "a array"), Options { keep_pages: each(false, true) })
+  first = pagesets.build(root, Record(), options)
+  expect first.pages() == "index.html (m), a.html (a), array-2.html (Array), array.html (array)"
+  expect first.then(root, options).moves.is_empty()
+}
+
+test "a marked section doesn't take a name that has been published" {
+  first = packed(marked(manual("a Array"), "a"))
+  expect first.pages() == "index.html (m), a.html (a), array.html (Array)"
+
+  root = marked(manual("a Array array"), "a array")
+  expect first.then(root, Options { keep_pages: each(false, true) }).pages()
+    == "index.html (m), a.html (a), array.html (Array), array-2.html (array)"
+}
