@@ -285,3 +285,36 @@ test "however ids are reused, an address says it's removed only if all its entri
     record = Record.decode(set.record.encode())
   }
 }
+
+// Returns the marked sections below `section` that aren't inside an indivisible one.
+fn marked_below(section: Section) -> List<Section> {
+  if section.is_indivisible { return [] }
+  section.children.flat_map(child => [child].filter(own => own.has_own_page) + marked_below(child))
+}
+
+test "marked sections have the names that they would have if there were no other pages" (
+  seed: u64,
+) {
+  var rng = random.new(seed)
+  var entries = trees.random_entries(edit rng), record = Record()
+  for _ in 0..3 {
+    for edit entry in entries { entry.has_own_page = rng.below(3) == 0 }
+    root = trees.tree_of(entries, edit rng)
+    options = Options {
+      page_size: [0, 800, 1_000_000][rng.below(3)],
+      keep_pages: rng.below(2) == 0,
+    }
+
+    set = pagesets.build(root, record, options)
+
+    children = marked_below(root).map(section => Section { id: section.id, title: section.title })
+    alone = pagesets.build(Section { id: root.id, title: root.title, children }, record, Options {
+      page_size: 0,
+    })
+
+    for id, location in alone.locations { expect set.locations[id] == location }
+
+    record = set.record
+    revise(edit entries, edit rng)
+  }
+}
