@@ -29,12 +29,15 @@
 16. A marked section's first page stops short of a core where rule 10 needs it.
 17. An id that's used again and then removed leaves a renamed entry's old addresses leading to that
     entry.
+18. No unmarked section's page takes a never-used name that a marked section would otherwise have.
 
 ## Other rules
 - A page's size counts only its titles and blocks, and not the navigation and notices that are added.
 - The root's page is always index.html. Any other page is named from the ASCII letters and digits
   of its section's id, up to 80 of them with their hyphens, or is called "page" if there are none.
 - A name gets -2, -3 and so on if it's taken, was ever another page's, or is a Windows device's.
+- Only a marked section's first page chooses its name first. Its later parts choose with the other
+  pages, in reading order, and so does an unmarked, indivisible section that has a mark inside.
 - An anchor is its id, with `~` and two hex digits for each ASCII character that an address or an
   attribute would have to escape. An element's `id` is rewritten that way, and so are the attributes
   that name it, such as `for`, `headers`, `aria-labelledby` and a `<use>`'s `href`. An id in a style

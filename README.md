@@ -114,6 +114,10 @@ as fitting on a page, so that begins one too, and lists its children. Marking th
 nothing. A mark never splits an indivisible section. If there's one inside, that whole section gets a
 page to itself.
 
+Marked sections choose their names first, in reading order, so a marked `array` gets array.html though
+an unmarked `Array` comes before it. But a name that was ever another page's stays taken, and the
+marked section then gets a number, as in array-2.html.
+
 **Keeping pages.** A run packs the pages afresh, so one new entry can push many others along. With
 `keep_pages`, a page ends where the next of the last run's pages begins, and keeps its name. What
 overflows joins the next page if there's room, and otherwise gets a new one. So a change to one page

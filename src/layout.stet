@@ -258,7 +258,7 @@ fn wishes_for(outline: Outline, purposes: [Purpose], previous: Record) -> List<W
   claim result.size == purposes.size
   claim every i, purpose in purposes {
     if purpose.owner == outline.pieces[0].section.id and purpose.part == 1 {
-      result[i].existing == first_page
+      result[i].existing == first_page and result[i].chooses_first
     }
   }
 
@@ -280,7 +280,10 @@ fn wishes_for(outline: Outline, purposes: [Purpose], previous: Record) -> List<W
   purposes.map(purpose => {
     Purpose { owner, part } = purpose
     suffix = if part == 1 { "" } else { "-part-{part}" }
-    Wish { stem: naming.stem_for(owner) + suffix, existing: names.get((owner, part)) }
+    existing = names.get((owner, part))
+    is_marked = outline.heading_of(owner) is some(at) and outline.shapes[at].has_own_page
+    chooses_first = existing == first_page or (is_marked and part == 1)
+    Wish { stem: naming.stem_for(owner) + suffix, existing, chooses_first }
   })
 }
 

@@ -30,9 +30,10 @@ pub fn stem_for(id: Str) -> Text {
 }
 
 // What a page would like to be called: the name that it already has, or else one made from `stem`.
-pub data Wish { stem: Text, existing: PageName? = none }
+pub data Wish { stem: Text, existing: PageName? = none, chooses_first: Bool = false }
 
-// Returns a name for each wish. `taken` holds names in lower case that no new page may have.
+// Returns a name for each wish. Those that choose first do so in order, and then the others do.
+// `taken` holds names in lower case that no new page may have.
 pub fn assign_names(wishes: [Wish], taken: Set<Text>) -> List<PageName> {
   claim result.size == wishes.size
   claim every i in 0..result.size {
@@ -41,29 +42,29 @@ pub fn assign_names(wishes: [Wish], taken: Set<Text>) -> List<PageName> {
 
   claim every i, name in result { wishes[i].existing == some(name) or not taken.has(name) }
 
-  claim if wishes.size > 0 and wishes[0].existing is some(name) { result[0] == name }
+  claim if wishes.size > 0 and wishes[0].chooses_first and wishes[0].existing is some(name) {
+    result[0] == name
+  }
 
-  var names = List<PageName>(), given = Set<Text>()
+  var chosen = Map<Int, PageName>(), given = Set<Text>()
 
   // Counting on from a stem's last number keeps thousands of pages with one stem from being slow.
   var tries = Map<Text, Int>()
-  for at, wish in wishes {
-    invariant names.size == at and (at > 0 or given.is_empty())
-    invariant every earlier in names { given.has(earlier) }
-    invariant every i in 0..at {
-      every j in 0..i { names[i] != names[j] }
+  for round in 0..2 {
+    for at, wish in wishes {
+      if wish.chooses_first != (round == 0) { continue }
+
+      var name = wish.existing else numbered(wish.stem, edit tries)
+      while given.has(name) or (wish.existing != some(name) and taken.has(name)) {
+        name = numbered(wish.stem, edit tries)
+      }
+
+      given.add(name)
+      chosen[at] = name
     }
-
-    var name = wish.existing else numbered(wish.stem, edit tries)
-    while given.has(name) or (wish.existing != some(name) and taken.has(name)) {
-      invariant if at == 0 and wish.existing is some(first) { name == first }
-
-      name = numbered(wish.stem, edit tries)
-    }
-
-    given.add(name)
-    names.push(name)
   }
+
+  names = List.filled_by(wishes.size, at => chosen[at])
 
   // Without this step, the proof that names differ in more than case takes a long search.
   prove every name in names { name.lower_ascii() == name }
