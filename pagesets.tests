@@ -421,3 +421,36 @@ test "a link or a file whose address is about:invalid is refused, along with any
 
   expect build(plain("m", [`<iframe src="about:blank"></iframe>`]), Record()) succeeds
 }
+
+const picture = `<img src="/x.png" usemap="#g">`
+
+fn marked_pair(first: Str, second: Str) -> Section {
+  var root = pair(first, second)
+  for edit child in root.children { child.has_own_page = true }
+  root
+}
+
+test "a picture is refused if the tree has its map, but only on other pages" {
+  map = "<map {each("name", "id")}='g'><area href='#a'></map>"
+  expect refusal_of(marked_pair(picture, map), Options {}) == cut_off("a", "g")
+  expect build(pair(picture, map), Record()) succeeds
+  expect build(marked_pair(picture + `<map name="g"></map>`, map), Record()) succeeds
+  expect build(marked_pair(picture, `<p id="g">x</p>`), Record()) succeeds
+}
+
+test "a map's name isn't a target for a link" {
+  expect build(pair(`<a href="#g">x</a>`, `<map name="g"></map>`), Record()) fails Refused {
+    problems: [:broken_link("a", "g")],
+  }
+}
+
+test "a picture still names its map when the map's id becomes an anchor" {
+  (attributes, written) = each(
+    (`id="g|1"`, `usemap="#g~7c1"><map id="g~7c1">`),
+    (`id="g|1" name="g|1"`, `usemap="#g~7c1"><map id="g~7c1" name="g~7c1">`),
+    (`name="g|1"`, `usemap="#g|1"><map name="g|1">`),
+  )
+
+  block = `<img src="/x.png" usemap="#g|1">` + "<map {attributes}><area href='#m'></map>"
+  expect build(plain("m", [block]), Record()).contents("index.html").contains(written)
+}
