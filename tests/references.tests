@@ -1,5 +1,7 @@
-// Checks that a tree is refused exactly when a split would part a reference from its id.
+// Checks that a tree is refused exactly when a split would part a reference from its id, or a
+// picture from its map.
 
+import html { Tag }
 import markup
 import pagesets { Options, Problem, Record, Section }
 import random { Rng }
@@ -74,6 +76,15 @@ fn messages_of(problems: [Problem]) -> List<Text> {
   problems.map(problem => "{problem}".cut_text(", which is on another page").0 + "").sorted()
 }
 
+fn messages_for(parted: [Addition]) -> List<Text> {
+  parted.map(addition => "`{addition.section}` refers to the id `{addition.target}`").sorted()
+}
+
+// Text of the same size is split in the same places.
+fn blanks_for(additions: [Addition]) -> List<Addition> {
+  additions.map(addition => Addition { ..addition, source: ".".repeat(addition.source.size) })
+}
+
 test "a tree is refused for just the references that land on another page" (seed: u64) {
   var rng = random.new(seed), additions = List<Addition>()
   entries = trees.random_entries(edit rng)
@@ -82,24 +93,90 @@ test "a tree is refused for just the references that land on another page" (seed
     additions.push(random_addition("added {number}", entries, edit rng))
   }
 
-  // Text of the same size is split in the same places.
   options = Options { page_size: each(0, 800, 4_000, 1_000_000) }
-  blanks =
-    additions.map(addition => Addition { ..addition, source: ".".repeat(addition.source.size) })
-  twin = pagesets.build(with_additions(root, blanks), Record(), options)
+  twin = pagesets.build(with_additions(root, blanks_for(additions)), Record(), options)
   parted = additions.filter(addition => {
     addition.is_reference
       and twin.locations[addition.own].path != twin.locations[addition.target].path
   })
 
   set = pagesets.build(with_additions(root, additions), Record(), options) catch refused {
-    expect messages_of(refused.problems)
-      == parted
-        .map(addition => "`{addition.section}` refers to the id `{addition.target}`")
-        .sorted()
+    expect messages_of(refused.problems) == messages_for(parted)
     return
   }
 
   expect parted.is_empty()
   expect set.locations == twin.locations and set.record.encode() == twin.record.encode()
+}
+
+// Some of these are what another becomes when it's respelled, decoded, trimmed or put in lower
+// case.
+const map_names: List<Text> = ["g", "G", "g ", "g|1", "g~7c1", "g~7e7c1", "g%7C1"]
+
+// Each is a picture, a map or something that isn't one, and has its `own` id as a title.
+fn random_pictures_and_maps(entries: [trees.Entry], edit rng: Rng) -> List<Addition> {
+  names = map_names[rng.below(map_names.size - 2)..].first_items(3)
+  var additions = List<Addition>(), unused_ids = copy names
+  rng.shuffle(edit unused_ids)
+  for number in 0..=rng.below(10) {
+    (own, target) = ("added {number}", names[rng.below(names.size)])
+    id: Text = if rng.below(3) == 0 and unused_ids.pop() is some(free) { "id='{free}'" } else { "" }
+    kind = rng.below(8)
+    source = match kind {
+      0..=2 => "<img title='{own}' {id} usemap='#{target}'>"
+      3 | 4 => "<map title='{own}' {id} name='{target}'></map>"
+      5 => "<MAP title='{own}' {id}></MAP>"
+      6 => "<svg><map title='{own}' {id} name='{target}'/></svg>"
+      else => "<my-map title='{own}' {id} name='{target}' usemap='#{target}'></my-map>"
+    }
+
+    section = entries[rng.below(entries.size)].id
+    additions.push(Addition { section, own, target, source, is_reference: kind <= 2 })
+  }
+
+  additions
+}
+
+fn tags_in(source: Str) -> List<Tag> {
+  html.tokens(source).filter_map(token => if token is :start(tag) { some(tag) } else { none })
+}
+
+// Returns the title of each map in `source` that a browser takes `usemap` to name.
+fn maps_named_by(usemap: Str, source: Str) -> List<Text> {
+  name = usemap.cut('#').1 else return []
+  tags_in(source)
+    .filter(tag => tag.name == "map" and not tag.foreign)
+    .filter(tag => tag.get("name") == name or tag.get("id") == name)
+    .map(tag => "{tag.get("title") else ""}")
+}
+
+test "a picture has just its own maps on its page, or is refused if they're all on others" (
+  seed: u64,
+) {
+  var rng = random.new(seed)
+  entries = trees.random_entries(edit rng)
+  root = trees.tree_of(entries, edit rng)
+  additions = random_pictures_and_maps(entries, edit rng)
+  options = Options { page_size: each(0, 4_000, 10_000, 1_000_000) }
+  twin = pagesets.build(with_additions(root, blanks_for(additions)), Record(), options)
+
+  var parted = List<Addition>(), expected = List<(Text, List<Text>)>()
+  for picture in additions.filter(addition => addition.is_reference) {
+    maps = additions.flat_map(addition => maps_named_by("#{picture.target}", addition.source))
+    near = maps.filter(own => twin.locations[own].path == twin.locations[picture.own].path)
+    if maps.is_empty() { continue }
+    if near.is_empty() { parted.push(picture) } else { expected.push((picture.own, near)) }
+  }
+
+  set = pagesets.build(with_additions(root, additions), Record(), options) catch refused {
+    expect messages_of(refused.problems) == messages_for(parted)
+    return
+  }
+
+  expect parted.is_empty()
+  for (own, maps) in expected {
+    page = set.files.first_where(file => file.path == set.locations[own].path)?.contents else ""
+    picture = tags_in(page).filter(tag => tag.get("title") == own)[0]
+    expect maps_named_by(picture.get("usemap") else "", page).sorted() == maps
+  }
 }
