@@ -30,6 +30,7 @@
 17. An id that's used again and then removed leaves a renamed entry's old addresses leading to that
     entry.
 18. No unmarked section's page takes a never-used name that a marked section would otherwise have.
+19. No picture is published apart from its map.
 
 ## Other rules
 - A page's size counts only its titles and blocks, and not the navigation and notices that are added.
@@ -59,6 +60,10 @@
   that it spells as it's written.
 - An id inside `<template>` or `<noscript>` can't be linked to, and a reference to it is accepted
   on any page. A reference inside one is checked, unless its block also has that id inside one.
+- A `usemap` is checked on `img`, `input` and `object`, and names all that follows its first `#`. A
+  picture or a map in a `<template>` or `<noscript>` is treated as a reference or an id there is.
+- If a map's id is respelled, so is each `usemap` and map's `name` that's the same as that id. A name
+  that it would then clash with is respelled too. Any other stays as it's written.
 - The SVG attributes that take a `url(#id)` are `fill`, `stroke`, `clip-path`, `mask`, `filter`,
   `cursor` and the markers, and the `from`, `to` and `values` of `<animate>` and `<set>`.
 - A block is refused if it has a `<base>`, ends inside a tag or a comment, or doesn't close what it

@@ -81,15 +81,17 @@ id that it names. One block or one indivisible section keeps them together.
 - A `#id` in the `href` or `xlink:href` of an SVG element that isn't a link, such as `<use>`.
 - A `url(#id)` in a `style` attribute, or in an SVG attribute such as `fill` or `clip-path`.
 - `for`, `list`, `form`, `popovertarget` and `commandfor`.
+- A picture's `usemap`, which names a `<map>` whose `name` or `id` is exactly what follows the `#`.
+  One such map on its page is enough. A map's name may be repeated, and isn't a target for a link.
 
-They're reported once the tree has no other problem. One whose id isn't in the tree is accepted,
-since a script may supply it.
+They're reported once the tree has no other problem. One whose id or map isn't in the tree is
+accepted, since a script may supply it.
 
 **What isn't checked.** No other reference is, including:
 - `srcset`, a `<link>`'s `href`, an `<object>`'s `data`, an `<input>`'s `src` and a form's `action`;
 - a file in a `url()`, or in the `href` of another SVG element, such as `feImage` or `script`;
 - the part after the `#` in an asset's address, as in `icons.svg#icon`;
-- `aria-*`, `headers`, `itemref`, `usemap`, an `href` in MathML, and an animation's `begin` and `end`;
+- `aria-*`, `headers`, `itemref`, an `href` in MathML, and an animation's `begin` and `end`;
 - anything in a style sheet or a script. Those stay as they're written, even if an id is respelled.
 
 **Blocks.** A block has to close what it opens. It's refused if it has a tag that a browser may

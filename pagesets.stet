@@ -123,7 +123,7 @@ pub fn build(root: Section, previous: Record, options: Options = Options {}) -> 
   content = outline.outline_of(root, assets)
   kept = if options.keep_pages { cores.cores_of(content, previous) } else { [] }
   laid_out = layout.lay_out(content, options.page_size, reserved, previous, kept)
-  parted = laid_out.parted_references()
+  parted = laid_out.parted_references() + laid_out.parted_maps()
   if not parted.is_empty() { fail Refused { problems: parted } }
 
   published = laid_out.published()

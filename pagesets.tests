@@ -454,3 +454,30 @@ test "a picture still names its map when the map's id becomes an anchor" {
   block = `<img src="/x.png" usemap="#g|1">` + "<map {attributes}><area href='#m'></map>"
   expect build(plain("m", [block]), Record()).contents("index.html").contains(written)
 }
+
+test "a picture or a map in a template is treated as other references and ids there are" {
+  (name, map) = (each("template", "noscript"), `<map name="g"></map>`)
+  expect build(marked_pair(picture, "<{name}>{map}</{name}>"), Record()) succeeds
+  expect build(marked_pair("<{name}>{picture}{map}</{name}>", map), Record()) succeeds
+  for first in ["<{name}>{picture}</{name}>", "{picture}<{name}>{map}</{name}>"] {
+    expect refusal_of(marked_pair(first, map), Options {}) == cut_off("a", "g")
+  }
+}
+
+test "a usemap is read from its first #, on each element that HTML has given one" {
+  map = `<map name="g"></map>`
+  for first in [`<img usemap="a.html#g">`, `<input usemap="#g">`, `<object usemap="#g"></object>`] {
+    expect refusal_of(marked_pair(first, map), Options {}) == cut_off("a", "g")
+  }
+
+  expect build(marked_pair(each(`<img usemap="g">`, `<img usemap="##g">`), map), Record()) succeeds
+}
+
+test "a usemap follows a map in a template, but is left alone if a script has to supply its map" {
+  (other, written) = each(
+    (`<template><map id="g|1"></map></template>`, `<img usemap="#g~7c1">`),
+    (`<p id="g|1">x</p>`, `<IMG usemap=#g|1>`),
+  )
+
+  expect build(pair(`<IMG usemap=#g|1>`, other), Record()).contents("index.html").contains(written)
+}

@@ -2,6 +2,7 @@
 
 import html { Tag }
 import html/editing
+import ./image_maps
 import ./nesting { Nesting }
 import ./problems { Problem }
 import ./references
@@ -16,6 +17,10 @@ pub type Block {
   // the paths that it links to or loads within the pages' folder
   pub readonly files: List<Text> = [],
   pub readonly dead_addresses: List<Text> = [],
+  pub readonly map_names: List<Text> = [],  // the name and the id of each <map> that isn't inert
+  pub readonly inert_map_names: List<Text> = [],
+  pub readonly map_ids: List<Text> = [],      // whether they're inert or not
+  pub readonly needed_maps: List<Text> = [],  // the names that its pictures use
 }
 
 // What follows the # in a link. It names the id `decoded`, or if nothing has that, the id
@@ -23,9 +28,9 @@ pub type Block {
 // be taken for one to `a%20b`.
 pub data Target { decoded: Text, written: Text }
 
-// A link's start tag can't be written until its target has a page, nor one with a url() until
-// all the tree's ids are known.
-type Part = markup(Text) | link(tag: Tag, target: Target) | with_urls(tag: Tag, written: Text)
+// A link's start tag can't be written until its target has a page, nor one with a url() or a map's
+// name until all the tree's ids are known.
+type Part = markup(Text) | link(tag: Tag, target: Target) | with_names(tag: Tag, written: Text)
 
 // Reads a block of the section with the id `section`, and adds what's wrong with it to `problems`.
 pub fn read_block(source: Str, section: Str, edit problems: List<Problem>) -> Block {
@@ -35,7 +40,8 @@ pub fn read_block(source: Str, section: Str, edit problems: List<Problem>) -> Bl
   }
 
   // Text that a browser skips, such as a byte order mark, may be in no span, but is still kept.
-  var block = Block {}, nesting = Nesting(), inert_needs = List<Text>(), done = 0
+  var block = Block {}, nesting = Nesting(), done = 0
+  var inert_needs = List<Text>(), inert_map_needs = List<Text>()
   for span in spans {
     written = source[done..span.hi]
     done = span.hi
@@ -46,6 +52,10 @@ pub fn read_block(source: Str, section: Str, edit problems: List<Problem>) -> Bl
       is_svg = nesting.is_svg(tag)
       needs = references.ids_needed_by(tag, is_svg)
       if nesting.is_inert() { inert_needs.append(needs) } else { block.needed_ids.append(needs) }
+      if image_maps.name_used_by(tag) is some(name) {
+        if nesting.is_inert() { inert_map_needs.push(name) } else { block.needed_maps.push(name) }
+      }
+
       block.add_start_tag(tag, written, nesting.is_inert(), is_svg)
       nesting.enter(tag)
     } else {
@@ -58,6 +68,8 @@ pub fn read_block(source: Str, section: Str, edit problems: List<Problem>) -> Bl
   // A template that has an id of its own means that one, though the tree may use the id elsewhere.
   own_ids = Set.of(block.inert_ids)
   block.needed_ids.append(inert_needs.filter(id => not own_ids.has(id)))
+  own_maps = Set.of(block.inert_map_names)
+  block.needed_maps.append(inert_map_needs.filter(name => not own_maps.has(name)))
 
   match nesting.fault() {
     some(:unbalanced(name)) => problems.push(:unbalanced_tag(section, name))
@@ -94,7 +106,13 @@ fn complete_spans(source: Str) -> List<editing.Span>? {
 
 // Adds the block's HTML to `out`, with each link's target replaced by its address. `has_id` says
 // whether anything in the tree has an id.
-pub fn Block.write(self, edit out: Text, address_of: fn(Target) -> Text, has_id: fn(Str) -> Bool) {
+pub fn Block.write(
+  self,
+  edit out: Text,
+  address_of: fn(Target) -> Text,
+  has_id: fn(Str) -> Bool,
+  respelled_maps: Set<Text>,
+) {
   claim every text: List<u8> {
     if includes(old out, text) { includes(out, text) }
   }
@@ -106,8 +124,9 @@ pub fn Block.write(self, edit out: Text, address_of: fn(Target) -> Text, has_id:
         linked = editing.with_attribute(tag, link_attribute(tag), address_of(target))
         out.add(editing.written(references.with_anchored_urls(linked, has_id)))
       }
-      :with_urls(tag, written) => {
-        rewritten = references.with_anchored_urls(tag, has_id)
+      :with_names(tag, written) => {
+        rewritten =
+          image_maps.with_anchored_name(references.with_anchored_urls(tag, has_id), respelled_maps)
         if rewritten == tag { out.add(written) } else { out.add(editing.written(rewritten)) }
       }
     }
@@ -125,6 +144,12 @@ fn Block.add_markup(edit self, text: Str) {
 fn Block.add_start_tag(edit self, tag: Tag, written: Str, is_inert: Bool, is_svg: Bool) {
   if tag.get("id") is some(id) and not id.is_empty() {
     if is_inert { @inert_ids.push(id) } else { @ids.push(id) }
+  }
+
+  if image_maps.is_map(tag) {
+    names = image_maps.names_of(tag)
+    if is_inert { @inert_map_names.append(names) } else { @map_names.append(names) }
+    if tag.get("id") is some(id) { @map_ids.push(id) }
   }
 
   var rewritten = references.with_anchors(tag)
@@ -149,8 +174,10 @@ fn Block.add_start_tag(edit self, tag: Tag, written: Str, is_inert: Bool, is_svg
   }
 
   text: Text = if rewritten == tag { written } else { editing.written(rewritten) }
-  if references.has_urls(tag) {
-    @parts.push(:with_urls(rewritten, text))
+  if references.has_urls(tag)
+      or image_maps.is_map(tag)
+      or image_maps.name_used_by(tag) is not none {
+    @parts.push(:with_names(rewritten, text))
   } else {
     @add_markup(text)
   }

@@ -7,7 +7,7 @@ fn good_block(source: Str) -> Block {
 
 fn rewritten(source: Str) -> Text {
   var out = ""
-  good_block(source).write(edit out, target => "page.html#{target.decoded}", _ => true)
+  good_block(source).write(edit out, target => "page.html#{target.decoded}", _ => true, Set())
   out
 }
 
@@ -187,7 +187,7 @@ test "what a browser skips is kept, and so is a lone <" {
 test "text with no ids or links comes back unchanged, or is refused" (source: Text) {
   var problems = List<Problem>(), out = ""
   block = read_block(source, "s", edit problems)
-  block.write(edit out, target => target.written, _ => false)
+  block.write(edit out, target => target.written, _ => false, Set())
   if block.ids.is_empty() and block.targets.is_empty() {
     expect out == source or problems == [:unfinished_markup("s")]
   }

@@ -13,6 +13,7 @@ pub data File { path: Text, contents: Text }
 
 pub fn files_of(laid_out: Layout, record: Record, options: Options) -> List<File> {
   proved require laid_out.keeps_references_together()
+  proved require laid_out.keeps_maps_with_pictures()
   claim have_distinct_paths(result)
   claim begin_with_pages(result, laid_out)
   claim result.size >= laid_out.pages.size + 2

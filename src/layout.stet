@@ -153,6 +153,42 @@ pub spec fn Layout.keeps_references_together(self) -> Bool {
   }
 }
 
+// Returns a problem for each picture whose map is in the tree, but not on the picture's page.
+pub fn Layout.parted_maps(self) -> List<Problem> {
+  claim result.is_empty() == @keeps_maps_with_pictures()
+
+  var pages_with = Map<Text, Set<Size>>()
+  for at, piece in @outline.pieces {
+    for name in piece.block.map_names {
+      pages_with.get_or_insert(name, Set()).add(@page_numbers[at])
+    }
+  }
+
+  var problems = List<Problem>()
+  for at, piece in @outline.pieces {
+    for name in piece.block.needed_maps {
+      if pages_with.get(name) is some(numbers) and not numbers.has(@page_numbers[at]) {
+        problems.push(:parted_reference(piece.section.id, name))
+      }
+    }
+  }
+
+  problems
+}
+
+// Whether each picture has a map of the name that it uses on its own page, if any page has one.
+pub spec fn Layout.keeps_maps_with_pictures(self) -> Bool {
+  every at, piece in @outline.pieces {
+    every name in piece.block.needed_maps {
+      if any other in @outline.pieces { other.block.map_names.has(name) } {
+        any position, other in @outline.pieces {
+          other.block.map_names.has(name) and @page_numbers[position] == @page_numbers[at]
+        }
+      }
+    }
+  }
+}
+
 // Returns what the location record needs to know about these pages.
 pub fn Layout.published(self) -> List<(PageName, Published)> {
   claim result.size == @pages.size

@@ -2,6 +2,7 @@
 
 import markup
 import ./blocks { Block, Target }
+import ./image_maps
 import ./paths
 import ./problems { Problem, Refused }
 import ./splitting { Shape }
@@ -49,6 +50,7 @@ pub type Outline {
   pub readonly shapes: List<Shape>,         // one for each piece
   pub readonly positions: Map<Text, Size>,  // the piece that has each id
   pub readonly renamed: Map<Text, Text>,    // the id that each former id has become
+  pub readonly respelled_maps: Set<Text>,   // the maps' names that are written as anchors
   inert_ids: Set<Text>,
 }
   claim @shapes.size == @pieces.size
@@ -120,7 +122,12 @@ pub fn outline_of(root: Section, assets: Set<Text>) -> Outline fails Refused {
 
   if not problems.is_empty() { fail Refused { problems } }
   inert_ids = Set.of(pieces.flat_map(piece => piece.block.inert_ids))
-  Outline { pieces, shapes, positions, renamed, inert_ids }
+  respelled_maps = image_maps.names_to_respell(
+    pieces.flat_map(piece => piece.block.map_ids),
+    Set.of(pieces.flat_map(piece => piece.block.map_names + piece.block.inert_map_names)),
+  )
+
+  Outline { pieces, shapes, positions, renamed, respelled_maps, inert_ids }
 }
 
 // A file system reads `a//b` as `a/b`, but a browser and some hosts don't.

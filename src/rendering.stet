@@ -165,6 +165,7 @@ fn content(layout: Layout, page: Page, words: Words) -> Text {
       edit out,
       target => address_of(layout, layout.outline.id_named_by(target)),
       id => layout.outline.has_id(id),
+      layout.outline.respelled_maps,
     )
     out.push('\n')
   }

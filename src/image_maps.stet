@@ -1,0 +1,48 @@
+// Finds the `<map>` that a picture's `usemap` names. Unlike other references, that can be by a name
+// as well as by an id, and several maps can have the same name.
+
+import html { Tag }
+import html/editing
+import ./naming
+
+pub fn is_map(tag: Tag) -> Bool { tag.name == "map" and not tag.foreign }
+
+// Returns what a picture can call this map.
+pub fn names_of(map: Tag) -> List<Text> {
+  ["name", "id"].filter_map(attribute => map.get(attribute).map(value => "{value}"))
+}
+
+// A browser takes all that follows the first #, and neither trims nor decodes it.
+pub fn name_used_by(tag: Tag) -> Str? {
+  if tag.foreign or tag.name is not "img" | "input" | "object" { return none }
+  name = try (try tag.get("usemap")).cut('#').1
+  if name.is_empty() { none } else { name }
+}
+
+// Returns which of the maps' `names` have to be written as anchors. Their `ids` always are. So is a
+// name that one of these would turn into, or a picture could then find the wrong map.
+pub fn names_to_respell(ids: [Text], names: Set<Text>) -> Set<Text> {
+  var respelled = Set<Text>()
+  for id in ids {
+    var name = id
+    while names.has(name) and not respelled.has(name) and naming.anchor_for(name) != name {
+      respelled.add(name)
+      name = naming.anchor_for(name)
+    }
+  }
+
+  respelled
+}
+
+// Rewrites a map's name or a picture's `usemap`, if it's one of `respelled`.
+pub fn with_anchored_name(take tag: Tag, respelled: Set<Text>) -> Tag {
+  if is_map(tag) and tag.get("name") is some(name) and respelled.has(name) {
+    return editing.with_attribute(tag, "name", naming.anchor_for(name))
+  }
+
+  if name_used_by(tag) is some(name) and respelled.has(name) {
+    return editing.with_attribute(tag, "usemap", "#" + naming.anchor_for(name))
+  }
+
+  tag
+}
