@@ -1,7 +1,7 @@
 // Checks kept pages and the list of moves on random trees, over several releases.
 
 import pagesets { Options, PageSet, Record }
-import ./drafts { Draft, Line }
+import ./drafts { Block, Draft, Line }
 import ./model { Page }
 import ./reader
 
@@ -132,6 +132,98 @@ test "a change to one page moves no id on another, unless it makes a split secti
     after = pagesets.build(revised.tree(), before.record, options)
     for id, location in before.locations {
       expect joins_pages or location.path == page.name or after.locations[id] == location
+    }
+  }
+}
+
+// The blocks at `start..end` of one of a draft's lines. With a `start` of 0, it has the heading
+// too.
+data Span { line: Int, start: Int, end: Int, path: Text }
+
+// Returns the part of each line that's on each page. A block may have no id, so this counts them in
+// the files, where each is a line of its own. So is an empty body.
+fn Draft.spans_in(self, set: PageSet) -> List<Span> {
+  var paths = List<Text>(), spans = List<Span>()
+  for file in set.files[..pages_in(set).size] {
+    for line in file.contents.lines() {
+      if line.starts_with("<i ") or not line.starts_with("<") { paths.push(file.path) }
+    }
+  }
+
+  for at, line in @lines {
+    for number in 0..max(1, line.blocks.size) {
+      path = paths.remove(0)
+      if number == 0 or spans.last()?.path != path {
+        spans.push(Span { line: at, start: number, end: number, path })
+      }
+
+      spans[spans.size - 1].end = min(number + 1, line.blocks.size)
+    }
+  }
+
+  expect paths.is_empty()
+  spans
+}
+
+// Adds, removes, moves and rewrites a few of the blocks in `spans`, which are those of one page.
+// Returns any line whose first block is now one from another page.
+fn Draft.revise_blocks(edit self, spans: [Span]) -> List<Int> {
+  var bodies = spans.map(span => copy @lines[span.line].blocks[span.start..span.end])
+  for _ in 0..=@rng.below(4) {
+    (source, target) = (@rng.below(bodies.size), @rng.below(bodies.size))
+    var block = @new_block()
+    if not bodies[source].is_empty() and @rng.below(4) > 0 {
+      block = bodies[source].remove(@rng.below(bodies[source].size))
+    }
+
+    match @rng.below(8) {
+      0 | 1 => continue
+      2 => block.padding = @rng.below(500)
+      3 => block.padding = 0
+      4 => block.ids = @new_block().ids
+      5 => if edit bodies[source].last() is some(other) { swap(edit block.ids, edit other.ids) }
+      6 => bodies[source].clear()
+      else => {}
+    }
+
+    bodies[target].insert(@rng.below(bodies[target].size + 1), block)
+  }
+
+  var joined = List<Int>()
+  for at, span in spans {
+    blocks = @lines[span.line].blocks
+    if span.start == 0 and bodies[at].is_empty() and span.end < blocks.size {
+      joined.push(span.line)
+    }
+
+    @lines[span.line].blocks = blocks[..span.start] + bodies[at] + blocks[span.end..]
+  }
+
+  joined
+}
+
+test "a change to one page's blocks moves ids only on that page, and on any that it has to join" (
+  seed: u64,
+) {
+  var draft = drafts.random_draft(seed, has_marks: each(false, true))
+  options = Options { page_size: draft.new_page_size(), keep_pages: true }
+  before = draft.aged(options)
+  spans = draft.spans_in(before)
+  for here in spans.chunks_by(span => span.path) {
+    var revised = copy draft
+    _ = revised.revise_blocks(here)
+    draft.rng = revised.rng
+
+    var affected = Set.of([here[0].path])
+    for ids in model.wholes_in(revised.tree(), options.page_size) {
+      paths =
+        Set.of(spans.filter(span => ids.has(draft.lines[span.line].id)).map(span => span.path))
+      if paths.size > 1 { affected.add_all(paths) }
+    }
+
+    after = pagesets.build(revised.tree(), before.record, options)
+    for id, location in before.locations {
+      if not affected.has(location.path) { expect after.locations[id] == location }
     }
   }
 }

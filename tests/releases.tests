@@ -476,3 +476,21 @@ test "a marked section doesn't take a name that has been published" {
   expect first.then(root, Options { keep_pages: each(false, true) }).pages()
     == "index.html (m), a.html (a), array.html (Array), array-2.html (array)"
 }
+
+// A section `g` with the blocks p1 to p7, apart from `left_out`. The first fills a page.
+fn long_section(left_out: Str) -> Section {
+  body = "p1 p2 p3 p4 p5 p6 p7".words().filter(id => id != left_out).map(id => {
+    markup.any_html("<i id='{id}'></i>".pad_end(if id == "p1" { 300 } else { 100 }, '.'))
+  })
+
+  root_of([Section { id: "g", title: "g", body }])
+}
+
+test "a heading takes its new first block from the next kept page" {
+  first = packed(long_section(""), 301)
+  expect first.pages()
+    == "index.html (m), g.html (g p1), g-part-2.html (p2 p3 p4), g-part-3.html (p5 p6 p7)"
+  expect first.then(long_section("p1"), keeping).pages()
+    == "index.html (m), g.html (g p2 p3 p4), g-part-3.html (p5 p6 p7)"
+  expect first.then(long_section("p2"), keeping).listed() == ["p2: g-part-2.html#p2 -> removed"]
+}
