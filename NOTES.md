@@ -19,7 +19,8 @@
 8. Each file that's checked, such as a link's or a picture's, is an asset or is outside the set.
 9. Every child of a section that has a contents list begins on a page that the list links to.
 10. With `keep_pages`, a change to what's on one page moves no id on another page, unless the root
-    changes or a section that was split must now be whole.
+    changes, a section that was split must now be whole, or a heading and the block that's now its
+    first were on different pages.
 11. With `keep_pages`, running again with the same tree and options moves no id.
 12. The list of moves has exactly the ids of the last run that moved or went.
 13. The pages of a section that's marked `has_own_page` hold nothing from outside it, unless it's

@@ -123,8 +123,9 @@ marked section then gets a number, as in array-2.html.
 **Keeping pages.** A run packs the pages afresh, so one new entry can push many others along. With
 `keep_pages`, a page ends where the next of the last run's pages begins, and keeps its name. What
 overflows joins the next page if there's room, and otherwise gets a new one. So a change to one page
-moves no id on another, unless the root changes or a section that was split must now be whole. The
-numbers in the pages' names may then not follow the reading order. NOTES.md has the exact rules.
+moves no id on another, unless the root changes, a section that was split must now be whole, or a
+heading and the block that's now its first were on different pages. The numbers in the pages' names
+may not follow the reading order. NOTES.md has the exact rules.
 
 Pages are kept by their ids, so a block that has no id can change pages, even on a rerun of the same
 tree. If that parts a reference in it from its id, the run is refused. An id in the block keeps it in

@@ -211,10 +211,12 @@ test "a change to one page's blocks moves ids only on that page, and on any that
   spans = draft.spans_in(before)
   for here in spans.chunks_by(span => span.path) {
     var revised = copy draft
-    _ = revised.revise_blocks(here)
+    joined = revised.revise_blocks(here)
     draft.rng = revised.rng
 
+    // A heading takes its first block from the line's next page, and a section may now be whole.
     var affected = Set.of([here[0].path])
+    for line in joined { affected.add(spans.filter(span => span.line == line)[1].path) }
     for ids in model.wholes_in(revised.tree(), options.page_size) {
       paths =
         Set.of(spans.filter(span => ids.has(draft.lines[span.line].id)).map(span => span.path))
