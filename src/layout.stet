@@ -157,13 +157,7 @@ pub spec fn Layout.keeps_references_together(self) -> Bool {
 pub fn Layout.parted_maps(self) -> List<Problem> {
   claim result.is_empty() == @keeps_maps_with_pictures()
 
-  var pages_with = Map<Text, Set<Size>>()
-  for at, piece in @outline.pieces {
-    for name in piece.block.map_names {
-      pages_with.get_or_insert(name, Set()).add(@page_numbers[at])
-    }
-  }
-
+  pages_with = @pages_with_maps()
   var problems = List<Problem>()
   for at, piece in @outline.pieces {
     for name in piece.block.needed_maps {
@@ -176,15 +170,56 @@ pub fn Layout.parted_maps(self) -> List<Problem> {
   problems
 }
 
+// Returns the numbers of the pages that have a map of each name.
+fn Layout.pages_with_maps(self) -> Map<Text, Set<Size>> {
+  claim @are_pages_with_maps(result, @outline.pieces.size)
+
+  var pages = Map<Text, Set<Size>>()
+  for at, piece in @outline.pieces {
+    invariant @are_pages_with_maps(pages, at)
+
+    for done, name in piece.block.map_names {
+      invariant @are_pages_with_maps(pages, at)
+      invariant every own in piece.block.map_names[..done] {
+        pages.get(own) is some(numbers) and numbers.has(@page_numbers[at])
+      }
+
+      pages.get_or_insert(name, Set()).add(@page_numbers[at])
+    }
+  }
+
+  pages
+}
+
+// Whether `pages` has the page of each map in the first `count` pieces, and only pages with maps.
+spec fn Layout.are_pages_with_maps(self, pages: Map<Text, Set<Size>>, count: Int) -> Bool {
+  (every at, piece in @outline.pieces {
+    every name in piece.block.map_names {
+      if at < count {
+        pages.get(name) is some(numbers) and numbers.has(@page_numbers[at])
+      }
+    }
+  })
+    and every name, numbers in pages {
+      @has_map(name) and every number in numbers { @has_map_on(number, name) }
+    }
+}
+
+pub spec fn Layout.has_map(self, name: Text) -> Bool {
+  any piece in @outline.pieces { piece.block.map_names.has(name) }
+}
+
+pub spec fn Layout.has_map_on(self, number: Int, name: Text) -> Bool {
+  any at, piece in @outline.pieces {
+    piece.block.map_names.has(name) and @page_numbers[at] == number
+  }
+}
+
 // Whether each picture has a map of the name that it uses on its own page, if any page has one.
 pub spec fn Layout.keeps_maps_with_pictures(self) -> Bool {
   every at, piece in @outline.pieces {
     every name in piece.block.needed_maps {
-      if any other in @outline.pieces { other.block.map_names.has(name) } {
-        any position, other in @outline.pieces {
-          other.block.map_names.has(name) and @page_numbers[position] == @page_numbers[at]
-        }
-      }
+      if @has_map(name) { @has_map_on(@page_numbers[at], name) }
     }
   }
 }

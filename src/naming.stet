@@ -51,11 +51,19 @@ pub fn assign_names(wishes: [Wish], taken: Set<Text>) -> List<PageName> {
   // Counting on from a stem's last number keeps thousands of pages with one stem from being slow.
   var tries = Map<Text, Int>()
   for round in 0..2 {
+    invariant are_good_choices(chosen, wishes, taken, given)
+    invariant round > 0 or given.is_empty()
+
     for at, wish in wishes {
+      invariant are_good_choices(chosen, wishes, taken, given)
+      invariant round > 0 or at > 0 or given.is_empty()
+
       if wish.chooses_first != (round == 0) { continue }
 
       var name = wish.existing else numbered(wish.stem, edit tries)
       while given.has(name) or (wish.existing != some(name) and taken.has(name)) {
+        invariant if given.is_empty() and wish.existing is some(first) { name == first }
+
         name = numbered(wish.stem, edit tries)
       }
 
@@ -69,6 +77,22 @@ pub fn assign_names(wishes: [Wish], taken: Set<Text>) -> List<PageName> {
   // Without this step, the proof that names differ in more than case takes a long search.
   prove every name in names { name.lower_ascii() == name }
   names
+}
+
+// What `assign_names` claims of its result, for the wishes that have had their turn.
+spec fn are_good_choices(
+  chosen: Map<Int, PageName>,
+  wishes: [Wish],
+  taken: Set<Text>,
+  given: Set<Text>,
+) -> Bool {
+  every i, name in chosen {
+    wishes.get(i) is some(wish)
+      and given.has(name)
+      and (every j, other in chosen { i == j or name != other })
+      and (wish.existing == some(name) or not taken.has(name))
+      and if i == 0 and wish.chooses_first and wish.existing is some(first) { name == first }
+  }
 }
 
 // Returns stem.html at first, and then stem-2.html, stem-3.html and so on.

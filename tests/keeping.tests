@@ -216,7 +216,10 @@ test "a change to one page's blocks moves ids only on that page, and on any that
 
     // A heading takes its first block from the line's next page, and a section may now be whole.
     var affected = Set.of([here[0].path])
-    for line in joined { affected.add(spans.filter(span => span.line == line)[1].path) }
+    for line in joined {
+      affected.add(spans.filter(span => span.line == line)[1].path)
+    }
+
     for ids in model.wholes_in(revised.tree(), options.page_size) {
       paths =
         Set.of(spans.filter(span => ids.has(draft.lines[span.line].id)).map(span => span.path))
