@@ -174,3 +174,15 @@ pub spec fn href_now(
     else locations.get((try displaced).new_id))
   location.path.bytes + "#" + location.anchor.bytes
 }
+
+// No address of a renamed section says "Removed" while that section exists.
+pub proof fn renames_lead_on(
+  former: Text,
+  address: Address,
+  id: Text,
+  locations: Map<Text, Location>,
+  record: Record,
+) {
+  require record.has_rename(former, address, id), locations.has(id)
+  claim href_now(former, address, locations, record) is not none
+}
