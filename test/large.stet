@@ -93,18 +93,20 @@ fn check_unclosed(item: Html, item_count: Int) {
   if not is_refused or elapsed > 10s { panic("it wasn't refused in time") }
 }
 
+fn problem_count_when_split(root: Section) -> Int {
+  _ = pagesets.build(root, Record(), Options { page_size: 0 }) catch refused {
+    return refused.problems.size
+  }
+
+  0
+}
+
 // Panics unless all the drawings can share a page, and each is refused twice once they can't.
 fn check_drawings(entry_count: Int) {
   root = drawings(entry_count)
   started = Clock.monotonic()
   page = pagesets.build(Section { ..root, is_indivisible: true }, Record()).files[0].contents
-  problem_count = {
-    _ = pagesets.build(root, Record(), Options { page_size: 0 })
-    0
-  } catch refused {
-    refused.problems.size
-  }
-
+  problem_count = problem_count_when_split(root)
   Console.print("Drawings: in {(Clock.monotonic() - started).ms()} ms")
   if page.count("url(#s~7c") != entry_count - 1 { panic("a url() wasn't respelled") }
   if problem_count != 2 * (entry_count - 1) { panic("{problem_count} references were refused") }
@@ -211,6 +213,47 @@ fn check_marks(entry_count: Int, step: Int) {
   }
 }
 
+// Panics unless each page can have a map of one name, and each picture is refused whose map is on
+// the page before.
+fn check_maps(entry_count: Int) {
+  children = List.filled_by(entry_count, number => {
+    source =
+      "<map id='g|{number + 1}' name='all'></map><img usemap='#all'><img usemap='#g|{number}'>"
+    Section { id: "{number}", title: "Diagram", body: [markup.any_html(source)] }
+  })
+
+  root = Section { id: "diagrams", title: "Diagrams", children }
+  started = Clock.monotonic()
+  page = pagesets.build(Section { ..root, is_indivisible: true }, Record()).files[0].contents
+  problem_count = problem_count_when_split(root)
+  Console.print("Maps: in {(Clock.monotonic() - started).ms()} ms")
+  if page.count(`usemap="#g~7c`) != entry_count - 1 { panic("a usemap wasn't respelled") }
+  if problem_count != entry_count - 1 { panic("{problem_count} pictures were refused") }
+}
+
+// Panics unless every address leads to its entry within seconds, after each section is renamed, and
+// its old id is used again and then removed. With a page for each block, an id has several
+// addresses.
+fn check_reused_ids(entry_count: Int, block_count: Int) {
+  body = List.filled(block_count, markup.any_html("<p>Words</p>"))
+  originals = List.filled_by(entry_count, number => Section { id: "a{number}", title: "Old", body })
+  successors = List.filled_by(entry_count, number => Section { id: "b{number}", title: "New" })
+  renames =
+    List.filled_by(entry_count, at => Section { ..successors[at], former_ids: [originals[at].id] })
+
+  started = Clock.monotonic()
+  var set = pagesets.build(Section { id: "m", title: "Manual" }, Record())
+  for children in [originals, renames, successors + originals, successors] {
+    root = Section { id: "m", title: "Manual", children }
+    set = pagesets.build(root, Record.decode(set.record.encode()), Options { page_size: 0 })
+  }
+
+  elapsed = Clock.monotonic() - started
+  Console.print("Reused: {set.files.size} files, four runs in {elapsed.ms()} ms")
+  if elapsed > 60s { panic("the reused ids took too long") }
+  if set.files.any(file => file.contents.contains("Removed")) { panic("an entry lost an address") }
+}
+
 fn main() {
   publish(reference(100_000), [32_000, 0, 100_000])
   check_kept_pages(100_000, 32_000)
@@ -219,6 +262,9 @@ fn main() {
   publish(long_blocks(200_000), [32_000])
   publish(chain(2_000), [500])
   check_drawings(100_000)
+  check_maps(100_000)
+  check_reused_ids(100_000, 1)
+  check_reused_ids(1, 100_000)
 
   // No kind of tag may take longer for there being many elements open around it.
   for name in "p li dd rt option h2 table td form button select noscript template svg".words() {
