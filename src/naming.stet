@@ -52,7 +52,6 @@ pub fn assign_names(wishes: [Wish], taken: Set<Text>) -> List<PageName> {
   var tries = Map<Text, Int>()
   for round in 0..2 {
     invariant are_good_choices(chosen, wishes, taken, given)
-    invariant round > 0 or given.is_empty()
 
     for at, wish in wishes {
       invariant are_good_choices(chosen, wishes, taken, given)

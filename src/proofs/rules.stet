@@ -187,8 +187,5 @@ pub proof fn last_run_is_recorded(
 
   claim has_as_last_run(record, locations)
 
-  prove every id, location in locations { record.last_had(location.path, id) } by {
-    spec page = record.last_run[laid_out.page_numbers[laid_out.outline.positions[id]]]
-    prove page.name == location.path and page.ids.has(id)
-  }
+  prove every id, location in locations { record.last_had(location.path, id) }
 }
