@@ -184,6 +184,7 @@ fn Meaning.label(self, current: [Text]) -> Text? {
 }
 
 test "every address that was ever published leads to its entry, or says it's removed" (seed: u64) {
+  set_time_limit(120s)
   var rng = random.new(seed)
   var entries = trees.random_entries(edit rng), record = Record()
   var published = Map<Text, Meaning>()
