@@ -25,7 +25,8 @@
 12. The list of moves has exactly the ids of the last run that moved or went.
 13. The pages of a section that's marked `has_own_page` hold nothing from outside it, unless it's
     inside an indivisible section.
-14. A tree with no such marks gives the same files as it did before there were any.
+14. A tree with no such marks gives the same files as it did before there were any, apart from what
+    rules 17 and 19 need, and the refusal of `about:invalid`.
 15. A mark inside an indivisible section gives that whole section a page to itself.
 16. A marked section's first page stops short of a core where rule 10 needs it.
 17. An id that's used again and then removed leaves a renamed entry's old addresses leading to that

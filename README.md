@@ -159,7 +159,7 @@ the top of `build`, in the terms of src/rules.stet.
 
 The proofs share some gaps. It's only tested that:
 - a good tree is accepted;
-- every id, link, file and reference in a block is found;
+- every id, link, file, reference and map in a block is found;
 - each block is written once, on the page that was chosen for it, with the right anchors and addresses;
 - a browser reads the files as intended. The proofs say only that some text is in a file.
 
@@ -167,9 +167,10 @@ The proofs share some gaps. It's only tested that:
 |-|-|
 | **Paths.** No two files have the same path, even when case is ignored, and none takes an asset's name. | Working out that name from the asset's spelling is only tested. That a page's name has only lower-case letters, digits and hyphens is checked as each name is made or read from a record. |
 | **Links.** Every section, every id in a block and the target of every `#id` link has a location: one of the pages, and an anchor that no other id has. A section's heading and anchor are in that page's file. | That a link as it's written reaches that location is only tested, in blocks, breadcrumbs and contents lists alike. |
-| **Assets.** Each file inside the pages' folder that a block links to or loads is one of the `assets`. | Telling which addresses leave the set, and which spellings mean the same file, is only tested. |
+| **Assets.** Each file inside the pages' folder that a block links to or loads is one of the `assets`. | Telling which addresses leave the set or are `about:invalid`, and which spellings mean the same file, is only tested. |
 | **Next links.** The pages begin at index.html, and each has a next link to the one after it and a previous link to the one before. Every other file, apart from the style sheet and the script, has a notice that forwards or says "Removed". | That a page has no other next link, and that the last has none, is only tested. |
 | **Old addresses.** The record has every address of this run and of the record before, and each page in it is one of the files. An id that has left a page has a notice at its old anchor, and the page loads the script. The notice links to where that id is now, or to the section that has it in `former_ids`. | For any other id, there's a notice, but it's only tested that it follows an earlier run's rename or else says "Removed". It's also only tested that a page keeps its name, where an address with no anchor leads, and that a saved record reads back. |
+| **Renames.** Adding a run to the record forgets no rename, even if its old id is used again. An address from before a rename doesn't say "Removed" while the renamed entry exists. | Which entry it leads to if several have had the id, and that an address which only a removed newcomer had says "Removed", are only tested. |
 | **Moves.** `moves` has each id of the last run that's no longer on its page, and no other. Each has its old address, and the one that its notice links to, if any. The new record's last run has exactly this run's ids, each on its page. | Their order, and that none is listed twice, are only tested. |
 
 Where pages split is proved too, with or without `keep_pages`:
@@ -182,18 +183,20 @@ Where pages split is proved too, with or without `keep_pages`:
   heading with any first block, or one indivisible section. The file can be much larger, since that
   sum leaves out navigation, contents lists, notices and the page names that are added to links.
 - Every run checks that each reference, such as a label's `for`, is on the same page as the id that
-  it names. That check refuses the tree if one isn't, and never otherwise.
+  it names, and that each picture has its map on its page if the tree has one. Those checks refuse the
+  tree if that isn't so, and never otherwise.
 - When a contents list groups children into lines, each child begins on the same page as the first
   child of some line.
 
 It's only tested that `build` splits by the page size that you gave it, and that small sections share
 pages. So is the rest of a contents list: which sections have one, its lines, and the pages that they
-stand for. For a marked section, it's only tested that its first page has its name, and that the
-sections above it begin pages.
+stand for. For a marked section, it's only tested that its first page has its name, that it chooses
+that before other pages do, and that the sections above it begin pages.
 
-With `keep_pages`, it's only tested that a change to one page moves no id on another, and that a rerun
-moves none. Both depend on each old page's *core*, the longest stretch of its ids that's still
-together. Finding the cores and naming their pages are only tested, but these are proved:
+With `keep_pages`, it's only tested that a change to one page moves no id on another, apart from the
+three exceptions above, and that a rerun moves none. Both depend on each old page's *core*, the longest
+stretch of its ids that's still together. Finding the cores and naming their pages are only tested, but
+these are proved:
 - Two cores begin on one page only if they can't be parted, because they begin in one block, or in
   one section that's indivisible or fits on a page.
 - The first core that begins on a page is all on it, unless the page begins with that core, or with
@@ -204,16 +207,19 @@ together. Finding the cores and naming their pages are only tested, but these ar
 The tests build random trees with awkward ids and many forms of block and link, and read the files
 back with an HTML tokenizer, leaving out the tags that a browser drops. They check that every link
 reaches what it names, that the next links visit each page exactly once, and that the breadcrumbs are
-right. They also move, rename and remove entries over several runs, and follow every earlier address.
+right. They also move, rename and remove entries over several runs, reuse their ids, and follow every
+earlier address.
+
 tests/links.tests has links, files and `url()`s that are spelled with escapes, and other attributes
-that name an id. tests/references.tests checks just which references are refused in random trees, and
-tests/contents.tests reads back the lists of sections with about 500 children. test/large.stet checks
-the links and references of 100,000 entries, that their pages are kept within seconds, even if half
-of them are marked, and that a badly nested block is refused quickly.
+that name an id. tests/references.tests checks just which references are refused in random trees,
+and that each picture finds just its own maps in the files. tests/contents.tests reads back the
+lists of sections with about 500 children. test/large.stet checks the links and references of
+100,000 entries, that their pages are kept within seconds, even if half of them are marked, and that
+a badly nested block is refused quickly.
 
 tests/keeping.tests compares the pages, their names and the moves with a slow model, over random
 releases with and without marks. It also runs each tree again, and changes each page in turn, to see
-that nothing else moves.
+that nothing else moves. That includes adding, removing, reordering and rewriting any of its blocks.
 
 Which blocks are refused is tested on a list of forms, and against the HTML standard's rules on
 random paragraphs and lists. The check isn't a whole HTML parser, so other badly nested markup may be
