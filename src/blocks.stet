@@ -17,7 +17,7 @@ pub type Block {
   // the paths that it links to or loads within the pages' folder
   pub readonly files: List<Text> = [],
   pub readonly dead_addresses: List<Text> = [],
-  pub readonly map_names: List<Text> = [],  // the name and the id of each <map> that isn't inert
+  pub readonly map_names: List<Text> = [],  // the name and id of each <map> that isn't inert
   pub readonly inert_map_names: List<Text> = [],
   pub readonly map_ids: List<Text> = [],      // whether they're inert or not
   pub readonly needed_maps: List<Text> = [],  // the names that its pictures use

@@ -22,7 +22,8 @@ pub Problem is Shown {
       :empty_id(title) => "the section titled `{title}` has an empty id"
       :duplicate_id(id) => "the id `{id}` is used more than once"
       :broken_link(section, target) => "`{section}` links to `#{target}`, but nothing has that id"
-      :dead_address(section, address) => "`{section}` links to `{address}`, which escaping puts in place of an address that it rejects"
+      :dead_address(section, address) => "`{section}` links to `{address}`, "
+        + "which escaping puts in place of an address that it rejects"
       :parted_reference(section, id) =>
         "`{section}` refers to the id `{id}`, which is on another page, "
           + "but one block or one indivisible section would keep them together"
