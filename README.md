@@ -170,7 +170,7 @@ The proofs share some gaps. It's only tested that:
 | **Assets.** Each file inside the pages' folder that a block links to or loads is one of the `assets`. | Telling which addresses leave the set or are `about:invalid`, and which spellings mean the same file, is only tested. |
 | **Next links.** The pages begin at index.html, and each has a next link to the one after it and a previous link to the one before. Every other file, apart from the style sheet and the script, has a notice that forwards or says "Removed". | That a page has no other next link, and that the last has none, is only tested. |
 | **Old addresses.** The record has every address of this run and of the record before, and each page in it is one of the files. An id that has left a page has a notice at its old anchor, and the page loads the script. The notice links to where that id is now, or to the section that has it in `former_ids`. | For any other id, there's a notice, but it's only tested that it follows an earlier run's rename or else says "Removed". It's also only tested that a page keeps its name, where an address with no anchor leads, and that a saved record reads back. |
-| **Renames.** Adding a run to the record forgets no rename, even if its old id is used again. An address from before a rename doesn't say "Removed" while the renamed entry exists. | Which entry it leads to if several have had the id, and that an address which only a removed newcomer had says "Removed", are only tested. |
+| **Renames.** Adding a run to the record forgets no rename, even if its old id is used again. An address that the record has a rename for doesn't say "Removed" while the renamed entry exists. | That these add up over several runs is only tested. So is which entry an address leads to if several have had its id, and that one which only a removed newcomer had says "Removed". |
 | **Moves.** `moves` has each id of the last run that's no longer on its page, and no other. Each has its old address, and the one that its notice links to, if any. The new record's last run has exactly this run's ids, each on its page. | Their order, and that none is listed twice, are only tested. |
 
 Where pages split is proved too, with or without `keep_pages`:
