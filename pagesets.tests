@@ -481,3 +481,51 @@ test "a usemap follows a map in a template, but is left alone if a script has to
 
   expect build(pair(`<IMG usemap=#g|1>`, other), Record()).contents("index.html").contains(written)
 }
+
+test "references to ids are reported before those to maps, wherever they are" {
+  var root = marked_pair(picture, `<label for="q">Q</label>`)
+  root.children.push(Section {
+    ..plain("c", [`<map name="g"></map><input id="q">`]),
+    has_own_page: true,
+  })
+
+  expect build(root, Record()) fails Refused {
+    problems: [:parted_reference("b", "q"), :parted_reference("a", "g")],
+  }
+}
+
+test "each block's broken links are reported first, then its dead addresses, then its files" {
+  root = pair(
+    `<img src="x.png"><a href="about:invalid">x</a><a href="#nowhere">x</a>`,
+    `<a href="#gone">x</a>`,
+  )
+
+  expect build(root, Record()) fails Refused {
+    problems: [
+      :broken_link("a", "nowhere"),
+      :dead_address("a", "about:invalid"),
+      :unknown_file("a", "x.png"),
+      :broken_link("b", "gone"),
+    ],
+  }
+}
+
+test "a map's name doesn't stand in for an id, nor an id for a map's name" {
+  (label, map) = (`<label for="g">G</label>`, `<map name="g"></map>`)
+  expect build(marked_pair(label, map), Record()) succeeds
+  for (first, second) in [
+    ("<template>{label}{map}</template>", `<input id="g">`),
+    ("<template>{picture}<p id=\"g\">x</p></template>", map),
+  ] {
+    expect refusal_of(marked_pair(first, second), Options {}) == cut_off("a", "g")
+  }
+}
+
+test "a map's name is respelled if another map's id would turn into it" {
+  block = `<map id="g|1"></map><map name="g~7c1"></map><img usemap="#g|1"><img usemap="#g~7c1">`
+  expect build(plain("m", [block]), Record())
+    .contents("index.html")
+    .contains(
+      `<map id="g~7c1"></map><map name="g~7e7c1"></map><img usemap="#g~7c1"><img usemap="#g~7e7c1">`
+    )
+}

@@ -1,7 +1,7 @@
 // Follows a small manual from one release to the next, to see where its pages end and what moves.
 
 import markup
-import pagesets { Options, PageSet, Record, Refused, Section }
+import pagesets { Options, PageSet, Record, Refused, Section, Words }
 import ./reader
 
 const repacking = Options { page_size: 301 }
@@ -493,4 +493,65 @@ test "a heading takes its new first block from the next kept page" {
   expect first.then(long_section("p1"), keeping).pages()
     == "index.html (m), g.html (g p2 p3 p4), g-part-3.html (p5 p6 p7)"
   expect first.then(long_section("p2"), keeping).listed() == ["p2: g-part-2.html#p2 -> removed"]
+}
+
+fn with_two_blocks(id: Str) -> Section {
+  Section { id, title: id, body: ["<p id='{id}1'>x</p>", "<p id='{id}2'>x</p>"] }
+}
+
+test "the parts of namesakes keep their names when the two change places" {
+  options = Options { page_size: 0, keep_pages: each(false, true) }
+  (upper, lower) = (with_two_blocks("B"), with_two_blocks("b"))
+  first = pagesets.build(root_of([upper, lower]), Record(), options)
+  expect first.pages()
+    == "index.html (m), b.html (B B1), b-part-2.html (B2), b-2.html (b b1), b-part-2-2.html (b2)"
+  expect first.then(root_of([lower, upper]), options).locations == first.locations
+}
+
+test "a removed newcomer's move leads to the renamed entry, if that had the same address" {
+  options = Options { keep_pages: each(false, true) }
+  (a, b) = (Section { id: "a", title: "a" }, Section { id: "b", title: "b" })
+  fourth = pagesets.build(root_of([a]), Record(), options)
+    .then(root_of([Section { ..b, former_ids: ["a"] }]), options)
+    .then(root_of([b, a]), options)
+    .then(root_of([b]), options)
+
+  expect fourth.listed() == ["a: index.html#a -> index.html#b"]
+  expect fourth.forward_from("index.html#a") == "index.html#b"
+}
+
+// A record from after `a` became `b`, and a paragraph in `c` then took the id `a`.
+const record_with_reuse = `{"pages":{"index.html":{"owner":"m","part":1,"ids":["m"]},`
+  + `"a.html":{"owner":"a","part":1,"ids":["a"]},"c.html":{"owner":"c","part":1,"ids":["c","a"]},`
+  + `"b.html":{"owner":"b","part":1,"ids":["b"]}},"renamed":{},"displaced":{"a":[{"new_id":"b",`
+  + `"addresses":[{"page":"a.html"},{"anchor_on":"a.html"}]}]},"last_run":[`
+  + `{"name":"index.html","ids":["m"]},{"name":"b.html","ids":["b"]},`
+  + `{"name":"c.html","ids":["c","a"]}]}`
+
+test "a saved record's displaced rename still forwards, and is saved in the same form" {
+  (record, options) = (Record.decode(record_with_reuse), Options { keep_pages: each(false, true) })
+  set = pagesets.build(before_c("b"), record, options)
+  expect set.forward_from(each("a.html", "a.html#a")) == "b.html#b"
+  expect set.forward_from("c.html#a") == "removed"
+  expect set.listed() == ["a: c.html#a -> removed"]
+
+  again = pagesets.build(before_c("b", [], "a"), record, options)
+  expect again.record.encode().words().list().join("") == record_with_reuse
+}
+
+test "the caller's words label the navigation and the notices" {
+  words = Words { breadcrumbs: "Pfad", contents: "Inhalt", moved: "<Neu>", removed: "Weg" }
+  options = Options { page_size: 0, keep_pages: each(false, true) }
+  children = "a b c".words().map(id => Section { id, title: id })
+  z = Section { id: "z", title: "z", former_ids: ["a"] }
+  second = pagesets.build(root_of(children), Record(), options)
+    .then(root_of([z, children[2]]), Options { ..options, words })
+
+  files = Map.of(second.files, file => (file.path, file.contents))
+  expect files["index.html"].contains(`<nav class="contents" aria-label="Inhalt">`)
+  expect files["z.html"].contains(`<nav class="breadcrumbs" aria-label="Pfad">`)
+  expect files["a.html"].contains("<title>&lt;Neu&gt; · m</title>")
+  expect files["a.html"].count(`>&lt;Neu&gt;: <a href="z.html#z">z</a></p>`) == 2
+  expect files["b.html"].contains("<title>Weg · m</title>")
+  expect files["b.html"].count(">Weg: b</p>") == 2
 }
