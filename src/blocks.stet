@@ -3,6 +3,7 @@
 import html { Tag }
 import html/editing
 import ./image_maps
+import ./namespace { Collector, Namespace }
 import ./nesting { Nesting }
 import ./problems { Problem }
 import ./references
@@ -10,17 +11,13 @@ import ./wording { includes }
 
 pub type Block {
   parts: List<Part> = [],
-  pub readonly ids: List<Text> = [],
-  pub readonly inert_ids: List<Text> = [],  // those in a <template> or a <noscript>
+  pub readonly ids: Namespace = Namespace {},
+  pub readonly maps: Namespace = Namespace {},  // A map goes by its name, and by its id.
+  pub readonly map_ids: List<Text> = [],        // whether they're inert or not
   pub readonly targets: List<Target> = [],
-  pub readonly needed_ids: List<Text> = [],  // what it refers to, which has to be on the same page
   // the paths that it links to or loads within the pages' folder
   pub readonly files: List<Text> = [],
   pub readonly dead_addresses: List<Text> = [],
-  pub readonly map_names: List<Text> = [],  // the name and id of each <map> that isn't inert
-  pub readonly inert_map_names: List<Text> = [],
-  pub readonly map_ids: List<Text> = [],      // whether they're inert or not
-  pub readonly needed_maps: List<Text> = [],  // the names that its pictures use
 }
 
 // What follows the # in a link. It names the id `decoded`, or if nothing has that, the id
@@ -41,7 +38,7 @@ pub fn read_block(source: Str, section: Str, edit problems: List<Problem>) -> Bl
 
   // Text that a browser skips, such as a byte order mark, may be in no span, but is still kept.
   var block = Block {}, nesting = Nesting(), done = 0
-  var inert_needs = List<Text>(), inert_map_needs = List<Text>()
+  var ids = Collector(), maps = Collector()
   for span in spans {
     written = source[done..span.hi]
     done = span.hi
@@ -49,14 +46,11 @@ pub fn read_block(source: Str, section: Str, edit problems: List<Problem>) -> Bl
     if span.token is :start(tag) {
       if tag.name == "base" { problems.push(:base_tag(section)) }
       if own_navigation(tag) is some(marker) { problems.push(:own_navigation(section, marker)) }
-      is_svg = nesting.is_svg(tag)
-      needs = references.ids_needed_by(tag, is_svg)
-      if nesting.is_inert() { inert_needs.append(needs) } else { block.needed_ids.append(needs) }
-      if image_maps.name_used_by(tag) is some(name) {
-        if nesting.is_inert() { inert_map_needs.push(name) } else { block.needed_maps.push(name) }
-      }
-
-      block.add_start_tag(tag, written, nesting.is_inert(), is_svg)
+      (is_inert, is_svg) = (nesting.is_inert(), nesting.is_svg(tag))
+      references.collect(tag, is_inert, is_svg, edit ids)
+      image_maps.collect(tag, is_inert, edit maps)
+      if image_maps.is_map(tag) and tag.get("id") is some(id) { block.map_ids.push(id) }
+      block.add_start_tag(tag, written, is_svg)
       nesting.enter(tag)
     } else {
       block.add_markup(written)
@@ -64,12 +58,8 @@ pub fn read_block(source: Str, section: Str, edit problems: List<Problem>) -> Bl
   }
 
   block.add_markup(source[done..])
-
-  // A template that has an id of its own means that one, though the tree may use the id elsewhere.
-  own_ids = Set.of(block.inert_ids)
-  block.needed_ids.append(inert_needs.filter(id => not own_ids.has(id)))
-  own_maps = Set.of(block.inert_map_names)
-  block.needed_maps.append(inert_map_needs.filter(name => not own_maps.has(name)))
+  block.ids = ids.finish()
+  block.maps = maps.finish()
 
   match nesting.fault() {
     some(:unbalanced(name)) => problems.push(:unbalanced_tag(section, name))
@@ -141,17 +131,7 @@ fn Block.add_markup(edit self, text: Str) {
   }
 }
 
-fn Block.add_start_tag(edit self, tag: Tag, written: Str, is_inert: Bool, is_svg: Bool) {
-  if tag.get("id") is some(id) and not id.is_empty() {
-    if is_inert { @inert_ids.push(id) } else { @ids.push(id) }
-  }
-
-  if image_maps.is_map(tag) {
-    names = image_maps.names_of(tag)
-    if is_inert { @inert_map_names.append(names) } else { @map_names.append(names) }
-    if tag.get("id") is some(id) { @map_ids.push(id) }
-  }
-
+fn Block.add_start_tag(edit self, tag: Tag, written: Str, is_svg: Bool) {
   var rewritten = references.with_anchors(tag)
   for attribute in address_attributes(tag, is_svg) {
     href = tag.get(attribute) else continue

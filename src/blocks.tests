@@ -40,7 +40,7 @@ test "any other link names a file" {
 
 test "an element's id becomes an anchor" {
   source = `<dt id=plain>a</dt><a id="a b" href="#plain">b</a><i id="<">c</i><b id="">d</b>`
-  expect good_block(source).ids == ["plain", "a b", "<"]
+  expect good_block(source).ids.defined == ["plain", "a b", "<"]
   expect rewritten(source)
     == `<dt id=plain>a</dt><a id="a~20b" href="page.html#plain">b</a><i id="~3c">c</i><b id="">d</b>`
 }
@@ -62,7 +62,8 @@ test "a link in an SVG is resolved, whichever attribute it has" {
 
 test "an id that a browser leaves out of the page isn't a target" {
   name = each("template", "noscript", "script", "textarea")
-  expect good_block("<{name}><b id='hidden'></b></{name}><b id='shown'></b>").ids == ["shown"]
+  expect good_block("<{name}><b id='hidden'></b></{name}><b id='shown'></b>").ids.defined
+    == ["shown"]
 }
 
 test "end tags that HTML doesn't need can be left out" {
@@ -154,7 +155,7 @@ test "the same tags are accepted where a browser keeps them" {
     "<div id=x><template shadowrootmode=open></template></div>",
   )
 
-  expect good_block(source).ids == ["x"]
+  expect good_block(source).ids.defined == ["x"]
 }
 
 test "a block can't have next links or forwarding of its own" {
@@ -188,7 +189,7 @@ test "text with no ids or links comes back unchanged, or is refused" (source: Te
   var problems = List<Problem>(), out = ""
   block = read_block(source, "s", edit problems)
   block.write(edit out, target => target.written, _ => false, Set())
-  if block.ids.is_empty() and block.targets.is_empty() {
+  if block.ids.defined.is_empty() and block.targets.is_empty() {
     expect out == source or problems == [:unfinished_markup("s")]
   }
 }

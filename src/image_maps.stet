@@ -3,13 +3,18 @@
 
 import html { Tag }
 import html/editing
+import ./namespace { Collector }
 import ./naming
 
 pub fn is_map(tag: Tag) -> Bool { tag.name == "map" and not tag.foreign }
 
-// Returns what a picture can call this map.
-pub fn names_of(map: Tag) -> List<Text> {
-  ["name", "id"].filter_map(attribute => map.get(attribute).map(value => "{value}"))
+// Adds the map that `tag` needs if it's a picture, or what a picture can call it if it's a map.
+pub fn collect(tag: Tag, is_inert: Bool, edit maps: Collector) {
+  if name_used_by(tag) is some(name) { maps.need(name, is_inert) }
+  if not is_map(tag) { return }
+  for attribute in ["name", "id"] {
+    if tag.get(attribute) is some(name) { maps.define(name, is_inert) }
+  }
 }
 
 // A browser takes all that follows the first #, and neither trims nor decodes it.

@@ -131,7 +131,7 @@ pub fn Layout.parted_references(self) -> List<Problem> {
 
   var problems = List<Problem>()
   for at, piece in @outline.pieces {
-    for id in piece.block.needed_ids {
+    for id in piece.block.ids.needed {
       if @outline.positions.get(id) is some(position)
           and @page_numbers[position] != @page_numbers[at] {
         problems.push(:parted_reference(piece.section.id, id))
@@ -145,7 +145,7 @@ pub fn Layout.parted_references(self) -> List<Problem> {
 // Whether no page has a reference to an id that's located on another.
 pub spec fn Layout.keeps_references_together(self) -> Bool {
   every at, piece in @outline.pieces {
-    every id in piece.block.needed_ids {
+    every id in piece.block.ids.needed {
       if @outline.positions.get(id) is some(position) {
         @pages[@page_numbers[at]].run.start <= position < @pages[@page_numbers[at]].run.end
       }
@@ -160,7 +160,7 @@ pub fn Layout.parted_maps(self) -> List<Problem> {
   pages_with = @pages_with_maps()
   var problems = List<Problem>()
   for at, piece in @outline.pieces {
-    for name in piece.block.needed_maps {
+    for name in piece.block.maps.needed {
       if pages_with.get(name) is some(numbers) and not numbers.has(@page_numbers[at]) {
         problems.push(:parted_reference(piece.section.id, name))
       }
@@ -178,9 +178,9 @@ fn Layout.pages_with_maps(self) -> Map<Text, Set<Size>> {
   for at, piece in @outline.pieces {
     invariant @are_pages_with_maps(pages, at)
 
-    for done, name in piece.block.map_names {
+    for done, name in piece.block.maps.defined {
       invariant @are_pages_with_maps(pages, at)
-      invariant every own in piece.block.map_names[..done] {
+      invariant every own in piece.block.maps.defined[..done] {
         pages.get(own) is some(numbers) and numbers.has(@page_numbers[at])
       }
 
@@ -194,7 +194,7 @@ fn Layout.pages_with_maps(self) -> Map<Text, Set<Size>> {
 // Whether `pages` has the page of each map in the first `count` pieces, and only pages with maps.
 spec fn Layout.are_pages_with_maps(self, pages: Map<Text, Set<Size>>, count: Int) -> Bool {
   (every at, piece in @outline.pieces {
-    every name in piece.block.map_names {
+    every name in piece.block.maps.defined {
       if at < count {
         pages.get(name) is some(numbers) and numbers.has(@page_numbers[at])
       }
@@ -206,19 +206,19 @@ spec fn Layout.are_pages_with_maps(self, pages: Map<Text, Set<Size>>, count: Int
 }
 
 pub spec fn Layout.has_map(self, name: Text) -> Bool {
-  any piece in @outline.pieces { piece.block.map_names.has(name) }
+  any piece in @outline.pieces { piece.block.maps.defined.has(name) }
 }
 
 pub spec fn Layout.has_map_on(self, number: Int, name: Text) -> Bool {
   any at, piece in @outline.pieces {
-    piece.block.map_names.has(name) and @page_numbers[at] == number
+    piece.block.maps.defined.has(name) and @page_numbers[at] == number
   }
 }
 
 // Whether each picture has a map of the name that it uses on its own page, if any page has one.
 pub spec fn Layout.keeps_maps_with_pictures(self) -> Bool {
   every at, piece in @outline.pieces {
-    every name in piece.block.needed_maps {
+    every name in piece.block.maps.needed {
       if @has_map(name) { @has_map_on(@page_numbers[at], name) }
     }
   }

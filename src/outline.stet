@@ -36,13 +36,13 @@ pub fn Piece.is_heading(self) -> Bool { @number == 0 }
 pub fn Piece.ids(self) -> List<Text> {
   claim every id in result { @has_id(id) }
   claim if @number == 0 { result.has(@section.id) }
-  claim every id in @block.ids { result.has(id) }
+  claim every id in @block.ids.defined { result.has(id) }
 
-  if @is_heading() { [@section.id] + @block.ids } else { @block.ids }
+  if @is_heading() { [@section.id] + @block.ids.defined } else { @block.ids.defined }
 }
 
 pub spec fn Piece.has_id(self, id: Str) -> Bool {
-  (@number == 0 and @section.id == id) or any own in @block.ids { own == id }
+  (@number == 0 and @section.id == id) or any own in @block.ids.defined { own == id }
 }
 
 pub type Outline {
@@ -121,10 +121,10 @@ pub fn outline_of(root: Section, assets: Set<Text>) -> Outline fails Refused {
   }
 
   if not problems.is_empty() { fail Refused { problems } }
-  inert_ids = Set.of(pieces.flat_map(piece => piece.block.inert_ids))
+  inert_ids = Set.of(pieces.flat_map(piece => piece.block.ids.inert))
   respelled_maps = image_maps.names_to_respell(
     pieces.flat_map(piece => piece.block.map_ids),
-    Set.of(pieces.flat_map(piece => piece.block.map_names + piece.block.inert_map_names)),
+    Set.of(pieces.flat_map(piece => piece.block.maps.defined + piece.block.maps.inert)),
   )
 
   Outline { pieces, shapes, positions, renamed, respelled_maps, inert_ids }
@@ -259,7 +259,7 @@ fn positions_of(pieces: [Piece], edit problems: List<Problem>) -> Map<Text, Size
 pub spec fn are_located(pieces: [Piece], positions: Map<Text, Size>) -> Bool {
   every at, piece in pieces {
     (if piece.number == 0 { positions.get(piece.section.id) == at })
-      and every id in piece.block.ids { positions.get(id) == at }
+      and every id in piece.block.ids.defined { positions.get(id) == at }
   }
 }
 

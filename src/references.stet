@@ -3,26 +3,28 @@
 
 import html { Tag }
 import ./css
+import ./namespace { Collector }
 import ./naming
 
-// Returns the ids that `tag` needs to have on its own page. The `aria-*` attributes are left out,
-// since footnotes use them across long documents. In MathML, an `href` is a link.
-pub fn ids_needed_by(tag: Tag, is_svg: Bool) -> List<Text> {
-  var ids = List<Text>()
+// Adds the id that `tag` has, and those that it needs to have on its own page. The `aria-*`
+// attributes are left out, since footnotes use them across long documents. In MathML, an `href` is
+// a link.
+pub fn collect(tag: Tag, is_inert: Bool, is_svg: Bool, edit ids: Collector) {
+  if tag.get("id") is some(id) and not id.is_empty() { ids.define(id, is_inert) }
   for (attribute, value) in tag.attributes {
     if attribute is "for" | "list" | "form" | "popovertarget" | "commandfor" {
-      if names_one_id(tag.name, attribute) { ids.push(value) }
+      if names_one_id(tag.name, attribute) { ids.need(value, is_inert) }
       if lists_ids(tag.name, attribute) {
-        for id in value.words() { ids.push(id) }
+        for id in value.words() { ids.need(id, is_inert) }
       }
     } else if takes_urls(tag, attribute) {
-      ids.append(css.urls_in(value).filter_map(url => id_at(url.address)))
+      for url in css.urls_in(value) {
+        if id_at(url.address) is some(id) { ids.need(id, is_inert) }
+      }
     } else if is_svg and names_a_shape(tag, attribute) and id_at(value) is some(id) {
-      ids.push(id)
+      ids.need(id, is_inert)
     }
   }
-
-  ids
 }
 
 pub fn with_anchors(tag: Tag) -> Tag {

@@ -19,7 +19,7 @@ import ./wording { includes }
 pub spec fn is_located(section: Section, locations: Map<Text, Location>) -> Bool {
   locations.has(section.id) and every number in 0..section.body.size {
     if outline.read_block_of(section, number) returns found {
-      (every id in found.0.ids { locations.has(id) }) and every target in found.0.targets {
+      (every id in found.0.ids.defined { locations.has(id) }) and every target in found.0.targets {
         locations.has(target.decoded) or locations.has(target.written)
       }
     }
@@ -51,7 +51,7 @@ pub spec fn is_on_one_page(whole: Section, locations: Map<Text, Location>) -> Bo
 pub spec fn is_on_page(section: Section, path: Str, locations: Map<Text, Location>) -> Bool {
   locations.get(section.id)?.path == path and every number in 0..section.body.size {
     if outline.read_block_of(section, number) returns found {
-      every id in found.0.ids { locations.get(id)?.path == path }
+      every id in found.0.ids.defined { locations.get(id)?.path == path }
     }
   }
 }

@@ -116,19 +116,19 @@ proof fn span_is_whole(
     prove tree.has_row(rows, start, end, section, 0)
     prove every number in 0..section.body.size {
       if outline.read_block_of(section, number) returns found {
-        every id in found.0.ids { locations.get(id)?.path == page.name }
+        every id in found.0.ids.defined { locations.get(id)?.path == page.name }
       }
     } by {
       prove tree.has_row(rows, start, end, section, number)
       prove every at in start..end {
         if identical(rows[at].section, section) and rows[at].number == number {
-          every id in outline.read_block_of(section, number).0.ids {
+          every id in outline.read_block_of(section, number).0.ids.defined {
             locations.get(id)?.path == page.name
           }
         }
       } by {
         prove outline.is_piece_of(laid_out.outline.pieces[at], rows[at])
-        prove every id in laid_out.outline.pieces[at].block.ids {
+        prove every id in laid_out.outline.pieces[at].block.ids.defined {
           laid_out.outline.positions.get(id) == at and locations.get(id)?.path == page.name
         }
       }
