@@ -3,6 +3,7 @@
 import html { Tag }
 import html/editing
 import ./image_maps
+import ./links { Link, Links, Target }
 import ./namespace { Collector, Namespace }
 import ./nesting { Nesting }
 import ./problems { Problem }
@@ -10,24 +11,16 @@ import ./references
 import ./wording { includes }
 
 pub type Block {
-  parts: List<Part> = [],
+  fragments: List<Fragment> = [],
   pub readonly ids: Namespace = Namespace {},
   pub readonly maps: Namespace = Namespace {},  // A map goes by its name, and by its id.
   pub readonly map_ids: List<Text> = [],        // whether they're inert or not
-  pub readonly targets: List<Target> = [],
-  // the paths that it links to or loads within the pages' folder
-  pub readonly files: List<Text> = [],
-  pub readonly dead_addresses: List<Text> = [],
+  pub readonly links: Links = Links {},
 }
-
-// What follows the # in a link. It names the id `decoded`, or if nothing has that, the id
-// `written`. A browser tries them the other way round, but then an interpolated link to `a b` could
-// be taken for one to `a%20b`.
-pub data Target { decoded: Text, written: Text }
 
 // A link's start tag can't be written until its target has a page, nor one with a url() or a map's
 // name until all the tree's ids are known.
-type Part = markup(Text) | link(tag: Tag, target: Target) | with_names(tag: Tag, written: Text)
+type Fragment = markup(Text) | link(tag: Tag, target: Target) | with_names(tag: Tag, written: Text)
 
 // Reads a block of the section with the id `section`, and adds what's wrong with it to `problems`.
 pub fn read_block(source: Str, section: Str, edit problems: List<Problem>) -> Block {
@@ -50,7 +43,9 @@ pub fn read_block(source: Str, section: Str, edit problems: List<Problem>) -> Bl
       references.collect(tag, is_inert, is_svg, edit ids)
       image_maps.collect(tag, is_inert, edit maps)
       if image_maps.is_map(tag) and tag.get("id") is some(id) { block.map_ids.push(id) }
-      block.add_start_tag(tag, written, is_svg)
+      tag_links = links.links_in(tag, is_svg)
+      block.links.add(tag_links)
+      block.add_start_tag(tag, written, tag_links)
       nesting.enter(tag)
     } else {
       block.add_markup(written)
@@ -107,11 +102,11 @@ pub fn Block.write(
     if includes(old out, text) { includes(out, text) }
   }
 
-  for part in @parts {
-    match part {
+  for fragment in @fragments {
+    match fragment {
       :markup(text) => out.add(text)
       :link(tag, target) => {
-        linked = editing.with_attribute(tag, link_attribute(tag), address_of(target))
+        linked = links.with_address(tag, address_of(target))
         out.add(editing.written(references.with_anchored_urls(linked, has_id)))
       }
       :with_names(tag, written) => {
@@ -124,96 +119,29 @@ pub fn Block.write(
 }
 
 fn Block.add_markup(edit self, text: Str) {
-  if edit @parts.last() is some(:markup(last)) {
+  if edit @fragments.last() is some(:markup(last)) {
     last.add(text)
   } else {
-    @parts.push(:markup(text))
+    @fragments.push(:markup(text))
   }
 }
 
-fn Block.add_start_tag(edit self, tag: Tag, written: Str, is_svg: Bool) {
+// Rewrites what depends on the tag alone. What depends on the rest of the tree is left for `write`.
+fn Block.add_start_tag(edit self, tag: Tag, written: Str, take tag_links: List<Link>) {
   var rewritten = references.with_anchors(tag)
-  for attribute in address_attributes(tag, is_svg) {
-    href = tag.get(attribute) else continue
-    match destination_of(href) {
-      :id(target) if tag.name is "a" | "area" => {
-        @targets.push(target)
-        return @parts.push(:link(rewritten, target))
-      }
-
-      // An SVG can draw another element. Anything else would load its own page, as an empty path
-      // does.
-      :id(_) => if tag.name is not "image" | "use" { @files.push("") }
-      :file(path, address) => {
-        @files.push(path)
+  for link in take tag_links {
+    match take link {
+      :to_id(target) => return @fragments.push(:link(rewritten, target))
+      :to_file(attribute, _, address) =>
         rewritten = editing.with_attribute(rewritten, attribute, address)
-      }
-      :dead(address) => @dead_addresses.push(address)
-      :outside => {}
+      :dead(_) => {}
     }
   }
 
   text: Text = if rewritten == tag { written } else { editing.written(rewritten) }
-  if references.has_urls(tag)
-      or image_maps.is_map(tag)
-      or image_maps.name_used_by(tag) is not none {
-    @parts.push(:with_names(rewritten, text))
+  if references.has_urls(tag) or image_maps.has_name(tag) {
+    @fragments.push(:with_names(rewritten, text))
   } else {
     @add_markup(text)
   }
-}
-
-// Returns the attributes of `tag` whose addresses are checked.
-fn address_attributes(tag: Tag, is_svg: Bool) -> List<Text> {
-  match tag.name {
-    "a" | "area" => [link_attribute(tag)]
-    "image" | "use" if is_svg => [link_attribute(tag)]
-    "video" => ["src", "poster"]
-    "img" | "audio" | "source" | "track" | "script" | "iframe" | "embed" => ["src"]
-    else => []
-  }
-}
-
-// Diagrams, such as Graphviz's, still write their links in SVG's older way.
-fn link_attribute(tag: Tag) -> Text {
-  if tag.foreign and tag.get("href") is none { "xlink:href" } else { "href" }
-}
-
-type Destination = id(Target) | file(path: Text, address: Text) | dead(address: Text) | outside
-
-fn destination_of(href: Str) -> Destination {
-  address = href.trim()
-  if address.strip_prefix("#") is some(written) {
-    return :id(Target { decoded: decoded(written), written })
-  }
-
-  if is_dead(address) { return :dead(address) }
-  if has_scheme(address) or address.starts_with("/") or address.starts_with("../") {
-    return :outside
-  }
-
-  path = address.cut('#').0.cut('?').0
-  :file(decoded(path), with_plain_slashes(path) + address[path.size..])
-}
-
-// Interpolation escapes a path's slashes, and many hosts then take them as part of a file's name.
-fn with_plain_slashes(path: Str) -> Text {
-  path.replace("%2F", "/").replace("%2f", "/").replace("%5C", "/").replace("%5c", "/")
-}
-
-// As in a browser, a % that doesn't begin an escape stands for itself.
-fn decoded(text: Str) -> Text { text.percent_decode_lenient().utf8_lossy() }
-
-// Stet and other template languages write this in place of an address that they don't trust.
-fn is_dead(address: Str) -> Bool {
-  (scheme, rest) = address.cut('#').0.cut(':')
-  scheme.equals_no_case_ascii("about") and rest == "invalid"
-}
-
-fn has_scheme(address: Str) -> Bool {
-  (scheme, rest) = address.cut(':')
-  rest is not none
-    and scheme.get(0) is some(first)
-    and first.is_letter()
-    and scheme.bytes.all(byte => byte.is_letter() or byte.is_digit() or byte is '+' | '-' | '.')
 }

@@ -24,18 +24,18 @@ test "links to ids get addresses, and everything else is left as it was written"
 
 test "a link's target is decoded as a browser would decode it" {
   block = good_block(`<a href=" #a%20b"></a><a href="#x&amp;y"></a><area href="#100%">`)
-  expect block.targets.map(target => target.decoded) == ["a b", "x&y", "100%"]
+  expect block.links.targets.map(target => target.decoded) == ["a b", "x&y", "100%"]
 }
 
 test "a link that leaves the folder is neither a target nor a file" {
   href = each("https://example.test/#x", "mailto:a@example.test", "/about", "../v1/index.html")
   block = good_block("<a href='{href}'>x</a>")
-  expect block.targets.is_empty() and block.files.is_empty()
+  expect block.links.targets.is_empty() and block.links.files.is_empty()
 }
 
 test "any other link names a file" {
   block = good_block(`<a href="./a%20b.pdf#page=2"></a><a href="x/y:z?q"></a><a href="push"></a>`)
-  expect block.files == ["./a b.pdf", "x/y:z", "push"]
+  expect block.links.files == ["./a b.pdf", "x/y:z", "push"]
 }
 
 test "an element's id becomes an anchor" {
@@ -189,7 +189,7 @@ test "text with no ids or links comes back unchanged, or is refused" (source: Te
   var problems = List<Problem>(), out = ""
   block = read_block(source, "s", edit problems)
   block.write(edit out, target => target.written, _ => false, Set())
-  if block.ids.defined.is_empty() and block.targets.is_empty() {
+  if block.ids.defined.is_empty() and block.links.targets.is_empty() {
     expect out == source or problems == [:unfinished_markup("s")]
   }
 }

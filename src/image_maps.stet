@@ -17,8 +17,11 @@ pub fn collect(tag: Tag, is_inert: Bool, edit maps: Collector) {
   }
 }
 
+// Whether `tag` is a map or names one, and so may have a name to respell.
+pub fn has_name(tag: Tag) -> Bool { is_map(tag) or name_used_by(tag) is not none }
+
 // A browser takes all that follows the first #, and neither trims nor decodes it.
-pub fn name_used_by(tag: Tag) -> Str? {
+fn name_used_by(tag: Tag) -> Str? {
   if tag.foreign or tag.name is not "img" | "input" | "object" { return none }
   name = try (try tag.get("usemap")).cut('#').1
   if name.is_empty() { none } else { name }

@@ -1,8 +1,9 @@
 // Flattens the tree into pieces in reading order, and checks its ids and links.
 
 import markup
-import ./blocks { Block, Target }
+import ./blocks { Block }
 import ./image_maps
+import ./links { Target }
 import ./paths
 import ./problems { Problem, Refused }
 import ./splitting { Shape }
@@ -64,7 +65,7 @@ pub type Outline {
 
   // No link is broken.
   claim every piece in @pieces {
-    every target in piece.block.targets {
+    every target in piece.block.links.targets {
       @positions.has(target.decoded) or @positions.has(target.written)
     }
   }
@@ -94,7 +95,7 @@ pub fn outline_of(root: Section, assets: Set<Text>) -> Outline fails Refused {
 
   claim if succeeds {
     every piece in result.pieces {
-      every path in piece.block.files {
+      every path in piece.block.links.files {
         paths.normalized(path) is some(normal) and assets.has(normal)
       }
     }
@@ -105,17 +106,17 @@ pub fn outline_of(root: Section, assets: Set<Text>) -> Outline fails Refused {
   positions = positions_of(pieces, edit problems)
   renamed = renames_of(pieces, positions, edit problems)
   for piece in pieces {
-    for target in piece.block.targets {
+    for target in piece.block.links.targets {
       if not positions.has(named_id(target, positions)) {
         problems.push(:broken_link(piece.section.id, target.decoded))
       }
     }
 
-    for address in piece.block.dead_addresses {
+    for address in piece.block.links.dead_addresses {
       problems.push(:dead_address(piece.section.id, address))
     }
 
-    for path in piece.block.files {
+    for path in piece.block.links.files {
       if not is_asset(path, assets) { problems.push(:unknown_file(piece.section.id, path)) }
     }
   }

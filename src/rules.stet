@@ -19,9 +19,10 @@ import ./wording { includes }
 pub spec fn is_located(section: Section, locations: Map<Text, Location>) -> Bool {
   locations.has(section.id) and every number in 0..section.body.size {
     if outline.read_block_of(section, number) returns found {
-      (every id in found.0.ids.defined { locations.has(id) }) and every target in found.0.targets {
-        locations.has(target.decoded) or locations.has(target.written)
-      }
+      (every id in found.0.ids.defined { locations.has(id) })
+        and every target in found.0.links.targets {
+          locations.has(target.decoded) or locations.has(target.written)
+        }
     }
   }
 }
@@ -29,7 +30,7 @@ pub spec fn is_located(section: Section, locations: Map<Text, Location>) -> Bool
 pub spec fn names_only_assets(section: Section, assets: [Text]) -> Bool {
   every number in 0..section.body.size {
     if outline.read_block_of(section, number) returns found {
-      every path in found.0.files { is_among(path, assets) }
+      every path in found.0.links.files { is_among(path, assets) }
     }
   }
 }

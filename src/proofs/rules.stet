@@ -30,7 +30,7 @@ pub proof fn files_are_assets(root: Section, laid_out: Layout, assets: [Text]) {
 
   require outline.stand_for(laid_out.outline.pieces, laid_out.outline.shapes, rows)
   require every piece in laid_out.outline.pieces {
-    every path in piece.block.files { is_among(path, assets) }
+    every path in piece.block.links.files { is_among(path, assets) }
   }
 
   claim every section in tree.sections_of(root) { names_only_assets(section, assets) }
