@@ -4,7 +4,7 @@ import html { Tag }
 import html/editing
 import ./image_maps
 import ./links { Link, Links, Target }
-import ./namespace { Collector, Namespace }
+import ./namespace { Collector, Kind, Namespace }
 import ./nesting { Nesting }
 import ./problems { Problem }
 import ./references
@@ -89,14 +89,13 @@ fn complete_spans(source: Str) -> List<editing.Span>? {
   if last.token == :start(Tag { name: "br" }) and last.hi == extended.size { spans } else { none }
 }
 
-// Adds the block's HTML to `out`, with each link's target replaced by its address. `has_id` says
-// whether anything in the tree has an id.
+// Adds the block's HTML to `out`, with each link's target replaced by its address. `is_respelled`
+// says whether the tree writes an id or a map's name as something else, which is its anchor.
 pub fn Block.write(
   self,
   edit out: Text,
   address_of: fn(Target) -> Text,
-  has_id: fn(Str) -> Bool,
-  respelled_maps: Set<Text>,
+  is_respelled: fn(Kind, Str) -> Bool,
 ) {
   claim every text: List<u8> {
     if includes(old out, text) { includes(out, text) }
@@ -107,15 +106,19 @@ pub fn Block.write(
       :markup(text) => out.add(text)
       :link(tag, target) => {
         linked = links.with_address(tag, address_of(target))
-        out.add(editing.written(references.with_anchored_urls(linked, has_id)))
+        out.add(editing.written(respelled(linked, is_respelled)))
       }
       :with_names(tag, written) => {
-        rewritten =
-          image_maps.with_anchored_name(references.with_anchored_urls(tag, has_id), respelled_maps)
+        rewritten = respelled(tag, is_respelled)
         if rewritten == tag { out.add(written) } else { out.add(editing.written(rewritten)) }
       }
     }
   }
+}
+
+fn respelled(take tag: Tag, is_respelled: fn(Kind, Str) -> Bool) -> Tag {
+  with_urls = references.with_anchored_urls(tag, id => is_respelled(:id, id))
+  image_maps.with_anchored_name(with_urls, name => is_respelled(:map, name))
 }
 
 fn Block.add_markup(edit self, text: Str) {

@@ -7,7 +7,8 @@ fn good_block(source: Str) -> Block {
 
 fn rewritten(source: Str) -> Text {
   var out = ""
-  good_block(source).write(edit out, target => "page.html#{target.decoded}", _ => true, Set())
+  good_block(source)
+    .write(edit out, target => "page.html#{target.decoded}", (kind, _) => kind == :id)
   out
 }
 
@@ -188,7 +189,7 @@ test "what a browser skips is kept, and so is a lone <" {
 test "text with no ids or links comes back unchanged, or is refused" (source: Text) {
   var problems = List<Problem>(), out = ""
   block = read_block(source, "s", edit problems)
-  block.write(edit out, target => target.written, _ => false, Set())
+  block.write(edit out, target => target.written, (_, _) => false)
   if block.ids.defined.is_empty() and block.links.targets.is_empty() {
     expect out == source or problems == [:unfinished_markup("s")]
   }

@@ -42,13 +42,13 @@ pub fn names_to_respell(ids: [Text], names: Set<Text>) -> Set<Text> {
   respelled
 }
 
-// Rewrites a map's name or a picture's `usemap`, if it's one of `respelled`.
-pub fn with_anchored_name(take tag: Tag, respelled: Set<Text>) -> Tag {
-  if is_map(tag) and tag.get("name") is some(name) and respelled.has(name) {
+// Rewrites a map's name or a picture's `usemap`, if `is_respelled` is true of it.
+pub fn with_anchored_name(take tag: Tag, is_respelled: fn(Str) -> Bool) -> Tag {
+  if is_map(tag) and tag.get("name") is some(name) and is_respelled(name) {
     return editing.with_attribute(tag, "name", naming.anchor_for(name))
   }
 
-  if name_used_by(tag) is some(name) and respelled.has(name) {
+  if name_used_by(tag) is some(name) and is_respelled(name) {
     return editing.with_attribute(tag, "usemap", "#" + naming.anchor_for(name))
   }
 

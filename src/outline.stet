@@ -4,6 +4,8 @@ import markup
 import ./blocks { Block }
 import ./image_maps
 import ./links { Target }
+import ./namespace { Kind }
+import ./naming
 import ./paths
 import ./problems { Problem, Refused }
 import ./splitting { Shape }
@@ -51,8 +53,8 @@ pub type Outline {
   pub readonly shapes: List<Shape>,         // one for each piece
   pub readonly positions: Map<Text, Size>,  // the piece that has each id
   pub readonly renamed: Map<Text, Text>,    // the id that each former id has become
-  pub readonly respelled_maps: Set<Text>,   // the maps' names that are written as anchors
   inert_ids: Set<Text>,
+  respelled_maps: Set<Text>,
 }
   claim @shapes.size == @pieces.size
   claim @pieces.size > 0 and @pieces[0].parent is none
@@ -73,8 +75,14 @@ pub type Outline {
 // Returns the id that one of the pieces' links names.
 pub fn Outline.id_named_by(self, target: Target) -> Text { named_id(target, @positions) }
 
-// Whether anything has this id, even where a link couldn't reach it.
-pub fn Outline.has_id(self, id: Str) -> Bool { @positions.has(id) or @inert_ids.has(id) }
+// Whether an id or a map's name is written as an anchor that differs from it. One that nothing in
+// the tree has must come from a script, which doesn't respell it.
+pub fn Outline.respells(self, kind: Kind, name: Str) -> Bool {
+  match kind {
+    :id => (@positions.has(name) or @inert_ids.has(name)) and naming.anchor_for(name) != name
+    :map => @respelled_maps.has(name)
+  }
+}
 
 // Returns the position of the section that has this id, or none if only an element or nothing does.
 pub fn Outline.heading_of(self, id: Str) -> Size? {

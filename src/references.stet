@@ -46,12 +46,11 @@ fn anchored_value(tag: Tag, attribute: Str, value: Str) -> Text {
   value
 }
 
-// Rewrites each `url(#id)` for which `has_id` is true. Any other id has to come from a script,
-// which doesn't respell it.
-pub fn with_anchored_urls(take tag: Tag, has_id: fn(Str) -> Bool) -> Tag {
+// Rewrites each `url(#id)` whose id `is_respelled`.
+pub fn with_anchored_urls(take tag: Tag, is_respelled: fn(Str) -> Bool) -> Tag {
   for at in 0..tag.attributes.size {
     (name, value) = tag.attributes[at]
-    if takes_urls(tag, name) { tag.attributes[at].1 = anchored_urls(value, has_id) }
+    if takes_urls(tag, name) { tag.attributes[at].1 = anchored_urls(value, is_respelled) }
   }
 
   tag
@@ -61,10 +60,10 @@ pub fn has_urls(tag: Tag) -> Bool {
   tag.attributes.any(((name, value)) => takes_urls(tag, name) and not css.urls_in(value).is_empty())
 }
 
-fn anchored_urls(value: Str, has_id: fn(Str) -> Bool) -> Text {
+fn anchored_urls(value: Str, is_respelled: fn(Str) -> Bool) -> Text {
   var out = "", done = 0
   for url in css.urls_in(value) {
-    if id_at(url.address) is some(id) and has_id(id) and naming.anchor_for(id) != id {
+    if id_at(url.address) is some(id) and is_respelled(id) {
       out.add(value[done..url.start] + url.spelling_of("#" + naming.anchor_for(id)))
       done = url.end
     }

@@ -164,8 +164,7 @@ fn content(layout: Layout, page: Page, words: Words) -> Text {
     piece.block.write(
       edit out,
       target => address_of(layout, layout.outline.id_named_by(target)),
-      id => layout.outline.has_id(id),
-      layout.outline.respelled_maps,
+      (kind, name) => layout.outline.respells(kind, name),
     )
     out.push('\n')
   }
