@@ -13,6 +13,7 @@ import ./src/layout
 import ./src/naming
 import ./src/options
 import ./src/outline
+import ./src/parting
 import ./src/paths
 import ./src/problems
 import ./src/rendering
@@ -123,7 +124,7 @@ pub fn build(root: Section, previous: Record, options: Options = Options {}) -> 
   content = outline.outline_of(root, assets)
   kept = if options.keep_pages { cores.cores_of(content, previous) } else { [] }
   laid_out = layout.lay_out(content, options.page_size, reserved, previous, kept)
-  parted = laid_out.parted_references() + laid_out.parted_maps()
+  parted = parting.parted_references(laid_out)
   if not parted.is_empty() { fail Refused { problems: parted } }
 
   published = laid_out.published()

@@ -22,6 +22,13 @@ pub type Block {
 // name until all the tree's ids are known.
 type Fragment = markup(Text) | link(tag: Tag, target: Target) | with_names(tag: Tag, written: Text)
 
+pub fn Block.namespace(self, kind: Kind) -> read Namespace {
+  match kind {
+    :id => @ids
+    :map => @maps
+  }
+}
+
 // Reads a block of the section with the id `section`, and adds what's wrong with it to `problems`.
 pub fn read_block(source: Str, section: Str, edit problems: List<Problem>) -> Block {
   spans = complete_spans(source) else {

@@ -5,6 +5,7 @@ import ./history { Record }
 import ./layout { Layout }
 import ./naming
 import ./options { Options, Words }
+import ./parting
 import ./rendering
 import ./wording { includes }
 
@@ -12,8 +13,7 @@ import ./wording { includes }
 pub data File { path: Text, contents: Text }
 
 pub fn files_of(laid_out: Layout, record: Record, options: Options) -> List<File> {
-  proved require laid_out.keeps_references_together()
-  proved require laid_out.keeps_maps_with_pictures()
+  proved require parting.keeps_together(laid_out, :id) and parting.keeps_together(laid_out, :map)
   claim have_distinct_paths(result)
   claim begin_with_pages(result, laid_out)
   claim result.size >= laid_out.pages.size + 2

@@ -4,7 +4,6 @@ import ./cores { Core }
 import ./history { Published, Record }
 import ./naming { PageName, Wish }
 import ./outline { Outline }
-import ./problems { Problem }
 import ./splitting { Run }
 
 pub const first_page: PageName = "index.html"
@@ -122,106 +121,6 @@ pub fn Layout.locations(self) -> Map<Text, Location> {
   claim @has_locations(result)
 
   Map.of(@outline.positions.keys(), id => (id, @location(id) else panic("each id has a position")))
-}
-
-// Returns a problem for each reference that's on a different page from the id that it names. An id
-// that isn't in the tree is no problem, since a script may supply it.
-pub fn Layout.parted_references(self) -> List<Problem> {
-  claim result.is_empty() == @keeps_references_together()
-
-  var problems = List<Problem>()
-  for at, piece in @outline.pieces {
-    for id in piece.block.ids.needed {
-      if @outline.positions.get(id) is some(position)
-          and @page_numbers[position] != @page_numbers[at] {
-        problems.push(:parted_reference(piece.section.id, id))
-      }
-    }
-  }
-
-  problems
-}
-
-// Whether no page has a reference to an id that's located on another.
-pub spec fn Layout.keeps_references_together(self) -> Bool {
-  every at, piece in @outline.pieces {
-    every id in piece.block.ids.needed {
-      if @outline.positions.get(id) is some(position) {
-        @pages[@page_numbers[at]].run.start <= position < @pages[@page_numbers[at]].run.end
-      }
-    }
-  }
-}
-
-// Returns a problem for each picture whose map is in the tree, but not on the picture's page.
-pub fn Layout.parted_maps(self) -> List<Problem> {
-  claim result.is_empty() == @keeps_maps_with_pictures()
-
-  pages_with = @pages_with_maps()
-  var problems = List<Problem>()
-  for at, piece in @outline.pieces {
-    for name in piece.block.maps.needed {
-      if pages_with.get(name) is some(numbers) and not numbers.has(@page_numbers[at]) {
-        problems.push(:parted_reference(piece.section.id, name))
-      }
-    }
-  }
-
-  problems
-}
-
-// Returns the numbers of the pages that have a map of each name.
-fn Layout.pages_with_maps(self) -> Map<Text, Set<Size>> {
-  claim @are_pages_with_maps(result, @outline.pieces.size)
-
-  var pages = Map<Text, Set<Size>>()
-  for at, piece in @outline.pieces {
-    invariant @are_pages_with_maps(pages, at)
-
-    for done, name in piece.block.maps.defined {
-      invariant @are_pages_with_maps(pages, at)
-      invariant every own in piece.block.maps.defined[..done] {
-        pages.get(own) is some(numbers) and numbers.has(@page_numbers[at])
-      }
-
-      pages.get_or_insert(name, Set()).add(@page_numbers[at])
-    }
-  }
-
-  pages
-}
-
-// Whether `pages` has the page of each map in the first `count` pieces, and only pages with maps.
-spec fn Layout.are_pages_with_maps(self, pages: Map<Text, Set<Size>>, count: Int) -> Bool {
-  (every at, piece in @outline.pieces {
-    every name in piece.block.maps.defined {
-      if at < count {
-        pages.get(name) is some(numbers) and numbers.has(@page_numbers[at])
-      }
-    }
-  })
-    and every name, numbers in pages {
-      @has_map(name) and every number in numbers { @has_map_on(number, name) }
-    }
-}
-
-pub spec fn Layout.has_map(self, name: Text) -> Bool {
-  any piece in @outline.pieces { piece.block.maps.defined.has(name) }
-}
-
-pub spec fn Layout.has_map_on(self, number: Int, name: Text) -> Bool {
-  any at, piece in @outline.pieces {
-    piece.block.maps.defined.has(name) and @page_numbers[at] == number
-  }
-}
-
-// Whether each picture has a map of the name that it uses on its own page, if any page has one.
-pub spec fn Layout.keeps_maps_with_pictures(self) -> Bool {
-  every at, piece in @outline.pieces {
-    every name in piece.block.maps.needed {
-      if @has_map(name) { @has_map_on(@page_numbers[at], name) }
-    }
-  }
 }
 
 // Returns what the location record needs to know about these pages.
