@@ -14,9 +14,15 @@ pub type Record {
   internal last_run: List<LastPage> = [],
 } where every page in last_run { pages.has(page.name) }
 
-// The section and the part that a page's name stands for, and every id that has been on that page.
-// Anchors aren't saved, since they follow from the ids.
+// The section and the part that a page's name was made for. `owner` is the section's id, and its
+// first page is part 1. When pages are kept, the page may have come to hold something else.
+pub data Purpose { owner: Text, part: Int }
+
+// A page as it's saved: the two fields of its purpose, and every id that has been on it. Anchors
+// aren't saved, since they follow from the ids.
 pub data Published { owner: Text, part: Int, ids: List<Text> }
+
+pub fn Published.purpose(self) -> Purpose { Purpose { owner: @owner, part: @part } }
 
 // The ids that were on a page in the last run, in reading order.
 pub data LastPage { name: PageName, ids: List<Text> }

@@ -1,20 +1,18 @@
 // Puts the pieces on pages, names the pages, and says where each id ended up.
 
 import ./cores { Core }
-import ./history { Published, Record }
+import ./history { Published, Purpose, Record }
 import ./naming { PageName, Wish }
 import ./outline { Outline }
 import ./splitting { Run }
 
 pub const first_page: PageName = "index.html"
 
-// A page belongs to the section whose heading is the piece at `owner`. Part 1 begins with that
-// heading, and later parts hold more of its blocks, or several of its children.
-pub data Page { name: PageName, purpose: Purpose, run: Run, owner: Size, part: Int }
+// A page belongs to the section whose heading is the piece at `heading`. It either begins with that
+// heading, or continues the section with more of its blocks or several of its children.
+pub data Page { name: PageName, purpose: Purpose, run: Run, heading: Size }
 
-// The section and the part that a name was made for. When pages are kept, the page that has the
-// name may have come to hold something else.
-pub data Purpose { owner: Text, part: Int }
+pub fn Page.is_continuation(self) -> Bool { @heading != @run.start }
 
 // A file's path, and the id of an element in it.
 pub data Location { path: Text, anchor: Text }
@@ -60,9 +58,9 @@ pub fn lay_out(
 
   runs = splitting.split(outline.shapes, page_size, cores.map(core => core.run))
   page_numbers = page_numbers_of(runs)
-  parts = parts_of(outline, runs)
+  headings = runs.map(run => heading_over(outline, run))
   kept = kept_purposes(outline, runs, page_numbers, cores, previous)
-  purposes = purposes_of(outline, parts, kept)
+  purposes = purposes_of(outline, runs, headings, kept)
 
   var taken = copy reserved
   taken.add(first_page)
@@ -82,8 +80,7 @@ pub fn lay_out(
       name: names[number],
       purpose: purposes[number],
       run,
-      owner: parts[number].owner,
-      part: parts[number].number,
+      heading: headings[number],
     })
   }
 
@@ -141,28 +138,18 @@ pub fn Layout.published(self) -> List<(PageName, Published)> {
   })
 }
 
-data Part { owner: Size, number: Int }
+// Returns the heading of the section that a page belongs to. A page that siblings share belongs to
+// their parent and not to the first of them, so that it keeps its name when a new sibling pushes
+// the others along.
+fn heading_over(outline: Outline, run: Run) -> Size {
+  claim if run.start == 0 { result == 0 }
 
-// A page that siblings share is named for their parent and not for the first of them, so that it
-// keeps its name when a new sibling pushes the others along.
-fn parts_of(outline: Outline, runs: [Run]) -> List<Part> {
-  claim result.size == runs.size
-  claim if runs.size > 0 and runs[0].start == 0 { result[0].owner == 0 and result[0].number == 1 }
-
-  var parts = List<Part>(), last_numbers = Map<Size, Int>()
-  for run in runs {
-    lead = outline.pieces[run.start]
-    if lead.is_heading() and run.end <= splitting.subtree_end(outline.shapes, run.start) {
-      parts.push(Part { owner: run.start, number: 1 })
-    } else {
-      owner = lead.parent else panic("the root has no siblings")
-      edit number = last_numbers.get_or_insert(owner, 1)
-      number += 1
-      parts.push(Part { owner, number })
-    }
+  lead = outline.pieces[run.start]
+  if lead.is_heading() and run.end <= splitting.subtree_end(outline.shapes, run.start) {
+    return run.start
   }
 
-  parts
+  lead.parent else panic("the root has no siblings")
 }
 
 // Returns the purpose of each name that a core brings with it, by the number of the page that gets
@@ -186,9 +173,10 @@ fn kept_purposes(
     if outline.shapes[runs[number].start].has_own_page { continue }
 
     // A name that was made for one section goes only to a page on which that section begins.
-    page = previous.pages[earliest.name]
-    if page.part != 1 or outline.heading_of(page.owner).map(at => page_numbers[at]) == number {
-      kept[number] = Purpose { owner: page.owner, part: page.part }
+    purpose = previous.pages[earliest.name].purpose()
+    if purpose.part != 1
+        or outline.heading_of(purpose.owner).map(at => page_numbers[at]) == number {
+      kept[number] = purpose
     }
   }
 
@@ -197,24 +185,29 @@ fn kept_purposes(
 
 // A page that keeps no name is named for what it holds, and a part takes the lowest number that's
 // free.
-fn purposes_of(outline: Outline, parts: [Part], kept: Map<Size, Purpose>) -> List<Purpose> {
-  claim result.size == parts.size
-  claim every i, part in parts {
-    if part.number == 1 and not kept.has(i) {
-      result[i].owner == outline.pieces[part.owner].section.id and result[i].part == 1
+fn purposes_of(
+  outline: Outline,
+  runs: [Run],
+  headings: [Size],
+  kept: Map<Size, Purpose>,
+) -> List<Purpose> {
+  claim result.size == headings.size
+  claim every i, heading in headings {
+    if runs.get(i)?.start == heading and not kept.has(i) {
+      result[i].owner == outline.pieces[heading].section.id and result[i].part == 1
     }
   }
 
   taken = Set.of(kept.values())
   var purposes = List<Purpose>(), last_numbers = Map<Size, Int>()
-  for at, part in parts {
-    owner = outline.pieces[part.owner].section.id
+  for at, heading in headings {
+    owner = outline.pieces[heading].section.id
     if kept.get(at) is some(purpose) {
       purposes.push(purpose)
-    } else if part.number == 1 {
+    } else if heading == runs[at].start {
       purposes.push(Purpose { owner, part: 1 })
     } else {
-      edit number = last_numbers.get_or_insert(part.owner, 1)
+      edit number = last_numbers.get_or_insert(heading, 1)
       number += 1
       while taken.has(Purpose { owner, part: number }) { number += 1 }
       purposes.push(Purpose { owner, part: number })
@@ -237,20 +230,20 @@ fn wishes_for(outline: Outline, purposes: [Purpose], previous: Record) -> List<W
   }
 
   // The first page's name goes to the root, whichever section had it before.
-  var names = Map<(Text, Int), PageName>()
+  var names = Map<Purpose, PageName>()
   for name, page in previous.pages {
     // Without this step, the claim about existing names takes a long search.
     invariant every _, own in names { previous.pages.has(own) }
 
-    if name != first_page { names[(page.owner, page.part)] = name }
+    if name != first_page { names[page.purpose()] = name }
   }
 
-  names[(outline.pieces[0].section.id, 1)] = first_page
+  names[Purpose { owner: outline.pieces[0].section.id, part: 1 }] = first_page
 
   purposes.map(purpose => {
     Purpose { owner, part } = purpose
     suffix = if part == 1 { "" } else { "-part-{part}" }
-    existing = names.get((owner, part))
+    existing = names.get(purpose)
     is_marked = outline.heading_of(owner) is some(at) and outline.shapes[at].has_own_page
     chooses_first = existing == first_page or (is_marked and part == 1)
     Wish { stem: naming.stem_for(owner) + suffix, existing, chooses_first }

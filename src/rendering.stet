@@ -122,8 +122,12 @@ fn document(title: Str, body: Str, has_forwards: Bool, words: Words) -> Text {
 fn page_title(layout: Layout, page: Page) -> Text {
   pieces = layout.outline.pieces[page.run.start..page.run.end]
   lead = pieces[0]
-  if page.part == 1 { return lead.section.title }
-  if not lead.is_heading() { return "{lead.section.title} ({page.part})" }
+  if not page.is_continuation() { return lead.section.title }
+  if not lead.is_heading() {
+    // A section's blocks come before its children, so the pages since its heading are all its own.
+    count = layout.page_numbers[page.run.start] - layout.page_numbers[page.heading] + 1
+    return "{lead.section.title} ({count})"
+  }
 
   last = pieces.last_where(piece => piece.parent == lead.parent) else panic("the lead is one")
   "{lead.section.title} – {last.section.title}"
@@ -147,7 +151,11 @@ fn breadcrumbs(layout: Layout, page: Page, words: Words) -> Text {
 fn content(layout: Layout, page: Page, words: Words) -> Text {
   claim has_headings(result, layout, page.run.start, page.run.end)
 
-  var out = if page.part == 1 { "" } else { "<h1>{escaped(page_title(layout, page))}</h1>\n" }
+  var out = if page.is_continuation() {
+    "<h1>{escaped(page_title(layout, page))}</h1>\n"
+  } else {
+    ""
+  }
 
   // The list of contents goes between the section's own blocks and its first child.
   var contents = contents_list(layout, page, words)
@@ -156,9 +164,10 @@ fn content(layout: Layout, page: Page, words: Words) -> Text {
 
     piece = layout.outline.pieces[position]
     if piece.is_heading() {
-      if position != page.owner { out.add(replace(edit contents, "")) }
-      below_owner = layout.outline.shapes[position].depth - layout.outline.shapes[page.owner].depth
-      out.add(heading(piece.section, min(below_owner + 1, 6)))  // HTML has only six levels.
+      if position != page.heading { out.add(replace(edit contents, "")) }
+      depth_on_page =
+        layout.outline.shapes[position].depth - layout.outline.shapes[page.heading].depth
+      out.add(heading(piece.section, min(depth_on_page + 1, 6)))  // HTML has only six levels.
     }
 
     piece.block.write(
@@ -190,9 +199,9 @@ fn heading(section: Section, level: Int) -> Text {
 
 // A section that spans pages lists its children on the first of them.
 fn contents_list(layout: Layout, page: Page, words: Words) -> Text {
-  children = layout.outline.pieces[page.owner].section.children
-  if page.part != 1 or children.is_empty() { return "" }
-  if splitting.subtree_end(layout.outline.shapes, page.owner) == page.run.end { return "" }
+  children = layout.outline.pieces[page.heading].section.children
+  if page.is_continuation() or children.is_empty() { return "" }
+  if splitting.subtree_end(layout.outline.shapes, page.heading) == page.run.end { return "" }
 
   items = listed_ranges(layout, children).map(range => {
     (first, last) = (range[0], range[range.size - 1])
