@@ -202,7 +202,7 @@ fn names_taken_by(assets: [Text], previous: Record) -> Set<Text> fails Refused {
 
 // Whether the package has to write a file at `path`, whatever the tree is.
 fn is_own_file(path: Str, previous: Record) -> Bool {
-  path == layout.first_page
+  path == naming.index_name
     or path == rendering.style_path
     or path == rendering.script_path
     or previous.has_page(path)

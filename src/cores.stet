@@ -1,8 +1,7 @@
 // Finds what's left of the last run's pages in today's tree.
 
 import ./history { LastPage, Record }
-import ./layout { first_page }
-import ./naming { PageName }
+import ./naming { PageName, index_name }
 import ./outline { Outline }
 import ./splitting { Run }
 
@@ -27,13 +26,13 @@ pub fn cores_of(outline: Outline, previous: Record) -> List<Core> {
   var numbers = Map<PageName, Size>()
   for number, page in previous.last_run { numbers[page.name] = number }
 
-  var cores: List<Core> = [Core { name: first_page, run: Run { start: 0, end: 1 } }]
+  var cores: List<Core> = [Core { name: index_name, run: Run { start: 0, end: 1 } }]
   for at, stretch in stretches {
     invariant every core in cores {
       every later in stretches[at..] { core.run.start <= later.run.start }
     }
 
-    if stretch.name != first_page and longest[stretch.name] == at {
+    if stretch.name != index_name and longest[stretch.name] == at {
       if heading_before(stretch, outline, previous.last_run, numbers[stretch.name]) is some(heading)
           and cores[cores.size - 1].run.start < heading.run.start < stretch.run.start {
         cores.push(heading)
@@ -54,7 +53,7 @@ fn heading_before(stretch: Stretch, outline: Outline, last_run: [LastPage], numb
   top = try marked_section_above(outline, stretch.run.start)
   before = try last_run[..number].last_where(page => not page.ids.is_empty())
   lead = before.ids[0]
-  may_have_begun = before.name != first_page
+  may_have_begun = before.name != index_name
     and (lead == outline.pieces[top].section.id or not outline.positions.has(lead))
 
   if not may_have_begun or stretch.id_count != last_run[number].ids.size { return none }

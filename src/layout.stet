@@ -1,12 +1,11 @@
-// Puts the pieces on pages, names the pages, and says where each id ended up.
+// Puts the pieces on pages, and says where each id ended up.
 
 import ./cores { Core }
 import ./history { Published, Purpose, Record }
-import ./naming { PageName, Wish }
+import ./naming { PageName, index_name }
 import ./outline { Outline }
+import ./page_names
 import ./splitting { Run }
-
-pub const first_page: PageName = "index.html"
 
 // A page belongs to the section whose heading is the piece at `heading`. It either begins with that
 // heading, or continues the section with more of its blocks or several of its children.
@@ -28,7 +27,7 @@ pub type Layout {
   claim every i in 0..@pages.size {
     every j in 0..i { @pages[i].name != @pages[j].name }
   }
-  claim @pages.size > 0 and @pages[0].name == first_page
+  claim @pages.size > 0 and @pages[0].name == index_name
   claim @page_numbers.size == @outline.pieces.size
   claim every position, number in @page_numbers {
     number < @pages.size and @pages[number].run.start <= position < @pages[number].run.end
@@ -53,24 +52,14 @@ pub fn lay_out(
   claim result.pages.map(page => page.run)
     == splitting.split(result.outline.shapes, page_size, cores.map(core => core.run))
   claim every page in result.pages {
-    page.name == first_page or previous.pages.has(page.name) or not reserved.has(page.name)
+    page.name == index_name or previous.pages.has(page.name) or not reserved.has(page.name)
   }
 
   runs = splitting.split(outline.shapes, page_size, cores.map(core => core.run))
   page_numbers = page_numbers_of(runs)
   headings = runs.map(run => heading_over(outline, run))
-  kept = kept_purposes(outline, runs, page_numbers, cores, previous)
-  purposes = purposes_of(outline, runs, headings, kept)
-
-  var taken = copy reserved
-  taken.add(first_page)
-  for name, _ in previous.pages {
-    invariant every own in reserved { taken.has(own) }
-
-    taken.add(name)
-  }
-
-  names = naming.assign_names(wishes_for(outline, purposes, previous), taken)
+  purposes = page_names.purposes_of(outline, runs, headings, page_numbers, cores, previous)
+  names = page_names.names_for(outline, purposes, reserved, previous)
 
   var pages = List<Page>()
   for number, run in runs {
@@ -150,104 +139,6 @@ fn heading_over(outline: Outline, run: Run) -> Size {
   }
 
   lead.parent else panic("the root has no siblings")
-}
-
-// Returns the purpose of each name that a core brings with it, by the number of the page that gets
-// it.
-fn kept_purposes(
-  outline: Outline,
-  runs: [Run],
-  page_numbers: [Size],
-  cores: [Core],
-  previous: Record,
-) -> Map<Size, Purpose> {
-  claim not result.has(0)
-
-  var kept = Map<Size, Purpose>()
-  for together in cores.chunks_by(core => page_numbers[core.run.start]) {
-    earliest = together[0]
-    number = page_numbers[earliest.run.start]
-    if number == 0 { continue }  // The first page is always the root's.
-
-    // A page that begins with a marked section is named for it.
-    if outline.shapes[runs[number].start].has_own_page { continue }
-
-    // A name that was made for one section goes only to a page on which that section begins.
-    purpose = previous.pages[earliest.name].purpose()
-    if purpose.part != 1
-        or outline.heading_of(purpose.owner).map(at => page_numbers[at]) == number {
-      kept[number] = purpose
-    }
-  }
-
-  kept
-}
-
-// A page that keeps no name is named for what it holds, and a part takes the lowest number that's
-// free.
-fn purposes_of(
-  outline: Outline,
-  runs: [Run],
-  headings: [Size],
-  kept: Map<Size, Purpose>,
-) -> List<Purpose> {
-  claim result.size == headings.size
-  claim every i, heading in headings {
-    if runs.get(i)?.start == heading and not kept.has(i) {
-      result[i].owner == outline.pieces[heading].section.id and result[i].part == 1
-    }
-  }
-
-  taken = Set.of(kept.values())
-  var purposes = List<Purpose>(), last_numbers = Map<Size, Int>()
-  for at, heading in headings {
-    owner = outline.pieces[heading].section.id
-    if kept.get(at) is some(purpose) {
-      purposes.push(purpose)
-    } else if heading == runs[at].start {
-      purposes.push(Purpose { owner, part: 1 })
-    } else {
-      edit number = last_numbers.get_or_insert(heading, 1)
-      number += 1
-      while taken.has(Purpose { owner, part: number }) { number += 1 }
-      purposes.push(Purpose { owner, part: number })
-    }
-  }
-
-  purposes
-}
-
-fn wishes_for(outline: Outline, purposes: [Purpose], previous: Record) -> List<Wish> {
-  claim result.size == purposes.size
-  claim every i, purpose in purposes {
-    if purpose.owner == outline.pieces[0].section.id and purpose.part == 1 {
-      result[i].existing == first_page and result[i].chooses_first
-    }
-  }
-
-  claim every wish in result {
-    if wish.existing is some(name) { name == first_page or previous.pages.has(name) }
-  }
-
-  // The first page's name goes to the root, whichever section had it before.
-  var names = Map<Purpose, PageName>()
-  for name, page in previous.pages {
-    // Without this step, the claim about existing names takes a long search.
-    invariant every _, own in names { previous.pages.has(own) }
-
-    if name != first_page { names[page.purpose()] = name }
-  }
-
-  names[Purpose { owner: outline.pieces[0].section.id, part: 1 }] = first_page
-
-  purposes.map(purpose => {
-    Purpose { owner, part } = purpose
-    suffix = if part == 1 { "" } else { "-part-{part}" }
-    existing = names.get(purpose)
-    is_marked = outline.heading_of(owner) is some(at) and outline.shapes[at].has_own_page
-    chooses_first = existing == first_page or (is_marked and part == 1)
-    Wish { stem: naming.stem_for(owner) + suffix, existing, chooses_first }
-  })
 }
 
 fn page_numbers_of(runs: [Run]) -> List<Size> {

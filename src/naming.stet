@@ -4,6 +4,9 @@
 // them, and no slash, so it can't lead out of the folder.
 pub type PageName = Text where is_page_name(it), "isn't the name of a page"
 
+// The root's page, which is the first.
+pub const index_name: PageName = "index.html"
+
 const stem_bytes = ascii_set("abcdefghijklmnopqrstuvwxyz0123456789-")
 
 // This leaves room for suffixes and the folder's own path, which Windows limits to 260 in all.

@@ -219,12 +219,12 @@ fn listed_ranges(layout: Layout, children: [Section]) -> List<[Section]> {
   // A line links to the first child of its range.
   claim every child in children {
     any range in result {
-      range.size > 0 and first_page_of(layout, range[0]) == first_page_of(layout, child)
+      range.size > 0 and page_number_of(layout, range[0]) == page_number_of(layout, child)
     }
   }
 
   if children.size <= max_listed_children { return children.chunks(1).list() }
-  ranges = children.chunks_by(child => first_page_of(layout, child))
+  ranges = children.chunks_by(child => page_number_of(layout, child))
   prove identical(ranges.flat_map(range => range), children)
 
   prove every child in children {
@@ -236,7 +236,7 @@ fn listed_ranges(layout: Layout, children: [Section]) -> List<[Section]> {
   ranges
 }
 
-fn first_page_of(layout: Layout, section: Section) -> Size {
+fn page_number_of(layout: Layout, section: Section) -> Size {
   layout.page_numbers[layout.outline.positions[section.id]]
 }
 
