@@ -4,6 +4,7 @@
 import ./history { Address, Record }
 import ./layout { Layout, Location }
 import ./naming { PageName }
+import ./renames
 
 // Where a visitor who asks for `id` is sent. There's no destination if the entry was removed.
 pub data Forward { id: Text, destination: Destination? }
@@ -17,7 +18,7 @@ pub spec fn Forward.href(self) -> [u8]? {
 
 // Where one of `id`'s addresses leads now, unless its entry was removed.
 pub spec fn href_now(id: Str, address: Address, layout: Layout, record: Record) -> [u8]? {
-  latest = try id_now(id, address, layout, record)
+  latest = try renames.id_now(id, address, layout.outline.positions, record)
   position = try layout.outline.positions.get(latest)
   layout.pages[layout.page_numbers[position]].name.bytes + "#" + naming.anchor_of(latest)
 }
@@ -128,19 +129,9 @@ pub spec fn are_moves_since(
 fn forward_for(id: Str, address: Address, layout: Layout, record: Record) -> Forward {
   claim result.id == id and result.href() == href_now(id, address, layout, record)
 
-  latest = id_now(id, address, layout, record) else return Forward { id, destination: none }
+  latest = renames.id_now(id, address, layout.outline.positions, record)
+    else return Forward { id, destination: none }
   location = layout.location(latest) else panic("that id is in the tree")
   title = layout.outline.pieces[layout.outline.positions[latest]].section.title
   Forward { id, destination: Destination { location, title } }
-}
-
-// An address leads to whatever last had its id. If that's gone, it goes back to the section that
-// was last renamed from it, of those that are left.
-fn id_now(id: Str, address: Address, layout: Layout, record: Record) -> Str? {
-  positions = layout.outline.positions
-  latest = record.renamed.get(id) else id
-  if positions.has(latest) { return latest }
-
-  earlier = try record.displaced.get(id)
-  (try earlier.last_where(own => own.addresses.has(address) and positions.has(own.new_id))).new_id
 }

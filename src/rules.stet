@@ -11,6 +11,7 @@ import ./naming { PageName }
 import ./options { Words }
 import ./outline { Section }
 import ./paths
+import ./renames
 import ./splitting
 import ./tree { Row }
 import ./wording { includes }
@@ -184,6 +185,6 @@ pub proof fn renames_lead_on(
   locations: Map<Text, Location>,
   record: Record,
 ) {
-  require record.has_rename(former, address, id), locations.has(id)
+  require renames.has_rename(record, former, address, id), locations.has(id)
   claim href_now(former, address, locations, record) is not none
 }
