@@ -122,7 +122,7 @@ pub fn build(root: Section, previous: Record, options: Options = Options {}) -> 
   reserved = names_taken_by(options.assets, previous)
   assets = Set.of(options.assets.filter_map(asset => paths.normalized(asset)))
   content = outline.outline_of(root, assets)
-  kept = if options.keep_pages { cores.cores_of(content, previous) } else { [] }
+  kept = if options.keep_pages { cores.kept_from(content, previous) } else { cores.Kept {} }
   laid_out = layout.lay_out(content, options.page_size, reserved, previous, kept)
   parted = parting.parted_references(laid_out)
   if not parted.is_empty() { fail Refused { problems: parted } }

@@ -5,15 +5,49 @@ import ./naming { PageName, index_name }
 import ./outline { Outline }
 import ./splitting { Run }
 
-// The pieces from the first to the last of the ids that should stay on the page called `name`.
-pub data Core { name: PageName, run: Run }
+// Ids that were on the page called `name` in the last run, with none from another page in between.
+// `run` goes from the piece that has the first of them to the one that has the last.
+pub data Stretch { name: PageName, run: Run, id_count: Int = 0 }
 
-// Ids that were on one page in the last run, with none from another page in between.
-data Stretch { name: PageName, run: Run, id_count: Int = 0 }
+// The stretch that should stay on the page with its name.
+pub type Core = Stretch
+
+// `runs` are what the split should keep on separate pages, in reading order. They are those of the
+// `cores`, and the heading of each marked section whose first page has to end before a core.
+pub data Kept { cores: List<Core> = [], runs: List<Run> = [] }
+
+pub fn kept_from(outline: Outline, previous: Record) -> Kept {
+  claim splitting.are_in_order(result.runs, outline.shapes.size)
+  claim every core in result.cores { result.runs.has(core.run) }
+
+  var numbers = Map<PageName, Size>()
+  for number, page in previous.last_run { numbers[page.name] = number }
+
+  cores = cores_of(outline, previous)
+  var runs: List<Run> = [cores[0].run]
+  for at in 1..cores.size {
+    invariant splitting.are_in_order(runs, cores[at - 1].run.start + 1)
+    invariant every core in cores[..at] { runs.has(core.run) }
+
+    core = cores[at]
+    if marked_section_above(outline, core.run.start) is some(heading) {
+      // Only a section's first core could end up on its first page.
+      is_first_core = cores[at - 1].run.start < heading
+      if is_first_core
+          and must_end_before(heading, core, outline, previous.last_run, numbers[core.name]) {
+        runs.push(Run { start: heading, end: heading + 1 })
+      }
+    }
+
+    runs.push(core.run)
+  }
+
+  Kept { cores, runs }
+}
 
 // Returns the cores in reading order. A page's core is its longest stretch, or the earliest of
-// those. The first page's is the root alone. A marked section's heading can be one too.
-pub fn cores_of(outline: Outline, previous: Record) -> List<Core> {
+// those. The first page's is the root alone.
+fn cores_of(outline: Outline, previous: Record) -> List<Core> {
   claim splitting.are_in_order(result.map(core => core.run), outline.shapes.size)
 
   stretches = stretches_in(outline, previous)
@@ -23,47 +57,52 @@ pub fn cores_of(outline: Outline, previous: Record) -> List<Core> {
     if stretch.id_count > stretches[best].id_count { best = at }
   }
 
-  var numbers = Map<PageName, Size>()
-  for number, page in previous.last_run { numbers[page.name] = number }
-
-  var cores: List<Core> = [Core { name: index_name, run: Run { start: 0, end: 1 } }]
+  var cores: List<Core> = [Core { name: index_name, run: Run { start: 0, end: 1 }, id_count: 1 }]
   for at, stretch in stretches {
     invariant every core in cores {
       every later in stretches[at..] { core.run.start <= later.run.start }
     }
 
-    if stretch.name != index_name and longest[stretch.name] == at {
-      if heading_before(stretch, outline, previous.last_run, numbers[stretch.name]) is some(heading)
-          and cores[cores.size - 1].run.start < heading.run.start < stretch.run.start {
-        cores.push(heading)
-      }
-
-      cores.push(Core { name: stretch.name, run: stretch.run })
-    }
+    if stretch.name != index_name and longest[stretch.name] == at { cores.push(stretch) }
   }
 
   cores
 }
 
-// A marked section's first page has its own name, so any core that it goes on into is moved. A
-// change to just that page, such as a new id for the section, mustn't do that to the next. So this
-// returns the section's heading as a core, if `stretch` is all of `last_run[number]`, and the
-// section may have begun the page before that.
-fn heading_before(stretch: Stretch, outline: Outline, last_run: [LastPage], number: Size) -> Core? {
-  top = try marked_section_above(outline, stretch.run.start)
-  before = try last_run[..number].last_where(page => not page.ids.is_empty())
+// Whether the first page of the marked section at `heading` has to end before `core`, whose old
+// page is `last_run[number]`.
+//
+// Say that a marked `s` had a long introduction on s.html, and its children on s-part-2.html. It's
+// then renamed `t`, and loses the introduction. No core begins on its first page now, so that page
+// would go on into the children's core. But a marked section's first page has its own name, t.html,
+// so the children would all move, though only s.html had changed.
+//
+// So the page ends early if the core has all of its old page's ids, and the section may have begun
+// the page before that one. It may have if that page began with the section's id, or with one
+// that's gone.
+fn must_end_before(
+  heading: Size,
+  core: Core,
+  outline: Outline,
+  last_run: [LastPage],
+  number: Size,
+) -> Bool {
+  before = last_run[..number].last_where(page => not page.ids.is_empty()) else return false
   lead = before.ids[0]
-  may_have_begun = before.name != index_name
-    and (lead == outline.pieces[top].section.id or not outline.positions.has(lead))
-
-  if not may_have_begun or stretch.id_count != last_run[number].ids.size { return none }
-  Core { name: before.name, run: Run { start: top, end: top + 1 } }
+  core.id_count == last_run[number].ids.size
+    and before.name != index_name
+    and (lead == outline.pieces[heading].section.id or not outline.positions.has(lead))
 }
 
 // Returns the nearest marked heading above a piece, apart from those in an indivisible section.
 fn marked_section_above(outline: Outline, position: Size) -> Size? {
+  claim if result is some(heading) { heading < position }
+
   var nearest: Size? = none, above = outline.pieces[position].parent
   while above is some(at) {
+    invariant (if above is some(next) { next < position })
+      and if nearest is some(heading) { heading < position }
+
     if nearest is none and outline.shapes[at].has_own_page { nearest = at }
     if outline.shapes[at].is_indivisible { nearest = none }
     above = outline.pieces[at].parent

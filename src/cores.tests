@@ -45,3 +45,11 @@ test "a renamed section counts as new, but not one that only takes over another'
   root.children[1].former_ids = ["q1"]
   expect cores_in(root) == ["index.html 0..1", "p.html 2..3"]
 }
+
+test "a marked heading that has to end its page is kept apart, but isn't a core" {
+  pages = [page("index.html", "m"), page("s.html", "s"), page("p.html", "p1 p2")]
+  root = Section { ..flat("m"), children: [Section { ..flat("t p1 p2"), has_own_page: true }] }
+  kept = kept_from(outline.outline_of(root, Set()), history.record_after(Record.new(), pages))
+  expect kept.cores.map(core => core.name) == ["index.html", "p.html"]
+  expect kept.runs.map(run => (run.start, run.end)) == [(0, 1), (1, 2), (2, 4)]
+}

@@ -1,6 +1,6 @@
 // Puts the pieces on pages, and says where each id ended up.
 
-import ./cores { Core }
+import ./cores { Kept }
 import ./history { Published, Purpose, Record }
 import ./naming { PageName, index_name }
 import ./outline { Outline }
@@ -38,27 +38,27 @@ pub type Layout {
   }
   claim every page in @pages { splitting.keeps_indivisible_whole(@outline.shapes, page.run) }
 
-// A page keeps the name that it has in `previous`, and with no `cores` the pages are packed afresh.
-// No new page gets a name that's `reserved`.
+// A page keeps the name that it has in `previous`, and with nothing `kept` the pages are packed
+// afresh. No new page gets a name that's `reserved`.
 pub fn lay_out(
   take outline: Outline,
   page_size: Size,
   reserved: Set<Text>,
   previous: Record,
-  cores: [Core] = [],
+  kept: Kept = Kept {},
 ) -> Layout {
-  proved require splitting.are_in_order(cores.map(core => core.run), outline.shapes.size)
+  proved require splitting.are_in_order(kept.runs, outline.shapes.size)
   claim identical(result.outline, old outline)
   claim result.pages.map(page => page.run)
-    == splitting.split(result.outline.shapes, page_size, cores.map(core => core.run))
+    == splitting.split(result.outline.shapes, page_size, kept.runs)
   claim every page in result.pages {
     page.name == index_name or previous.pages.has(page.name) or not reserved.has(page.name)
   }
 
-  runs = splitting.split(outline.shapes, page_size, cores.map(core => core.run))
+  runs = splitting.split(outline.shapes, page_size, kept.runs)
   page_numbers = page_numbers_of(runs)
   headings = runs.map(run => heading_over(outline, run))
-  purposes = page_names.purposes_of(outline, runs, headings, page_numbers, cores, previous)
+  purposes = page_names.purposes_of(outline, runs, headings, page_numbers, kept.cores, previous)
   names = page_names.names_for(outline, purposes, reserved, previous)
 
   var pages = List<Page>()

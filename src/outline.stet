@@ -58,6 +58,7 @@ pub type Outline {
 }
   claim @shapes.size == @pieces.size
   claim @pieces.size > 0 and @pieces[0].parent is none
+  claim follow_their_parents(@pieces)
   claim every id, position in @positions {
     position < @pieces.size and @pieces[position].has_id(id)
   }
@@ -153,12 +154,18 @@ fn flatten(root: Section, edit problems: List<Problem>) -> (List<Piece>, List<Sh
   from root
   claim stand_for(result.0, result.1, tree.rows_of(root, 0))
   claim result.0.size > 0 and result.0[0].parent is none
+  claim follow_their_parents(result.0)
 
   var pieces = List<Piece>(), shapes = List<Shape>()
   var stack: List<Pending> = [Pending { section: root, parent: none, depth: 0 }]
   spec var done = List<Row>()
   while not stack.is_empty() {
     invariant stand_for(pieces, shapes, done)
+    invariant follow_their_parents(pieces)
+    invariant every pending in stack {
+      if pending.parent is some(above) { above < pieces.size }
+    }
+
     invariant if pieces.is_empty() {
       stack.size == 1 and stack[0].parent is none
     } else {
@@ -173,6 +180,7 @@ fn flatten(root: Section, edit problems: List<Problem>) -> (List<Piece>, List<Sh
     heading = pieces.size
     for number in 0..max(1, section.body.size) {
       invariant stand_for(pieces, shapes, done + tree.own_rows(section, depth)[..number])
+      invariant follow_their_parents(pieces)
 
       (block, flaws) = read_block_of(section, number)
       problems.append(flaws)
@@ -224,6 +232,12 @@ pub spec fn stand_for(pieces: [Piece], shapes: [Shape], rows: [Row]) -> Bool {
   pieces.size == rows.size
     and shapes.size == rows.size
     and every i, row in rows { is_piece_of(pieces[i], row) and is_shape_of(shapes[i], row) }
+}
+
+spec fn follow_their_parents(pieces: [Piece]) -> Bool {
+  every at, piece in pieces {
+    if piece.parent is some(above) { above < at }
+  }
 }
 
 pub spec fn is_piece_of(piece: Piece, row: Row) -> Bool {
