@@ -99,7 +99,7 @@ fn named_id(target: Target, positions: Map<Text, Size>) -> Text {
 pub fn outline_of(root: Section, assets: Set<Text>) -> Outline fails Refused {
   from root
   claim if succeeds {
-    stand_for(result.pieces, result.shapes, tree.rows_of(root, 0))
+    match_rows(result.pieces, result.shapes, tree.rows_of(root, 0))
   }
 
   claim if succeeds {
@@ -152,7 +152,7 @@ data Pending { section: read Section, parent: Size?, depth: Size }
 // This keeps its own stack, so that a tree can be of any depth.
 fn flatten(root: Section, edit problems: List<Problem>) -> (List<Piece>, List<Shape>) {
   from root
-  claim stand_for(result.0, result.1, tree.rows_of(root, 0))
+  claim match_rows(result.0, result.1, tree.rows_of(root, 0))
   claim result.0.size > 0 and result.0[0].parent is none
   claim follow_their_parents(result.0)
 
@@ -160,7 +160,7 @@ fn flatten(root: Section, edit problems: List<Problem>) -> (List<Piece>, List<Sh
   var stack: List<Pending> = [Pending { section: root, parent: none, depth: 0 }]
   spec var done = List<Row>()
   while not stack.is_empty() {
-    invariant stand_for(pieces, shapes, done)
+    invariant match_rows(pieces, shapes, done)
     invariant follow_their_parents(pieces)
     invariant every pending in stack {
       if pending.parent is some(above) { above < pieces.size }
@@ -179,7 +179,7 @@ fn flatten(root: Section, edit problems: List<Problem>) -> (List<Piece>, List<Sh
 
     heading = pieces.size
     for number in 0..max(1, section.body.size) {
-      invariant stand_for(pieces, shapes, done + tree.own_rows(section, depth)[..number])
+      invariant match_rows(pieces, shapes, done + tree.own_rows(section, depth)[..number])
       invariant follow_their_parents(pieces)
 
       (block, flaws) = read_block_of(section, number)
@@ -228,7 +228,7 @@ spec fn rows_waiting_in(stack: [Pending]) -> [Row] {
 }
 
 // Whether there's a piece and a shape for each row, in order, and no others.
-pub spec fn stand_for(pieces: [Piece], shapes: [Shape], rows: [Row]) -> Bool {
+pub spec fn match_rows(pieces: [Piece], shapes: [Shape], rows: [Row]) -> Bool {
   pieces.size == rows.size
     and shapes.size == rows.size
     and every i, row in rows { is_piece_of(pieces[i], row) and is_shape_of(shapes[i], row) }

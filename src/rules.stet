@@ -31,12 +31,12 @@ pub spec fn is_located(section: Section, locations: Map<Text, Location>) -> Bool
 pub spec fn names_only_assets(section: Section, assets: [Text]) -> Bool {
   every number in 0..section.body.size {
     if outline.read_block_of(section, number) returns found {
-      every path in found.0.links.files { is_among(path, assets) }
+      every path in found.0.links.files { is_one_of_the_assets(path, assets) }
     }
   }
 }
 
-pub spec fn is_among(path: Str, assets: [Text]) -> Bool {
+pub spec fn is_one_of_the_assets(path: Str, assets: [Text]) -> Bool {
   paths.normalized(path) returns _
     and paths.normalized(path) is some(normal)
     and any asset in assets {

@@ -46,7 +46,7 @@ pub fn split(shapes: [Shape], limit: Size, cores: [Run] = []) -> List<Run> {
 fn cores_that_count(shapes: [Shape], limit: Size, cores: [Run]) -> List<Run> {
   proved require are_in_order(cores, shapes.size)
   claim are_page_starts(shapes, limit, result)
-  claim stand_for(shapes, limit, result, cores)
+  claim account_for_cores(shapes, limit, result, cores)
 
   var counted = List<Run>(), whole = Run { start: 0, end: 0 }
   for at, core in cores {
@@ -62,7 +62,7 @@ fn cores_that_count(shapes: [Shape], limit: Size, cores: [Run]) -> List<Run> {
         and every i in 0..at { cores[i].start < whole.end }
     }
 
-    invariant stand_for(shapes, limit, counted, cores[..at])
+    invariant account_for_cores(shapes, limit, counted, cores[..at])
 
     if core.start < whole.end { continue }
     while whole.end <= core.start {

@@ -107,7 +107,9 @@ fn position_of(id: Str, items: [Item]) -> Int {
   items.find_where(item => item.ids.has(id)) else panic("nothing has the id {id}")
 }
 
-// Whether the rules from before there were cores let a page hold `items[start..end]`.
+// Whether a page can hold `items[start..end]`, leaving cores and marks aside. It may cut only the
+// section that it begins with, has to stay inside its first item's parent, and has to fit unless
+// it's one thing.
 fn can_hold(items: [Item], wholes: [List<Text>], start: Int, end: Int, page_size: Int) -> Bool {
   (lead, page) = (items[start], items[start..end])
   still_open = items.get(end)?.above() else []

@@ -5,7 +5,7 @@ part of rules
 pub proof fn sections_are_located(root: Section, laid_out: Layout, locations: Map<Text, Location>) {
   spec rows = tree.rows_of(root, 0)
 
-  require outline.stand_for(laid_out.outline.pieces, laid_out.outline.shapes, rows)
+  require outline.match_rows(laid_out.outline.pieces, laid_out.outline.shapes, rows)
   require laid_out.has_locations(locations)
 
   claim every section in tree.sections_of(root) { is_located(section, locations) }
@@ -28,9 +28,9 @@ pub proof fn sections_are_located(root: Section, laid_out: Layout, locations: Ma
 pub proof fn files_are_assets(root: Section, laid_out: Layout, assets: [Text]) {
   spec rows = tree.rows_of(root, 0)
 
-  require outline.stand_for(laid_out.outline.pieces, laid_out.outline.shapes, rows)
+  require outline.match_rows(laid_out.outline.pieces, laid_out.outline.shapes, rows)
   require every piece in laid_out.outline.pieces {
-    every path in piece.block.links.files { is_among(path, assets) }
+    every path in piece.block.links.files { is_one_of_the_assets(path, assets) }
   }
 
   claim every section in tree.sections_of(root) { names_only_assets(section, assets) }
@@ -44,7 +44,11 @@ pub proof fn sections_are_headed(
   locations: Map<Text, Location>,
   files: [File],
 ) {
-  require outline.stand_for(laid_out.outline.pieces, laid_out.outline.shapes, tree.rows_of(root, 0))
+  require outline.match_rows(
+    laid_out.outline.pieces,
+    laid_out.outline.shapes,
+    tree.rows_of(root, 0),
+  )
   require laid_out.has_locations(locations), folder.begin_with_pages(files, laid_out)
   claim every section in tree.sections_of(root) { is_headed(section, files, locations) }
 
@@ -62,7 +66,7 @@ pub proof fn indivisible_sections_are_whole(
 ) {
   spec rows = tree.rows_of(root, 0)
 
-  require outline.stand_for(laid_out.outline.pieces, laid_out.outline.shapes, rows)
+  require outline.match_rows(laid_out.outline.pieces, laid_out.outline.shapes, rows)
   require laid_out.has_locations(locations)
 
   claim every section in tree.sections_of(root) {
@@ -91,7 +95,7 @@ proof fn span_is_whole(
   laid_out: Layout,
   locations: Map<Text, Location>,
 ) {
-  require outline.stand_for(laid_out.outline.pieces, laid_out.outline.shapes, rows)
+  require outline.match_rows(laid_out.outline.pieces, laid_out.outline.shapes, rows)
   require laid_out.has_locations(locations)
   require whole.is_indivisible, tree.is_span_of(rows, start, end, whole)
   claim is_on_one_page(whole, locations)

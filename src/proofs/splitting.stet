@@ -16,7 +16,7 @@ spec fn are_page_starts(shapes: [Shape], limit: Int, counted: [Run]) -> Bool {
 }
 
 // Whether each core begins with one of `counted`, which ends where the earliest such core does.
-spec fn stand_for(shapes: [Shape], limit: Int, counted: [Run], cores: [Run]) -> Bool {
+spec fn account_for_cores(shapes: [Shape], limit: Int, counted: [Run], cores: [Run]) -> Bool {
   every i, core in cores {
     any own in counted {
       binds(shapes, own.start, core.start, limit)
@@ -27,7 +27,7 @@ spec fn stand_for(shapes: [Shape], limit: Int, counted: [Run], cores: [Run]) -> 
 
 proof fn page_suits_cores(shapes: [Shape], page: Run, limit: Int, cores: [Run], counted: [Run]) {
   require can_begin_page(shapes, page.start, limit)
-  require are_in_order(cores, shapes.size), stand_for(shapes, limit, counted, cores)
+  require are_in_order(cores, shapes.size), account_for_cores(shapes, limit, counted, cores)
   require every a in counted {
     every b in counted { not (page.start <= a.start < b.start < page.end) }
   }
