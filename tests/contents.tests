@@ -1,9 +1,9 @@
 // Checks the contents lists of sections that have about 500 children, of many sizes and shapes.
 
-import markup
-import pagesets { Options, Record, Section }
+import pagesets { Options, Section }
 import random { Rng }
-import ./reader { Link }
+import ./support/publishing { publish }
+import ./support/reader { Link }
 
 // Titles repeat, and need escaping. A few of these sections span pages of their own.
 fn random_child(id: Str, edit rng: Rng) -> Section {
@@ -28,8 +28,8 @@ test "a contents list leads to each child's page, by ranges if there are over 50
     Section { id: "root", title: "Root", children: [long, after] }
   }
 
-  set = pagesets.build(root, Record(), Options { page_size: each(0, 150, 600, 20_000) })
-  site = reader.open(set)
+  set = publish(root, Options { page_size: each(0, 150, 600, 20_000) })
+  site = set.site()
   contents = site.pages[set.locations["long"].path].contents
 
   linked = Set.of(contents.map(link => "{link.href.cut('#').0}"))
@@ -53,6 +53,6 @@ test "a contents list leads to each child's page, by ranges if there are over 50
 
 test "a section that's all on one page has no list, however many children it has" {
   children = List.filled_by(501, number => Section { id: "{number}", title: "Child" })
-  set = pagesets.build(Section { id: "root", title: "Root", children }, Record())
-  expect reader.open(set).pages["index.html"].contents == []
+  set = publish(Section { id: "root", title: "Root", children })
+  expect set.site().pages["index.html"].contents == []
 }

@@ -1,15 +1,9 @@
 // Checks kept pages and the list of moves on random trees, over several releases.
 
-import pagesets { Options, PageSet, Record }
-import ./drafts { Block, Draft, Line }
-import ./model { Page }
-import ./reader
-
-// Reads the pages back from the files.
-fn pages_in(set: PageSet) -> List<Page> {
-  site = reader.open(set)
-  site.walk().map(name => Page { name, ids: site.pages[name].anchors.keys() })
-}
+import pagesets { Options, Record }
+import ./support/drafts { Draft, Line }
+import ./support/model { Page }
+import ./support/publishing { Release, publish }
 
 fn Draft.new_page_size(edit self) -> Size { Size([0, 150, 250, 250, 400, 1_000][@rng.below(6)]) }
 
@@ -21,7 +15,9 @@ fn expected_moves(last_run: [Page], pages: [Page], draft: Draft) -> List<Text> {
       now = draft.lines.first_where(line => line.former_ids.has(id))?.id else id
       address = pages.first_where(page => page.ids.has(now)).map(page => "{page.name}#{now}")
       old_address = "{old_page.name}#{id}"
-      if address != old_address { lines.push("{id} {old_address} {address else "removed"}") }
+      if address != old_address {
+        lines.push("{id}: {old_address} -> {address else "removed"}")
+      }
     }
   }
 
@@ -35,12 +31,11 @@ test "the pages, their names and the moves are those of a slow model" (seed: u64
   var page_size = draft.new_page_size()
   for _ in 0..6 {
     keep_pages = draft.rng.below(5) > 0
-    set = pagesets.build(draft.tree(), record, Options { page_size, keep_pages })
-    pages = pages_in(set)
+    set = publish(draft.tree(), Options { page_size, keep_pages }, record)
+    pages = set.ids_by_page().map(((name, ids)) => Page { name, ids })
     expect pages
       == model.pages_of(draft.tree(), page_size, if keep_pages { last_run[..] } else { [] })
-    expect set.moves.map(move => "{move.id} {move.from.href()} {move.to?.href() else "removed"}")
-      == expected_moves(last_run, pages, draft)
+    expect set.listed() == expected_moves(last_run, pages, draft)
 
     record = Record.decode(set.record.encode())
     last_run = pages
@@ -50,31 +45,31 @@ test "the pages, their names and the moves are those of a slow model" (seed: u64
 }
 
 // Publishes a few releases, so that the pages are no longer packed, and returns the last.
-fn Draft.aged(edit self, options: Options) -> PageSet {
-  var set = pagesets.build(@tree(), Record(), Options { ..options, page_size: @new_page_size() })
+fn Draft.aged(edit self, options: Options) -> Release {
+  var set = publish(@tree(), Options { ..options, page_size: @new_page_size() })
   for _ in 0..@rng.below(4) {
     @revise()
-    set = pagesets.build(@tree(), set.record, options)
+    set = publish(@tree(), options, set.record)
   }
 
-  pagesets.build(@tree(), set.record, options)
+  publish(@tree(), options, set.record)
 }
 
 test "running again with the same tree and options moves no id" (seed: u64) {
   var draft = drafts.random_draft(seed, has_marks: each(false, true))
   options = Options { page_size: draft.new_page_size(), keep_pages: true }
-  var set = pagesets.build(draft.tree(), Record(), options)
+  var set = publish(draft.tree(), options)
   for _ in 0..6 {
-    again = pagesets.build(draft.tree(), set.record, options)
+    again = publish(draft.tree(), options, set.record)
     expect again.locations == set.locations and again.moves.is_empty()
 
     draft.revise()
-    set = pagesets.build(draft.tree(), set.record, options)
+    set = publish(draft.tree(), options, set.record)
   }
 }
 
 // Makes a few changes, each to something that `set` has on the page at `path`.
-fn Draft.revise_page(edit self, path: Str, set: PageSet) {
+fn Draft.revise_page(edit self, path: Str, set: Release) {
   for _ in 0..=@rng.below(4) {
     here = List
       .filled_by(@lines.size, at => at)
@@ -118,9 +113,9 @@ test "a change to one page moves no id on another, unless it makes a split secti
   var draft = drafts.random_draft(seed, has_marks: each(false, true))
   options = Options { page_size: draft.new_page_size(), keep_pages: true }
   before = draft.aged(options)
-  for page in pages_in(before) {
+  for (path, _) in before.ids_by_page() {
     var revised = copy draft
-    revised.revise_page(page.name, before)
+    revised.revise_page(path, before)
     joins_pages = model.wholes_in(revised.tree(), options.page_size).any(ids => {
       // A marked section takes its ids to its own name, so it counts even if it was renamed.
       former_ids = revised.lines.first_where(
@@ -129,9 +124,9 @@ test "a change to one page moves no id on another, unless it makes a split secti
       Set.of((ids + former_ids).filter_map(id => before.locations.get(id)?.path)).size > 1
     })
 
-    after = pagesets.build(revised.tree(), before.record, options)
+    after = publish(revised.tree(), options, before.record)
     for id, location in before.locations {
-      expect joins_pages or location.path == page.name or after.locations[id] == location
+      expect joins_pages or location.path == path or after.locations[id] == location
     }
   }
 }
@@ -142,9 +137,9 @@ data Span { line: Int, start: Int, end: Int, path: Text }
 
 // Returns the part of each line that's on each page. A block may have no id, so this counts them in
 // the files, where each is a line of its own. So is an empty body.
-fn Draft.spans_in(self, set: PageSet) -> List<Span> {
+fn Draft.spans_in(self, set: Release) -> List<Span> {
   var paths = List<Text>(), spans = List<Span>()
-  for file in set.files[..pages_in(set).size] {
+  for file in set.files[..set.ids_by_page().size] {
     for line in file.contents.lines() {
       if line.starts_with("<i ") or not line.starts_with("<") { paths.push(file.path) }
     }
@@ -226,7 +221,7 @@ test "a change to one page's blocks moves ids only on that page, and on any that
       if paths.size > 1 { affected.add_all(paths) }
     }
 
-    after = pagesets.build(revised.tree(), before.record, options)
+    after = publish(revised.tree(), options, before.record)
     for id, location in before.locations {
       if not affected.has(location.path) { expect after.locations[id] == location }
     }

@@ -2,10 +2,11 @@
 
 import html
 import markup
-import pagesets { Options, Record, Section }
+import pagesets { Options, Section }
 import random { Rng }
-import ./reader
-import ./trees
+import ./support/publishing { publish }
+import ./support/tags { escaped, last_value_of, places_for_files, written_or_refused }
+import ./support/trees
 
 fn random_id(edit rng: Rng) -> Text {
   pieces = ["a", "é", " ", "<", "+", "%", "%20", "%3C", "%3c", "%25", "%C3%A9", "%ff"]
@@ -27,7 +28,7 @@ test "a link that a browser would follow on one long page reaches the same eleme
 
   link = markup.any_html("<a href='#{fragment}'>Link</a>")
   root = Section { id: "root", title: "Root", body: [link, "<p id='{id}'>Target</p>"] }
-  site = reader.open(pagesets.build(root, Record(), Options { page_size: 0 }))
+  site = publish(root, Options { page_size: 0 }).site()
   expect site.pages["index.html"].links.map(found => site.text_at(found.href)) == ["Target"]
 }
 
@@ -49,7 +50,7 @@ test "a link to an asset is accepted, and reaches it on a strict host, however i
   href = "{start}im%67{slash}a%252Fb.png{each("", "?to=a/b", "#a%2Fb")}"
 
   root = Section { id: "root", title: "Root", body: [markup.any_html("<a href='{href}'>A</a>")] }
-  site = reader.open(pagesets.build(root, Record(), Options { assets: ["img/a%2Fb.png"] }))
+  site = publish(root, Options { assets: ["img/a%2Fb.png"] }).site()
   written = site.pages["index.html"].links[0].href
   expect names_asked_for(written) == ["img", "a%2Fb.png"]
   expect written.cut_text(".png").1 == href.cut_text(".png").1
@@ -58,21 +59,8 @@ test "a link to an asset is accepted, and reaches it on a strict host, however i
 // Builds a section called `id` whose block is `source`, and returns the section's anchor, and the
 // value that `attribute` has in the block's last start tag.
 fn anchor_and_value(id: Str, source: Str, attribute: Str) -> (Text, Text) {
-  set = pagesets.build(Section { id, title: "Title", body: [markup.any_html(source)] }, Record())
+  set = publish(Section { id, title: "Title", body: [markup.any_html(source)] })
   (set.locations[id].anchor, last_value_of(attribute, set.files[0].contents))
-}
-
-fn last_value_of(attribute: Str, page: Str) -> Text {
-  :start(tag) = html.tokens(page).last_where(token => token is :start(_))
-    else panic("the block has a start tag")
-
-  tag.get(attribute) else panic("{attribute} is gone")
-}
-
-pub fn escaped(text: Str) -> Text {
-  var out = ""
-  out.add_html_escaped(text)
-  out
 }
 
 test "an attribute that names an id still names the same element" {
@@ -224,47 +212,19 @@ test "a url() follows an id in a template, but is left alone if a script has to 
   expect anchor_and_value("a", shape, "fill").1 == "url(#c|1)"
 }
 
-// Returns how the last start tag's `attribute` is written, or else what the block is refused for.
-fn outcome_of(source: Str, attribute: Str) -> Text {
-  root = Section { id: "root", title: "Root", body: [markup.any_html(source)] }
-  set = pagesets.build(root, Record(), Options { assets: ["img/a b.png"] }) catch refused {
-    return "refused: {refused}"
-  }
-
-  last_value_of(attribute, set.files[0].contents)
-}
-
-// Each is the markup before an attribute that names a file, its name, and the markup after it.
-fn places_for_files() -> List<(Text, Text, Text)> {
-  var places: List<(Text, Text, Text)> = [
-    ("<video", "poster", "></video>"),
-    ("<template><IMG id='a|b' style='mask:url(#a|b)'", "src", "></template>"),
-  ]
-
-  for name in "img audio video source track script iframe embed".words() {
-    places.push(("<{name}", "src", if html.is_void(name) { ">" } else { "></{name}>" }))
-  }
-
-  for name in ["image", "use"] {
-    for attribute in ["href", "xlink:href"] { places.push(("<svg><{name}", attribute, "/></svg>")) }
-  }
-
-  places
-}
-
 test "each file that a page loads is checked and written exactly as a link to it is" {
   start = each("", " ", "./", "x%2F..%2F", "./../", "../", "/", "//example.test/", "https:")
   path = each("img/a b.png", "img%2fa%20b.png", "img%5Ca b.png", "img/A b.png", "img//a b.png", "")
   address = start + path + each("", "?to=a%2Fb#c%2Fd")
-  expected = outcome_of("<a href='{address}'></a>", "href")
+  expected = written_or_refused("<a href='{address}'></a>", "href")
   for (before, attribute, after) in places_for_files() {
-    expect outcome_of("{before} {attribute}='{address}'{after}", attribute) == expected
+    expect written_or_refused("{before} {attribute}='{address}'{after}", attribute) == expected
   }
 }
 
 test "only an SVG's address can name an id in place of a file" {
   (before, attribute, after) = each(places_for_files())
-  outcome = outcome_of("{before} {attribute}='#root'{after}", attribute)
+  outcome = written_or_refused("{before} {attribute}='#root'{after}", attribute)
   expect if before.starts_with("<svg>") {
     outcome == "#root"
   } else {
@@ -283,7 +243,7 @@ test "other addresses are neither checked nor rewritten" {
     ("<svg><feImage", "href", "/></svg>"),
   )
 
-  expect outcome_of("{before} {attribute}='a%2Fgone'{after}", attribute) == "a%2Fgone"
+  expect written_or_refused("{before} {attribute}='a%2Fgone'{after}", attribute) == "a%2Fgone"
 }
 
 // Stet escapes an id that follows a literal #, but replaces a whole address that it doesn't trust.
@@ -298,12 +258,12 @@ test "a link that's interpolated whole reaches its entry, or is refused if its a
     else => "<svg><a href='{href}'>Link</a></svg>"
   }
 
-  set = pagesets.build(Section { id, title: "Target", body: [link] }, Record()) catch refused {
+  set = publish(Section { id, title: "Target", body: [link] }) catch refused {
     expect refused.problems.size == 1 and not last_value_of("href", link.text()).starts_with("#")
     return
   }
 
-  site = reader.open(set)
+  site = set.site()
   expect site.pages["index.html"].links.map(found => site.text_at(found.href)) == ["Target"]
 }
 
@@ -315,11 +275,11 @@ test "of the addresses that have a scheme, just about:invalid is refused, wherev
   ]
   (before, attribute, after) = each(links + places_for_files())
   for address in ["about:invalid", "about:invalid#", "about:invalid#a?b", " ABOUT:invalid\n"] {
-    expect outcome_of("{before} {attribute}='{address}'{after}", attribute)
+    expect written_or_refused("{before} {attribute}='{address}'{after}", attribute)
       .starts_with("refused: `root` links to `{address.trim()}`")
   }
 
   for address in ["about:blank", "about:invalidate", "about:blank#about:invalid", "x:invalid"] {
-    expect outcome_of("{before} {attribute}='{address}'{after}", attribute) == address
+    expect written_or_refused("{before} {attribute}='{address}'{after}", attribute) == address
   }
 }

@@ -3,10 +3,11 @@
 
 import html { Tag }
 import markup
-import pagesets { Options, Problem, Record, Section }
+import pagesets { Options, Problem, Section }
 import random { Rng }
-import ./links { escaped }
-import ./trees
+import ./support/publishing { publish }
+import ./support/tags { escaped }
+import ./support/trees
 
 // Each of these works only if `id` is on its page.
 fn references_to(id: Str) -> List<Text> {
@@ -94,13 +95,13 @@ test "a tree is refused for just the references that land on another page" (seed
   }
 
   options = Options { page_size: each(0, 800, 4_000, 1_000_000) }
-  twin = pagesets.build(with_additions(root, blanks_for(additions)), Record(), options)
+  twin = publish(with_additions(root, blanks_for(additions)), options)
   parted = additions.filter(addition => {
     addition.is_reference
       and twin.locations[addition.own].path != twin.locations[addition.target].path
   })
 
-  set = pagesets.build(with_additions(root, additions), Record(), options) catch refused {
+  set = publish(with_additions(root, additions), options) catch refused {
     expect messages_of(refused.problems) == messages_for(parted)
     return
   }
@@ -158,7 +159,7 @@ test "a picture has just its own maps on its page, or is refused if they're all 
   root = trees.tree_of(entries, edit rng)
   additions = random_pictures_and_maps(entries, edit rng)
   options = Options { page_size: each(0, 4_000, 10_000, 1_000_000) }
-  twin = pagesets.build(with_additions(root, blanks_for(additions)), Record(), options)
+  twin = publish(with_additions(root, blanks_for(additions)), options)
 
   var parted = List<Addition>(), expected = List<(Text, List<Text>)>()
   for picture in additions.filter(addition => addition.is_reference) {
@@ -168,14 +169,14 @@ test "a picture has just its own maps on its page, or is refused if they're all 
     if near.is_empty() { parted.push(picture) } else { expected.push((picture.own, near)) }
   }
 
-  set = pagesets.build(with_additions(root, additions), Record(), options) catch refused {
+  set = publish(with_additions(root, additions), options) catch refused {
     expect messages_of(refused.problems) == messages_for(parted)
     return
   }
 
   expect parted.is_empty()
   for (own, maps) in expected {
-    page = set.files.first_where(file => file.path == set.locations[own].path)?.contents else ""
+    page = set.contents(set.locations[own].path)
     picture = tags_in(page).filter(tag => tag.get("title") == own)[0]
     expect maps_named_by(picture.get("usemap") else "", page).sorted() == maps
   }

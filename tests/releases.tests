@@ -1,41 +1,14 @@
 // Follows a small manual from one release to the next, to see where its pages end and what moves.
 
 import markup
-import pagesets { Options, PageSet, Record, Refused, Section, Words }
-import ./reader
+import pagesets { Options, Record, Refused, Section, Words }
+import ./support/publishing { Release, publish }
+import ./support/sections { entries, entry, manual, marked, section }
 
 const repacking = Options { page_size: 301 }
 const keeping = Options { page_size: 301, keep_pages: true }
 
-// With its title, this has a size of 100.
-fn entry(id: Str) -> Section {
-  Section { id, title: id, body: [markup.any_html(".".repeat(99))] }
-}
-
-fn entries(ids: Str) -> List<Section> { ids.words().map(id => entry(id)) }
-
-fn root_of(children: List<Section>) -> Section { Section { id: "m", title: "m", children } }
-
-fn manual(ids: Str) -> Section { root_of(entries(ids)) }
-
-fn first_run(options: Options = repacking) -> PageSet {
-  pagesets.build(manual("a b c d e f g h i"), Record(), options)
-}
-
-// Builds the next release, from this one's record as it would be saved and read back.
-fn PageSet.then(self, root: Section, options: Options) -> PageSet {
-  pagesets.build(root, Record.decode(@record.encode()), options)
-}
-
-// Returns each page's path and ids, in reading order.
-fn PageSet.pages(self) -> Text {
-  site = reader.open(self)
-  site.walk().map(path => "{path} ({site.pages[path].anchors.keys().join(" ")})").join(", ")
-}
-
-fn PageSet.listed(self) -> List<Text> {
-  @moves.map(move => "{move.id}: {move.from.href()} -> {move.to?.href() else "removed"}")
-}
+fn first_run(options: Options = repacking) -> Release { publish(nine(), options) }
 
 test "a first run is packed afresh, and lists nothing" {
   first = first_run(each(repacking, keeping))
@@ -53,7 +26,7 @@ test "the ids that a new entry pushes along are listed, but not the new one" {
 
 test "a removal or a rename is listed in the last run's order, and only once" {
   z = Section { ..entry("z"), former_ids: ["b"] }
-  root = root_of(entries("i a") + [z] + entries("d e f g h"))
+  root = section("m", [], entries("i a") + [z] + entries("d e f g h"))
   second = first_run().then(root, repacking)
   expect second.listed() == [
     "b: index.html#b -> index.html#z",
@@ -65,7 +38,7 @@ test "a removal or a rename is listed in the last run's order, and only once" {
 }
 
 test "a move has the id as it's written, and its addresses have the anchor" {
-  second = pagesets.build(manual("a|b"), Record()).then(manual("a|b"), Options { page_size: 0 })
+  second = publish(manual("a|b")).then(manual("a|b"), Options { page_size: 0 })
   expect second.listed() == ["a|b: index.html#a~7cb -> a-b.html#a~7cb"]
 }
 
@@ -76,18 +49,18 @@ const older_record = `{"pages":{"index.html":{"owner":"m","part":1,"ids":["m","a
 
 test "an older record still forwards, but the pages are packed afresh and nothing is listed" {
   options = each(repacking, keeping)
-  second = pagesets.build(manual("a x b c d e f g h i"), Record.decode(older_record), options)
+  second = publish(manual("a x b c d e f g h i"), options, Record.decode(older_record))
   expect second.pages()
     == "index.html (m a x b), m-part-2.html (c d e), m-part-3.html (f g h), i.html (i)"
   expect second.moves.is_empty()
-  expect reader.open(second).pages["index.html"].notices["c"] == "m-part-2.html#c"
+  expect second.site().pages["index.html"].notices["c"] == "m-part-2.html#c"
 
-  third = second.then(manual("a b c d e f g h i"), keeping)
+  third = second.then(nine(), keeping)
   expect third.listed() == ["x: index.html#x -> removed"]
 }
 
 // Keeps the pages of a first run, which may or may not have had the option itself.
-fn second_run(root: Section, page_size: Size = 301) -> PageSet {
+fn second_run(root: Section, page_size: Size = 301) -> Release {
   first_run(each(repacking, keeping)).then(root, Options { ..keeping, page_size })
 }
 
@@ -106,7 +79,7 @@ test "what overflows a kept page gets a new one, until a run repacks them" {
   expect repacked.pages()
     == "index.html (m a x b), m-part-2.html (c d e), m-part-3.html (f g h), i.html (i)"
   expect repacked.moves.map(move => move.id) == ["c", "f", "i"]
-  expect reader.open(repacked).pages["c.html"].fallback == "m-part-2.html#c"
+  expect repacked.site().pages["c.html"].fallback == "m-part-2.html#c"
 }
 
 test "a new part takes the lowest number that's free" {
@@ -124,26 +97,26 @@ test "a section's own name stays with a shared page only while that section is o
   third = second_run(manual("a x b c d e f g h i")).then(manual("a x y b c d e f g h i"), keeping)
   expect third.pages() == "index.html (m a x y), c.html (b c), {later_pages}"
   expect third.listed() == ["b: index.html#b -> c.html#b"]
-  expect reader.open(third).pages["c.html"].title == "b – c · m"
+  expect third.site().pages["c.html"].title == "b – c · m"
 
   fourth = third.then(manual("a x y b d e f g h i"), keeping)
   expect fourth.pages() == "index.html (m a x y), b.html (b), {later_pages}"
   expect fourth.listed() == ["b: c.html#b -> b.html#b", "c: c.html#c -> removed"]
 
-  retired = fourth.files.first_where(file => file.path == "c.html")?.contents else ""
+  retired = fourth.contents("c.html")
   expect retired.contains(`id="c">Removed: c</p>`) and retired.contains(`fallback">Removed: c</p>`)
 }
 
 test "a section's own name doesn't go to a page where only an element has its id" {
   second = second_run(manual("a x b c d e f g h i"))
-  y = Section { id: "y", title: "y", body: [block_with("c")] }
-  third = second.then(root_of(entries("a x b") + [y] + entries("d e f g h i")), keeping)
+  y = section("y", [block_with("c")])
+  third = second.then(section("m", [], entries("a x b") + [y] + entries("d e f g h i")), keeping)
   expect third.listed() == ["c: c.html#c -> y.html#c"]
 }
 
 test "what overflows joins the next page if there's room" {
   z = Section { ..entry("z"), former_ids: ["e"] }
-  second = second_run(root_of(entries("a i b c") + [z] + entries("f g h")))
+  second = second_run(section("m", [], entries("a i b c") + [z] + entries("f g h")))
   expect second.pages() == "index.html (m a i b), m-part-2.html (c z f), m-part-3.html (g h)"
   expect second.listed() == [
     "c: index.html#c -> m-part-2.html#c",
@@ -155,12 +128,12 @@ test "what overflows joins the next page if there's room" {
 
 test "a core that begins in an indivisible section begins with it" {
   w = Section { id: "w", title: "w", children: entries("c d"), is_indivisible: true }
-  expect second_run(root_of(entries("a b") + [w] + entries("e f g h i"))).pages()
+  expect second_run(section("m", [], entries("a b") + [w] + entries("e f g h i"))).pages()
     == "index.html (m a b), m-part-2.html (w c d e), f.html (f), m-part-3.html (g h i)"
 }
 
 test "kept pages follow this run's page size" {
-  root = manual("a b c d e f g h i")
+  root = nine()
   larger = second_run(root, 601)
   expect larger.pages() == "index.html (m a b c), {later_pages}" and larger.moves.is_empty()
 
@@ -174,40 +147,38 @@ test "kept pages follow this run's page size" {
 }
 
 // Pads `start` to a block of 100 bytes.
-fn block(start: Str) -> Html { markup.any_html(start.pad_end(100, '.')) }
+fn block(start: Str) -> Text { start.pad_end(100, '.') }
 
-fn block_with(id: Str) -> Html { block("<i id='{id}'></i>") }
-
-fn guide(body: List<Html>) -> Section { Section { id: "m", title: "m", body } }
+fn block_with(id: Str) -> Text { block("<i id='{id}'></i>") }
 
 test "a long body's pages are kept by the ids in its blocks, and are titled in reading order" {
   var body = "p1 p2 p3 p4 p5 p6".words().map(id => block_with(id))
-  first = pagesets.build(guide(body), Record(), keeping)
+  first = publish(section("m", body), keeping)
   expect first.pages() == "index.html (m p1 p2 p3), m-part-2.html (p4 p5 p6)"
 
   body.insert(1, block(""))
-  second = first.then(guide(body), keeping)
+  second = first.then(section("m", body), keeping)
   expect second.pages() == "index.html (m p1 p2), m-part-3.html (p3), m-part-2.html (p4 p5 p6)"
   expect second.listed() == ["p3: index.html#p3 -> m-part-3.html#p3"]
 
-  site = reader.open(second)
+  site = second.site()
   expect site.walk().map(path => site.pages[path].title) == ["m", "m (2) · m", "m (3) · m"]
 }
 
 test "a reference is refused if kept pages part it from its id" {
   c = Section { id: "c", title: "c", body: ["<label for='d'>d</label>"] }
-  root = root_of(entries("a b") + [c] + entries("d e f g h i"))
+  root = section("m", [], entries("a b") + [c] + entries("d e f g h i"))
   expect first_run().then(root, Options { page_size: 326 }) succeeds
   expect second_run(root, 326) fails Refused { problems: [:parted_reference("c", "d")] }
 }
 
 test "a block with no id isn't kept in place, so a rerun can part its reference" {
   (p1, p2, label) = (block_with("p1"), block_with("p2"), block("<label for='p1'></label>"))
-  full = markup.any_html(".".repeat(200))
+  full = ".".repeat(200)
   options = Options { page_size: 201, keep_pages: true }
-  first = pagesets.build(guide([full, p1, p2]), Record(), options)
+  first = publish(section("m", [full, p1, p2]), options)
 
-  root = guide([full, block(""), p1, label, p2])
+  root = section("m", [full, block(""), p1, label, p2])
   second = first.then(root, options)
   expect second.pages()
     == "index.html (m), m-part-3.html (), m-part-2.html (p1), m-part-4.html (p2)"
@@ -216,18 +187,12 @@ test "a block with no id isn't kept in place, so a rerun can part its reference"
 
 test "an id in a block keeps it in place" {
   (p1, p2, label) = (block_with("p1"), block_with("p2"), block("<label id='l' for='p1'></label>"))
-  full = markup.any_html(".".repeat(200))
+  full = ".".repeat(200)
   options = Options { page_size: 201, keep_pages: true }
-  root = guide([full, block(""), p1, label, p2])
-  second = pagesets.build(guide([full, p1, p2]), Record(), options).then(root, options)
+  root = section("m", [full, block(""), p1, label, p2])
+  second = publish(section("m", [full, p1, p2]), options).then(root, options)
   expect second.locations["l"].path == second.locations["p1"].path
   expect second.then(root, options).files == second.files
-}
-
-// Gives each of these sections its own page.
-fn marked(section: Section, ids: Str) -> Section {
-  children = section.children.map(child => marked(child, ids))
-  Section { ..section, children, has_own_page: ids.words().has(section.id) }
 }
 
 fn nine() -> Section { manual("a b c d e f g h i") }
@@ -239,66 +204,68 @@ fn nested() -> Section {
   root
 }
 
-fn packed(root: Section, page_size: Size = 32_000) -> PageSet {
-  pagesets.build(root, Record(), Options { page_size })
-}
-
-fn PageSet.contents_on(self, path: Str) -> Text {
-  reader.open(self).pages[path].contents.map(link => link.label).join(" ")
+fn Release.contents_on(self, path: Str) -> Text {
+  @site().pages[path].contents.map(link => link.label).join(" ")
 }
 
 test "a marked section has its own page, however small it is" {
-  set = packed(marked(nine(), "e"))
+  set = publish(marked(nine(), "e"))
   expect set.pages() == "index.html (m a b c d), e.html (e), m-part-2.html (f g h i)"
   expect set.contents_on("index.html") == "a b c d e f g h i"
 }
 
 test "marking the root changes nothing" {
   page_size = each(0, 301, 32_000)
-  expect packed(marked(nine(), "m"), page_size).files == packed(nine(), page_size).files
+  expect publish(marked(nine(), "m"), Options { page_size }).files
+    == publish(nine(), Options { page_size }).files
 }
 
 test "the sections around a marked one share pages as they would otherwise" {
-  expect packed(marked(nine(), "e"), 301).pages()
+  expect publish(marked(nine(), "e"), repacking).pages()
     == "index.html (m a b c), d.html (d), e.html (e), m-part-2.html (f g h), i.html (i)"
 }
 
 test "marked sections can come first, last and together" {
-  expect packed(marked(nine(), "a b i")).pages()
+  expect publish(marked(nine(), "a b i")).pages()
     == "index.html (m), a.html (a), b.html (b), m-part-2.html (c d e f g h), i.html (i)"
 }
 
 test "a section that has a marked one below it is split as a large one is" {
-  set = packed(marked(nested(), "y"))
+  set = publish(marked(nested(), "y"))
   expect set.pages()
     == "index.html (m a b c d), e.html (e x), y.html (y), z.html (z), m-part-2.html (f g h i)"
   expect set.contents_on("e.html") == "x y z"
 
-  y = reader.open(set).pages["y.html"]
+  y = set.site().pages["y.html"]
   expect y.crumbs == ["m", "e"]
   expect y.links.map(link => link.href) == ["index.html#m", "e.html#e"]
 }
 
 test "a marked section is split only if it's too large" {
-  set = packed(marked(nested(), "e"))
+  set = publish(marked(nested(), "e"))
   expect set.pages() == "index.html (m a b c d), e.html (e x y z), m-part-2.html (f g h i)"
   expect set.contents_on("e.html") == ""
-  expect packed(marked(nested(), "e"), 301).files == packed(nested(), 301).files
+  expect publish(marked(nested(), "e"), repacking).files == publish(nested(), repacking).files
 }
 
 test "a mark doesn't split an indivisible section, which gets the page instead" {
   var root = marked(nested(), each("y", "e", "e x z"))
   root.children[4].is_indivisible = true
-  expect packed(root).pages() == "index.html (m a b c d), e.html (e x y z), m-part-2.html (f g h i)"
+  expect publish(root).pages()
+    == "index.html (m a b c d), e.html (e x y z), m-part-2.html (f g h i)"
 
   root.is_indivisible = true
-  expect packed(root).files == packed(nested()).files
+  expect publish(root).files == publish(nested()).files
 }
 
 test "a reference is refused if a mark parts it from its id" {
-  root = root_of([Section { id: "a", title: "a", body: ["<label for='b'>b</label>"] }, entry("b")])
-  expect packed(root) succeeds
-  expect packed(marked(root, each("a", "b"))) fails Refused {
+  root = section(
+    "m",
+    [],
+    [Section { id: "a", title: "a", body: ["<label for='b'>b</label>"] }, entry("b")],
+  )
+  expect publish(root) succeeds
+  expect publish(marked(root, each("a", "b"))) fails Refused {
     problems: [:parted_reference("a", "b")],
   }
 }
@@ -308,7 +275,7 @@ test "a marked section's page has its own name, though a core begins on it" {
   expect second.pages()
     == "index.html (m a b c), d.html (d), m-part-2.html (e f), m-part-3.html (g h i)"
   expect second.listed() == ["d: m-part-2.html#d -> d.html#d"]
-  expect reader.open(second).pages["m-part-2.html"].notices["d"] == "d.html#d"
+  expect second.site().pages["m-part-2.html"].notices["d"] == "d.html#d"
 }
 
 test "once a mark is taken off, its page stays until a run repacks them" {
@@ -318,7 +285,7 @@ test "once a mark is taken off, its page stays until a run repacks them" {
 
   repacked = second.then(nine(), repacking)
   expect repacked.pages() == first_run().pages()
-  expect reader.open(repacked).pages["d.html"].fallback == "m-part-2.html#d"
+  expect repacked.site().pages["d.html"].fallback == "m-part-2.html#d"
 }
 
 test "a new marked section doesn't join the next page, though there's room" {
@@ -328,8 +295,11 @@ test "a new marked section doesn't join the next page, though there's room" {
 }
 
 test "a new marked section around older entries takes them to its own name" {
-  root =
-    root_of(entries("a b c") + [Section { id: "w", title: "w", children: entries("d e f g h i") }])
+  root = section(
+    "m",
+    [],
+    entries("a b c") + [Section { id: "w", title: "w", children: entries("d e f g h i") }],
+  )
   expect second_run(marked(root, "w")).pages()
     == "index.html (m a b c), w.html (w d e f), m-part-3.html (g h i)"
 }
@@ -345,13 +315,13 @@ fn module(id: Str, intro_size: Int, before: Str = "") -> Section {
     has_own_page: true,
   }
 
-  root_of(entries(before) + [own])
+  section("m", [], entries(before) + [own])
 }
 
 const module_parts = "s-part-2.html (a b c), s-part-3.html (d e f)"
 
 test "renaming a marked section moves no id on its later pages, though its first has room" {
-  first = packed(module("s", 300), 301)
+  first = publish(module("s", 300), repacking)
   expect first.pages() == "index.html (m), s.html (s), {module_parts}"
 
   var root = module("t", 0)
@@ -364,21 +334,21 @@ test "renaming a marked section moves no id on its later pages, though its first
 test "moving an entry out of a marked section's first page moves no id on its later pages" {
   var root = module("s", 200)
   root.children[0].children.insert(0, entry("x"))
-  first = packed(root, 301)
+  first = publish(root, repacking)
   expect first.pages() == "index.html (m), s.html (s x), {module_parts}"
   expect first.then(module("s", 0, "x"), keeping).pages()
     == "index.html (m), x.html (x), s.html (s), {module_parts}"
 }
 
 test "a renamed marked section keeps the entries that shared its first page" {
-  second = packed(module("s", 0), 301).then(module("t", 0), keeping)
+  second = publish(module("s", 0), repacking).then(module("t", 0), keeping)
   expect second.pages() == "index.html (m), t.html (t a b c), s-part-2.html (d e f)"
 }
 
 test "a renamed marked section that was split, and now fits, is whole under its own name" {
   var root = module("s", 300)
   root.children[0].children = entries("a b")
-  first = packed(root, 301)
+  first = publish(root, repacking)
   expect first.pages() == "index.html (m), s.html (s), s-part-2.html (a b)"
 
   root.children[0] = Section { ..root.children[0], id: "t", body: [], former_ids: ["s"] }
@@ -388,22 +358,19 @@ test "a renamed marked section that was split, and now fits, is whole under its 
 // A marked section, and then `c`, which has a paragraph for each of `paragraph_ids`.
 fn before_c(id: Str, former_ids: List<Text> = [], paragraph_ids: Str = "") -> Section {
   body = paragraph_ids.words().map(own => markup.any_html("<p id=\"{own}\">x</p>"))
-  root_of([
-    Section { id, title: id, has_own_page: true, former_ids },
-    Section { id: "c", title: "c", body },
-  ])
-}
-
-fn PageSet.forward_from(self, href: Str) -> Text {
-  (path, anchor) = href.cut('#')
-  page = reader.open(self).pages[path]
-  expect anchor is not none or page.is_retired
-  (if anchor is some(name) { page.notices[name] } else { page.fallback }) else "removed"
+  section(
+    "m",
+    [],
+    [
+      Section { id, title: id, has_own_page: true, former_ids },
+      Section { id: "c", title: "c", body },
+    ],
+  )
 }
 
 // Renames `a` to `b`, and then gives its old id to a paragraph.
-fn with_id_reused(options: Options) -> PageSet {
-  first = pagesets.build(before_c("a"), Record(), options)
+fn with_id_reused(options: Options) -> Release {
+  first = publish(before_c("a"), options)
   expect first.pages() == "index.html (m), a.html (a), c.html (c)"
   first.then(before_c("b", ["a"]), options).then(before_c("b", [], "a"), options)
 }
@@ -411,11 +378,11 @@ fn with_id_reused(options: Options) -> PageSet {
 test "a renamed entry gets its old addresses back once what reused its id is removed" {
   options = Options { keep_pages: each(false, true) }
   third = with_id_reused(options)
-  expect third.forward_from("a.html#a") == "c.html#a"
+  expect third.site().forward_from("a.html#a") == "c.html#a"
 
   fourth = third.then(before_c("b"), options)
-  expect fourth.forward_from(each("a.html", "a.html#a")) == "b.html#b"
-  expect fourth.forward_from("c.html#a") == "removed"
+  expect fourth.site().forward_from(each("a.html", "a.html#a")) == "b.html#b"
+  expect fourth.site().forward_from("c.html#a") is none
   expect fourth.listed() == ["a: c.html#a -> removed"]
 }
 
@@ -424,8 +391,8 @@ test "it gets them back though it was renamed again meanwhile, until it's remove
   fifth =
     with_id_reused(options).then(before_c("d", ["b"], "a"), options).then(before_c("d"), options)
   href = each("a.html#a", "b.html#b")
-  expect fifth.forward_from(href) == "d.html#d"
-  expect fifth.then(manual("c"), options).forward_from(href) == "removed"
+  expect fifth.site().forward_from(href) == "d.html#d"
+  expect fifth.then(manual("c"), options).site().forward_from(href) is none
 }
 
 test "a newcomer that's renamed takes all of its id's addresses, for as long as it exists" {
@@ -436,12 +403,13 @@ test "a newcomer that's renamed takes all of its id's addresses, for as long as 
   root.children[2].former_ids.clear()
   fifth = fourth.then(root, options)
   for href in ["a.html", "a.html#a", "c.html#a"] {
-    expect fourth.forward_from(href) == "z.html#z" and fifth.forward_from(href) == "z.html#z"
+    expect fourth.site().forward_from(href) == "z.html#z"
+      and fifth.site().forward_from(href) == "z.html#z"
   }
 
   sixth = fifth.then(before_c("b"), options)
-  expect sixth.forward_from("a.html#a") == "b.html#b"
-  expect sixth.forward_from("c.html#a") == "removed"
+  expect sixth.site().forward_from("a.html#a") == "b.html#b"
+  expect sixth.site().forward_from("c.html#a") is none
 }
 
 // A record from after `a` became `b`, as it was saved before displaced renames were kept.
@@ -453,23 +421,23 @@ const record_with_rename = `{"pages":{"index.html":{"owner":"m","part":1,"ids":[
 test "an older record's rename still forwards, and outlasts a later reuse of its id" {
   record = Record.decode(record_with_rename)
   href = each("a.html", "a.html#a")
-  expect pagesets.build(before_c("b"), record).forward_from(href) == "b.html#b"
+  expect publish(before_c("b"), Options {}, record).site().forward_from(href) == "b.html#b"
 
-  reused = pagesets.build(before_c("b", [], "a"), record)
-  expect reused.forward_from(href) == "c.html#a"
-  expect reused.then(before_c("b"), Options {}).forward_from(href) == "b.html#b"
+  reused = publish(before_c("b", [], "a"), Options {}, record)
+  expect reused.site().forward_from(href) == "c.html#a"
+  expect reused.then(before_c("b")).site().forward_from(href) == "b.html#b"
 }
 
 test "a marked section chooses its name before an earlier page does" {
   (root, options) =
     (marked(manual("a Array array"), "a array"), Options { keep_pages: each(false, true) })
-  first = pagesets.build(root, Record(), options)
+  first = publish(root, options)
   expect first.pages() == "index.html (m), a.html (a), array-2.html (Array), array.html (array)"
   expect first.then(root, options).moves.is_empty()
 }
 
 test "a marked section doesn't take a name that has been published" {
-  first = packed(marked(manual("a Array"), "a"))
+  first = publish(marked(manual("a Array"), "a"))
   expect first.pages() == "index.html (m), a.html (a), array.html (Array)"
 
   root = marked(manual("a Array array"), "a array")
@@ -483,11 +451,11 @@ fn long_section(left_out: Str) -> Section {
     markup.any_html("<i id='{id}'></i>".pad_end(if id == "p1" { 300 } else { 100 }, '.'))
   })
 
-  root_of([Section { id: "g", title: "g", body }])
+  section("m", [], [Section { id: "g", title: "g", body }])
 }
 
 test "a heading takes its new first block from the next kept page" {
-  first = packed(long_section(""), 301)
+  first = publish(long_section(""), repacking)
   expect first.pages()
     == "index.html (m), g.html (g p1), g-part-2.html (p2 p3 p4), g-part-3.html (p5 p6 p7)"
   expect first.then(long_section("p1"), keeping).pages()
@@ -502,22 +470,22 @@ fn with_two_blocks(id: Str) -> Section {
 test "the parts of namesakes keep their names when the two change places" {
   options = Options { page_size: 0, keep_pages: each(false, true) }
   (upper, lower) = (with_two_blocks("B"), with_two_blocks("b"))
-  first = pagesets.build(root_of([upper, lower]), Record(), options)
+  first = publish(section("m", [], [upper, lower]), options)
   expect first.pages()
     == "index.html (m), b.html (B B1), b-part-2.html (B2), b-2.html (b b1), b-part-2-2.html (b2)"
-  expect first.then(root_of([lower, upper]), options).locations == first.locations
+  expect first.then(section("m", [], [lower, upper]), options).locations == first.locations
 }
 
 test "a removed newcomer's move leads to the renamed entry, if that had the same address" {
   options = Options { keep_pages: each(false, true) }
   (a, b) = (Section { id: "a", title: "a" }, Section { id: "b", title: "b" })
-  fourth = pagesets.build(root_of([a]), Record(), options)
-    .then(root_of([Section { ..b, former_ids: ["a"] }]), options)
-    .then(root_of([b, a]), options)
-    .then(root_of([b]), options)
+  fourth = publish(section("m", [], [a]), options)
+    .then(section("m", [], [Section { ..b, former_ids: ["a"] }]), options)
+    .then(section("m", [], [b, a]), options)
+    .then(section("m", [], [b]), options)
 
   expect fourth.listed() == ["a: index.html#a -> index.html#b"]
-  expect fourth.forward_from("index.html#a") == "index.html#b"
+  expect fourth.site().forward_from("index.html#a") == "index.html#b"
 }
 
 // A record from after `a` became `b`, and a paragraph in `c` then took the id `a`.
@@ -530,12 +498,12 @@ const record_with_reuse = `{"pages":{"index.html":{"owner":"m","part":1,"ids":["
 
 test "a saved record's displaced rename still forwards, and is saved in the same form" {
   (record, options) = (Record.decode(record_with_reuse), Options { keep_pages: each(false, true) })
-  set = pagesets.build(before_c("b"), record, options)
-  expect set.forward_from(each("a.html", "a.html#a")) == "b.html#b"
-  expect set.forward_from("c.html#a") == "removed"
+  set = publish(before_c("b"), options, record)
+  expect set.site().forward_from(each("a.html", "a.html#a")) == "b.html#b"
+  expect set.site().forward_from("c.html#a") is none
   expect set.listed() == ["a: c.html#a -> removed"]
 
-  again = pagesets.build(before_c("b", [], "a"), record, options)
+  again = publish(before_c("b", [], "a"), options, record)
   expect again.record.encode().words().list().join("") == record_with_reuse
 }
 
@@ -544,14 +512,13 @@ test "the caller's words label the navigation and the notices" {
   options = Options { page_size: 0, keep_pages: each(false, true) }
   children = "a b c".words().map(id => Section { id, title: id })
   z = Section { id: "z", title: "z", former_ids: ["a"] }
-  second = pagesets.build(root_of(children), Record(), options)
-    .then(root_of([z, children[2]]), Options { ..options, words })
+  second = publish(section("m", [], children), options)
+    .then(section("m", [], [z, children[2]]), Options { ..options, words })
 
-  files = Map.of(second.files, file => (file.path, file.contents))
-  expect files["index.html"].contains(`<nav class="contents" aria-label="Inhalt">`)
-  expect files["z.html"].contains(`<nav class="breadcrumbs" aria-label="Pfad">`)
-  expect files["a.html"].contains("<title>&lt;Neu&gt; · m</title>")
-  expect files["a.html"].count(`>&lt;Neu&gt;: <a href="z.html#z">z</a></p>`) == 2
-  expect files["b.html"].contains("<title>Weg · m</title>")
-  expect files["b.html"].count(">Weg: b</p>") == 2
+  expect second.contents("index.html").contains(`<nav class="contents" aria-label="Inhalt">`)
+  expect second.contents("z.html").contains(`<nav class="breadcrumbs" aria-label="Pfad">`)
+  expect second.contents("a.html").contains("<title>&lt;Neu&gt; · m</title>")
+  expect second.contents("a.html").count(`>&lt;Neu&gt;: <a href="z.html#z">z</a></p>`) == 2
+  expect second.contents("b.html").contains("<title>Weg · m</title>")
+  expect second.contents("b.html").count(">Weg: b</p>") == 2
 }

@@ -1,10 +1,10 @@
 // Checks the rules in NOTES.md on the files that are built from random trees.
 
 import markup
-import pagesets { Options, PageSet, Record, Section }
+import pagesets { Options, Record, Section }
 import random { Rng }
-import ./reader
-import ./trees { Entry, block_id, label_of }
+import ./support/publishing { Release, publish }
+import ./support/trees { Entry, block_id, label_of }
 
 // A heading or a block, as the tree says that it should be.
 data Item { label: Text, size: Int, ancestors: List<Text>, is_first_block: Bool = false }
@@ -26,8 +26,8 @@ fn sections_of(section: Section) -> List<Section> {
   [section] + section.children.flat_map(child => sections_of(child))
 }
 
-pub fn expect_rules(root: Section, page_size: Size, set: PageSet) {
-  site = reader.open(set)
+pub fn expect_rules(root: Section, page_size: Size, set: Release) {
+  site = set.site()
   items = items_of(root, [])
 
   // Every link leads to what it names, and so does every location.
@@ -91,12 +91,12 @@ test "the rules hold for any tree and any page size" (seed: u64) {
   if each(false, true) { trees.revise_marks(edit entries, edit rng) }
   root = trees.tree_of(entries, edit rng)
   page_size = each(0, 300, 800, 2_000, 1_000_000)
-  expect_rules(root, page_size, pagesets.build(root, Record(), Options { page_size }))
+  expect_rules(root, page_size, publish(root, Options { page_size }))
 }
 
 test "the rules hold for a section with nothing in it" {
   root = Section { id: "only", title: label_of("only") }
-  expect_rules(root, 0, pagesets.build(root, Record(), Options { page_size: 0 }))
+  expect_rules(root, 0, publish(root, Options { page_size: 0 }))
 }
 
 // Each of these would break a rule if it were written out as it is.
@@ -122,10 +122,8 @@ test "a tree with a block that would break a rule is refused" (seed: u64) {
   root = trees.tree_of(trees.random_entries(edit rng), edit rng)
   id = block_id("extra", 1)
   harmless = with_linked_block(root, "<b class='block' id='{id}'>{label_of(id)}</b>")
-  expect_rules(harmless, 0, pagesets.build(harmless, Record(), Options { page_size: 0 }))
-  for hazard in hazards(id, root.id) {
-    expect pagesets.build(with_linked_block(root, hazard), Record()) fails
-  }
+  expect_rules(harmless, 0, publish(harmless, Options { page_size: 0 }))
+  for hazard in hazards(id, root.id) { expect publish(with_linked_block(root, hazard)) fails }
 }
 
 // Adds a section whose first block links to its second, which is `block`.
@@ -197,10 +195,10 @@ test "every address that was ever published leads to its entry, or says it's rem
       keep_pages: may_keep_pages and rng.below(4) > 0,
     }
 
-    set = pagesets.build(root, record, options)
+    set = publish(root, options, record)
     expect_rules(root, options.page_size, set)
 
-    site = reader.open(set)
+    site = set.site()
     current = trees.all_ids(entries)
     for href, meaning in published {
       if options.keep_pages and site.pages.get(href) is some(page) and not page.is_retired {
@@ -226,7 +224,7 @@ test "every address that was ever published leads to its entry, or says it's rem
 
     // Building the same tree again changes nothing.
     record = Record.decode(set.record.encode())
-    again = pagesets.build(root, record, options)
+    again = publish(root, options, record)
     expect again.files == set.files and again.record.encode() == record.encode()
 
     revise(edit entries, edit rng)
@@ -265,8 +263,8 @@ test "however ids are reused, an address says it's removed only if all its entri
     }
 
     options = Options { page_size: [0, 60, 1_000][rng.below(3)], keep_pages: rng.below(2) == 0 }
-    set = pagesets.build(root, record, options)
-    site = reader.open(set)
+    set = publish(root, options, record)
+    site = set.site()
     for href, meaning in published {
       if href.contains("#") or site.pages[href].is_retired {
         expect site.visit(href) == meaning.label(set.locations.keys())
@@ -306,12 +304,14 @@ test "marked sections have the names that they would have if there were no other
       keep_pages: rng.below(2) == 0,
     }
 
-    set = pagesets.build(root, record, options)
+    set = publish(root, options, record)
 
     children = marked_below(root).map(section => Section { id: section.id, title: section.title })
-    alone = pagesets.build(Section { id: root.id, title: root.title, children }, record, Options {
-      page_size: 0,
-    })
+    alone = publish(
+      Section { id: root.id, title: root.title, children },
+      Options { page_size: 0 },
+      record,
+    )
 
     for id, location in alone.locations { expect set.locations[id] == location }
 

@@ -1,5 +1,5 @@
 // Works out kept pages slowly, straight from the rules in NOTES.md. It shares no code with the
-// package, and expects the plain ids of tests/drafts.tests.
+// package, and expects the plain ids of drafts.tests.
 
 import pagesets { Section }
 

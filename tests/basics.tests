@@ -1,6 +1,11 @@
-import markup
+// Checks small trees, one run at a time.
 
-fn manual() -> Section {
+import markup
+import pagesets { Options, Refused, Section, Words }
+import ./support/publishing { one_each, publish, refusal_of }
+import ./support/sections { flat, marked, pair, section }
+
+fn library() -> Section {
   get = Section { id: "List.get", title: "get", body: ["<p>See <a href='#max'>max</a>.</p>"] }
   pop = Section { id: "List.pop", title: "pop", body: ["<p>Removes.</p>"] }
   push = Section { id: "List.push", title: "push", body: ["<p>Adds.</p>"] }
@@ -15,19 +20,15 @@ fn manual() -> Section {
   Section { id: "std", title: "Manual", body: ["<p>Hello.</p>"], children: [list, larger] }
 }
 
-fn PageSet.contents(self, path: Str) -> Text {
-  @files.first_where(file => file.path == path)?.contents else panic("no file is called {path}")
-}
-
 test "a small tree is one page, with no navigation" {
-  set = build(manual(), Record())
+  set = publish(library())
   expect set.files.map(file => file.path) == ["index.html", "pagesets.css", "pagesets.js"]
   expect not set.contents("index.html").contains("<nav")
   expect set.contents("index.html").contains(`<h3 id="List.get">get</h3>`)
 }
 
 test "a page has breadcrumbs, contents, resolved links, and previous and next links" {
-  expect build(manual(), Record(), Options { page_size: 60 }).contents("list.html") == """
+  expect publish(library(), Options { page_size: 60 }).contents("list.html") == """
     <!doctype html>
     <html lang="en">
     <head>
@@ -63,22 +64,20 @@ test "a page has breadcrumbs, contents, resolved links, and previous and next li
 }
 
 test "a page that siblings share is titled by them, and has their parent in its breadcrumbs" {
-  page = build(manual(), Record(), Options { page_size: 60 }).contents("list-part-2.html")
+  page = publish(library(), Options { page_size: 60 }).contents("list-part-2.html")
   expect page.contains("<h1>pop – push</h1>\n<h2 id=\"List.pop\">pop</h2>")
   expect page.contains("Manual</a></li>\n<li><a href=\"list.html#List\">List&lt;T&gt;</a></li>")
 }
 
 test "a page that continues a body is numbered" {
-  set = build(Section { id: "guide", title: "Guide", body: ["a", "b"] }, Record(), Options {
-    page_size: 1,
-  })
+  set = publish(Section { id: "guide", title: "Guide", body: ["a", "b"] }, Options { page_size: 1 })
 
   expect set.contents("guide-part-2.html").contains("<h1>Guide (2)</h1>\nb\n")
 }
 
 test "the caller's words and style are used" {
   words = Words { language: "de", previous: "Zurück", next: "<Weiter>" }
-  set = build(manual(), Record(), Options { page_size: 60, words, style: "p \{ color: teal }" })
+  set = publish(library(), Options { page_size: 60, words, style: "p \{ color: teal }" })
   page = set.contents("list.html")
   expect page.contains(`lang="de"`)
     and page.contains("Zurück: ")
@@ -87,7 +86,7 @@ test "the caller's words and style are used" {
 }
 
 test "an asset can't replace one of the set's own files" {
-  expect build(manual(), Record(), Options {
+  expect publish(library(), Options {
     assets: ["logo.png", "Index.html", "pagesets.css"],
   }) fails Refused { problems: [:asset_clash("Index.html"), :asset_clash("pagesets.css")] }
 }
@@ -108,9 +107,9 @@ fn spellings_of(name: Str) -> List<Text> {
 }
 
 test "an asset can't replace one of the set's own files, however it's spelled" {
-  previous = build(flat(["search"]), Record(), one_each).record
+  previous = publish(flat(["search"]), one_each).record
   for asset in spellings_of(each("index.html", "pagesets.css", "pagesets.js", "search.html")) {
-    expect build(flat([]), previous, Options { assets: [asset] }) fails Refused {
+    expect publish(flat([]), Options { assets: [asset] }, previous) fails Refused {
       problems: [:asset_clash(asset)],
     }
   }
@@ -118,23 +117,20 @@ test "an asset can't replace one of the set's own files, however it's spelled" {
 
 test "a page avoids an asset's name, however it's spelled" {
   for asset in spellings_of("search.html") {
-    set = build(flat(["search"]), Record(), Options { page_size: 0, assets: [asset] })
+    set = publish(flat(["search"]), Options { page_size: 0, assets: [asset] })
     expect set.locations["search"].path == "search-2.html"
   }
 }
 
 test "an asset in a folder leaves its name free for a page" {
-  set = build(flat(["a"]), Record(), Options {
-    page_size: 0,
-    assets: ["v1/a.html", "v1/index.html"],
-  })
+  set = publish(flat(["a"]), Options { page_size: 0, assets: ["v1/a.html", "v1/index.html"] })
 
   expect set.locations["a"].path == "a.html"
 }
 
 test "an asset has to be inside the pages' folder" {
   asset: Text = each("", ".", "/index.html", "../site/index.html")
-  expect build(flat([]), Record(), Options { assets: [asset] }) fails Refused {
+  expect publish(flat([]), Options { assets: [asset] }) fails Refused {
     problems: [:asset_outside(asset)],
   }
 }
@@ -146,105 +142,89 @@ fn linking_to(href: Str) -> Section {
 test "a link names an asset if a browser would reach it, however each is spelled" {
   options = Options { assets: [each("img/a.png", "./img/a.png", "img\\a.png")] }
   for href in ["img/a.png", "./img/./a.png", "x/../img/a.png?v=2"] {
-    expect build(linking_to(href), Record(), options) succeeds
+    expect publish(linking_to(href), options) succeeds
   }
 
   for href in [
     "img/A.png", "img/a.png/", "img//a.png", "x//../img/a.png", "./../img/a.png", "img",
   ] {
-    expect build(linking_to(href), Record(), options) fails Refused {
-      problems: [:unknown_file("a", href)],
-    }
+    expect publish(linking_to(href), options) fails Refused { problems: [:unknown_file("a", href)] }
   }
 }
 
 test "a link reaches an id that has percent escapes of its own" {
   body: Html = "<h3 id='impl-From%3CT%3E'>impl</h3><a href='#impl-From%3CT%3E'>§</a>"
-  set = build(Section { id: "a", title: "A", body: [body] }, Record())
+  set = publish(Section { id: "a", title: "A", body: [body] })
   expect set.contents("index.html").contains(`<a href="index.html#impl-From~253CT~253E">`)
 }
 
 test "a % that begins no escape doesn't stop a link's other escapes from being decoded" {
   root = Section { id: "a", title: "A", body: ["<a href='50%%20off.pdf'>Sale</a>"] }
-  expect build(root, Record(), Options { assets: ["50% off.pdf"] }) succeeds
-  expect build(root, Record(), Options { assets: ["50%%20off.pdf"] }) fails Refused { .. }
+  expect publish(root, Options { assets: ["50% off.pdf"] }) succeeds
+  expect publish(root, Options { assets: ["50%%20off.pdf"] }) fails Refused { .. }
 }
 
 test "a link to an asset in a folder has plain slashes, though interpolation escaped them" {
   name = each("v1/a.pdf", "v1\\a.pdf")
   root = Section { id: "a", title: "A", body: ["<a href='files/{name}?from={name}'>A</a>"] }
-  set = build(root, Record(), Options { assets: ["files/{name}"] })
+  set = publish(root, Options { assets: ["files/{name}"] })
   expect set.contents("index.html").contains(`"files/v1/a.pdf?from=` + name.percent_encode())
 }
 
 test "a refusal reads as a message" {
   root = Section { id: "a", title: "A", body: ["<a href='#b'>b</a>", "<a href='b'>b</a>"] }
-  message = {
-    _ = build(root, Record())
-    ""
-  } catch refused {
-    "{refused}"
-  }
-
-  expect message
+  expect refusal_of(root)
     == "`a` links to `#b`, but nothing has that id; "
       + "`a` links to `b`, which isn't a #id or an asset"
 }
 
-// A root with a child for each id. With `one_each`, each child has a page to itself.
-fn flat(ids: [Str], root_id: Str = "root") -> Section {
-  Section { id: root_id, title: "Root", children: ids.map(id => Section { id, title: "The {id}" }) }
-}
-
-const one_each = Options { page_size: 0 }
-
 test "a page keeps its path when a namesake is put before it" {
-  first = build(flat(["list"]), Record(), one_each)
-  second = build(flat(["List", "list"]), first.record, one_each)
+  first = publish(flat(["list"]), one_each)
+  second = publish(flat(["List", "list"]), one_each, first.record)
   expect second.locations["list"].path == "list.html"
   expect second.locations["List"].path == "list-2.html"
 }
 
 test "a removed page's path isn't given to another section, and is there if it comes back" {
-  first = build(flat(["list"]), Record(), one_each)
-  second = build(flat(["List"]), first.record, one_each)
-  third = build(flat(["list"]), second.record, one_each)
+  first = publish(flat(["list"]), one_each)
+  second = publish(flat(["List"]), one_each, first.record)
+  third = publish(flat(["list"]), one_each, second.record)
   expect second.locations["List"].path == "list-2.html"
   expect third.locations["list"].path == "list.html"
 }
 
 test "the first page belongs to whichever section is the root" {
-  first = build(flat(["b"], "a"), Record(), one_each)
-  second = build(flat(["a"], "b"), first.record, one_each)
-  third = build(flat(["b"], "a"), second.record, one_each)
+  first = publish(flat(["b"], "a"), one_each)
+  second = publish(flat(["a"], "b"), one_each, first.record)
+  third = publish(flat(["b"], "a"), one_each, second.record)
   expect second.locations["b"].path == "index.html" and second.locations["a"].path == "a.html"
   expect third.locations == first.locations
 }
 
 test "an asset can't take the path of a page that was published" {
-  first = build(flat(["search"]), Record(), one_each)
-  expect build(flat([]), first.record, Options { assets: ["Search.html"] }) fails Refused {
+  first = publish(flat(["search"]), one_each)
+  expect publish(flat([]), Options { assets: ["Search.html"] }, first.record) fails Refused {
     problems: [:asset_clash("Search.html")],
   }
 }
 
 test "an entry that gets its own page is forwarded from its old anchor" {
-  first = build(flat(["a"]), Record())
-  page = build(flat(["a"]), first.record, one_each).contents("index.html")
+  first = publish(flat(["a"]))
+  page = publish(flat(["a"]), one_each, first.record).contents("index.html")
   expect page.contains(`<p class="pagesets-forward" id="a">Moved: <a href="a.html#a">The a</a></p>`)
   expect page.contains(`<script src="pagesets.js" defer></script>`)
 }
 
 test "a page that's merged into another is replaced by one that forwards" {
-  first = build(flat(["a"]), Record(), one_each)
-  page = build(flat(["a"]), first.record).contents("a.html")
+  first = publish(flat(["a"]), one_each)
+  page = publish(flat(["a"]), Options {}, first.record).contents("a.html")
   expect page.contains(`pagesets-fallback">Moved: <a href="index.html#a">The a</a></p>`)
   expect page.contains(`<script src="pagesets.js" defer></script>`)
 }
 
 test "a removed entry's address says so" {
-  first = build(flat(["<a>"]), Record(), one_each)
-  page = build(flat([]), first.record).contents("a.html")
+  first = publish(flat(["<a>"]), one_each)
+  page = publish(flat([]), Options {}, first.record).contents("a.html")
   expect page.contains(`id="~3ca~3e">Removed: &lt;a&gt;</p>`)
   expect page.contains(`pagesets-fallback">Removed: &lt;a&gt;</p>`)
 }
@@ -259,7 +239,7 @@ fn own_classes_in(text: Str) -> Set<Text> {
 
 // test/forwarding.sh runs them too, where node is installed.
 test "the script and the style sheet name the classes that notices have" {
-  set = build(flat([]), build(flat(["a"]), Record(), one_each).record)
+  set = publish(flat([]), Options {}, publish(flat(["a"]), one_each).record)
   classes = own_classes_in(set.contents("a.html"))
   expect classes == Set.of(["pagesets-forward", "pagesets-fallback"])
   expect own_classes_in(set.contents(each("pagesets.js", "pagesets.css"))) == classes
@@ -270,45 +250,34 @@ fn renamed(id: Str, former: Str) -> Section {
 }
 
 test "a section that's renamed twice is forwarded to directly, even once it stops saying so" {
-  first = build(flat(["a"]), Record(), one_each)
-  second = build(renamed("b", "a"), first.record, one_each)
-  third = build(renamed("c", "b"), second.record, one_each)
-  fourth = build(flat(["c"]), third.record, one_each)
+  first = publish(flat(["a"]), one_each)
+  second = publish(renamed("b", "a"), one_each, first.record)
+  third = publish(renamed("c", "b"), one_each, second.record)
+  fourth = publish(flat(["c"]), one_each, third.record)
   expect fourth.contents(each("a.html", "b.html")).contains(`Moved: <a href="c.html#c">The c</a>`)
 }
 
 test "a section that's renamed back returns to its page" {
-  first = build(flat(["a"]), Record(), one_each)
-  second = build(renamed("b", "a"), first.record, one_each)
-  third = build(renamed("a", "b"), second.record, one_each)
+  first = publish(flat(["a"]), one_each)
+  second = publish(renamed("b", "a"), one_each, first.record)
+  third = publish(renamed("a", "b"), one_each, second.record)
   expect third.locations == first.locations
   expect third.contents("b.html").contains(`Moved: <a href="a.html#a">The a</a>`)
 }
 
-// A section whose title is its id.
-fn plain(id: Str, blocks: [Str] = [], children: List<Section> = []) -> Section {
-  Section { id, title: id, body: blocks.map(block => markup.any_html(block)), children }
-}
-
 fn clipped() -> Section {
-  a = plain("a", [
+  a = section("a", [
     `<svg><g clip-path="url(#c|1)"></g></svg>`,
     `<p style="clip-path:url('#c|1')">x</p>`,
   ])
-  plain("m", [`<svg><clipPath id="c|1"><rect></rect></clipPath></svg>`], [a])
+  section("m", [`<svg><clipPath id="c|1"><rect></rect></clipPath></svg>`], [a])
 }
 
 test "a url() still names its id when that becomes an anchor" {
-  page = build(clipped(), Record()).contents("index.html")
+  page = publish(clipped()).contents("index.html")
   expect page.contains(`id="c~7c1"`)
   expect page.contains(`<g clip-path="url(#c~7c1)">`)
   expect page.contains(`<p style="clip-path:url('#c~7c1')">`)
-}
-
-// Returns what a tree is refused for, or "" if it's accepted.
-fn refusal_of(root: Section, options: Options) -> Text {
-  _ = build(root, Record(), options) catch refused { return "{refused}" }
-  ""
 }
 
 fn cut_off(section: Str, id: Str) -> Text {
@@ -317,15 +286,11 @@ fn cut_off(section: Str, id: Str) -> Text {
 }
 
 test "a <use> is refused if a split parts it from its symbol" {
-  a = plain("a", [`<svg><use href="#icon"></use></svg>`])
-  root = plain("m", [`<svg><symbol id="icon"><circle r="4"></circle></symbol></svg>`], [a])
+  a = section("a", [`<svg><use href="#icon"></use></svg>`])
+  root = section("m", [`<svg><symbol id="icon"><circle r="4"></circle></symbol></svg>`], [a])
   expect refusal_of(root, Options { page_size: 80 }) == cut_off("a", "icon")
-  expect build(root, Record(), Options { page_size: 98 }).locations["a"].path == "index.html"
+  expect publish(root, Options { page_size: 98 }).locations["a"].path == "index.html"
   expect refusal_of(Section { ..root, is_indivisible: true }, Options { page_size: 80 }) == ""
-}
-
-fn pair(first: Str, second: Str) -> Section {
-  plain("m", [], [plain("a", [first]), plain("b", [second])])
 }
 
 test "a label is refused if a split parts it from its field" {
@@ -334,7 +299,7 @@ test "a label is refused if a split parts it from its field" {
   expect refusal_of(pair(label, field), options) == cut_off("a", "q")
   expect refusal_of(pair(label, `<input id="r">`), options) == ""
 
-  set = build(pair(`<i aria-describedby="q"></i>`, field), Record(), options)
+  set = publish(pair(`<i aria-describedby="q"></i>`, field), options)
   expect set.locations["b"].path == "b.html"
 }
 
@@ -344,30 +309,28 @@ test "each url() is refused that a split parts from its id" {
 }
 
 test "a picture has to be an asset, unless its address leaves the set" {
-  root = plain("m", [`<img src="logo.png" alt="">`])
-  expect build(root, Record(), Options { assets: ["logo.png"] }) succeeds
+  root = section("m", [`<img src="logo.png" alt="">`])
+  expect publish(root, Options { assets: ["logo.png"] }) succeeds
   for options in [Options {}, Options { assets: ["Logo.png"] }] {
-    expect build(root, Record(), options) fails Refused {
-      problems: [:unknown_file("m", "logo.png")],
-    }
+    expect publish(root, options) fails Refused { problems: [:unknown_file("m", "logo.png")] }
   }
 
   for address in ["/logo.png", "../logo.png", "data:image/gif;base64,AA=="] {
     image = "<img src=\"{address}\" alt=\"\">"
-    expect build(plain("m", [image]), Record()).contents("index.html").contains(image)
+    expect publish(section("m", [image])).contents("index.html").contains(image)
   }
 }
 
 test "a video, its poster and an SVG's icons are checked and written as links to assets are" {
-  root = plain("m", [
+  root = section("m", [
     `<video src="v%2Fa.webm" poster="v%2Fa.png"></video>`,
     `<svg><use href="icons.svg#icon"></use></svg>`,
   ])
 
-  set = build(root, Record(), Options { assets: ["v/a.webm", "v/a.png", "icons.svg"] })
+  set = publish(root, Options { assets: ["v/a.webm", "v/a.png", "icons.svg"] })
   expect set.contents("index.html").contains(`<video src="v/a.webm" poster="v/a.png">`)
   expect set.contents("index.html").contains(`<use href="icons.svg#icon">`)
-  expect build(root, Record()) fails Refused {
+  expect publish(root) fails Refused {
     problems: [
       :unknown_file("m", "v/a.webm"),
       :unknown_file("m", "v/a.png"),
@@ -378,8 +341,9 @@ test "a video, its poster and an SVG's icons are checked and written as links to
 
 // Returns the lines of the root's contents list, when 100 of its children fit on a page.
 fn contents_for(child_count: Int) -> List<Text> {
-  children = List.filled_by(child_count, number => plain("e{number.zero_pad(3)}", ["x".repeat(96)]))
-  set = build(plain("m", [], children), Record(), Options { page_size: 10_001 })
+  children =
+    List.filled_by(child_count, number => section("e{number.zero_pad(3)}", ["x".repeat(96)]))
+  set = publish(section("m", [], children), Options { page_size: 10_001 })
   set.contents("index.html")
     .lines()
     .filter_map(line => line.strip_prefix("<li>"))
@@ -406,40 +370,34 @@ test "a section with 500 children lists each of them" {
 }
 
 test "a link or a file whose address is about:invalid is refused, along with any broken links" {
-  root = plain(
+  root = section(
     "m",
     [],
     [
-      plain("a", [`<a href="about:invalid">x</a>`]),
-      plain("b", [`<img src="about:invalid#x">`]),
-      plain("c", [`<a href="#nowhere">x</a>`]),
+      section("a", [`<a href="about:invalid">x</a>`]),
+      section("b", [`<img src="about:invalid#x">`]),
+      section("c", [`<a href="#nowhere">x</a>`]),
     ],
   )
 
-  expect refusal_of(root, Options {}).split_text("; ").map(message => "{message.cut(',').0}")
+  expect refusal_of(root).split_text("; ").map(message => "{message.cut(',').0}")
     == ["`a` links to `about:invalid`", "`b` links to `about:invalid#x`", "`c` links to `#nowhere`"]
 
-  expect build(plain("m", [`<iframe src="about:blank"></iframe>`]), Record()) succeeds
+  expect publish(section("m", [`<iframe src="about:blank"></iframe>`])) succeeds
 }
 
 const picture = `<img src="/x.png" usemap="#g">`
 
-fn marked_pair(first: Str, second: Str) -> Section {
-  var root = pair(first, second)
-  for edit child in root.children { child.has_own_page = true }
-  root
-}
-
 test "a picture is refused if the tree has its map, but only on other pages" {
   map = "<map {each("name", "id")}='g'><area href='#a'></map>"
-  expect refusal_of(marked_pair(picture, map), Options {}) == cut_off("a", "g")
-  expect build(pair(picture, map), Record()) succeeds
-  expect build(marked_pair(picture + `<map name="g"></map>`, map), Record()) succeeds
-  expect build(marked_pair(picture, `<p id="g">x</p>`), Record()) succeeds
+  expect refusal_of(marked(pair(picture, map), "a b")) == cut_off("a", "g")
+  expect publish(pair(picture, map)) succeeds
+  expect publish(marked(pair(picture + `<map name="g"></map>`, map), "a b")) succeeds
+  expect publish(marked(pair(picture, `<p id="g">x</p>`), "a b")) succeeds
 }
 
 test "a map's name isn't a target for a link" {
-  expect build(pair(`<a href="#g">x</a>`, `<map name="g"></map>`), Record()) fails Refused {
+  expect publish(pair(`<a href="#g">x</a>`, `<map name="g"></map>`)) fails Refused {
     problems: [:broken_link("a", "g")],
   }
 }
@@ -452,25 +410,25 @@ test "a picture still names its map when the map's id becomes an anchor" {
   )
 
   block = `<img src="/x.png" usemap="#g|1">` + "<map {attributes}><area href='#m'></map>"
-  expect build(plain("m", [block]), Record()).contents("index.html").contains(written)
+  expect publish(section("m", [block])).contents("index.html").contains(written)
 }
 
 test "a picture or a map in a template is treated as other references and ids there are" {
   (name, map) = (each("template", "noscript"), `<map name="g"></map>`)
-  expect build(marked_pair(picture, "<{name}>{map}</{name}>"), Record()) succeeds
-  expect build(marked_pair("<{name}>{picture}{map}</{name}>", map), Record()) succeeds
+  expect publish(marked(pair(picture, "<{name}>{map}</{name}>"), "a b")) succeeds
+  expect publish(marked(pair("<{name}>{picture}{map}</{name}>", map), "a b")) succeeds
   for first in ["<{name}>{picture}</{name}>", "{picture}<{name}>{map}</{name}>"] {
-    expect refusal_of(marked_pair(first, map), Options {}) == cut_off("a", "g")
+    expect refusal_of(marked(pair(first, map), "a b")) == cut_off("a", "g")
   }
 }
 
 test "a usemap is read from its first #, on each element that HTML has given one" {
   map = `<map name="g"></map>`
   for first in [`<img usemap="a.html#g">`, `<input usemap="#g">`, `<object usemap="#g"></object>`] {
-    expect refusal_of(marked_pair(first, map), Options {}) == cut_off("a", "g")
+    expect refusal_of(marked(pair(first, map), "a b")) == cut_off("a", "g")
   }
 
-  expect build(marked_pair(each(`<img usemap="g">`, `<img usemap="##g">`), map), Record()) succeeds
+  expect publish(marked(pair(each(`<img usemap="g">`, `<img usemap="##g">`), map), "a b")) succeeds
 }
 
 test "a usemap follows a map in a template, but is left alone if a script has to supply its map" {
@@ -479,17 +437,17 @@ test "a usemap follows a map in a template, but is left alone if a script has to
     (`<p id="g|1">x</p>`, `<IMG usemap=#g|1>`),
   )
 
-  expect build(pair(`<IMG usemap=#g|1>`, other), Record()).contents("index.html").contains(written)
+  expect publish(pair(`<IMG usemap=#g|1>`, other)).contents("index.html").contains(written)
 }
 
 test "references to ids are reported before those to maps, wherever they are" {
-  var root = marked_pair(picture, `<label for="q">Q</label>`)
+  var root = marked(pair(picture, `<label for="q">Q</label>`), "a b")
   root.children.push(Section {
-    ..plain("c", [`<map name="g"></map><input id="q">`]),
+    ..section("c", [`<map name="g"></map><input id="q">`]),
     has_own_page: true,
   })
 
-  expect build(root, Record()) fails Refused {
+  expect publish(root) fails Refused {
     problems: [:parted_reference("b", "q"), :parted_reference("a", "g")],
   }
 }
@@ -500,7 +458,7 @@ test "each block's broken links are reported first, then its dead addresses, the
     `<a href="#gone">x</a>`,
   )
 
-  expect build(root, Record()) fails Refused {
+  expect publish(root) fails Refused {
     problems: [
       :broken_link("a", "nowhere"),
       :dead_address("a", "about:invalid"),
@@ -512,18 +470,18 @@ test "each block's broken links are reported first, then its dead addresses, the
 
 test "a map's name doesn't stand in for an id, nor an id for a map's name" {
   (label, map) = (`<label for="g">G</label>`, `<map name="g"></map>`)
-  expect build(marked_pair(label, map), Record()) succeeds
+  expect publish(marked(pair(label, map), "a b")) succeeds
   for (first, second) in [
     ("<template>{label}{map}</template>", `<input id="g">`),
     ("<template>{picture}<p id=\"g\">x</p></template>", map),
   ] {
-    expect refusal_of(marked_pair(first, second), Options {}) == cut_off("a", "g")
+    expect refusal_of(marked(pair(first, second), "a b")) == cut_off("a", "g")
   }
 }
 
 test "a map's name is respelled if another map's id would turn into it" {
   block = `<map id="g|1"></map><map name="g~7c1"></map><img usemap="#g|1"><img usemap="#g~7c1">`
-  expect build(plain("m", [block]), Record())
+  expect publish(section("m", [block]))
     .contents("index.html")
     .contains(
       `<map id="g~7c1"></map><map name="g~7e7c1"></map><img usemap="#g~7c1"><img usemap="#g~7e7c1">`

@@ -1,7 +1,7 @@
 // Reads a page set as a visitor's browser would, from nothing but the files.
 
 import html
-import pagesets { PageSet }
+import pagesets { File }
 
 pub data Link { href: Text, label: Text }
 
@@ -22,10 +22,10 @@ pub data Page {
 
 pub type Site { pub readonly pages: Map<Text, Page> }
 
-pub fn open(set: PageSet) -> Site {
-  expect Set.of(set.files.map(file => file.path.upper_ascii())).size == set.files.size
-  pages = set.files.filter(file => file.path.ends_with(".html"))
-  for path in ["pagesets.css", "pagesets.js"] { expect set.files.any(file => file.path == path) }
+pub fn open(files: [File]) -> Site {
+  expect Set.of(files.map(file => file.path.upper_ascii())).size == files.size
+  pages = files.filter(file => file.path.ends_with(".html"))
+  for path in ["pagesets.css", "pagesets.js"] { expect files.any(file => file.path == path) }
   Site { pages: Map.of(pages, file => (file.path, read_page(file.contents))) }
 }
 
@@ -120,16 +120,22 @@ pub fn Site.text_at(self, href: Str) -> Text? {
   try (try @pages.get(path)).anchors.get(try anchor)
 }
 
+// Returns the address that an old one's notice links to, or none if it says that the entry was
+// removed. If there's no such notice, the test fails.
+pub fn Site.forward_from(self, href: Str) -> Text? {
+  (path, anchor) = href.cut('#')
+  page = @pages[path]
+  expect page.has_script and (anchor is not none or page.is_retired)
+  if anchor is some(name) { page.notices[name] } else { page.fallback }
+}
+
 // Returns the text that an old address ends up at, or none if the visitor is told that it was
 // removed. Any other ending fails the test, and so does a forward to another forward.
 pub fn Site.visit(self, href: Str) -> Text? {
-  (path, anchor) = href.cut('#')
-  page = @pages[path]
-  if anchor is none and not page.is_retired { return page.content[0] }
+  if not href.contains("#") and not @pages[href].is_retired { return @pages[href].content[0] }
   if @text_at(href) is some(text) { return text }
 
-  expect page.has_script
-  onward = try (if anchor is some(name) { page.notices[name] } else { page.fallback })
+  onward = try @forward_from(href)
   @text_at(onward) else panic("{href} is forwarded to {onward}, which isn't there")
 }
 
