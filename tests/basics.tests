@@ -2,6 +2,7 @@
 
 import markup
 import pagesets { Options, Refused, Section, Words }
+import ./support/lines
 import ./support/publishing { one_each, publish, refusal_of }
 import ./support/sections { flat, marked, pair, section }
 

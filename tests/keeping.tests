@@ -1,7 +1,8 @@
 // Checks kept pages and the list of moves on random trees, over several releases.
 
 import pagesets { Options, Record }
-import ./support/drafts { Draft, Line }
+import ./support/drafts { Draft }
+import ./support/lines { Line }
 import ./support/model { Page }
 import ./support/publishing { Release, publish }
 

@@ -5,6 +5,7 @@ import markup
 import pagesets { Options, Section }
 import random { Rng }
 import ./support/publishing { publish }
+import ./support/reader { Link }
 import ./support/tags { escaped, last_value_of, places_for_files, written_or_refused }
 import ./support/trees
 

@@ -4,6 +4,7 @@ import markup
 import pagesets { Options, Record, Section }
 import random { Rng }
 import ./support/publishing { Release, publish }
+import ./support/sections
 import ./support/trees { Entry, block_id, label_of }
 
 // A heading or a block, as the tree says that it should be.

@@ -4,22 +4,12 @@
 import markup
 import pagesets { Section }
 import random { Rng }
+import ./lines { Line, subtree }
 
 pub data Block { ids: List<Text>, padding: Int }
 
-// One line of a table of contents. Its parent is the last line before it that's less deep, or else
-// the first line, which is the root.
-pub data Line {
-  id: Text,
-  depth: Int,
-  is_indivisible: Bool,
-  has_own_page: Bool,
-  blocks: List<Block>,
-  former_ids: List<Text> = [],
-}
-
 // Only a draft that `has_marks` ever gives a section its own page.
-pub data Draft { lines: List<Line>, rng: Rng, has_marks: Bool, id_count: Int = 0 }
+pub data Draft { lines: List<Line<Block>>, rng: Rng, has_marks: Bool, id_count: Int = 0 }
 
 pub fn random_draft(seed: u64, has_marks: Bool) -> Draft {
   var draft = Draft { lines: [], rng: random.new(seed), has_marks }
@@ -38,7 +28,7 @@ pub fn Draft.new_block(edit self) -> Block {
   Block { ids, padding: @rng.below(80) }
 }
 
-pub fn Draft.new_line(edit self) -> Line {
+pub fn Draft.new_line(edit self) -> Line<Block> {
   var blocks = List<Block>()
   for _ in 0..[0, 1, 1, 1, 2, 6][@rng.below(6)] { blocks.push(@new_block()) }
   depth = [0, 1, 1, 1, 2, 2, 3][@rng.below(7)]
@@ -78,25 +68,10 @@ pub fn Block.html(self) -> Text {
   @ids.map(id => "<i id='{id}'></i>").join("") + ".".repeat(@padding)
 }
 
-pub fn Draft.tree(self) -> Section { subtree(@lines) }
+pub fn Draft.tree(self) -> Section {
+  sections = @lines.map(line => {
+    line.section(line.id, line.blocks.map(block => markup.any_html(block.html())))
+  })
 
-fn subtree(lines: [Line]) -> Section {
-  top = lines[0]
-  var section = Section {
-    id: top.id,
-    title: top.id,
-    body: top.blocks.map(block => markup.any_html(block.html())),
-    is_indivisible: top.is_indivisible,
-    has_own_page: top.has_own_page,
-    former_ids: top.former_ids,
-  }
-
-  var rest = lines[1..]
-  while rest.first() is some(child) {
-    size = 1 + (rest[1..].find_where(line => line.depth <= child.depth) else (rest.size - 1))
-    section.children.push(subtree(rest[..size]))
-    rest = rest[size..]
-  }
-
-  section
+  subtree(@lines, sections)
 }

@@ -3,6 +3,8 @@
 import markup
 import pagesets { Section }
 import random { Rng }
+import ./lines { Line, subtree }
+import ./sections
 
 pub const ids: List<Text> = [
   "index", "Index", "list", "List", "LIST", "list-2", "list 2", "list part 2", "list_part_3", "a b",
@@ -10,20 +12,13 @@ pub const ids: List<Text> = [
   "con", "NUL", "page", "日本", "中国", "é", "É", "top", "pagesets.css", "a:~:b", "&amp;", " ",
 ]
 
-// One line of a table of contents. Its parent is the last line before it that's less deep.
-pub data Entry {
-  id: Text,
-  depth: Int,
-  is_indivisible: Bool,
-  block_sizes: List<Int>,
-  has_own_page: Bool = false,
-  former_ids: List<Text> = [],
-}
+// Each of an entry's blocks is given by its size.
+pub type Entry = Line<Int>
 
 pub fn random_entry(edit rng: Rng, id: Str) -> Entry {
   var block_sizes = List<Int>()
   for _ in 0..rng.below(4) { block_sizes.push(rng.below(200)) }
-  Entry { id, depth: rng.below(8), is_indivisible: rng.below(7) == 0, block_sizes }
+  Entry { id, depth: rng.below(8), is_indivisible: rng.below(7) == 0, blocks: block_sizes }
 }
 
 pub fn random_entries(edit rng: Rng) -> List<Entry> {
@@ -50,7 +45,7 @@ pub fn all_ids(entries: [Entry]) -> List<Text> {
   var found = List<Text>()
   for entry in entries {
     found.push(entry.id)
-    for number in 0..entry.block_sizes.size { found.push(block_id(entry.id, number)) }
+    for number in 0..entry.blocks.size { found.push(block_id(entry.id, number)) }
   }
 
   found
@@ -58,31 +53,18 @@ pub fn all_ids(entries: [Entry]) -> List<Text> {
 
 // The first entry is the root, whatever its depth. Each block links to random sections or blocks.
 pub fn tree_of(entries: [Entry], edit rng: Rng) -> Section {
-  subtree(entries, all_ids(entries), edit rng)
-}
+  targets = all_ids(entries)
+  var sections = List<Section>()
+  for entry in entries {
+    var body = List<Html>()
+    for number, size in entry.blocks {
+      body.push(random_block(block_id(entry.id, number), size, targets, edit rng))
+    }
 
-fn subtree(entries: [Entry], targets: [Text], edit rng: Rng) -> Section {
-  top = entries[0]
-  var section = Section {
-    id: top.id,
-    title: label_of(top.id),
-    is_indivisible: top.is_indivisible,
-    has_own_page: top.has_own_page,
-    former_ids: top.former_ids,
+    sections.push(entry.section(label_of(entry.id), body))
   }
 
-  for number, size in top.block_sizes {
-    section.body.push(random_block(block_id(top.id, number), size, targets, edit rng))
-  }
-
-  var rest = entries[1..]
-  while rest.first() is some(child) {
-    size = 1 + (rest[1..].find_where(entry => entry.depth <= child.depth) else (rest.size - 1))
-    section.children.push(subtree(rest[..size], targets, edit rng))
-    rest = rest[size..]
-  }
-
-  section
+  subtree(entries, sections)
 }
 
 // The element that has the block's id is of the class `block`, so that a reader can pick it out.
