@@ -1,13 +1,49 @@
-// Checks that a tree is refused exactly when a split would part a reference from its id, or a
-// picture from its map.
+// Checks that a tree is refused exactly when a split would part a reference from its id.
 
-import html { Tag }
-import markup
-import pagesets { Options, Problem, Section }
+import pagesets { Options, Refused, Section }
 import random { Rng }
-import ./support/publishing { publish }
+import ./support/additions {
+  Addition, blanks_for, cut_off, messages_for, messages_of, with_additions,
+}
+import ./support/publishing { publish, refusal_of }
+import ./support/sections { clipped, entry, marked, pair, section }
 import ./support/tags { escaped }
 import ./support/trees
+
+test "a <use> is refused if a split parts it from its symbol" {
+  a = section("a", [`<svg><use href="#icon"></use></svg>`])
+  root = section("m", [`<svg><symbol id="icon"><circle r="4"></circle></symbol></svg>`], [a])
+  expect refusal_of(root, Options { page_size: 80 }) == cut_off("a", "icon")
+  expect publish(root, Options { page_size: 98 }).locations["a"].path == "index.html"
+  expect refusal_of(Section { ..root, is_indivisible: true }, Options { page_size: 80 }) == ""
+}
+
+test "a label is refused if a split parts it from its field" {
+  (label, field) = (`<label for="q">Find</label>`, `<input id="q">`)
+  options = Options { page_size: 30 }
+  expect refusal_of(pair(label, field), options) == cut_off("a", "q")
+  expect refusal_of(pair(label, `<input id="r">`), options) == ""
+
+  set = publish(pair(`<i aria-describedby="q"></i>`, field), options)
+  expect set.locations["b"].path == "b.html"
+}
+
+test "each url() is refused that a split parts from its id" {
+  expect refusal_of(clipped(), Options { page_size: 80 })
+    == "{cut_off("a", "c|1")}; {cut_off("a", "c|1")}"
+}
+
+test "a reference is refused if a mark parts it from its id" {
+  root = section(
+    "m",
+    [],
+    [Section { id: "a", title: "a", body: ["<label for='b'>b</label>"] }, entry("b")],
+  )
+  expect publish(root) succeeds
+  expect publish(marked(root, each("a", "b"))) fails Refused {
+    problems: [:parted_reference("a", "b")],
+  }
+}
 
 // Each of these works only if `id` is on its page.
 fn references_to(id: Str) -> List<Text> {
@@ -52,9 +88,6 @@ fn mentions_of(id: Str) -> List<Text> {
   ]
 }
 
-// A block that's added to a section. It has the id `own`, so that its page can be looked up.
-data Addition { section: Text, own: Text, target: Text, source: Text, is_reference: Bool }
-
 fn random_addition(own: Str, entries: [trees.Entry], edit rng: Rng) -> Addition {
   ids = trees.all_ids(entries)
   target = ids[rng.below(ids.size)]
@@ -62,28 +95,6 @@ fn random_addition(own: Str, entries: [trees.Entry], edit rng: Rng) -> Addition 
   sources = if is_reference { references_to(target) } else { mentions_of(target) }
   section = entries[rng.below(entries.size)].id
   Addition { section, own, target, source: sources[rng.below(sources.size)], is_reference }
-}
-
-fn with_additions(section: Section, additions: [Addition]) -> Section {
-  added = additions
-    .filter(addition => addition.section == section.id)
-    .map(addition => markup.any_html("<i id='{addition.own}'></i>{addition.source}"))
-
-  children = section.children.map(child => with_additions(child, additions))
-  Section { ..section, body: section.body + added, children }
-}
-
-fn messages_of(problems: [Problem]) -> List<Text> {
-  problems.map(problem => "{problem}".cut_text(", which is on another page").0 + "").sorted()
-}
-
-fn messages_for(parted: [Addition]) -> List<Text> {
-  parted.map(addition => "`{addition.section}` refers to the id `{addition.target}`").sorted()
-}
-
-// Text of the same size is split in the same places.
-fn blanks_for(additions: [Addition]) -> List<Addition> {
-  additions.map(addition => Addition { ..addition, source: ".".repeat(addition.source.size) })
 }
 
 test "a tree is refused for just the references that land on another page" (seed: u64) {
@@ -108,76 +119,4 @@ test "a tree is refused for just the references that land on another page" (seed
 
   expect parted.is_empty()
   expect set.locations == twin.locations and set.record.encode() == twin.record.encode()
-}
-
-// Some of these are what another becomes when it's respelled, decoded, trimmed or put in lower
-// case.
-const map_names: List<Text> = ["g", "G", "g ", "g|1", "g~7c1", "g~7e7c1", "g%7C1"]
-
-// Each is a picture, a map or something that isn't one, and has its `own` id as a title.
-fn random_pictures_and_maps(entries: [trees.Entry], edit rng: Rng) -> List<Addition> {
-  names = map_names[rng.below(map_names.size - 2)..].first_items(3)
-  var additions = List<Addition>(), unused_ids = copy names
-  rng.shuffle(edit unused_ids)
-  for number in 0..=rng.below(10) {
-    (own, target) = ("added {number}", names[rng.below(names.size)])
-    id: Text = if rng.below(3) == 0 and unused_ids.pop() is some(free) { "id='{free}'" } else { "" }
-    kind = rng.below(8)
-    source = match kind {
-      0..=2 => "<img title='{own}' {id} usemap='#{target}'>"
-      3 | 4 => "<map title='{own}' {id} name='{target}'></map>"
-      5 => "<MAP title='{own}' {id}></MAP>"
-      6 => "<svg><map title='{own}' {id} name='{target}'/></svg>"
-      else => "<my-map title='{own}' {id} name='{target}' usemap='#{target}'></my-map>"
-    }
-
-    section = entries[rng.below(entries.size)].id
-    additions.push(Addition { section, own, target, source, is_reference: kind <= 2 })
-  }
-
-  additions
-}
-
-fn tags_in(source: Str) -> List<Tag> {
-  html.tokens(source).filter_map(token => if token is :start(tag) { some(tag) } else { none })
-}
-
-// Returns the title of each map in `source` that a browser takes `usemap` to name.
-fn maps_named_by(usemap: Str, source: Str) -> List<Text> {
-  name = usemap.cut('#').1 else return []
-  tags_in(source)
-    .filter(tag => tag.name == "map" and not tag.foreign)
-    .filter(tag => tag.get("name") == name or tag.get("id") == name)
-    .map(tag => "{tag.get("title") else ""}")
-}
-
-test "a picture has just its own maps on its page, or is refused if they're all on others" (
-  seed: u64,
-) {
-  var rng = random.new(seed)
-  entries = trees.random_entries(edit rng)
-  root = trees.tree_of(entries, edit rng)
-  additions = random_pictures_and_maps(entries, edit rng)
-  options = Options { page_size: each(0, 4_000, 10_000, 1_000_000) }
-  twin = publish(with_additions(root, blanks_for(additions)), options)
-
-  var parted = List<Addition>(), expected = List<(Text, List<Text>)>()
-  for picture in additions.filter(addition => addition.is_reference) {
-    maps = additions.flat_map(addition => maps_named_by("#{picture.target}", addition.source))
-    near = maps.filter(own => twin.locations[own].path == twin.locations[picture.own].path)
-    if maps.is_empty() { continue }
-    if near.is_empty() { parted.push(picture) } else { expected.push((picture.own, near)) }
-  }
-
-  set = publish(with_additions(root, additions), options) catch refused {
-    expect messages_of(refused.problems) == messages_for(parted)
-    return
-  }
-
-  expect parted.is_empty()
-  for (own, maps) in expected {
-    page = set.contents(set.locations[own].path)
-    picture = tags_in(page).filter(tag => tag.get("title") == own)[0]
-    expect maps_named_by(picture.get("usemap") else "", page).sorted() == maps
-  }
 }

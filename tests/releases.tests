@@ -3,7 +3,7 @@
 import markup
 import pagesets { Options, Record, Refused, Section, Words }
 import ./support/publishing { Release, publish }
-import ./support/sections { entries, entry, manual, marked, section }
+import ./support/sections { entries, entry, manual, marked, nine, section }
 
 const repacking = Options { page_size: 301 }
 const keeping = Options { page_size: 301, keep_pages: true }
@@ -195,8 +195,6 @@ test "an id in a block keeps it in place" {
   expect second.then(root, options).files == second.files
 }
 
-fn nine() -> Section { manual("a b c d e f g h i") }
-
 // The same manual, with children under `e`.
 fn nested() -> Section {
   var root = nine()
@@ -256,18 +254,6 @@ test "a mark doesn't split an indivisible section, which gets the page instead" 
 
   root.is_indivisible = true
   expect publish(root).files == publish(nested()).files
-}
-
-test "a reference is refused if a mark parts it from its id" {
-  root = section(
-    "m",
-    [],
-    [Section { id: "a", title: "a", body: ["<label for='b'>b</label>"] }, entry("b")],
-  )
-  expect publish(root) succeeds
-  expect publish(marked(root, each("a", "b"))) fails Refused {
-    problems: [:parted_reference("a", "b")],
-  }
 }
 
 test "a marked section's page has its own name, though a core begins on it" {

@@ -32,3 +32,30 @@ pub fn pair(first: Str, second: Str) -> Section {
 pub fn flat(ids: [Str], root_id: Str = "root") -> Section {
   Section { id: root_id, title: "Root", children: ids.map(id => Section { id, title: "The {id}" }) }
 }
+
+pub fn nine() -> Section { manual("a b c d e f g h i") }
+
+// A tree with titles, links and three levels, as a real reference has.
+pub fn library() -> Section {
+  get = Section { id: "List.get", title: "get", body: ["<p>See <a href='#max'>max</a>.</p>"] }
+  pop = Section { id: "List.pop", title: "pop", body: ["<p>Removes.</p>"] }
+  push = Section { id: "List.push", title: "push", body: ["<p>Adds.</p>"] }
+  list = Section {
+    id: "List",
+    title: "List<T>",
+    body: ["<p>Items.</p>"],
+    children: [get, pop, push],
+  }
+
+  larger = Section { id: "max", title: "max", body: ["<p>The larger of two.</p>"] }
+  Section { id: "std", title: "Manual", body: ["<p>Hello.</p>"], children: [list, larger] }
+}
+
+// Its child has two url()s that name an id in the root, which has to be respelled.
+pub fn clipped() -> Section {
+  a = section("a", [
+    `<svg><g clip-path="url(#c|1)"></g></svg>`,
+    `<p style="clip-path:url('#c|1')">x</p>`,
+  ])
+  section("m", [`<svg><clipPath id="c|1"><rect></rect></clipPath></svg>`], [a])
+}
