@@ -1,9 +1,8 @@
 // Checks small trees, one run at a time.
 
 import pagesets { Options, Section, Words }
-import ./support/lines
-import ./support/publishing { one_each, publish }
-import ./support/sections { flat, library, section }
+import ./support/publishing { publish }
+import ./support/sections { library, section }
 
 test "a small tree is one page, with no navigation" {
   set = publish(library())
@@ -68,86 +67,6 @@ test "the caller's words and style are used" {
     and page.contains("Zurück: ")
     and page.contains("&lt;Weiter&gt;")
   expect set.contents("pagesets.css").ends_with("p \{ color: teal }")
-}
-
-test "a page keeps its path when a namesake is put before it" {
-  first = publish(flat(["list"]), one_each)
-  second = publish(flat(["List", "list"]), one_each, first.record)
-  expect second.locations["list"].path == "list.html"
-  expect second.locations["List"].path == "list-2.html"
-}
-
-test "a removed page's path isn't given to another section, and is there if it comes back" {
-  first = publish(flat(["list"]), one_each)
-  second = publish(flat(["List"]), one_each, first.record)
-  third = publish(flat(["list"]), one_each, second.record)
-  expect second.locations["List"].path == "list-2.html"
-  expect third.locations["list"].path == "list.html"
-}
-
-test "the first page belongs to whichever section is the root" {
-  first = publish(flat(["b"], "a"), one_each)
-  second = publish(flat(["a"], "b"), one_each, first.record)
-  third = publish(flat(["b"], "a"), one_each, second.record)
-  expect second.locations["b"].path == "index.html" and second.locations["a"].path == "a.html"
-  expect third.locations == first.locations
-}
-
-test "an entry that gets its own page is forwarded from its old anchor" {
-  first = publish(flat(["a"]))
-  page = publish(flat(["a"]), one_each, first.record).contents("index.html")
-  expect page.contains(`<p class="pagesets-forward" id="a">Moved: <a href="a.html#a">The a</a></p>`)
-  expect page.contains(`<script src="pagesets.js" defer></script>`)
-}
-
-test "a page that's merged into another is replaced by one that forwards" {
-  first = publish(flat(["a"]), one_each)
-  page = publish(flat(["a"]), Options {}, first.record).contents("a.html")
-  expect page.contains(`pagesets-fallback">Moved: <a href="index.html#a">The a</a></p>`)
-  expect page.contains(`<script src="pagesets.js" defer></script>`)
-}
-
-test "a removed entry's address says so" {
-  first = publish(flat(["<a>"]), one_each)
-  page = publish(flat([]), Options {}, first.record).contents("a.html")
-  expect page.contains(`id="~3ca~3e">Removed: &lt;a&gt;</p>`)
-  expect page.contains(`pagesets-fallback">Removed: &lt;a&gt;</p>`)
-}
-
-fn own_classes_in(text: Str) -> Set<Text> {
-  Set.of(
-    text.split_in(ascii_set(" .\"[:"))
-      .filter(word => word.starts_with("pagesets-"))
-      .map(word => "{word}")
-  )
-}
-
-// test/forwarding.sh runs them too, where node is installed.
-test "the script and the style sheet name the classes that notices have" {
-  set = publish(flat([]), Options {}, publish(flat(["a"]), one_each).record)
-  classes = own_classes_in(set.contents("a.html"))
-  expect classes == Set.of(["pagesets-forward", "pagesets-fallback"])
-  expect own_classes_in(set.contents(each("pagesets.js", "pagesets.css"))) == classes
-}
-
-fn renamed(id: Str, former: Str) -> Section {
-  Section { ..flat([]), children: [Section { id, title: "The {id}", former_ids: [former] }] }
-}
-
-test "a section that's renamed twice is forwarded to directly, even once it stops saying so" {
-  first = publish(flat(["a"]), one_each)
-  second = publish(renamed("b", "a"), one_each, first.record)
-  third = publish(renamed("c", "b"), one_each, second.record)
-  fourth = publish(flat(["c"]), one_each, third.record)
-  expect fourth.contents(each("a.html", "b.html")).contains(`Moved: <a href="c.html#c">The c</a>`)
-}
-
-test "a section that's renamed back returns to its page" {
-  first = publish(flat(["a"]), one_each)
-  second = publish(renamed("b", "a"), one_each, first.record)
-  third = publish(renamed("a", "b"), one_each, second.record)
-  expect third.locations == first.locations
-  expect third.contents("b.html").contains(`Moved: <a href="a.html#a">The a</a>`)
 }
 
 // Returns the lines of the root's contents list, when 100 of its children fit on a page.

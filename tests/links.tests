@@ -4,7 +4,6 @@ import markup
 import pagesets { Options, Section }
 import random { Rng }
 import ./support/publishing { publish, refusal_of }
-import ./support/reader { Link }
 import ./support/sections { section }
 import ./support/tags { last_value_of, places_for_files, written_or_refused }
 import ./support/trees

@@ -1,70 +1,10 @@
 // Follows a small manual from one release to the next, to see where its pages end and what moves.
 
 import markup
-import pagesets { Options, Record, Refused, Section, Words }
+import pagesets { Options, Refused, Section, Words }
+import ./support/nine_entries { first_run, keeping, later_pages, nine, repacking, second_run }
 import ./support/publishing { Release, publish }
-import ./support/sections { entries, entry, manual, marked, nine, section }
-
-const repacking = Options { page_size: 301 }
-const keeping = Options { page_size: 301, keep_pages: true }
-
-fn first_run(options: Options = repacking) -> Release { publish(nine(), options) }
-
-test "a first run is packed afresh, and lists nothing" {
-  first = first_run(each(repacking, keeping))
-  expect first.pages() == "index.html (m a b c), m-part-2.html (d e f), m-part-3.html (g h i)"
-  expect first.moves.is_empty()
-}
-
-test "the ids that a new entry pushes along are listed, but not the new one" {
-  expect first_run().then(manual("a x b c d e f g h i"), repacking).listed() == [
-    "c: index.html#c -> m-part-2.html#c",
-    "f: m-part-2.html#f -> m-part-3.html#f",
-    "i: m-part-3.html#i -> i.html#i",
-  ]
-}
-
-test "a removal or a rename is listed in the last run's order, and only once" {
-  z = Section { ..entry("z"), former_ids: ["b"] }
-  root = section("m", [], entries("i a") + [z] + entries("d e f g h"))
-  second = first_run().then(root, repacking)
-  expect second.listed() == [
-    "b: index.html#b -> index.html#z",
-    "c: index.html#c -> removed",
-    "i: m-part-3.html#i -> index.html#i",
-  ]
-
-  expect second.then(root, repacking).moves.is_empty()
-}
-
-test "a move has the id as it's written, and its addresses have the anchor" {
-  second = publish(manual("a|b")).then(manual("a|b"), Options { page_size: 0 })
-  expect second.listed() == ["a|b: index.html#a~7cb -> a-b.html#a~7cb"]
-}
-
-// The first run's record, as it was saved before moves were listed.
-const older_record = `{"pages":{"index.html":{"owner":"m","part":1,"ids":["m","a","b","c"]},`
-  + `"m-part-2.html":{"owner":"m","part":2,"ids":["d","e","f"]},`
-  + `"m-part-3.html":{"owner":"m","part":3,"ids":["g","h","i"]}},"renamed":{}}`
-
-test "an older record still forwards, but the pages are packed afresh and nothing is listed" {
-  options = each(repacking, keeping)
-  second = publish(manual("a x b c d e f g h i"), options, Record.decode(older_record))
-  expect second.pages()
-    == "index.html (m a x b), m-part-2.html (c d e), m-part-3.html (f g h), i.html (i)"
-  expect second.moves.is_empty()
-  expect second.site().pages["index.html"].notices["c"] == "m-part-2.html#c"
-
-  third = second.then(nine(), keeping)
-  expect third.listed() == ["x: index.html#x -> removed"]
-}
-
-// Keeps the pages of a first run, which may or may not have had the option itself.
-fn second_run(root: Section, page_size: Size = 301) -> Release {
-  first_run(each(repacking, keeping)).then(root, Options { ..keeping, page_size })
-}
-
-const later_pages = "m-part-2.html (d e f), m-part-3.html (g h i)"
+import ./support/sections { entries, entry, manual, marked, section }
 
 test "what overflows a kept page gets a new one, until a run repacks them" {
   root = manual("a x b c d e f g h i")
@@ -341,96 +281,6 @@ test "a renamed marked section that was split, and now fits, is whole under its 
   expect first.then(root, keeping).pages() == "index.html (m), t.html (t a b)"
 }
 
-// A marked section, and then `c`, which has a paragraph for each of `paragraph_ids`.
-fn before_c(id: Str, former_ids: List<Text> = [], paragraph_ids: Str = "") -> Section {
-  body = paragraph_ids.words().map(own => markup.any_html("<p id=\"{own}\">x</p>"))
-  section(
-    "m",
-    [],
-    [
-      Section { id, title: id, has_own_page: true, former_ids },
-      Section { id: "c", title: "c", body },
-    ],
-  )
-}
-
-// Renames `a` to `b`, and then gives its old id to a paragraph.
-fn with_id_reused(options: Options) -> Release {
-  first = publish(before_c("a"), options)
-  expect first.pages() == "index.html (m), a.html (a), c.html (c)"
-  first.then(before_c("b", ["a"]), options).then(before_c("b", [], "a"), options)
-}
-
-test "a renamed entry gets its old addresses back once what reused its id is removed" {
-  options = Options { keep_pages: each(false, true) }
-  third = with_id_reused(options)
-  expect third.site().forward_from("a.html#a") == "c.html#a"
-
-  fourth = third.then(before_c("b"), options)
-  expect fourth.site().forward_from(each("a.html", "a.html#a")) == "b.html#b"
-  expect fourth.site().forward_from("c.html#a") is none
-  expect fourth.listed() == ["a: c.html#a -> removed"]
-}
-
-test "it gets them back though it was renamed again meanwhile, until it's removed itself" {
-  options = Options { keep_pages: each(false, true) }
-  fifth =
-    with_id_reused(options).then(before_c("d", ["b"], "a"), options).then(before_c("d"), options)
-  href = each("a.html#a", "b.html#b")
-  expect fifth.site().forward_from(href) == "d.html#d"
-  expect fifth.then(manual("c"), options).site().forward_from(href) is none
-}
-
-test "a newcomer that's renamed takes all of its id's addresses, for as long as it exists" {
-  options = Options { keep_pages: each(false, true) }
-  var root = before_c("b")
-  root.children.push(Section { id: "z", title: "z", has_own_page: true, former_ids: ["a"] })
-  fourth = with_id_reused(options).then(root, options)
-  root.children[2].former_ids.clear()
-  fifth = fourth.then(root, options)
-  for href in ["a.html", "a.html#a", "c.html#a"] {
-    expect fourth.site().forward_from(href) == "z.html#z"
-      and fifth.site().forward_from(href) == "z.html#z"
-  }
-
-  sixth = fifth.then(before_c("b"), options)
-  expect sixth.site().forward_from("a.html#a") == "b.html#b"
-  expect sixth.site().forward_from("c.html#a") is none
-}
-
-// A record from after `a` became `b`, as it was saved before displaced renames were kept.
-const record_with_rename = `{"pages":{"index.html":{"owner":"m","part":1,"ids":["m"]},`
-  + `"a.html":{"owner":"a","part":1,"ids":["a"]},"c.html":{"owner":"c","part":1,"ids":["c"]},`
-  + `"b.html":{"owner":"b","part":1,"ids":["b"]}},"renamed":{"a":"b"},"last_run":[`
-  + `{"name":"index.html","ids":["m"]},{"name":"b.html","ids":["b"]},{"name":"c.html","ids":["c"]}]}`
-
-test "an older record's rename still forwards, and outlasts a later reuse of its id" {
-  record = Record.decode(record_with_rename)
-  href = each("a.html", "a.html#a")
-  expect publish(before_c("b"), Options {}, record).site().forward_from(href) == "b.html#b"
-
-  reused = publish(before_c("b", [], "a"), Options {}, record)
-  expect reused.site().forward_from(href) == "c.html#a"
-  expect reused.then(before_c("b")).site().forward_from(href) == "b.html#b"
-}
-
-test "a marked section chooses its name before an earlier page does" {
-  (root, options) =
-    (marked(manual("a Array array"), "a array"), Options { keep_pages: each(false, true) })
-  first = publish(root, options)
-  expect first.pages() == "index.html (m), a.html (a), array-2.html (Array), array.html (array)"
-  expect first.then(root, options).moves.is_empty()
-}
-
-test "a marked section doesn't take a name that has been published" {
-  first = publish(marked(manual("a Array"), "a"))
-  expect first.pages() == "index.html (m), a.html (a), array.html (Array)"
-
-  root = marked(manual("a Array array"), "a array")
-  expect first.then(root, Options { keep_pages: each(false, true) }).pages()
-    == "index.html (m), a.html (a), array.html (Array), array-2.html (array)"
-}
-
 // A section `g` with the blocks p1 to p7, apart from `left_out`. The first fills a page.
 fn long_section(left_out: Str) -> Section {
   body = "p1 p2 p3 p4 p5 p6 p7".words().filter(id => id != left_out).map(id => {
@@ -447,50 +297,6 @@ test "a heading takes its new first block from the next kept page" {
   expect first.then(long_section("p1"), keeping).pages()
     == "index.html (m), g.html (g p2 p3 p4), g-part-3.html (p5 p6 p7)"
   expect first.then(long_section("p2"), keeping).listed() == ["p2: g-part-2.html#p2 -> removed"]
-}
-
-fn with_two_blocks(id: Str) -> Section {
-  Section { id, title: id, body: ["<p id='{id}1'>x</p>", "<p id='{id}2'>x</p>"] }
-}
-
-test "the parts of namesakes keep their names when the two change places" {
-  options = Options { page_size: 0, keep_pages: each(false, true) }
-  (upper, lower) = (with_two_blocks("B"), with_two_blocks("b"))
-  first = publish(section("m", [], [upper, lower]), options)
-  expect first.pages()
-    == "index.html (m), b.html (B B1), b-part-2.html (B2), b-2.html (b b1), b-part-2-2.html (b2)"
-  expect first.then(section("m", [], [lower, upper]), options).locations == first.locations
-}
-
-test "a removed newcomer's move leads to the renamed entry, if that had the same address" {
-  options = Options { keep_pages: each(false, true) }
-  (a, b) = (Section { id: "a", title: "a" }, Section { id: "b", title: "b" })
-  fourth = publish(section("m", [], [a]), options)
-    .then(section("m", [], [Section { ..b, former_ids: ["a"] }]), options)
-    .then(section("m", [], [b, a]), options)
-    .then(section("m", [], [b]), options)
-
-  expect fourth.listed() == ["a: index.html#a -> index.html#b"]
-  expect fourth.site().forward_from("index.html#a") == "index.html#b"
-}
-
-// A record from after `a` became `b`, and a paragraph in `c` then took the id `a`.
-const record_with_reuse = `{"pages":{"index.html":{"owner":"m","part":1,"ids":["m"]},`
-  + `"a.html":{"owner":"a","part":1,"ids":["a"]},"c.html":{"owner":"c","part":1,"ids":["c","a"]},`
-  + `"b.html":{"owner":"b","part":1,"ids":["b"]}},"renamed":{},"displaced":{"a":[{"new_id":"b",`
-  + `"addresses":[{"page":"a.html"},{"anchor_on":"a.html"}]}]},"last_run":[`
-  + `{"name":"index.html","ids":["m"]},{"name":"b.html","ids":["b"]},`
-  + `{"name":"c.html","ids":["c","a"]}]}`
-
-test "a saved record's displaced rename still forwards, and is saved in the same form" {
-  (record, options) = (Record.decode(record_with_reuse), Options { keep_pages: each(false, true) })
-  set = publish(before_c("b"), options, record)
-  expect set.site().forward_from(each("a.html", "a.html#a")) == "b.html#b"
-  expect set.site().forward_from("c.html#a") is none
-  expect set.listed() == ["a: c.html#a -> removed"]
-
-  again = publish(before_c("b", [], "a"), options, record)
-  expect again.record.encode().words().list().join("") == record_with_reuse
 }
 
 test "the caller's words label the navigation and the notices" {

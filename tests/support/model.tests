@@ -2,7 +2,6 @@
 // package, and expects the plain ids of drafts.tests.
 
 import pagesets { Section }
-import ./sections { section }
 
 pub data Page { name: Text, ids: List<Text> }
 

@@ -33,8 +33,6 @@ pub fn flat(ids: [Str], root_id: Str = "root") -> Section {
   Section { id: root_id, title: "Root", children: ids.map(id => Section { id, title: "The {id}" }) }
 }
 
-pub fn nine() -> Section { manual("a b c d e f g h i") }
-
 // A tree with titles, links and three levels, as a real reference has.
 pub fn library() -> Section {
   get = Section { id: "List.get", title: "get", body: ["<p>See <a href='#max'>max</a>.</p>"] }

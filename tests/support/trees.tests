@@ -4,7 +4,6 @@ import markup
 import pagesets { Section }
 import random { Rng }
 import ./lines { Line, subtree }
-import ./sections
 
 pub const ids: List<Text> = [
   "index", "Index", "list", "List", "LIST", "list-2", "list 2", "list part 2", "list_part_3", "a b",
@@ -26,6 +25,22 @@ pub fn random_entries(edit rng: Rng) -> List<Entry> {
   rng.shuffle(edit unused)
   for id in unused[..1 + rng.below(ids.size)] { entries.push(random_entry(edit rng, id)) }
   entries
+}
+
+// Removes, adds, moves and rewrites a few entries. Any of them may be the root.
+pub fn revise(edit entries: List<Entry>, edit rng: Rng) {
+  for _ in 0..rng.below(8) {
+    at = rng.below(entries.size)
+    id = ids[rng.below(ids.size)]
+    match rng.below(4) {
+      0 => if entries.size > 1 { _ = entries.remove(at) }
+      1 => if entries.all(entry => entry.id != id) {
+        entries.insert(at, random_entry(edit rng, id))
+      }
+      2 => entries.swap(at, rng.below(entries.size))
+      else => entries[at] = random_entry(edit rng, entries[at].id)
+    }
+  }
 }
 
 // Gives a few of the entries their own pages, and takes a few such marks off.
