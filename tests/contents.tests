@@ -4,6 +4,37 @@ import pagesets { Options, Section }
 import random { Rng }
 import ./support/publishing { publish }
 import ./support/reader { Link }
+import ./support/sections { section }
+
+// Returns the lines of the root's contents list, when 100 of its children fit on a page.
+fn contents_for(child_count: Int) -> List<Text> {
+  children =
+    List.filled_by(child_count, number => section("e{number.zero_pad(3)}", ["x".repeat(96)]))
+  set = publish(section("m", [], children), Options { page_size: 10_001 })
+  set.contents("index.html")
+    .lines()
+    .filter_map(line => line.strip_prefix("<li>"))
+    .map(line => "{line}")
+}
+
+test "a section with more than 500 children lists a range for each page" {
+  expect contents_for(501) == [
+    `<a href="index.html#e000">e000 – e099</a></li>`,
+    `<a href="m-part-2.html#e100">e100 – e199</a></li>`,
+    `<a href="m-part-3.html#e200">e200 – e299</a></li>`,
+    `<a href="m-part-4.html#e300">e300 – e399</a></li>`,
+    `<a href="m-part-5.html#e400">e400 – e499</a></li>`,
+    `<a href="e500.html#e500">e500</a></li>`,
+  ]
+}
+
+test "a section with 500 children lists each of them" {
+  lines = contents_for(500)
+  expect lines.size == 500
+  for number, line in lines {
+    expect line.ends_with("#e{number.zero_pad(3)}\">e{number.zero_pad(3)}</a></li>")
+  }
+}
 
 // Titles repeat, and need escaping. A few of these sections span pages of their own.
 fn random_child(id: Str, edit rng: Rng) -> Section {

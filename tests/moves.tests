@@ -1,4 +1,4 @@
-// Checks the list of moves. keeping.tests compares it with a slow model too.
+// Checks the list of moves. kept_pages_at_random.tests compares it with a slow model too.
 
 import pagesets { Options, Record, Section }
 import ./support/nine_entries { first_run, keeping, nine, repacking }
