@@ -49,6 +49,18 @@ fn drawings(entry_count: Int) -> Section {
   Section { id: "drawings", title: "Drawings", children }
 }
 
+// Each entry has a map of one shared name, and a picture that uses it. It has a second picture
+// whose map is in the entry before, and has an id that has to be respelled.
+fn diagrams(entry_count: Int) -> Section {
+  children = List.filled_by(entry_count, number => {
+    source =
+      "<map id='g|{number + 1}' name='all'></map><img usemap='#all'><img usemap='#g|{number}'>"
+    Section { id: "{number}", title: "Diagram", body: [markup.any_html(source)] }
+  })
+
+  Section { id: "diagrams", title: "Diagrams", children }
+}
+
 fn chain(depth: Int) -> Section {
   var section = Section { id: "bottom", title: "Bottom" }
   for level in 0..depth {
@@ -101,15 +113,19 @@ fn problem_count_when_split(root: Section) -> Int {
   0
 }
 
-// Panics unless all the drawings can share a page, and each is refused twice once they can't.
-fn check_drawings(entry_count: Int) {
-  root = drawings(entry_count)
+// Each of the root's children but the first has `reference_count` references to the one before.
+// Panics unless they can all share a page, where each child has one that's `respelled`, and every
+// one of them is refused once they can't.
+fn check_references(root: Section, respelled: Str, reference_count: Int) {
+  later_count = root.children.size - 1
   started = Clock.monotonic()
   page = pagesets.build(Section { ..root, is_indivisible: true }, Record()).files[0].contents
   problem_count = problem_count_when_split(root)
-  Console.print("Drawings: in {(Clock.monotonic() - started).ms()} ms")
-  if page.count("url(#s~7c") != entry_count - 1 { panic("a url() wasn't respelled") }
-  if problem_count != 2 * (entry_count - 1) { panic("{problem_count} references were refused") }
+  Console.print("{root.title}: in {(Clock.monotonic() - started).ms()} ms")
+  if page.count(respelled) != later_count { panic("a reference wasn't respelled") }
+  if problem_count != reference_count * later_count {
+    panic("{problem_count} references were refused")
+  }
 }
 
 // Panics unless the files have every address that they link to, and every one in `old_addresses`.
@@ -145,8 +161,28 @@ fn publish(root: Section, page_sizes: [Size]) {
   }
 }
 
-// Panics unless a release that keeps its pages takes seconds, and moves only ids from the pages
-// that have a new entry. One is put before every hundredth entry of each module.
+// Builds the release after `first`. Panics unless that takes seconds, every link and old address is
+// there, and a rerun moves nothing.
+fn next_release(label: Str, first: PageSet, root: Section, options: Options) -> PageSet {
+  saved = first.record.encode()
+  started = Clock.monotonic()
+  second = pagesets.build(root, Record.decode(saved), options)
+  elapsed = Clock.monotonic() - started
+  Console.print(
+    "{label}: {second.files.size} files, {second.moves.size} moves, in {elapsed.ms()} ms"
+  )
+  if elapsed > 20s { panic("the release took too long") }
+
+  check_links(second, first.locations.map((_, location) => location.href()))
+  if not pagesets.build(root, second.record, options).moves.is_empty() {
+    panic("a rerun moved an id")
+  }
+
+  second
+}
+
+// Panics unless a release that keeps its pages moves only ids from the pages that have a new entry.
+// One is put before every hundredth entry of each module.
 fn check_kept_pages(entry_count: Int, page_size: Size) {
   var root = reference(entry_count), changed_pages = Set<Text>()
   options = Options { page_size, keep_pages: true }
@@ -165,24 +201,14 @@ fn check_kept_pages(entry_count: Int, page_size: Size) {
     module.children = children
   }
 
-  saved = first.record.encode()
-  started = Clock.monotonic()
-  second = pagesets.build(root, Record.decode(saved), options)
-  elapsed = Clock.monotonic() - started
-  Console.print("Kept: {second.files.size} files, {second.moves.size} moves, in {elapsed.ms()} ms")
-  if elapsed > 20s { panic("keeping the pages took too long") }
+  second = next_release("Kept", first, root, options)
   if second.moves.any(move => not changed_pages.has(move.from.path)) {
     panic("an id moved from a page that didn't change")
-  }
-
-  check_links(second, first.locations.map((_, location) => location.href()))
-  if not pagesets.build(root, second.record, options).moves.is_empty() {
-    panic("a rerun moved an id")
   }
 }
 
 // Panics unless a release that keeps its pages, and marks each module and every `step`th entry,
-// takes seconds and leaves each of those entries alone on a page.
+// leaves each of those entries alone on a page.
 fn check_marks(entry_count: Int, step: Int) {
   var root = reference(entry_count), marked = List<Text>()
   options = Options { keep_pages: true }
@@ -195,40 +221,12 @@ fn check_marks(entry_count: Int, step: Int) {
     }
   }
 
-  started = Clock.monotonic()
-  second = pagesets.build(root, first.record, options)
-  elapsed = Clock.monotonic() - started
-  Console.print("Marked: {second.files.size} files, in {elapsed.ms()} ms")
-  if elapsed > 20s { panic("the marks took too long") }
-
+  second = next_release("Marked", first, root, options)
   var id_counts = Map<Text, Int>()
   for _, location in second.locations { id_counts.increment(location.path) }
   for id in marked {
     if id_counts[second.locations[id].path] != 1 { panic("{id} shares its page") }
   }
-
-  check_links(second, first.locations.map((_, location) => location.href()))
-  if not pagesets.build(root, second.record, options).moves.is_empty() {
-    panic("a rerun moved an id")
-  }
-}
-
-// Panics unless each page can have a map of one name, and each picture is refused whose map is on
-// the page before.
-fn check_maps(entry_count: Int) {
-  children = List.filled_by(entry_count, number => {
-    source =
-      "<map id='g|{number + 1}' name='all'></map><img usemap='#all'><img usemap='#g|{number}'>"
-    Section { id: "{number}", title: "Diagram", body: [markup.any_html(source)] }
-  })
-
-  root = Section { id: "diagrams", title: "Diagrams", children }
-  started = Clock.monotonic()
-  page = pagesets.build(Section { ..root, is_indivisible: true }, Record()).files[0].contents
-  problem_count = problem_count_when_split(root)
-  Console.print("Maps: in {(Clock.monotonic() - started).ms()} ms")
-  if page.count(`usemap="#g~7c`) != entry_count - 1 { panic("a usemap wasn't respelled") }
-  if problem_count != entry_count - 1 { panic("{problem_count} pictures were refused") }
 }
 
 // Panics unless every address leads to its entry within seconds, after each section is renamed, and
@@ -261,8 +259,8 @@ fn main() {
   publish(dictionary(20_000), [0, 1_000])
   publish(long_blocks(200_000), [32_000])
   publish(chain(2_000), [500])
-  check_drawings(100_000)
-  check_maps(100_000)
+  check_references(drawings(100_000), "url(#s~7c", 2)
+  check_references(diagrams(100_000), `usemap="#g~7c`, 1)
   check_reused_ids(100_000, 1)
   check_reused_ids(1, 100_000)
 
