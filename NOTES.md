@@ -16,17 +16,18 @@
 9. Every child of a section that has a contents list begins on a page that the list links to.
 10. With `keep_pages`, a change to what's on one page moves no id on another page, unless the root
     changes, a section that was split must now be whole, or a heading and the block that's now its
-    first were on different pages. A marked section's first page ends early where that needs it to.
+    first were on different pages. A marked section's first page ends early where this rule needs it
+    to.
 11. With `keep_pages`, running again with the same tree and options moves no id.
 12. The list of moves has exactly the ids of the last run that moved or went.
 13. The pages of a section that's marked `has_own_page` hold nothing from outside it. If it's inside
     an indivisible section, that whole section gets a page to itself instead.
 14. No unmarked section's page takes a never-used name that a marked section would otherwise have.
-15. The same tree, options and record always give the same files.
 
 ## Other rules
 
-### Splitting and navigation
+### Pages and navigation
+- The same tree, options and record always give the same files.
 - A heading stays with its section's first block, and a page never goes on past the end of its first
   item's parent.
 - A section that has a marked one below it, at any depth, doesn't count as fitting on a page, even
@@ -53,16 +54,16 @@
 - A `url(#id)` is respelled only if something in the tree has that id. So an id that a script
   supplies, such as `a|b`, has to be spelled `a~7cb` for a `for` or a `<use>`, and `a|b` for a
   `url(#a|b)`.
-- If a map's id is respelled, so is each `usemap` and map's `name` that's the same as that id. A name
-  that it would then clash with is respelled too. Any other stays as it's written.
+- If a map's id is respelled, so is each `usemap` and map's `name` that's the same as that id. A
+  name that it would then clash with is respelled too. Any other stays as it's written.
 
 ### Links
 - Only the `href` of `<a>` and `<area>`, or the `xlink:href` of an SVG's `<a>`, is resolved as a
   link. `href="#"` and `href=""` are refused.
-- Only an `id` is a target, so a link to an `<a name>` or to a map's name is refused. So is a link to
-  an id inside a `<template>` or a `<noscript>`.
-- A link names the id that it spells with its `%` escapes decoded, or if nothing has that id, the one
-  that it spells as it's written.
+- Only an `id` is a target, so a link to an `<a name>` or to a map's name is refused. So is a link
+  to an id inside a `<template>` or a `<noscript>`.
+- A link names the id that it spells with its `%` escapes decoded, or if nothing has that id, the
+  one that it spells as it's written.
 - `about:invalid` is refused with or without a `#` part, and whatever the case of its scheme. The
   rest has to match exactly.
 - If an SVG's `<a>`, `<image>` or `<use>` has both an `href` and an `xlink:href`, its address is
@@ -88,21 +89,22 @@
 - These have to be on the same page as what they name:
   - `for`, `list`, `form`, `popovertarget` and `commandfor`;
   - a `#id` in the `href` or `xlink:href` of an SVG element that isn't a link, such as `<use>`;
-  - a `url(#id)` in a `style` attribute, in an SVG's `fill`, `stroke`, `clip-path`, `mask`, `filter`,
-    `cursor` or markers, or in the `from`, `to` or `values` of `<animate>` and `<set>`;
+  - a `url(#id)` in a `style` attribute, in an SVG's `fill`, `stroke`, `clip-path`, `mask`,
+    `filter`, `cursor` or markers, or in the `from`, `to` or `values` of `<animate>` and `<set>`;
   - the `usemap` of an `img`, an `input` or an `object`.
 - A `url(#id)` or a `<use>` names the id that it spells with its escapes decoded, as in a browser.
-- A `usemap` names a `<map>` whose `name` or `id` is exactly what follows its first `#`. A map's name
-  may be repeated, and one such map on the picture's page is enough.
+- A `usemap` names a `<map>` whose `name` or `id` is exactly what follows its first `#`. A map's
+  name may be repeated, and one such map on the picture's page is enough.
 - A reference to an id or a map that's only inside a `<template>` or a `<noscript>` is accepted on
   any page. A reference inside one is checked, unless its block also has what it names inside one.
 
 ### Blocks
 - A block is refused if it has a `<base>`, ends inside a tag or a comment, or doesn't close what it
-  opens. End tags that HTML makes optional can be left out, but not for an `<li>`, `<dd>` or the like
-  that isn't directly in its list, and not where a browser would then ignore the next one, as in
-  `<video><p>Sorry</video>`. A heading can't hold another, and nor can a list's item without a list
-  between them. An SVG can hold HTML only where the standard allows it, as in `<foreignObject>`.
+  opens. End tags that HTML makes optional can be left out, but not for an `<li>`, `<dd>` or the
+  like that isn't directly in its list, and not where a browser would then ignore the next one, as
+  in `<video><p>Sorry</video>`. A heading can't hold another, and nor can a list's item without a
+  list between them. An SVG can hold HTML only where the standard allows it, as in
+  `<foreignObject>`.
 - A `<p>` that's left open at a block's end goes on into the next block, if that begins with text.
 - A block is refused if it has a tag that a browser may drop: a part of a table that isn't directly
   in one, a table between another's cells, a form, button or `<noscript>` in another, markup in a
@@ -121,8 +123,8 @@
   as its id or a former one. So a rename that's undone needs `former_ids` too, or the addresses of
   its other ids say "Removed".
 - If that newcomer is removed, each address goes to the last section that was renamed from the id
-  since the address was first published, of those that still exist. So if the newcomer was at such an
-  address, its move is to that section, and isn't listed as a removal.
+  since the address was first published, of those that still exist. So if the newcomer was at such
+  an address, its move is to that section, and isn't listed as a removal.
 
 ### Kept pages
 - With `keep_pages`, each page of the last run has a *core*. That's the longest stretch of its ids,

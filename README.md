@@ -1,18 +1,17 @@
 # pagesets
 
-A Stet package that turns one tree of titled sections into a set of linked HTML pages. It's meant
-for reference generators, whose thousands of entries link to one another.
+This Stet package turns one tree of titled sections into a set of linked HTML pages. It's meant for
+reference generators, whose thousands of entries link to one another.
 
-Write the content as if it were one long page, with links such as `<a href="#List.push">`. The
+You write the content as if it were one long page, with links such as `<a href="#List.push">`. The
 package decides where pages split, names them, points each link at the right page, and adds
-breadcrumbs, contents, and previous and next links. It returns the files and a location record. Give
-that record to the next run, and the addresses of entries that have moved still work.
+breadcrumbs, contents, and previous and next links. It also returns a *record* of where everything
+went. Give that to the next run, and the old addresses of entries that have moved still work.
 
-## Using it
+## A first run
 
-Add it with `stet add PATH_TO_THIS_FOLDER docs/pagesets`. It needs no grants, since it reads and
-writes nothing itself. This program does, so its limits in package.stet need the line
-`may edit locations.json, site`.
+Make a program with `stet new manual tool empty`. In its folder, run
+`stet add PATH_TO_THIS_FOLDER docs/pagesets`, and put this in src/main.stet:
 
 ```stet
 import io
@@ -30,201 +29,152 @@ fn main() {
 
   saved: Path = "locations.json"
   previous = if io.exists(saved) { Record.decode(io.read(saved)) } else { Record() }
-  set = pagesets.build(manual, previous, Options { page_size: 50, keep_pages: true })
+  set = pagesets.build(manual, previous, Options { page_size: 50 })
 
   io.save(saved, set.record.encode())
   io.make_folders("site")
   for file in set.files { io.save("site/{file.path}", file.contents) }
-  for move in set.moves { Console.print("{move.from.href()}: {move.to?.href() else "removed"}") }
+  Console.print("pop is at {set.locations[pop.id].href()}")
+  for move in set.moves { Console.print("{move.id} was at {move.from.href()}") }
 }
 ```
 
-Keep the record with your sources. demo/main.stet is a longer example. Build it with
-`stet build demo/main.stet -o tmp/demo`, run `tmp/demo tmp/site` and then `tmp/demo tmp/site 600`,
-and open tmp/site/list-part-2.html to be forwarded.
+The package reads and writes nothing itself, but this program does. Run `stet needs --fix` to allow
+that, and then `stet run`. It prints:
 
-| A `Section` has | |
-|-|-|
-| `id` | The name that links use. It can be any text that isn't empty. |
-| `title` | Plain text. |
-| `body` | Blocks of `Html`. A page can end between two blocks, but not inside one. |
-| `children` | The sections below it. |
-| `is_indivisible` | Keeps it on one page with all that's below it, however large that is. |
-| `has_own_page` | Keeps everything else off its pages, however small it is. It's off by default. |
-| `former_ids` | Ids that it had before, whose addresses should now lead to it. |
-
-| `Options` has | |
-|-|-|
-| `page_size` | The preferred size of a page, in bytes of titles and blocks. The default is 32,000. |
-| `assets` | Files of your own in the pages' folder. Links and pictures can name them, and pages avoid their names. |
-| `style` | CSS to add after the package's own, where a browser ignores an `@import`. |
-| `words` | The pages' language, and translations of "Previous", "Next" and so on. |
-| `keep_pages` | Keeps entries on the pages that they had in the last run. It's off by default. |
-
-`build` returns `files`, which all go in one folder, the `record`, the `moves` since the last run,
-and `locations`, which has the path and anchor of each id, for a search index. Or it fails with
-`Refused`, which lists the problems, such as every broken link and repeated id.
-
-**Links.** `#id` names a section, or an element in a block, such as `<dt id="List.push.item">`. All
-ids have to be different. A link with a scheme, or one that starts with `/` or `../`, leaves the set
-and isn't checked. Any other link has to name one of the `assets`.
-
-The one exception is `about:invalid`, with or without a `#` part, which is refused. Stet writes that
-in place of a whole address that it doesn't trust, so interpolate just the id, as in `href='#{id}'`.
-
-**Pictures and other files.** These are checked and written just as a link to an asset is: the `src`
-of `img`, `audio`, `video`, `source`, `track`, `script`, `iframe` and `embed`, a video's `poster`, and
-the address of an SVG's `image` or `use`, unless it begins with `#`.
-
-**References.** These work only within a page, so the tree is refused if a split parts one from the
-id that it names. One block or one indivisible section keeps them together.
-- A `#id` in the `href` or `xlink:href` of an SVG element that isn't a link, such as `<use>`.
-- A `url(#id)` in a `style` attribute, or in an SVG attribute such as `fill` or `clip-path`.
-- `for`, `list`, `form`, `popovertarget` and `commandfor`.
-- A picture's `usemap`, which names a `<map>` whose `name` or `id` is exactly what follows the `#`.
-  One such map on its page is enough. A map's name may be repeated, and isn't a target for a link.
-
-They're reported once the tree has no other problem. One whose id or map isn't in the tree is
-accepted, since a script may supply it.
-
-**What isn't checked.** No other reference is, including:
-- `srcset`, a `<link>`'s `href`, an `<object>`'s `data`, an `<input>`'s `src` and a form's `action`;
-- a file in a `url()`, or in the `href` of another SVG element, such as `feImage` or `script`;
-- the part after the `#` in an asset's address, as in `icons.svg#icon`;
-- `aria-*`, `headers`, `itemref`, an `href` in MathML, and an animation's `begin` and `end`;
-- anything in a style sheet or a script. Those stay as they're written, even if an id is respelled.
-
-**Blocks.** A block has to close what it opens. It's refused if it has a tag that a browser may
-drop, such as a `<td>` outside a table, or navigation of its own, such as `<a rel="next">`. NOTES.md
-has the full list.
-
-**Pages.** A section that fits on a page is never split, and small siblings share pages. A larger
-section starts a page of its own (list.html) that lists its children, and continues on as many as it
-needs (list-part-2.html). With more than 500 children, the list has one line for each page on which
-any of them begin. It reads "first – last", or has just the title if there's one, and links to the
-first.
-
-**A page of its own.** To have `csv` at csv.html however small it is, mark it:
-
-```stet
-csv = Section { id: "csv", title: "csv", body: ["<p>Reads CSV files.</p>"], has_own_page: true }
+```text
+pop is at list-pop.html#List.pop
 ```
 
-It begins a page that's named from its id, with or without `keep_pages`, and what follows it begins
-another. If it's too large for one page, it's split as usual. Each section above it no longer counts
-as fitting on a page, so that begins one too, and lists its children. Marking the root changes
-nothing. A mark never splits an indivisible section. If there's one inside, that whole section gets a
-page to itself.
+It saves the record as locations.json, which you should keep with your sources, and writes four
+files in site/. The root's page is always index.html, which here also has `push`. Then come
+list-pop.html, a style sheet called pagesets.css, and a script called pagesets.js.
 
-Marked sections choose their names first, in reading order, so a marked `array` gets array.html though
-an unmarked `Array` comes before it. But a name that was ever another page's stays taken, and the
-marked section then gets a number, as in array-2.html.
+The pages are tiny because `page_size: 50` asks for 50 bytes of content on each, so that even this
+manual is split. The default is 32,000.
 
-**Keeping pages.** A run packs the pages afresh, so one new entry can push many others along. With
-`keep_pages`, a page ends where the next of the last run's pages begins, and keeps its name. What
-overflows joins the next page if there's room, and otherwise gets a new one. So a change to one page
-moves no id on another, unless the root changes, a section that was split must now be whole, or a
-heading and the block that's now its first were on different pages. The numbers in the pages' names
-may not follow the reading order. NOTES.md has the exact rules.
+## A second run
 
-Pages are kept by their ids, so a block that has no id can change pages, even on a rerun of the same
-tree. If that parts a reference in it from its id, the run is refused. An id in the block keeps it in
-place.
+Change `page_size: 50` to `page_size: 32_000`, and run it again. Everything now fits on one page:
 
-Kept pages grow less full over time. One run without the option repacks them.
+```text
+pop is at index.html#List.pop
+List.pop was at list-pop.html#List.pop
+```
 
-**What moved.** With or without the option, `moves` has each id of the last run whose address has
-changed, in that run's reading order. A `Move` has the `id`, the location that it came `from`, and
-the one that it went `to`, which is none if it was removed. Former ids are followed. A record that
-was saved before there were `moves` still forwards, but the run that's given it packs afresh and
-lists nothing.
+site/list-pop.html is still written, but now it holds only *notices*. A notice stands at an entry's
+old address, and links to where the entry is now, or says "Removed". Open list-pop.html, and
+pagesets.js follows that link to index.html#List.pop, so any static host will do. A visitor who has
+no scripts clicks it. demo/main.stet is a longer example.
 
-**Forwarding.** Each address that was ever published stays in the files, as a notice that links to
-where the entry is now, or says that it was removed. A small script, pagesets.js, follows that link,
-so any static host will do. Without scripts, the visitor clicks it.
+## What you give and get
 
-If something else takes a renamed entry's old id, as its id or a former one, the old addresses lead
-to that newcomer. Once it's removed, those from before the rename lead to the renamed entry again,
-and any that only the newcomer had say "Removed". There are two limits. If the newcomer is renamed
-instead, all of the id's addresses follow it, for as long as it exists. And an older version's record
-has lost any rename whose id was reused, so give that former id once more.
-
-A run with 100,000 entries and 85 MB of pages takes a second or two, with or without `keep_pages`.
-All the files are held in memory.
-
-## What's proved
-
-These hold whenever `build` returns a page set, for any tree, options and record. Most are stated at
-the top of `build`, in the terms of src/rules.stet.
-
-The proofs share some gaps. It's only tested that:
-- a good tree is accepted;
-- every id, link, file, reference and map in a block is found;
-- each block is written once, on the page that was chosen for it, with the right anchors and addresses;
-- a browser reads the files as intended. The proofs say only that some text is in a file.
-
-| Proved | Where the proof stops |
+| A `Section`'s field | What it does |
 |-|-|
-| **Paths.** No two files have the same path, even when case is ignored, and none takes an asset's name. | Working out that name from the asset's spelling is only tested. That a page's name has only lower-case letters, digits and hyphens is checked as each name is made or read from a record. |
-| **Links.** Every section, every id in a block and the target of every `#id` link has a location: one of the pages, and an anchor that no other id has. A section's heading and anchor are in that page's file. | That a link as it's written reaches that location is only tested, in blocks, breadcrumbs and contents lists alike. |
-| **Assets.** Each file inside the pages' folder that a block links to or loads is one of the `assets`. | Telling which addresses leave the set or are `about:invalid`, and which spellings mean the same file, is only tested. |
-| **Next links.** The pages begin at index.html, and each has a next link to the one after it and a previous link to the one before. Every other file, apart from the style sheet and the script, has a notice that forwards or says "Removed". | That a page has no other next link, and that the last has none, is only tested. |
-| **Old addresses.** The record has every address of this run and of the record before, and each page in it is one of the files. An id that has left a page has a notice at its old anchor, and the page loads the script. The notice links to where that id is now, or to the section that has it in `former_ids`. | For any other id, there's a notice, but it's only tested that it follows an earlier run's rename or else says "Removed". It's also only tested that a page keeps its name, where an address with no anchor leads, and that a saved record reads back. |
-| **Renames.** Adding a run to the record forgets no rename, even if its old id is used again. An address that the record has a rename for doesn't say "Removed" while the renamed entry exists. | That these add up over several runs is only tested. So is which entry an address leads to if several have had its id, and that one which only a removed newcomer had says "Removed". |
-| **Moves.** `moves` has each id of the last run that's no longer on its page, and no other. Each has its old address, and the one that its notice links to, if any. The new record's last run has exactly this run's ids, each on its page. | Their order, and that none is listed twice, are only tested. |
+| `id` | Links use this name. It can be any text that isn't empty. |
+| `title` | This is plain text. |
+| `body` | These are *blocks* of `Html`. A page can end between two blocks, but not inside one. |
+| `children` | These are the sections below it. |
+| `is_indivisible` | This keeps it on one page with all that's below it, however large that is. |
+| `has_own_page` | This keeps everything else off its pages, however small it is. Such a section is called *marked*. |
+| `former_ids` | The addresses of these earlier ids will lead to it. You need only give them once. |
 
-Where pages split is proved too, with or without `keep_pages`:
-- The pages are given all the headings and blocks, once each and in reading order. No page is empty.
-- An indivisible section never spans pages. Nor does one that fits on a page, unless it has a marked
-  section below it.
-- The pages of a section that's marked `has_own_page` hold nothing from outside it, unless it's inside
-  an indivisible section.
-- A page's titles and blocks add up to more than the page size only if it holds just one block, one
-  heading with any first block, or one indivisible section. The file can be much larger, since that
-  sum leaves out navigation, contents lists, notices and the page names that are added to links.
-- Every run checks that each reference, such as a label's `for`, is on the same page as the id that
-  it names, and that each picture has its map on its page if the tree has one. Those checks refuse the
-  tree if that isn't so, and never otherwise.
-- When a contents list groups children into lines, each child begins on the same page as the first
-  child of some line.
+| An `Options` field | What it does |
+|-|-|
+| `page_size` | This is the preferred size of a page, in bytes of titles and blocks. |
+| `assets` | These are your own files in the pages' folder. Links and pictures can name them, and pages avoid their names. |
+| `style` | This CSS is added after the package's own, where a browser ignores an `@import`. |
+| `words` | These give the pages' language, and translate "Previous", "Next" and so on. |
+| `keep_pages` | This keeps entries on the pages that they had in the last run. It's off by default. |
 
-It's only tested that `build` splits by the page size that you gave it, and that small sections share
-pages. So is the rest of a contents list: which sections have one, its lines, and the pages that they
-stand for. For a marked section, it's only tested that its first page has its name, that it chooses
-that before other pages do, and that the sections above it begin pages.
+`build` returns the `files`, which all go in one folder, the `record`, and the `locations` of all
+the ids, for a search index. Its `moves` list each id of the last run whose address has changed, in
+that run's order. Each has the location that it came `from`, and the one that it went `to`, under
+any new id, unless it was removed. If the tree has problems, such as broken links, `build` fails
+with `Refused`, which lists them.
 
-With `keep_pages`, it's only tested that a change to one page moves no id on another, apart from the
-three exceptions above, and that a rerun moves none. Both depend on each old page's *core*, the longest
-stretch of its ids that's still together. Finding the cores and naming their pages are only tested, but
-these are proved:
-- Two cores begin on one page only if they can't be parted, because they begin in one block, or in
-  one section that's indivisible or fits on a page.
-- The first core that begins on a page is all on it, unless the page begins with that core, or with
-  something that can't be parted from it.
+## How it works
 
-## What's only tested
+These are the basics, and NOTES.md has the exact rules.
 
-The tests build random trees with awkward ids and many forms of block and link, and read the files
-back with an HTML tokenizer, leaving out the tags that a browser drops. They check that every link
-reaches what it names, that the next links visit each page exactly once, and that the breadcrumbs are
-right. They also move, rename and remove entries over several runs, reuse their ids, and follow every
-earlier address.
+**Pages.** A section that fits on a page isn't split, and small siblings share pages. A larger
+section starts a page of its own (list.html) that lists its children, and continues on as many as it
+needs (list-part-2.html). With more than 500 children, the list has a line for each page instead.
 
-tests/links.tests has links, files and `url()`s that are spelled with escapes, and other attributes
-that name an id. tests/references.tests checks just which references are refused in random trees,
-and that each picture finds just its own maps in the files. tests/contents.tests reads back the
-lists of sections with about 500 children. test/large.stet checks the links and references of
-100,000 entries, that their pages are kept within seconds, even if half of them are marked, and that
-a badly nested block is refused quickly.
+**Marked sections.** A marked `csv` begins csv.html, and is split as usual if it's too large. Each
+section above it begins a page too. A mark never splits an indivisible section, and if the name was
+ever another page's, it gets a number, as in csv-2.html.
 
-tests/keeping.tests compares the pages, their names and the moves with a slow model, over random
-releases with and without marks. It also runs each tree again, and changes each page in turn, to see
-that nothing else moves. That includes adding, removing, reordering and rewriting any of its blocks.
+**Links.** `#id` names a section, or an element in a block, and all ids have to be different. A link
+that has a scheme, or starts with `/` or `../`, leaves the set and isn't checked. Any other has to
+name one of the `assets`, and so does a picture's or a video's file. Interpolate just the id, as the
+example does. Stet replaces a whole address that it doesn't trust with `about:invalid`, which is
+refused.
 
-Which blocks are refused is tested on a list of forms, and against the HTML standard's rules on
-random paragraphs and lists. The check isn't a whole HTML parser, so other badly nested markup may be
-accepted though a browser leaves an element open around the rest of the page.
+**References.** A label's `for`, an SVG's `<use>`, a `url(#id)` and a picture's `usemap` work only
+within a page. Such a *reference* is refused if a split parts it from what it names, though only
+once the tree has no other problem. One block or one indivisible section keeps them together. A
+reference to something that isn't in the tree is accepted, since a script may supply it.
 
-test/forwarding.sh runs pagesets.js and applies the style sheet's hiding and scrolling rules on
-built pages, in a small stand-in for a browser. It's skipped where node isn't installed, and then
-only their class names are compared with the pages'. Neither has been tried in a real browser.
+**Blocks.** A block has to close what it opens. It's refused if it has a tag that a browser may
+drop, such as a `<td>` outside a table, or navigation of its own, such as `<a rel="next">`.
+
+**Kept pages.** A run packs the pages afresh, so one new entry can push many others along. With
+`keep_pages`, the last run's pages keep their names and their entries. What overflows joins the next
+page if there's room, and otherwise gets a new one.
+
+## Limits
+
+- All the files are held in memory. A run with 100,000 entries and 85 MB of pages takes a second or
+  two, with or without `keep_pages`.
+- A file can be much larger than the page size, which leaves out navigation, contents lists, notices
+  and the page names that are added to links.
+- Old addresses work only so long as each run is given the record of the one before. The record and
+  the notices only grow, and a removed entry's id stays visible in its notice.
+- If a newcomer takes a renamed entry's old id, the old addresses lead to the newcomer for as long
+  as it exists, even if it's renamed itself. Once it's removed, those from before the rename lead to
+  the first entry again.
+- A record from an early version still forwards. But if it has no `last_run`, that run packs afresh
+  and lists no moves. It may also have lost a rename whose id was reused, so give that former id
+  once more.
+- Kept pages grow less full over time, and the numbers in their names may not follow the reading
+  order. One run without the option repacks them.
+- Pages are kept by their ids, so a block that has none can change pages, even on a rerun. If that
+  parts a reference in it, the run is refused. An id in the block keeps it in place.
+- The check on blocks isn't a whole HTML parser. It may accept badly nested markup that leaves an
+  element open around the rest of the page.
+- These addresses and references aren't checked, and nor is any other that NOTES.md doesn't list:
+  - `srcset`, a `<link>`'s `href`, an `<object>`'s `data`, an `<input>`'s `src` and a form's
+    `action`;
+  - a file in a `url()`, or in the `href` of an SVG element such as `feImage` or `script`;
+  - the part after the `#` in an asset's address, as in `icons.svg#icon`;
+  - `aria-*`, `headers`, `itemref`, an `href` in MathML, and an animation's `begin` and `end`;
+  - anything in a style sheet or a script. That stays as it's written, even where the package has to
+    respell an id, as it does `a|b`.
+
+## How each promise is checked
+
+What's proved holds whenever `build` returns a page set, for any tree, options and record. The tests
+build awkward trees, many of them at random, and read the files back with an HTML tokenizer. Each
+file that's named here is in tests/, and ends in `.tests`.
+
+| Promise | What's proved | What's only tested |
+|-|-|-|
+| **Your content is published.** | The pages are given every heading and block, once each and in order, and no page is empty. Each section's heading is in its page's file. | A good tree is accepted, and a bad block is refused. Each block is written once, on the page that was chosen for it, with the right anchors and addresses (splitting, anchors, blocks). |
+| **Paths are distinct.** | No two files have the same path, even when case is ignored, and none takes an asset's name. A page's name is checked for unsafe characters as it's made or read. | An asset's name is worked out from any spelling, and a page keeps its name (assets, page_names). |
+| **Links work.** | Every section, every id that's found in a block and the target of every link that's found has a page, and an anchor that no other id has. | Every id and link is found. A link as it's written reaches its target, in blocks, breadcrumbs and contents lists, and the breadcrumbs are right (links, splitting, navigation). |
+| **Linked files exist.** | Each file that a block is found to link to or load is one of the `assets`. | Every file is found. Addresses that leave the set or are `about:invalid` are told apart, and spellings of one file are matched (assets, links). |
+| **Next links visit each page once.** | The pages begin at index.html, and each links to the next and the previous. Every other HTML file has a notice. | A page has no other next link, and the last has none (splitting). |
+| **Pages split where they should.** | An indivisible section never spans pages. Nor does one that fits, unless there's a mark below it. A page is over the size only if it holds just one block, one heading with any first block, or one indivisible section. | `build` splits by the size that you gave it, and small sections share pages (splitting, kept_pages_at_random). |
+| **A marked section has its own pages.** | They hold nothing from outside it, unless it's inside an indivisible section. | Its first page has its name, and chooses that before other pages do. The sections above it begin pages (marks, kept_marks, page_names). |
+| **References aren't parted.** | Every run checks each reference that's found. The check refuses the tree if the id or map is only on other pages, and never otherwise. | Every reference and map is found, and a reference still names its element once ids are respelled (references, maps, anchors). |
+| **A contents list reaches every child.** | When it groups children into lines, each begins on the same page as the first child of some line. | The right sections have lists, with the right lines (contents). |
+| **Old addresses still work.** | The record keeps every address, and each of its pages is a file. An id that has left a page has a notice there, and the page loads the script. It links to where that id is now, or to the section that has it in `former_ids`. | Any other notice follows an earlier rename, or says "Removed". An address with no anchor leads to its section, and a saved record reads back (forwarding, renames). |
+| **Renames last.** | Adding a run to the record forgets no rename, even if its old id is used again. An address that the record has a rename for doesn't say "Removed" while that entry exists. | This adds up over several runs. An address leads to the right one of several entries that have had its id, and one that only a removed newcomer had says "Removed" (renames). |
+| **`moves` is exact.** | It has each id of the last run that left its page, and no other, with the old address and the one that its notice links to. The record's last run has exactly this run's ids, each on its page. | They are in order, and none is listed twice (moves, kept_pages_at_random). |
+| **Kept pages stay put.** | An old page's *core* is the longest stretch of its ids that's still together. Two cores begin on one page only if they can't be parted. The first core on a page is all on it, unless the page begins with it or with what can't be parted from it. | The cores are found and their pages named as a slow model says. A rerun moves no id. A change to one page moves no id on another, unless the root changes, a split section must now be whole, or a heading's new first block was on another page (kept_pages, kept_pages_at_random). |
+| **A browser reads the files as intended.** | Nothing is proved, beyond that some text is in a file. | test/forwarding.sh runs the script and the style sheet's hiding and scrolling rules in a small stand-in for a browser. Without node, only their class names are checked. Nothing has been tried in a real browser. |
+| **Large trees are quick.** | Nothing is proved. | test/large.stet builds, keeps, marks and renames 100,000 entries, and checks that a badly nested block is refused quickly. |
+
+Most of the claims are at the top of `build`, in the terms of src/rules.stet. To run every check,
+use `stet prove` and `stet test --scripts`. That includes the two runs above.
