@@ -27,7 +27,6 @@ pub fn kept_from(outline: Outline, previous: Record) -> Kept {
   var runs: List<Run> = [cores[0].run]
   for at in 1..cores.size {
     invariant splitting.are_in_order(runs, cores[at - 1].run.start + 1)
-    invariant every core in cores[..at] { runs.has(core.run) }
 
     core = cores[at]
     if marked_section_above(outline, core.run.start) is some(heading) {

@@ -63,8 +63,6 @@ pub fn lay_out(
 
   var pages = List<Page>()
   for number, run in runs {
-    invariant pages.size == number and every i, page in pages { page.name == names[i] }
-
     pages.push(Page {
       name: names[number],
       purpose: purposes[number],

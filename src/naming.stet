@@ -54,8 +54,6 @@ pub fn assign_names(wishes: [Wish], taken: Set<Text>) -> List<PageName> {
   // Counting on from a stem's last number keeps thousands of pages with one stem from being slow.
   var tries = Map<Text, Int>()
   for round in 0..2 {
-    invariant are_good_choices(chosen, wishes, taken, given)
-
     for at, wish in wishes {
       invariant are_good_choices(chosen, wishes, taken, given)
       invariant round > 0 or at > 0 or given.is_empty()

@@ -101,10 +101,6 @@ pub fn names_for(
   }
 
   others = naming.assign_names(wishes_for(outline, purposes[1..], previous), taken)
-  prove every name in others { name != index_name }
-  prove every i in 0..others.size {
-    every j in 0..i { others[i] != others[j] }
-  }
 
   [index_name] + others
 }

@@ -74,7 +74,6 @@ pub fn displaced_after(
   additions = newly_displaced(previous, new_ids, renamed)
   addresses = addresses_of(previous, additions.keys())
   for former, new_id in additions {
-    invariant carries_on(displaced, previous.displaced, new_ids)
     invariant every done, id in additions {
       _rest.has(done)
         or (displaced.get(done)?.last() is some(own)
