@@ -7,8 +7,7 @@ import ./naming { PageName, Wish, index_name }
 import ./outline { Outline }
 import ./splitting { Run }
 
-// A page that keeps no purpose from the last run is named for the section that it belongs to, which
-// begins at its entry in `headings`. A later part takes the lowest number that's free.
+// Returns each page's purpose. `headings` has the heading of the section that each belongs to.
 pub fn purposes_of(
   outline: Outline,
   runs: [Run],
@@ -23,6 +22,24 @@ pub fn purposes_of(
   }
 
   kept = kept_purposes(outline, runs, page_numbers, cores, previous)
+  with_new_purposes(outline, runs, headings, kept)
+}
+
+// A page that has no `kept` purpose is named for the section that it belongs to, and a later part
+// takes the lowest number that's free.
+fn with_new_purposes(
+  outline: Outline,
+  runs: [Run],
+  headings: [Size],
+  kept: Map<Size, Purpose>,
+) -> List<Purpose> {
+  claim result.size == headings.size
+  claim every i, heading in headings {
+    if runs.get(i)?.start == heading and not kept.has(i) {
+      result[i].owner == outline.pieces[heading].section.id and result[i].part == 1
+    }
+  }
+
   taken = Set.of(kept.values())
   var purposes = List<Purpose>(), last_parts = Map<Size, Int>()
   for number, heading in headings {
@@ -101,7 +118,6 @@ pub fn names_for(
   }
 
   others = naming.assign_names(wishes_for(outline, purposes[1..], previous), taken)
-
   [index_name] + others
 }
 
