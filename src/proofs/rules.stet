@@ -20,8 +20,32 @@ pub proof fn sections_are_located(root: Section, laid_out: Layout, locations: Ma
   tree.every_block_has_a_row(rows, 0, rows.size, root)
   prove every section in tree.sections_of(root) { tree.has_row(rows, 0, rows.size, section, 0) }
   prove every section in tree.sections_of(root) { is_located(section, locations) } by {
-    prove tree.has_row(rows, 0, rows.size, section, 0)
-    prove every number in 0..section.body.size { tree.has_row(rows, 0, rows.size, section, number) }
+    section_is_located(section, rows, laid_out, locations)
+  }
+}
+
+// Without this lemma, the claim about all the sections takes a long search.
+proof fn section_is_located(
+  section: Section,
+  rows: [Row],
+  laid_out: Layout,
+  locations: Map<Text, Location>,
+) {
+  require outline.match_rows(laid_out.outline.pieces, laid_out.outline.shapes, rows)
+  require laid_out.has_locations(locations)
+  require every number in 0..max(1, section.body.size) {
+    tree.has_row(rows, 0, rows.size, section, number)
+  }
+
+  claim is_located(section, locations)
+
+  prove tree.has_row(rows, 0, rows.size, section, 0)
+  prove every number in 0..section.body.size {
+    if outline.read_block_of(section, number) returns found {
+      any piece in laid_out.outline.pieces { identical(piece.block, found.0) }
+    }
+  } by {
+    prove tree.has_row(rows, 0, rows.size, section, number)
   }
 }
 
