@@ -15,8 +15,6 @@ pub proof fn sections_are_located(root: Section, laid_out: Layout, locations: Ma
       and laid_out.outline.pieces[at].number == 0
   }
 
-  tree.begins_with_heading(root, 0)
-  prove identical(rows[0..rows.size], rows)
   tree.every_block_has_a_row(rows, 0, rows.size, root)
   prove every section in tree.sections_of(root) { tree.has_row(rows, 0, rows.size, section, 0) }
   prove every section in tree.sections_of(root) { is_located(section, locations) } by {
